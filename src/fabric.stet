@@ -1,0 +1,71 @@
+// One fabric in the pile, and how light it looks.
+import colors { Color }
+import unicode
+
+// CIE L*, on which equal steps look about equally large. Black is 0 and white is 100.
+pub type Lightness = Int where 0 <= it <= 100
+
+pub type Shade = light | medium | dark
+
+pub data Fabric {
+  name: Text,
+  color: Color,
+  count: Size,  // How many patches can be cut from it.
+  print: Text,  // Two fabrics match if this is equal. It's a `unicode.name_key`.
+}
+
+pub type FabricError = wrong_fields | bad_color(Text) | see_through(Text) | bad_count(Text)
+
+pub fn FabricError.message(self) -> Text {
+  match self {
+    :wrong_fields =>
+      "write a fabric as: fabric NAME, COLOR, COUNT or fabric NAME, COLOR, COUNT, PRINT"
+    :bad_color(text) => "'{text}' isn't a color. Write one like #a03c2f or navy"
+    :see_through(text) => "'{text}' is see-through, and a fabric needs a solid color"
+    :bad_count(text) => "'{text}' isn't a count of patches. Write a whole number, such as 6"
+  }
+}
+
+// Reads "NAME, COLOR, COUNT", with an optional ", PRINT". Without one, the name is the print.
+pub fn parse(text: Str) -> Fabric {
+  fields = text.split(',').map(field => unicode.trim(field))
+  if not (3 <= fields.size <= 4) or fields.any(field => field.is_empty()) {
+    fail FabricError.wrong_fields
+  }
+
+  name = fields[0]
+  color = colors.parse(fields[1]) else fail FabricError.bad_color(fields[1])
+  if color.alpha() != 255 { fail FabricError.see_through(fields[1]) }
+  count = parse_count(fields[2]) else fail FabricError.bad_count(fields[2])
+  Fabric { name, color, count, print: unicode.name_key(fields.get(3) else name) }
+}
+
+fn parse_count(text: Str) -> Size? { Size.of(try text.to_int()) }
+
+// The share of light that the fabric reflects, weighted by the eye's response to each channel.
+fn Fabric.luminance(self) -> F64 {
+  0.2126 * linear(@color.red()) + 0.7152 * linear(@color.green()) + 0.0722 * linear(@color.blue())
+}
+
+fn linear(channel: u8) -> F64 { colors.srgb_to_linear(F64(channel) / 255.0) }
+
+pub fn Fabric.lightness(self) -> Lightness {
+  luminance = @luminance()
+  exact = if luminance > 0.008856 { 116.0 * luminance.cbrt() - 16.0 } else { 903.3 * luminance }
+  exact.round().to_int(0, 100) else panic("a luminance is between 0 and 1")
+}
+
+// The gray that looks as light as the fabric does.
+pub fn Fabric.gray(self) -> Color {
+  level = u8((colors.linear_to_srgb(@luminance()) * 255.0).round().to_int_clamped(0, 255))
+  colors.rgb(level, level, level)
+}
+
+// What a quilter would call the fabric by itself. It doesn't decide where the fabric goes.
+pub fn Fabric.shade(self) -> Shade { shade_at(@lightness()) }
+
+table shade_at(lightness: Lightness) -> Shade {
+  0..=39  => :dark
+  40..=69 => :medium
+  else    => :light
+}

@@ -1,0 +1,44 @@
+fn colored(color: Str) -> Fabric { parse("Scrap, {color}, 1") }
+
+test "reads a fabric" {
+  expect parse("Red dot ,#a03c2f, 6")
+    == Fabric { name: "Red dot", color: colors.rgb(160, 60, 47), count: 6, print: "red dot" }
+  expect parse("Used up, navy, 0").count == 0
+}
+
+test "two colors of one print match, however the print is capitalized" {
+  expect parse("Pink bud, pink, 1, Rosebud").print == parse("Blue bud, blue, 1, ROSEBUD").print
+  expect parse("Pink bud, pink, 1").print != parse("Blue bud, pink, 1").print
+}
+
+test "says what's wrong with a fabric" {
+  expect parse(
+    each("", "Red, red", ", red, 1", "Red, red, 1,", "a, red, 1, b, c")
+  ) fails :wrong_fields
+  expect parse("Red, reddish, 1") fails :bad_color("reddish")
+  expect parse("Red, #ff000080, 1") fails :see_through("#ff000080")
+  expect parse("Red, red, {each("-1", "1.5", "few", "99999999999999999999")}") fails :bad_count(_)
+}
+
+test "lightness agrees with published CIE L* values" {
+  for (color, lightness) in [
+    ("black", 0),
+    ("blue", 32),
+    ("red", 53),
+    ("lime", 88),
+    ("white", 100),
+  ] {
+    expect colored(color).lightness() == lightness
+  }
+
+  expect colored("navy").shade() == :dark
+  expect colored("red").shade() == :medium
+  expect colored("yellow").shade() == :light
+}
+
+test "a fabric's gray is as light as the fabric" (red: u8, green: u8, blue: u8) {
+  fabric = Fabric { ..colored("red"), color: colors.rgb(red, green, blue) }
+  gray = fabric.gray()
+  expect gray.red() == gray.green() == gray.blue()
+  expect (Fabric { ..fabric, color: gray }.lightness() - fabric.lightness()).abs() <= 1
+}
