@@ -1,0 +1,57 @@
+// Points and outlines. x runs to the right, and y runs down.
+
+// How many units wide a square of the block's grid is. With 6, the middle of a square and the
+// middle of a half-square triangle both have whole coordinates.
+pub const cell = 6
+
+pub data Point { x: Int, y: Int }
+
+// One side or diagonal of a grid square. A shape's edges run clockwise, so two shapes that touch
+// along an edge have it in opposite directions.
+pub data Edge { from: Point, to: Point }
+
+pub fn Point.plus(self, other: Point) -> Point { Point { x: @x + other.x, y: @y + other.y } }
+
+pub fn Point.squared_distance(self, other: Point) -> Int {
+  (@x - other.x).pow(2) + (@y - other.y).pow(2)
+}
+
+pub fn Edge.reversed(self) -> Edge { Edge { from: @to, to: @from } }
+
+pub fn edges_around(corners: [Point]) -> List<Edge> {
+  List.filled_by(corners.size, at => Edge {
+    from: corners[at],
+    to: corners[(at + 1) % corners.size],
+  })
+}
+
+pub fn average(points: [Point]) -> Point {
+  require not points.is_empty()
+
+  Point {
+    x: points.sum(point => point.x) / points.size,
+    y: points.sum(point => point.y) / points.size,
+  }
+}
+
+// Joins the edges of touching shapes into the closed loops around them all. There's one loop for
+// the outside, and one for each hole.
+pub fn outline(edges: [Edge]) -> List<List<Point>> {
+  all_edges = Set.of(edges)
+  var onward = Map<Point, List<Point>>()
+  border = edges.filter(edge => not all_edges.has(edge.reversed()))
+  for edge in border { onward.get_or_insert(edge.from, []).push(edge.to) }
+
+  var loops = List<List<Point>>()
+  for edge in border {
+    var corners = List<Point>(), at = edge.from
+    while onward.get_or_insert(at, []).pop() is some(next) {
+      corners.push(at)
+      at = next
+    }
+
+    if not corners.is_empty() { loops.push(corners) }
+  }
+
+  loops
+}
