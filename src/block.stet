@@ -151,10 +151,10 @@ fn are_joined(pieces: [Piece]) -> Bool {
 
 fn Piece.edges(self) -> List<Edge> { geometry.edges_around(@corners) }
 
-fn Piece.middle(self) -> Point { geometry.average(@corners) }
+pub fn Piece.middle(self) -> Point { geometry.average(@corners) }
 
 // In square units.
-fn Piece.area(self) -> Int {
+pub fn Piece.area(self) -> Int {
   if @corners.size == 4 { cell * cell } else { cell * cell / 2 }
 }
 

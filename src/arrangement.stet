@@ -1,0 +1,97 @@
+// How each block is turned so that the blocks add up to one large pattern.
+import ./block { Block }
+
+pub type Arrangement = diamonds | zigzags | furrows | pinwheels | sunshine | basket | straight
+
+// Quarter turns clockwise.
+pub type Turns = Int where 0 <= it <= 3
+
+// In clockwise order. x and y point from the middle of a block to the corner.
+pub table Corner | x: Int | y: Int {
+  top_left       | -1     | -1
+  top_right      | 1      | -1
+  bottom_right   | 1      | 1
+  bottom_left    | -1     | 1
+}
+
+// The number of blocks across and down the quilt.
+pub data Grid { columns: Size, rows: Size }
+
+// Where a block is in the quilt, counting from 0.
+pub data Place { row: Size, column: Size }
+
+pub fn Place.name(self) -> Text { "R{@row + 1}C{@column + 1}" }
+
+// In reading order.
+pub fn Grid.places(self) -> List<Place> {
+  var places = List<Place>()
+  for row in 0..@rows {
+    for column in 0..@columns { places.push(Place { row, column }) }
+  }
+
+  places
+}
+
+// The corner that the block's dark patches lean toward. If they lean no way but lie along one
+// diagonal, as in a four-patch, it's a corner off that diagonal. The dark band then runs where the
+// line between light and dark would run in any other block.
+pub fn dark_corner(block: Block) -> Corner {
+  Corner.all.min_by(corner => lightness_toward(block, corner)) else panic("there are four corners")
+}
+
+// Compares first by how far the light patches lean toward the corner, and then by how far the dark
+// ones are stretched along its diagonal.
+fn lightness_toward(block: Block, corner: Corner) -> (i128, i128) {
+  var lean: i128 = 0, stretch: i128 = 0
+  for patch in block.patches {
+    for piece in patch.pieces {
+      x = (piece.middle().x - block.side() / 2) * corner.x
+      y = (piece.middle().y - block.side() / 2) * corner.y
+      weight = patch.role.sign * piece.area()
+      lean += weight * (x + y)
+      stretch -= weight * x * y
+    }
+  }
+
+  (lean, stretch)
+}
+
+// How to turn the block at `place`, if it's drawn with its dark side toward `dark`.
+pub fn Arrangement.turns(self, dark: Corner, place: Place, grid: Grid) -> Turns {
+  Place { row, column } = place
+  is_even_row = row % 2 == 0
+  is_even_column = column % 2 == 0
+  wanted = match self {
+    :straight => return 0
+    :basket => return (row + column) % 2
+    :diamonds => diamond_corner(place, grid)
+    :zigzags => corner_at(is_bottom: is_even_row, is_right: is_even_row == is_even_column)
+    :furrows => if is_even_row == is_even_column { Corner.bottom_right } else { Corner.top_left }
+    :pinwheels => corner_at(is_bottom: not is_even_column, is_right: is_even_row)
+    :sunshine => corner_at(is_bottom: is_even_row, is_right: is_even_column)
+  }
+
+  (Int(wanted) - Int(dark)).floor_mod(4)
+}
+
+// The blocks form rings around the middle of the quilt, whose dark sides face in and out by turns.
+fn diamond_corner(place: Place, grid: Grid) -> Corner {
+  is_above = place.row < grid.rows / 2
+  is_left = place.column < grid.columns / 2
+  rows_out = if is_above { grid.rows / 2 - 1 - place.row } else { place.row - grid.rows / 2 }
+  columns_out = if is_left {
+    grid.columns / 2 - 1 - place.column
+  } else {
+    place.column - grid.columns / 2
+  }
+
+  faces_in = (rows_out + columns_out) % 2 == 0
+  corner_at(is_bottom: is_above == faces_in, is_right: is_left == faces_in)
+}
+
+table corner_at(is_bottom: Bool, is_right: Bool) -> Corner {
+  false | false => :top_left
+  false | true  => :top_right
+  true  | true  => :bottom_right
+  true  | false => :bottom_left
+}
