@@ -1,0 +1,165 @@
+// The quilter's plan: her pile of fabrics, her block, and how the blocks are arranged.
+import unicode
+import ./arrangement { Arrangement, Grid }
+import ./block { Block }
+import ./fabric { Fabric }
+
+// The quilt's patches are numbered block by block in reading order, and within each block in the
+// order of `block.patches`.
+pub data Plan {
+  title: Text,
+  grid: Grid,
+  arrangement: Arrangement,
+  block: Block,
+  fabrics: List<Fabric>,
+}
+
+// `line` counts from 1, and is none if no one line is at fault.
+pub data Mistake { line: Int?, message: Text }
+
+pub fn Mistake.text(self) -> Text {
+  if @line is some(number) { "line {number}: {@message}" } else { @message }
+}
+
+type Keyword = title | size | arrangement | block | fabric
+
+data Line { number: Int, text: Text }
+
+// A line that begins with a keyword. `line` holds what follows it. Only a block has rows.
+data Statement { keyword: Keyword, line: Line, rows: List<Line> = [] }
+
+fn Line.mistake(self, message: Str) -> Mistake { Mistake { line: @number, message } }
+
+pub fn parse(text: Str) -> Plan {
+  statements = read_statements(text)
+  title = at_most_one(statements, :title)?.line.text else ""
+  grid = read_grid(exactly_one(statements, :size).line)
+  arrangement = read_arrangement(exactly_one(statements, :arrangement).line)
+  block = read_block(exactly_one(statements, :block))
+  fabrics = read_fabrics(lines_of(statements, :fabric))
+  _ = count_patches(grid, block, fabrics)
+  Plan {
+    title: if title.is_empty() { "Scrap quilt" } else { title },
+    grid,
+    arrangement,
+    block,
+    fabrics,
+  }
+}
+
+// A block's rows go on until a blank line or the next keyword.
+fn read_statements(text: Str) -> List<Statement> {
+  var statements = List<Statement>(), is_in_block = false
+  for index, typed in text.trim_prefix("\u{feff}").lines() {
+    line = Line { number: index + 1, text: unicode.trim(typed).words().list().join(" ") }
+    if line.text.starts_with("#") { continue }
+    if line.text.char_list().any(is_unprintable) {
+      fail line.mistake("there's a character here that can't be printed")
+    }
+
+    (first, rest) = line.text.cut(' ')
+    if Keyword.from_name(first.lower_ascii()) is some(keyword) {
+      statements.push(Statement { keyword, line: Line { ..line, text: rest else "" } })
+      is_in_block = keyword == :block
+    } else if line.text.is_empty() {
+      is_in_block = false
+    } else if is_in_block {
+      statements[statements.size - 1].rows.push(line)
+    } else {
+      choices = Keyword.all.map(keyword => keyword.name).join(", ")
+      fail line.mistake("a line can't begin with '{first}'. Begin it with one of: {choices}")
+    }
+  }
+
+  statements
+}
+
+// An SVG file can't hold the last two.
+fn is_unprintable(character: Char) -> Bool {
+  character.is_unsafe_to_print() or character is '\u{fffe}' | '\u{ffff}'
+}
+
+fn lines_of(statements: [Statement], keyword: Keyword) -> List<Line> {
+  statements.filter(each => each.keyword == keyword).map(each => each.line)
+}
+
+fn at_most_one(statements: [Statement], keyword: Keyword) -> Statement? {
+  found = statements.filter(each => each.keyword == keyword)
+  if found is [first, second, ..] {
+    fail second.line.mistake("'{keyword.name}' was already given on line {first.line.number}")
+  }
+
+  found.first()
+}
+
+fn exactly_one(statements: [Statement], keyword: Keyword) -> Statement {
+  at_most_one(statements, keyword) else fail Mistake {
+    line: none,
+    message: "the plan needs a line that begins with '{keyword.name}'",
+  }
+}
+
+fn read_grid(line: Line) -> Grid {
+  parse_grid(line.text.lower_ascii().replace("×", "x"))
+    else fail line.mistake("write the size in blocks, across and then down, as in: size 6 x 8")
+}
+
+fn parse_grid(text: Str) -> Grid? {
+  (across, down) = text.cut('x')
+  Grid { columns: try parse_positive(across.trim()), rows: try parse_positive((try down).trim()) }
+}
+
+fn parse_positive(digits: Str) -> Size? {
+  number = try Size.of(try digits.to_u64())
+  if number == 0 { none } else { number }
+}
+
+fn read_arrangement(line: Line) -> Arrangement {
+  Arrangement.from_name(line.text.lower_ascii()) else {
+    choices = Arrangement.all.map(each => each.name).join(", ")
+    fail line.mistake("'{line.text}' isn't an arrangement. Choose one of: {choices}")
+  }
+}
+
+fn read_block(statement: Statement) -> Block {
+  if not statement.line.text.is_empty() {
+    fail statement.line.mistake("draw the block on the lines below 'block', and not beside it")
+  }
+
+  block.parse(statement.rows.map(row => row.text[..])) catch e {
+    line = if e.row() is some(row) { statement.rows[row] } else { statement.line }
+    fail line.mistake(e.message())
+  }
+}
+
+fn read_fabrics(lines: [Line]) -> List<Fabric> {
+  var fabrics = List<Fabric>(), names = Set<Text>()
+  for line in lines {
+    next = fabric.parse(line.text) catch e { fail line.mistake(e.message()) }
+    if not names.add(unicode.name_key(next.name)) {
+      fail line.mistake("there's already a fabric called '{next.name}'")
+    }
+
+    fabrics.push(next)
+  }
+
+  fabrics
+}
+
+// Refuses a quilt that the pile can't cover, before any memory is spent on its patches.
+fn count_patches(grid: Grid, block: Block, fabrics: [Fabric]) -> Size {
+  needed = checked_patch_count(grid, block)
+    else fail Mistake { line: none, message: "the quilt has too many patches to count" }
+  available = fabrics.sum(each => i128(each.count))
+  if available < needed {
+    message = "the quilt takes {needed.with_noun("patch", "patches")}, but the fabrics only give {available}. Add {needed - available} more, or make the quilt smaller"
+    fail Mistake { line: none, message }
+  }
+
+  needed
+}
+
+fn checked_patch_count(grid: Grid, block: Block) -> Size? {
+  blocks = try grid.columns.checked_mul(grid.rows)
+  Size.of(try blocks.checked_mul(block.patches.size))
+}

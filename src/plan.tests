@@ -1,0 +1,69 @@
+const small = """
+  # Two blocks.
+  title Doll quilt
+  size 2 x 1
+  arrangement zigzags
+  block
+    L/D
+
+  fabric Muslin, linen, 2
+  fabric Navy dot, navy, 2, dot
+  """
+
+// What the quilter is told when `from` is changed to `to` in the small plan.
+fn complaint(from: Str, to: Str) -> Text {
+  _ = parse(small.replace(from, to)) catch e { return e.text() }
+  "no complaint"
+}
+
+test "reads a plan" {
+  plan = parse(small)
+  expect plan.title == "Doll quilt"
+  expect plan.grid == Grid { columns: 2, rows: 1 }
+  expect plan.arrangement == :zigzags
+  expect plan.block.patches.size == 2
+  expect plan.fabrics.map(each => each.name) == ["Muslin", "Navy dot"]
+}
+
+test "doesn't mind how the plan was typed" {
+  (from, to) = each(
+    ("\n", "\r\n"),
+    ("# Two", "\u{feff}# Two"),
+    ("size 2 x 1", "SIZE\t2×1"),
+    ("zigzags", "Zigzags"),
+    ("  L/D\n\n", "l/d\n"),
+    ("Navy dot", "Navy   dot"),
+  )
+  expect parse(small.replace(from, to)) == parse(small)
+}
+
+test "points to the line with the mistake" {
+  expect complaint("title", "name").starts_with("line 2: a line can't begin with 'name'")
+  expect complaint("Doll", each("\u{1b}", "\u{ffff}")).starts_with("line 2: there's a character")
+  expect complaint("2 x 1", each("2", "0 x 1", "2 x -1", "2 x 1 x 1"))
+    .starts_with("line 3: write the size")
+  expect complaint("zigzags", "stars").starts_with("line 4: 'stars' isn't an arrangement")
+  expect complaint("block\n", "block L\n").starts_with("line 5: draw the block")
+  expect complaint("  L/D\n", "").starts_with("line 5: the block has no rows")
+  expect complaint("L/D", "L D\nL Q").starts_with("line 7: 'Q' isn't a square")
+  expect complaint("linen", "lemon").starts_with("line 8: 'lemon' isn't a color")
+  expect complaint("Navy dot", "MUSLIN") == "line 9: there's already a fabric called 'MUSLIN'"
+  expect complaint("title Doll quilt", "size 1x1") == "line 3: 'size' was already given on line 2"
+  expect complaint("size 2 x 1", "") == "the plan needs a line that begins with 'size'"
+}
+
+test "refuses a quilt that the pile can't cover" {
+  expect complaint("linen, 2", "linen, 1")
+    == "the quilt takes 4 patches, but the fabrics only give 3. Add 1 more, or make the quilt smaller"
+  expect complaint("2 x 1", "1000000 x 1000000").starts_with("the quilt takes 2")
+  expect complaint("2 x 1", "9999999999 x 9999999999") == "the quilt has too many patches to count"
+}
+
+test "a damaged plan is read or refused, and never crashes" (position: u16, typed: Char?) {
+  var characters = small.char_list()
+  at = Int(position) % characters.size
+  if typed is some(character) { characters[at] = character } else { characters.truncate(at) }
+  _ = parse(characters.map(character => "{character}").join("")) catch e {
+    expect not e.message.is_empty()
+  }
+}
