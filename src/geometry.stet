@@ -55,3 +55,15 @@ pub fn outline(edges: [Edge]) -> List<List<Point>> {
 
   loops
 }
+
+// In hundredths of a grid square's side.
+pub fn Edge.length(self) -> Int {
+  if @from.x == @to.x or @from.y == @to.y { 100 } else { 141 }
+}
+
+// Where the point ends up when a square with this side is given some quarter turns clockwise.
+pub fn Point.turned(self, turns: Int, side: Int) -> Point {
+  var point = self
+  for _ in 0..turns { point = Point { x: side - point.y, y: point.x } }
+  point
+}

@@ -1,0 +1,24 @@
+// Plans for the tests to share.
+import ./arrangement { Arrangement }
+import ./plan { Plan }
+
+pub table Drawing | rows: Str {
+  one_patch       | "L"
+  half_square     | "L/D"
+  four_patch      | "L D;D L"
+  geese           | `L/D1 D1\L;L\D2 D2/L`
+  log_cabin       | "L1 L1 L1;L2 A D1;D2 D2 D1"
+  frame           | `D1 D1 D1;D1 L\A D1;D1 D1 D1`
+  pinched         | "L1 L1 D;L1 D L1;L1 L1 L1"
+}
+
+pub type Side = Int where 1 <= it <= 3
+
+pub data Shape { drawing: Drawing, arrangement: Arrangement, columns: Side, rows: Side }
+
+// `rest` has the lines for the fabrics and the pins.
+pub fn Shape.text(self, rest: Str) -> Text {
+  "size {@columns} x {@rows}\narrangement {@arrangement.name}\nblock\n{@drawing.rows.replace(";", "\n")}\n{rest}"
+}
+
+pub fn Shape.plan(self, rest: Str) -> Plan { plan.parse(@text(rest)) }
