@@ -1,6 +1,6 @@
 // The quilter's plan: her pile of fabrics, her block, and how the blocks are arranged.
 import unicode
-import ./arrangement { Arrangement, Grid }
+import ./arrangement { Arrangement, Grid, Place }
 import ./block { Block }
 import ./fabric { Fabric }
 
@@ -12,6 +12,7 @@ pub data Plan {
   arrangement: Arrangement,
   block: Block,
   fabrics: List<Fabric>,
+  pins: List<Size?>,  // For each patch of the quilt, the number of the fabric that's pinned there.
 }
 
 // `line` counts from 1, and is none if no one line is at fault.
@@ -21,7 +22,7 @@ pub fn Mistake.text(self) -> Text {
   if @line is some(number) { "line {number}: {@message}" } else { @message }
 }
 
-type Keyword = title | size | arrangement | block | fabric
+type Keyword = title | size | arrangement | block | fabric | pin
 
 data Line { number: Int, text: Text }
 
@@ -37,13 +38,16 @@ pub fn parse(text: Str) -> Plan {
   arrangement = read_arrangement(exactly_one(statements, :arrangement).line)
   block = read_block(exactly_one(statements, :block))
   fabrics = read_fabrics(lines_of(statements, :fabric))
-  _ = count_patches(grid, block, fabrics)
+  var pins = List<Size?>()
+  pins.grow_to(count_patches(grid, block, fabrics), none)
+  for line in lines_of(statements, :pin) { add_pin(edit pins, line, grid, block, fabrics) }
   Plan {
     title: if title.is_empty() { "Scrap quilt" } else { title },
     grid,
     arrangement,
     block,
     fabrics,
+    pins,
   }
 }
 
@@ -162,4 +166,55 @@ fn count_patches(grid: Grid, block: Block, fabrics: [Fabric]) -> Size {
 fn checked_patch_count(grid: Grid, block: Block) -> Size? {
   blocks = try grid.columns.checked_mul(grid.rows)
   Size.of(try blocks.checked_mul(block.patches.size))
+}
+
+// Reads "R2C3 D1 Red dot", or "all D1 Red dot" for that patch of every block.
+fn add_pin(edit pins: List<Size?>, line: Line, grid: Grid, block: Block, fabrics: [Fabric]) {
+  words = line.text.words().list()
+  [target, label, _, ..] = words
+    else fail line.mistake("write a pin as: pin BLOCK PATCH FABRIC, as in: pin R2C3 D1 Red dot")
+  places = if target.equals_no_case_ascii("all") {
+    grid.places()
+  } else {
+    [read_place(line, target, grid)]
+  }
+
+  patch = block.find(label) else {
+    labels = block.patches.map(each => each.label).join(", ")
+    fail line.mistake("the block has no patch '{label}'. It has: {labels}")
+  }
+
+  name = words[2..].join(" ")
+  key = unicode.name_key(name)
+  pinned = fabrics.find_where(each => unicode.name_key(each.name) == key)
+    else fail line.mistake("there's no fabric called '{name}'")
+
+  for place in places {
+    edit pin = pins[(place.row * grid.columns + place.column) * block.patches.size + patch]
+    if pin is some(earlier) and earlier != pinned {
+      fail line.mistake(
+        "{place.name()} {block.patches[patch].label} is already pinned to '{fabrics[earlier].name}'"
+      )
+    }
+
+    pin = pinned
+  }
+}
+
+fn read_place(line: Line, text: Str, grid: Grid) -> Place {
+  if parse_place(text.upper_ascii()) is some(place)
+      and place.row < grid.rows
+      and place.column < grid.columns {
+    return place
+  }
+
+  last = Place { row: grid.rows - 1, column: grid.columns - 1 }
+  fail line.mistake(
+    "'{text}' isn't a block. Write a row and a column, from R1C1 to {last.name()}, or 'all'"
+  )
+}
+
+fn parse_place(text: Str) -> Place? {
+  (row, column) = (try text.strip_prefix("R")).cut('C')
+  Place { row: (try parse_positive(row)) - 1, column: (try parse_positive(try column)) - 1 }
 }

@@ -67,3 +67,29 @@ test "a damaged plan is read or refused, and never crashes" (position: u16, type
     expect not e.message.is_empty()
   }
 }
+
+fn with_pins(lines: Str) -> Plan { parse("{small}\n{lines}") }
+
+test "pins one patch, or the same patch of every block" {
+  expect parse(small).pins == [none, none, none, none]
+  expect with_pins("pin R1C2 L1 Navy dot").pins == [none, none, 1, none]
+  expect with_pins("pin all d1 muslin\npin r1c1 D1 Muslin").pins == [none, 0, none, 0]
+  expect parse(small.replace("2 x 1", "1 x 2") + "\npin R2C1 D1 Muslin").pins
+    == [none, none, none, 0]
+}
+
+test "refuses a pin that can't be followed" {
+  (lines, message) = each(
+    ("pin R1C1 L1", "line 10: write a pin as"),
+    (
+      "pin R2C1 L1 Muslin",
+      "line 10: 'R2C1' isn't a block. Write a row and a column, from R1C1 to R1C2",
+    ),
+    ("pin R1C3 L1 Muslin", "line 10: 'R1C3' isn't a block"),
+    ("pin R0C1 L1 Muslin", "line 10: 'R0C1' isn't a block"),
+    ("pin R1C1 L2 Muslin", "line 10: the block has no patch 'L2'. It has: L1, D1"),
+    ("pin R1C1 L1 Silk", "line 10: there's no fabric called 'Silk'"),
+    ("pin all L1 Muslin\npin R1C2 L1 Navy dot", "line 11: R1C2 L1 is already pinned to 'Muslin'"),
+  )
+  expect complaint("2, dot", "2, dot\n{lines}").starts_with(message)
+}
