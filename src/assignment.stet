@@ -1,0 +1,105 @@
+// Which fabric is in each patch. Only this module can change that, so whatever a search does, it
+// can't overdraw a fabric or move a pinned patch.
+
+pub type Assignment {
+  pub readonly counts: List<Size>,     // For each fabric.
+  pub readonly left: List<Size>,       // For each fabric.
+  pub readonly pins: List<Size?>,      // For each patch.
+  pub readonly fabric_at: List<Size>,  // For each patch.
+}
+  claim @left.size == @counts.size and @fabric_at.size == @pins.size
+  claim every fabric in @fabric_at { fabric < @counts.size }
+
+  // What's in the quilt and what's left add up to what the quilter has, and neither is negative.
+  claim every fabric in 0..@counts.size {
+    @fabric_at.count(each => each == fabric) + @left[fabric] == @counts[fabric]
+  }
+
+  claim every patch, pin in @pins {
+    if pin is some(fabric) { @fabric_at[patch] == fabric }
+  }
+
+// More patches are pinned to this fabric than it gives.
+pub data Overpinned { fabric: Size }
+
+// Follows the pins, and fills the other patches from the top of the pile, with no eye for looks.
+// The pile has to be large enough.
+pub fn Assignment.new(counts: [Size], pins: [Size?]) -> Assignment {
+  claim if succeeds { result.counts == counts and result.pins == pins }
+  claim fails == any fabric, count in counts { pins.count(pin => pin == fabric) > count }
+
+  var left = set_aside_pins(counts, pins), fabric_at = List<Size>(), top: Size = 0
+  for patch, pin in pins {
+    invariant left.size == counts.size and fabric_at.size == patch
+    invariant every fabric in fabric_at { fabric < counts.size }
+    invariant every fabric in 0..counts.size {
+      fabric_at.count(each => each == fabric)
+          + pins[patch..].count(each => each == fabric)
+          + left[fabric]
+        == counts[fabric]
+    }
+
+    invariant every done in 0..patch {
+      if pins[done] is some(fabric) { fabric_at[done] == fabric }
+    }
+
+    if pin is some(fabric) {
+      fabric_at.push(fabric)
+    } else {
+      while left[top] == 0 { top += 1 }
+      left[top] -= 1
+      fabric_at.push(top)
+    }
+  }
+
+  Assignment { counts, left, pins, fabric_at }
+}
+
+// Returns what's left of each fabric for the patches that aren't pinned.
+fn set_aside_pins(counts: [Size], pins: [Size?]) -> List<Size> {
+  claim fails == any fabric, count in counts { pins.count(pin => pin == fabric) > count }
+  claim if succeeds {
+    result.size == counts.size
+      and every pin in pins {
+        if pin is some(fabric) { fabric < counts.size }
+      }
+      and every fabric, count in counts {
+        pins.count(pin => pin == fabric) + result[fabric] == count
+      }
+  }
+
+  var left = copy counts
+  for patch, pin in pins {
+    invariant left.size == counts.size
+    invariant every done in pins[..patch] {
+      if done is some(fabric) { fabric < counts.size }
+    }
+
+    invariant every fabric, count in counts {
+      pins[..patch].count(each => each == fabric) + left[fabric] == count
+    }
+
+    fabric = pin else continue
+    if left[fabric] == 0 { fail Overpinned { fabric } }
+    left[fabric] -= 1
+  }
+
+  left
+}
+
+// Trades two patches' fabrics, unless either is pinned.
+pub fn Assignment.swap(edit self, one: Size, other: Size) -> Bool {
+  if @pins[one] is not none or @pins[other] is not none { return false }
+  @fabric_at.swap(one, other)
+  true
+}
+
+// Puts a patch's fabric back on the pile and takes a leftover one, unless the patch is pinned or
+// none of that fabric is left.
+pub fn Assignment.replace(edit self, patch: Size, fabric: Size) -> Bool {
+  if @pins[patch] is not none or @left[fabric] == 0 { return false }
+  @left[fabric] -= 1
+  @left[@fabric_at[patch]] += 1
+  @fabric_at[patch] = fabric
+  true
+}
