@@ -1,0 +1,55 @@
+// The whole quilt as an SVG picture, in color or in gray.
+import markup
+import ./geometry { Point }
+import ./quilt { Quilt }
+
+const longer_side_pixels = 960.0
+
+pub fn in_color(quilt: Quilt) -> Text {
+  draw(quilt, quilt.plan.title, "#4a3b33", quilt.plan.fabrics.map(fabric => "{fabric.color}"))
+}
+
+// Shows only how light each fabric is, which is how quilters judge whether a pattern shows.
+pub fn in_gray(quilt: Quilt) -> Text {
+  draw(
+    quilt,
+    "{quilt.plan.title}, in gray",
+    "#3e3e3e",
+    quilt.plan.fabrics.map(fabric => "{fabric.gray()}"),
+  )
+}
+
+// `fills` has a paint for each fabric.
+fn draw(quilt: Quilt, title: Str, binding_color: Str, fills: [Text]) -> Text {
+  var patches = List<Html>()
+  for number, patch in quilt.layout.patches {
+    fill = fills[quilt.fabric_at[number]]
+    hint = "{patch.name()}: {quilt.fabric(number).name}"
+    patches.push("""
+      <path d="{path_data(patch.outline)}" fill="{fill}"><title>{hint}</title></path>
+
+      """)
+  }
+
+  top_width = F64(quilt.plan.grid.columns * quilt.plan.block.side())
+  top_height = F64(quilt.plan.grid.rows * quilt.plan.block.side())
+  binding = max(top_width, top_height) / 64.0
+  width = top_width + 2.0 * binding
+  height = top_height + 2.0 * binding
+  zoom = longer_side_pixels / max(width, height)
+  document: Html = """
+    <svg xmlns="http://www.w3.org/2000/svg" width="{(width * zoom).ceil()}" height="{(height * zoom).ceil()}" viewBox="{-binding} {-binding} {width} {height}">
+    <title>{title}</title>
+    <rect x="{-binding}" y="{-binding}" width="{width}" height="{height}" rx="{binding / 2.0}" fill="{binding_color}"/>
+    <g stroke="#000" stroke-opacity="0.18" stroke-width="{min(binding / 16.0, 0.25)}" stroke-linejoin="round">
+    {patches}</g>
+    </svg>
+
+    """
+  document.xml()
+}
+
+// A hole's loop runs the other way around, so SVG leaves it unfilled.
+pub fn path_data(outline: [List<Point>]) -> Text {
+  outline.map(corners => "M{corners.map(point => "{point.x} {point.y}").join("L")}Z").join("")
+}

@@ -1,0 +1,50 @@
+// A finished design. The pictures and the recipes are all made from one of these.
+import ./assignment { Assignment }
+import ./fabric { Fabric }
+import ./layout { Layout }
+import ./plan { Mistake, Plan }
+
+pub type Quilt {
+  pub readonly plan: Plan,
+  pub readonly layout: Layout,
+  pub readonly fabric_at: List<Size>,  // For each patch, a position in `plan.fabrics`.
+}
+  // Every patch has a fabric from the pile.
+  claim @fabric_at.size == @plan.pins.size
+  claim every number in @fabric_at { number < @plan.fabrics.size }
+
+  // No fabric is used more often than its count allows.
+  claim every number, fabric in @plan.fabrics {
+    @fabric_at.count(each => each == number) <= fabric.count
+  }
+
+  // Pinned patches stay put.
+  claim every patch, pin in @plan.pins {
+    if pin is some(number) { @fabric_at[patch] == number }
+  }
+
+pub fn design(plan: Plan) -> Quilt {
+  claim if succeeds {
+    result.plan.fabrics == plan.fabrics and result.plan.pins == plan.pins
+  }
+
+  claim fails
+    == any number, fabric in plan.fabrics { plan.pins.count(pin => pin == number) > fabric.count }
+
+  assignment = Assignment(plan.fabrics.map(fabric => fabric.count), plan.pins) catch e {
+    fail overpinned(plan, e.fabric)
+  }
+
+  Quilt { plan, layout: layout.lay_out(plan), fabric_at: assignment.fabric_at }
+}
+
+fn overpinned(plan: Plan, number: Size) -> Mistake {
+  fabric = plan.fabrics[number]
+  pinned = plan.pins.count(pin => pin == number).with_noun("patch", "patches")
+  Mistake {
+    line: none,
+    message: "'{fabric.name}' is pinned to {pinned}, but its count is {fabric.count}",
+  }
+}
+
+pub fn Quilt.fabric(self, patch: Size) -> read Fabric { @plan.fabrics[@fabric_at[patch]] }
