@@ -8,6 +8,9 @@ pub table Role | letter: Str | sign: Int {
   accent       | "A"         | 0
 }
 
+// Whether one is light and the other dark.
+pub fn Role.is_opposite(self, other: Role) -> Bool { @sign * other.sign < 0 }
+
 // One piece of cloth.
 pub data Patch {
   label: Text,

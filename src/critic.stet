@@ -1,0 +1,197 @@
+// Scores how a change of fabrics would look. A cost is in points, and lower is better.
+//
+// No fabric is classed as light or dark beforehand. A medium one costs the same in either kind of
+// position, so the fabrics across its seams decide where it ends up.
+import ./block { Role }
+import ./fabric { Fabric }
+import ./geometry { Point }
+import ./layout { Layout }
+
+// A tone is a lightness measured against this pile, so that a pile of pastels still gets a
+// pattern. Its typical light is at +50, and its typical dark is at -50.
+const typical_tone = 50
+const medium_tone = 15          // Within this of 0, a fabric is equally welcome on either side.
+const wanted_contrast = 80      // In tones, across a seam between light and dark.
+const least_lightness_gap = 10  // Keeps a pile of one shade from being split by tiny differences.
+
+const matching_seam_cost = 3000
+const matching_nearby_cost = 600  // At no distance. It fades to nothing at `reach`.
+const reach = 3.5                 // In widths of an average patch.
+
+// How a patch bears on another that it's sewn to or near.
+data Link {
+  other: Size,
+  matching_cost: Int,
+
+  // A seam's length, as a percentage of the average. It's positive if this patch should be the
+  // lighter, negative if it should be the darker, and otherwise 0.
+  contrast_weight: Int = 0,
+}
+
+data Position {
+  role: Role,
+  area_weight: Int,      // As a percentage of the average.
+  wrong_side_cost: Int,  // For a typical dark in a light position, or the reverse.
+  links: List<Link>,
+}
+
+// What the critic sees of a fabric. Matching fabrics have the same `print`.
+data Look { tone: Int, print: Int }
+
+pub type Critic { positions: List<Position>, looks: List<Look> }
+
+pub fn Critic.new(layout: Layout, fabrics: [Fabric]) -> Critic {
+  total_area = layout.patches.sum(patch => patch.area)
+  width = (F64(total_area) / F64(layout.patches.size)).sqrt()
+  var all_links = links_nearby(layout, reach * width)
+  add_seam_links(edit all_links, layout)
+
+  var positions = List<Position>()
+  for number, links in take all_links {
+    patch = layout.patches[number]
+    positions.push(Position {
+      role: patch.role,
+      area_weight: 100 * patch.area * layout.patches.size / total_area,
+
+      // More than could ever be saved by parting prints here, since the pattern comes first.
+      wrong_side_cost: 2 * links.sum(link => link.matching_cost),
+      links,
+    })
+  }
+
+  Critic { positions, looks: looks_of(fabrics, layout) }
+}
+
+// Sorts the patches into squares as wide as `radius`, so that only nine need searching for each.
+fn links_nearby(layout: Layout, radius: F64) -> List<List<Link>> {
+  side = radius.ceil().to_int() else panic("a patch's width is finite")
+  var squares = Map<Point, List<Size>>()
+  for number, patch in layout.patches {
+    squares.get_or_insert(Point { x: patch.middle.x / side, y: patch.middle.y / side }, [])
+      .push(number)
+  }
+
+  var links = List.filled(layout.patches.size, List<Link>())
+  for number, patch in layout.patches {
+    for step in 0..9 {
+      square = Point {
+        x: patch.middle.x / side + step % 3 - 1,
+        y: patch.middle.y / side + step / 3 - 1,
+      }
+
+      for other in squares.get(square) else continue {
+        distance = F64(patch.middle.squared_distance(layout.patches[other].middle)).sqrt()
+        if other == number or distance >= radius { continue }
+        cost = F64(matching_nearby_cost) * (1.0 - distance / radius).powi(2)
+        links[number].push(Link {
+          other,
+          matching_cost: cost.to_int() else panic("it's a share of a cost"),
+        })
+      }
+    }
+  }
+
+  links
+}
+
+fn add_seam_links(edit links: List<List<Link>>, layout: Layout) {
+  total_length = layout.seams.sum(seam => seam.length)
+  for seam in layout.seams {
+    role = layout.patches[seam.first].role
+    weight = 100 * seam.length * layout.seams.size / total_length
+    contrast_weight = if role.is_opposite(layout.patches[seam.second].role) {
+      role.sign * weight
+    } else {
+      0
+    }
+
+    links[seam.first].push(Link {
+      other: seam.second,
+      matching_cost: matching_seam_cost,
+      contrast_weight,
+    })
+
+    links[seam.second].push(Link {
+      other: seam.first,
+      matching_cost: matching_seam_cost,
+      contrast_weight: -contrast_weight,
+    })
+  }
+}
+
+fn looks_of(fabrics: [Fabric], layout: Layout) -> List<Look> {
+  darkest_first = fabrics.sorted_by(fabric => fabric.lightness())
+  dark = average_lightness(darkest_first, layout.patches.count(patch => patch.role == :dark))
+  light =
+    average_lightness(darkest_first.reversed(), layout.patches.count(patch => patch.role == :light))
+  gap = max(light - dark, least_lightness_gap)
+
+  var prints = Map<Text, Int>(), looks = List<Look>()
+  for number, fabric in fabrics {
+    tone = typical_tone * (2 * fabric.lightness() - light - dark) / gap
+    looks.push(Look { tone, print: prints.get_or_insert(fabric.print, number) })
+  }
+
+  looks
+}
+
+// The average over the first `patches` patches that the fabrics give, or of just the first if none
+// are wanted.
+fn average_lightness(fabrics: [Fabric], patches: Size) -> Int {
+  wanted = max(patches, 1)
+  var cut = 0, total = 0
+  for fabric in fabrics {
+    taken = min(fabric.count, wanted - cut)
+    cut += taken
+    total += taken * fabric.lightness()
+  }
+
+  total / wanted
+}
+
+// A fabric pays a little for being less light or dark than is typical, and a lot for being plainly
+// on the wrong side.
+fn Position.cost(self, look: Look) -> Int {
+  if @role == :accent { return 0 }
+  tone = @role.sign * look.tone
+  short = max(typical_tone - tone, 0)
+  wrong = max(-medium_tone - tone, 0)
+  span = typical_tone - medium_tone
+  short * short * @area_weight / 400 + wrong * wrong * @wrong_side_cost / (span * span)
+}
+
+fn Link.cost(self, own: Look, other: Look) -> Int {
+  matching = if own.print == other.print { @matching_cost } else { 0 }
+  if @contrast_weight == 0 { return matching }
+  short = max(wanted_contrast - @contrast_weight.sign() * (own.tone - other.tone), 0)
+  matching + short * short * @contrast_weight.abs() / 100
+}
+
+// How the quilt's cost would change if the patch were given this fabric.
+pub fn Critic.replacing(self, fabric_at: [Size], patch: Size, fabric: Size) -> Int {
+  @change_at(fabric_at, patch, fabric, partner: patch)
+}
+
+// How the quilt's cost would change if the two patches traded fabrics.
+pub fn Critic.swapping(self, fabric_at: [Size], one: Size, other: Size) -> Int {
+  @change_at(fabric_at, one, fabric_at[other], partner: other)
+    + @change_at(fabric_at, other, fabric_at[one], partner: one)
+}
+
+// `partner` gets the patch's old fabric. A link between the two is counted from one end only.
+fn Critic.change_at(self, fabric_at: [Size], patch: Size, fabric: Size, partner: Size) -> Int {
+  position = @positions[patch]
+  before = @looks[fabric_at[patch]]
+  after = @looks[fabric]
+  var change = position.cost(after) - position.cost(before)
+  for link in position.links {
+    neighbor = @looks[fabric_at[link.other]]
+    if link.other != partner {
+      change += link.cost(after, neighbor) - link.cost(before, neighbor)
+    } else if patch < partner {
+      change += link.cost(after, before) - link.cost(before, after)
+    }
+  }
+
+  change
+}
