@@ -5,11 +5,14 @@ import system
 import ./picture
 import ./plan
 import ./quilt { Quilt }
+import ./search
 
 // Assigns a pile of scrap fabrics to the blocks of a quilt, and saves pictures of it.
 data Options {
   plan: cli.File,
-  out: cli.File,  // the folder to save the files in
+  out: cli.File,                                      // the folder to save the files in
+  seed: Int = search.Settings {}.seed,                // another number gives another shuffle
+  rounds: search.Rounds = search.Settings {}.rounds,  // how long to go on swapping
 }
 
 Options is cli.Cli { plan as "PLAN", out as "-o --out FOLDER" }
@@ -42,7 +45,8 @@ fn save(files: [Output], folder: Path, plan_file: Path) {
 
 fn run(options: Options) {
   text = io.read_text(options.plan.path()) catch e { fail Failure.bad_command("{e}") }
-  design = quilt.design(plan.parse(text)) catch e {
+  settings = search.Settings { seed: options.seed, rounds: options.rounds }
+  design = quilt.design(plan.parse(text), settings) catch e {
     fail Failure.bad_plan("{options.plan.text()}: {e.text()}")
   }
 

@@ -3,6 +3,8 @@ import server/scenarios {
   CommandResult, check_concurrent, read_file, run_command, set_disk_fault, write_file,
 }
 
+const diamonds: [u8] = embed "../examples/diamonds.txt"
+
 const doll = """
   title Doll <quilt> & "pillow"
   size 2 x 1
@@ -70,5 +72,18 @@ test "two runs into one folder don't mix their files" with scenarios {
   with_tool(() => {
     write_file("other.txt", doll.replace("linen", "gold"))
     check_concurrent("doll.txt -o out", "other.txt -o out")
+  })
+}
+
+test "the seed decides the shuffle" with scenarios {
+  with_tool(() => {
+    write_file("big.txt", diamonds)
+    pictures = [7, 7, 8].map(seed => {
+      expect run_command("big.txt -o out --rounds 5 --seed {seed}").exit_code == 0
+      saved("quilt.svg")
+    })
+
+    expect pictures[0] == pictures[1] and pictures[0] != pictures[2]
+    expect run_command("big.txt -o out --rounds 0").exit_code == 2
   })
 }

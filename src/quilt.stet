@@ -1,11 +1,14 @@
 // A finished design. The pictures and the recipes are all made from one of these.
 import ./assignment { Assignment }
+import ./critic { Critic }
 import ./fabric { Fabric }
 import ./layout { Layout }
 import ./plan { Mistake, Plan }
+import ./search { Settings }
 
 pub type Quilt {
   pub readonly plan: Plan,
+  pub readonly settings: Settings,
   pub readonly layout: Layout,
   pub readonly fabric_at: List<Size>,  // For each patch, a position in `plan.fabrics`.
 }
@@ -23,7 +26,7 @@ pub type Quilt {
     if pin is some(number) { @fabric_at[patch] == number }
   }
 
-pub fn design(plan: Plan) -> Quilt {
+pub fn design(plan: Plan, settings: Settings) -> Quilt {
   claim if succeeds {
     result.plan.fabrics == plan.fabrics and result.plan.pins == plan.pins
   }
@@ -31,11 +34,13 @@ pub fn design(plan: Plan) -> Quilt {
   claim fails
     == any number, fabric in plan.fabrics { plan.pins.count(pin => pin == number) > fabric.count }
 
-  assignment = Assignment(plan.fabrics.map(fabric => fabric.count), plan.pins) catch e {
+  var assignment = Assignment(plan.fabrics.map(fabric => fabric.count), plan.pins) catch e {
     fail overpinned(plan, e.fabric)
   }
 
-  Quilt { plan, layout: layout.lay_out(plan), fabric_at: assignment.fabric_at }
+  layout = layout.lay_out(plan)
+  search.improve(edit assignment, Critic(layout, plan.fabrics), settings)
+  Quilt { plan, settings, layout, fabric_at: assignment.fabric_at }
 }
 
 fn overpinned(plan: Plan, number: Size) -> Mistake {

@@ -1,14 +1,58 @@
 import ./samples { Shape }
 
+const quick = Settings { rounds: 200 }
 const pair = Shape { drawing: :half_square, arrangement: :straight, columns: 2, rows: 1 }
 
 test "a pin is followed even against the pattern" {
-  quilt = design(pair.plan("fabric Snow, white, 3\nfabric Coal, black, 1\npin R1C2 L1 Coal"))
+  quilt = design(pair.plan("fabric Snow, white, 3\nfabric Coal, black, 1\npin R1C2 L1 Coal"), quick)
   expect quilt.fabric_at == [0, 0, 1, 0]
 }
 
 test "says which fabric is pinned too often" {
   expect design(
-    pair.plan("fabric Snow, white, 3\nfabric Coal, black, 1\npin all D1 Coal")
+    pair.plan("fabric Snow, white, 3\nfabric Coal, black, 1\npin all D1 Coal"),
+    quick,
   ) fails Mistake { line: none, message: "'Coal' is pinned to 2 patches, but its count is 1" }
+}
+
+fn Quilt.name_at(self, name: Str) -> Text {
+  @fabric(
+    @layout.patches.find_where(patch => patch.name() == name) else panic("no such patch")
+  ).name
+}
+
+test "one medium fabric is the dark beside white, and the light beside black" {
+  plan = Shape { ..pair, columns: 3 }.plan("""
+    fabric Snow, white, 2
+    fabric Stone, #777, 2
+    fabric Coal, black, 2
+    pin R1C2 L1 Snow
+    pin R1C2 D1 Coal
+    pin R1C1 {each("L1 Snow", "D1 Coal")}
+    """)
+  quilt = design(plan, Settings { ..quick, seed: each(1..6) })
+  blocks =
+    ["R1C1", "R1C3"].map(place => "{quilt.name_at("{place} L1")}/{quilt.name_at("{place} D1")}")
+  expect blocks.sorted() == ["Snow/Stone", "Stone/Coal"]
+}
+
+test "the pattern isn't given up to part prints, even in a pile of pastels" (shape: Shape) {
+  dark = each("navy", "#e0c8d0")
+  quilt =
+    design(shape.plan("fabric Pale, white, 100\nfabric Deep, {dark}, 100"), Settings { rounds: 60 })
+  for number, patch in quilt.layout.patches {
+    if patch.role == :light { expect quilt.fabric(number).name == "Pale" }
+    if patch.role == :dark { expect quilt.fabric(number).name == "Deep" }
+  }
+}
+
+test "two fabrics of one shade end up as a checkerboard" {
+  shape = Shape { drawing: :one_patch, arrangement: :straight, columns: 3, rows: 3 }
+  quilt = design(shape.plan("fabric Linen, linen, 4\nfabric Ivory, ivory, 5"), quick)
+  expect quilt.fabric_at == [1, 0, 1, 0, 1, 0, 1, 0, 1]
+}
+
+test "a quilt that's all pinned is left as it is" {
+  plan = pair.plan("fabric Snow, white, 2\nfabric Coal, black, 2\npin all L1 Coal\npin all D1 Snow")
+  expect design(plan, quick).fabric_at == [1, 0, 1, 0]
 }
