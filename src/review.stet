@@ -1,0 +1,67 @@
+// What the quilter should know about a finished design. This looks only at the quilt, and not at
+// the critic's scores.
+import ./layout { Seam }
+import ./quilt { Quilt }
+
+// A smaller step in lightness than this is hard to see from across a room.
+const clear_step = 10
+
+pub fn matching_seams(quilt: Quilt) -> List<Seam> {
+  // The list has every seam between matching prints, and nothing else.
+  claim every seam in quilt.layout.seams {
+    result.has(seam) == (print_at(quilt, seam.first) == print_at(quilt, seam.second))
+  }
+
+  claim every seam in result { quilt.layout.seams.has(seam) }
+
+  // She never sews a fabric to itself without a warning.
+  claim every seam in quilt.layout.seams {
+    if quilt.fabric_at[seam.first] == quilt.fabric_at[seam.second] { result.has(seam) }
+  }
+
+  quilt.layout.seams.filter(
+    seam => quilt.fabric(seam.first).print == quilt.fabric(seam.second).print
+  )
+}
+
+spec fn print_at(quilt: Quilt, patch: Size) -> Str {
+  quilt.plan.fabrics[quilt.fabric_at[patch]].print
+}
+
+// The seams between a light position and a dark one, which draw the large pattern.
+pub fn pattern_seams(quilt: Quilt) -> List<Seam> {
+  patches = quilt.layout.patches
+  quilt.layout.seams.filter(seam => patches[seam.first].role.is_opposite(patches[seam.second].role))
+}
+
+// How much lighter the seam's first patch is than its second.
+fn step(quilt: Quilt, seam: Seam) -> Int {
+  quilt.fabric(seam.first).lightness() - quilt.fabric(seam.second).lightness()
+}
+
+// The pattern's seams whose light side isn't clearly the lighter.
+pub fn weak_seams(quilt: Quilt) -> List<Seam> {
+  pattern_seams(quilt)
+    .filter(seam => quilt.layout.patches[seam.first].role.sign * step(quilt, seam) < clear_step)
+}
+
+pub type Service = light | dark | neither
+
+// For each patch, whether it's lighter or darker than the fabrics across its pattern seams, with
+// longer seams counting for more. A patch that has none serves as neither.
+pub fn services(quilt: Quilt) -> List<Service> {
+  var balances = List.filled(quilt.fabric_at.size, 0)
+  for seam in pattern_seams(quilt) {
+    weighted = step(quilt, seam) * seam.length
+    balances[seam.first] += weighted
+    balances[seam.second] -= weighted
+  }
+
+  balances.map(balance => if balance > 0 {
+    Service.light
+  } else if balance < 0 {
+    :dark
+  } else {
+    :neither
+  })
+}

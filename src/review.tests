@@ -1,0 +1,47 @@
+import ./plan
+import ./samples { Shape }
+import ./search { Settings }
+
+// Two blocks side by side, with L1 and D1 of the first and then of the second pinned as given.
+fn pinned(names: [Str]) -> Quilt {
+  shape = Shape { drawing: :half_square, arrangement: :zigzags, columns: 2, rows: 1 }
+  pile = """
+    fabric Snow, white, 4
+    fabric Stone, #777, 4
+    fabric Pebble, #888, 4, stone
+    fabric Coal, black, 4
+    pin R1C1 L1 {names[0]}
+    pin R1C1 D1 {names[1]}
+    pin R1C2 L1 {names[2]}
+    pin R1C2 D1 {names[3]}
+    """
+  quilt.design(shape.plan(pile), Settings { rounds: 1 })
+}
+
+fn pairs(seams: [Seam]) -> List<(Size, Size)> { seams.map(seam => (seam.first, seam.second)) }
+
+test "lists seams between one fabric, or between two colors of one print" {
+  expect pairs(matching_seams(pinned(["Snow", "Coal", "Snow", "Stone"]))) == []
+  expect pairs(matching_seams(pinned(["Snow", "Coal", "Snow", "Coal"]))) == [(1, 3)]
+  expect pairs(matching_seams(pinned(["Pebble", "Stone", "Snow", "Pebble"]))) == [(0, 1), (1, 3)]
+}
+
+test "a seam is weak if its light side is darker, or barely lighter" {
+  expect pairs(weak_seams(pinned(["Snow", "Stone", "Stone", "Coal"]))) == []
+  expect pairs(weak_seams(pinned(["Pebble", "Stone", "Coal", "Snow"]))) == [(0, 1), (2, 3)]
+}
+
+test "a medium serves by what it's sewn to, and not by its position" {
+  expect services(pinned(["Snow", "Stone", "Stone", "Coal"])) == [:light, :dark, :light, :dark]
+  expect services(pinned(["Stone", "Snow", "Stone", "Stone"]))
+    == [:dark, :light, :neither, :neither]
+}
+
+const diamonds: [u8] = embed "../examples/diamonds.txt"
+
+test "a real pile ends up with no matching seam and no weak one" {
+  design =
+    quilt.design(plan.parse(diamonds.utf8_lossy()), Settings { seed: each(1..=3), rounds: 300 })
+  expect matching_seams(design) == []
+  expect weak_seams(design) == []
+}
