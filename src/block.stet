@@ -169,3 +169,22 @@ pub fn Block.side(self) -> Int { @cells_across * cell }
 pub fn Block.find(self, label: Str) -> Size? {
   @patches.find_where(patch => patch.label.equals_no_case_ascii(label))
 }
+
+// The drawing again, square by square, with every patch's full label.
+pub fn Block.labeled_rows(self) -> List<List<Text>> {
+  var rows = List.filled(@cells_across, List.filled(@cells_across, Text()))
+  for patch in @patches {
+    for piece in patch.pieces {
+      middle = piece.middle()
+      edit square = rows[middle.y / cell][middle.x / cell]
+      if middle.x % cell < cell / 2 {
+        slash = if middle.y % cell < cell / 2 { "/" } else { "\\" }
+        square.insert(0, "{patch.label}{slash}")
+      } else {
+        square.add(patch.label)
+      }
+    }
+  }
+
+  rows
+}

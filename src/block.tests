@@ -36,3 +36,9 @@ test "says what's wrong with a drawing" {
   expect drawn(each("X", "L/", "/D", "L/D/L", `L/D\L`, "LL", "L-1", "é")) fails :bad_square(0, _)
   expect drawn("L1 D;D L1") fails :in_two_places("L1")
 }
+
+test "the labeled drawing reads back as the same block" {
+  block = drawn(`D/L L\A;D1 D1\L`)
+  expect block.labeled_rows() == [["D2/L1", `L2\A1`], ["D1", `D1\L3`]]
+  expect drawn(block.labeled_rows().map(row => row.join(" ")).join(";")) == block
+}

@@ -5,9 +5,10 @@ import system
 import ./picture
 import ./plan
 import ./quilt { Quilt }
+import ./recipe
 import ./search
 
-// Assigns a pile of scrap fabrics to the blocks of a quilt, and saves pictures of it.
+// Assigns a pile of scrap fabrics to the blocks of a quilt, and saves its pictures and recipes.
 data Options {
   plan: cli.File,
   out: cli.File,                                      // the folder to save the files in
@@ -26,6 +27,7 @@ fn outputs(quilt: Quilt) -> List<Output> {
   [
     Output { name: "quilt.svg", contents: picture.in_color(quilt) },
     Output { name: "gray.svg", contents: picture.in_gray(quilt) },
+    Output { name: "recipes.txt", contents: recipe.write(quilt) },
   ]
 }
 
@@ -53,6 +55,10 @@ fn run(options: Options) {
   save(outputs(design), options.out.path(), options.plan.path()) catch io.Error(e) {
     fail Failure.not_saved("{e}. Any files in the folder may be from different runs")
   }
+
+  Console.print(
+    "{recipe.summary(design)}Saved in {options.out.text()}. The seams are listed in recipes.txt."
+  )
 }
 
 fn report_error(exit_code: u8, message: Str) -> u8 {

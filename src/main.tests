@@ -87,3 +87,18 @@ test "the seed decides the shuffle" with scenarios {
     expect run_command("big.txt -o out --rounds 0").exit_code == 2
   })
 }
+
+test "prints a summary, and lists the matching seams with the recipes" with scenarios {
+  with_tool(() => {
+    expect run_command("doll.txt -o out").stdout == """
+      Doll <quilt> & "pillow"
+      2 x 1 blocks, arranged as zigzags (seed 1, rounds 2000)
+      4 patches, from 2 of 2 fabrics
+      Seams between matching prints: 1 of 3
+      Weak seams between light and dark: 0 of 2
+      Saved in out. The seams are listed in recipes.txt.
+
+      """
+    expect saved("recipes.txt").contains("R1C1 D1  Navy & dot  meets  R1C2 D1  Navy & dot\n")
+  })
+}

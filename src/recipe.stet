@@ -1,0 +1,111 @@
+// The written instructions: what to cut, which seams to look at, and a recipe for each block.
+import unicode
+import ./arrangement { Turns }
+import ./layout { PlacedBlock, Seam }
+import ./quilt { Quilt }
+import ./review
+
+pub fn write(quilt: Quilt) -> Text {
+  notes = patch_notes(quilt)
+  sections: List<Text> = [
+    summary(quilt),
+    the_block(quilt),
+    cutting_list(quilt),
+    seam_list(quilt, "SEAMS BETWEEN MATCHING PRINTS", review.matching_seams(quilt)),
+    seam_list(quilt, "SEAMS WHERE LIGHT AND DARK ARE WEAK OR REVERSED", review.weak_seams(quilt)),
+  ]
+  (sections + quilt.layout.blocks.map(placed => block_recipe(quilt, placed, notes))).join("\n")
+}
+
+pub fn summary(quilt: Quilt) -> Text {
+  plan = quilt.plan
+  patches = quilt.fabric_at.size.with_noun("patch", "patches")
+  """
+    {plan.title}
+    {plan.grid.columns} x {plan.grid.rows} blocks, arranged as {plan.arrangement.name} (seed {quilt.settings.seed}, rounds {quilt.settings.rounds})
+    {patches}, from {Set.of(quilt.fabric_at).size} of {plan.fabrics.size.with_noun("fabric", "fabrics")}
+    Seams between matching prints: {review.matching_seams(quilt).size} of {quilt.layout.seams.size}
+    Weak seams between light and dark: {review.weak_seams(quilt).size} of {review.pattern_seams(quilt).size}
+
+    """
+}
+
+fn the_block(quilt: Quilt) -> Text {
+  section("THE BLOCK", quilt.plan.block.labeled_rows()) + """
+    Sew every block as it's drawn here, and then turn it as its recipe says.
+    R2C3 is the block in row 2 from the top and column 3 from the left.
+
+    """
+}
+
+fn cutting_list(quilt: Quilt) -> Text {
+  shapes = quilt.plan.block.patches
+  var cuts = List.filled(quilt.plan.fabrics.size, Map<Size, Int>())
+  for patch, number in quilt.fabric_at { cuts[number].increment(patch % shapes.size) }
+
+  var rows: List<List<Text>> = [["Fabric", "Color", "Shade", "Have", "Cut", "Left", "Patches"]]
+  for number, fabric in quilt.plan.fabrics {
+    cut = cuts[number].values().sum()
+    by_shape = cuts[number].map((shape, count) => (shape, count)).sorted()
+    rows.push([
+      fabric.name,
+      "{fabric.color}",
+      fabric.shade().name,
+      "{fabric.count}",
+      "{cut}",
+      "{fabric.count - cut}",
+      by_shape.map(((shape, count)) => "{count} x {shapes[shape].label}").join(", "),
+    ])
+  }
+
+  section("WHAT TO CUT", rows)
+}
+
+fn seam_list(quilt: Quilt, heading: Str, seams: [Seam]) -> Text {
+  if seams.is_empty() { return section(heading, [["None."]]) }
+  section(
+    heading,
+    seams.map(seam => seam_side(quilt, seam.first) + ["meets"] + seam_side(quilt, seam.second)),
+  )
+}
+
+fn seam_side(quilt: Quilt, patch: Size) -> List<Text> {
+  [quilt.layout.patches[patch].name(), quilt.fabric(patch).name]
+}
+
+fn block_recipe(quilt: Quilt, placed: PlacedBlock, notes: [Text]) -> Text {
+  var rows = List<List<Text>>()
+  for patch in placed.first_patch..placed.end_patch {
+    rows.push([quilt.layout.patches[patch].label, quilt.fabric(patch).name, notes[patch]])
+  }
+
+  section("BLOCK {placed.place.name()}: {turning(placed.turns)}", rows)
+}
+
+pub table turning(turns: Turns) -> Str {
+  0 => "no turn"
+  1 => "quarter turn clockwise"
+  2 => "half turn"
+  3 => "quarter turn counterclockwise"
+}
+
+// For each patch, says whether it's pinned, and what it serves as if its fabric is a medium.
+pub fn patch_notes(quilt: Quilt) -> List<Text> {
+  var notes = List<Text>()
+  for patch, service in review.services(quilt) {
+    var parts = List<Text>()
+    if quilt.plan.pins[patch] is not none { parts.push("pinned") }
+    if quilt.fabric(patch).shade() == :medium {
+      parts.push(if service == :neither { "medium" } else { "medium as {service.name}" })
+    }
+
+    notes.push(parts.join(", "))
+  }
+
+  notes
+}
+
+fn section(heading: Str, rows: [List<Text>]) -> Text {
+  lines = unicode.format_table(rows, []).lines().map(line => "  {line.trim_end()}\n")
+  "{heading}\n{lines.join("")}"
+}
