@@ -1,29 +1,30 @@
 // The whole quilt as an SVG picture, in color or in gray.
 import markup
+import ./cloth
 import ./geometry { Point }
 import ./quilt { Quilt }
 
 const longer_side_pixels = 960.0
 
 pub fn in_color(quilt: Quilt) -> Text {
-  draw(quilt, quilt.plan.title, "#4a3b33", quilt.plan.fabrics.map(fabric => "{fabric.color}"))
+  fills = List.filled_by(quilt.plan.fabrics.size, number => cloth.paint(number))
+  definitions = cloth.definitions(quilt.plan.fabrics, cloth.tile_for(quilt.plan.block))
+  draw(quilt, quilt.plan.title, Palette { binding: "#4a3b33", fills, definitions })
 }
 
 // Shows only how light each fabric is, which is how quilters judge whether a pattern shows.
 pub fn in_gray(quilt: Quilt) -> Text {
-  draw(
-    quilt,
-    "{quilt.plan.title}, in gray",
-    "#3e3e3e",
-    quilt.plan.fabrics.map(fabric => "{fabric.gray()}"),
-  )
+  fills = quilt.plan.fabrics.map(fabric => "{fabric.gray()}")
+  draw(quilt, "{quilt.plan.title}, in gray", Palette { binding: "#3e3e3e", fills, definitions: "" })
 }
 
-// `fills` has a paint for each fabric.
-fn draw(quilt: Quilt, title: Str, binding_color: Str, fills: [Text]) -> Text {
+// `fills` has a paint for each fabric, and `definitions` has whatever those refer to.
+data Palette { binding: Text, fills: List<Text>, definitions: Html }
+
+fn draw(quilt: Quilt, title: Str, palette: Palette) -> Text {
   var patches = List<Html>()
   for number, patch in quilt.layout.patches {
-    fill = fills[quilt.fabric_at[number]]
+    fill = palette.fills[quilt.fabric_at[number]]
     hint = "{patch.name()}: {quilt.fabric(number).name}"
     patches.push("""
       <path d="{path_data(patch.outline)}" fill="{fill}"><title>{hint}</title></path>
@@ -40,7 +41,8 @@ fn draw(quilt: Quilt, title: Str, binding_color: Str, fills: [Text]) -> Text {
   document: Html = """
     <svg xmlns="http://www.w3.org/2000/svg" width="{(width * zoom).ceil()}" height="{(height * zoom).ceil()}" viewBox="{-binding} {-binding} {width} {height}">
     <title>{title}</title>
-    <rect x="{-binding}" y="{-binding}" width="{width}" height="{height}" rx="{binding / 2.0}" fill="{binding_color}"/>
+    {palette.definitions}
+    <rect x="{-binding}" y="{-binding}" width="{width}" height="{height}" rx="{binding / 2.0}" fill="{palette.binding}"/>
     <g stroke="#000" stroke-opacity="0.18" stroke-width="{min(binding / 16.0, 0.25)}" stroke-linejoin="round">
     {patches}</g>
     </svg>
