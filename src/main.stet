@@ -2,6 +2,7 @@
 import cli
 import io
 import system
+import ./cards
 import ./picture
 import ./plan
 import ./quilt { Quilt }
@@ -28,6 +29,7 @@ fn outputs(quilt: Quilt) -> List<Output> {
     Output { name: "quilt.svg", contents: picture.in_color(quilt) },
     Output { name: "gray.svg", contents: picture.in_gray(quilt) },
     Output { name: "recipes.txt", contents: recipe.write(quilt) },
+    Output { name: "recipes.svg", contents: cards.draw(quilt) },
   ]
 }
 

@@ -102,3 +102,12 @@ test "prints a summary, and lists the matching seams with the recipes" with scen
     expect saved("recipes.txt").contains("R1C1 D1  Navy & dot  meets  R1C2 D1  Navy & dot\n")
   })
 }
+
+test "a card shows its block before it's turned" with scenarios {
+  with_tool(() => {
+    expect run_command("doll.txt -o out").exit_code == 0
+    card = saved("recipes.svg").cut_text("R1C2: quarter turn clockwise").1 else panic("no card")
+    expect card.contains(`<path d="M6 0L6 6L0 6Z" fill="url(#fabric1)"/>`)
+    expect card.contains(">D1: Navy &amp; dot (pinned)<")
+  })
+}
