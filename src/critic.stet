@@ -26,6 +26,9 @@ data Link {
   // A seam's length, as a percentage of the average. It's positive if this patch should be the
   // lighter, negative if it should be the darker, and otherwise 0.
   contrast_weight: Int = 0,
+
+  // For a seam between two light positions or two dark ones, their role's sign. Otherwise 0.
+  shared_sign: Int = 0,
 }
 
 data Position {
@@ -98,23 +101,20 @@ fn add_seam_links(edit links: List<List<Link>>, layout: Layout) {
   total_length = layout.seams.sum(seam => seam.length)
   for seam in layout.seams {
     role = layout.patches[seam.first].role
+    other_role = layout.patches[seam.second].role
     weight = 100 * seam.length * layout.seams.size / total_length
-    contrast_weight = if role.is_opposite(layout.patches[seam.second].role) {
-      role.sign * weight
-    } else {
-      0
-    }
-
-    links[seam.first].push(Link {
+    link = Link {
       other: seam.second,
       matching_cost: matching_seam_cost,
-      contrast_weight,
-    })
+      contrast_weight: if role.is_opposite(other_role) { role.sign * weight } else { 0 },
+      shared_sign: if role == other_role { role.sign } else { 0 },
+    }
 
+    links[seam.first].push(link)
     links[seam.second].push(Link {
+      ..link,
       other: seam.first,
-      matching_cost: matching_seam_cost,
-      contrast_weight: -contrast_weight,
+      contrast_weight: -link.contrast_weight,
     })
   }
 }
@@ -149,19 +149,27 @@ fn average_lightness(fabrics: [Fabric], patches: Size) -> Int {
   total / wanted
 }
 
+// How far the fabric is from being a typical light, for a sign of 1, or a typical dark, for -1.
+fn Look.shortfall(self, sign: Int) -> Int { max(typical_tone - sign * @tone, 0) }
+
 // A fabric pays a little for being less light or dark than is typical, and a lot for being plainly
 // on the wrong side.
 fn Position.cost(self, look: Look) -> Int {
   if @role == :accent { return 0 }
-  tone = @role.sign * look.tone
-  short = max(typical_tone - tone, 0)
-  wrong = max(-medium_tone - tone, 0)
+  short = look.shortfall(@role.sign)
+  wrong = max(-medium_tone - @role.sign * look.tone, 0)
   span = typical_tone - medium_tone
   short * short * @area_weight / 400 + wrong * wrong * @wrong_side_cost / (span * span)
 }
 
 fn Link.cost(self, own: Look, other: Look) -> Int {
   matching = if own.print == other.print { @matching_cost } else { 0 }
+
+  // One medium passes among lights or darks, but a run of them makes a gap in the pattern.
+  if @shared_sign != 0 {
+    return matching + own.shortfall(@shared_sign) * other.shortfall(@shared_sign) / 4
+  }
+
   if @contrast_weight == 0 { return matching }
   short = max(wanted_contrast - @contrast_weight.sign() * (own.tone - other.tone), 0)
   matching + short * short * @contrast_weight.abs() / 100

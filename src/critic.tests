@@ -66,3 +66,11 @@ test "matching prints are better farther apart, even if they don't touch" {
   across = critic.replacing(fabric_at, 8, snow)
   expect across < beside
 }
+
+test "a medium costs more beside another medium than among true lights" {
+  critic = critic_for(Shape { ..one_block, drawing: :one_patch, columns: 2 })
+  seam = critic.positions[0].links.first_where(link => link.shared_sign == 1) else panic("no seam")
+  medium = Look { tone: 0, print: 0 }
+  expect seam.cost(medium, Look { tone: typical_tone, print: 1 }) == 0
+  expect 0 < seam.cost(medium, Look { tone: 0, print: 1 }) < matching_seam_cost
+}
