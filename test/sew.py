@@ -1,0 +1,181 @@
+#!/usr/bin/env python3
+"""Runs the built program, and sews each quilt on paper from recipes.txt alone.
+
+The sewn quilt has to keep to the plan's counts and pins, have just the matching seams that are
+listed, and be the quilt in the pictures.
+"""
+import os
+import random
+import re
+import subprocess
+from collections import Counter
+from pathlib import Path
+from xml.etree import ElementTree
+
+SVG = "{http://www.w3.org/2000/svg}"
+TURNS = ["no turn", "quarter turn clockwise", "half turn", "quarter turn counterclockwise"]
+ARRANGEMENTS = "diamonds zigzags furrows pinwheels sunshine basket straight".split()
+
+# Both diagonals cut a grid square into four quarters. These are points inside them, in the
+# picture's units, of which a square has six.
+TOP, RIGHT, BOTTOM, LEFT = (3, 1), (5, 3), (3, 5), (1, 3)
+TOUCHING = [(2, 2), (-2, 2), (2, 0), (0, 2)]
+
+
+def read_plan(text):
+    fabrics, pins = {}, []
+    for line in text.splitlines():
+        keyword, _, rest = line.partition(" ")
+        if keyword == "fabric":
+            name, color, count, *print_name = rest.split(", ")
+            fabrics[name] = dict(color=color, count=int(count), print=(print_name or [name])[0].lower())
+        elif keyword == "pin":
+            pins.append(rest.split(" ", 2))
+    return fabrics, pins
+
+
+def read_sections(text):
+    sections = {}
+    for section in text.split("\n\n"):
+        heading, *lines = section.splitlines()
+        sections[heading] = [re.split("  +", line.strip()) for line in lines if line.startswith("  ")]
+    return sections
+
+
+def quarters(drawing):
+    """Yields a point in each quarter of each square of the block, with its patch's label."""
+    for row, squares in enumerate(drawing):
+        for column, square in enumerate(squares):
+            labels = re.split(r"[/\\]", square)
+            on_left = (LEFT, TOP if "/" in square else BOTTOM)
+            for x, y in (TOP, RIGHT, BOTTOM, LEFT):
+                yield 6 * column + x, 6 * row + y, labels[0 if (x, y) in on_left else -1]
+
+
+def sew(sections):
+    """Returns the patch at each quarter's point, and the fabric in each patch."""
+    drawing = sections["THE BLOCK"]
+    side = 6 * len(drawing)
+    patch_at, fabric_in = {}, {}
+    for heading, rows in sections.items():
+        if match := re.fullmatch(r"BLOCK (R(\d+)C(\d+)): (.*)", heading):
+            place, row, column, turn = match.groups()
+            fabric_in.update({f"{place} {label}": name for label, name, *_ in rows})
+            for x, y, label in quarters(drawing):
+                for _ in range(TURNS.index(turn)):
+                    x, y = side - y, x
+                patch_at[(int(column) - 1) * side + x, (int(row) - 1) * side + y] = f"{place} {label}"
+    return patch_at, fabric_in
+
+
+def covered_points(path, points):
+    loops = [[tuple(map(int, corner.split())) for corner in loop.split("L")] for loop in re.findall("M(.*?)Z", path)]
+    edges = [edge for loop in loops for edge in zip(loop, loop[1:] + loop[:1])]
+    xs, ys = zip(*(start for start, _ in edges))
+    for x in range(min(xs) + 1, max(xs), 2):
+        for y in range(min(ys) + 1, max(ys), 2):
+            crossings = sum(
+                (y1 > y) != (y2 > y) and x < x1 + (y - y1) * (x2 - x1) / (y2 - y1) for (x1, y1), (x2, y2) in edges
+            )
+            if (x, y) in points and crossings % 2:
+                yield x, y
+
+
+def read_picture(name):
+    """Returns the picture's root, and the color behind each paint."""
+    root = ElementTree.parse(f"made/{name}.svg").getroot()
+    return root, {f"url(#{each.get('id')})": each[0].get("fill") for each in root.iter(SVG + "pattern")}
+
+
+def painted(name, points):
+    root, colors = read_picture(name)
+    return {
+        point: colors.get(path.get("fill"), path.get("fill"))
+        for path in root.find(SVG + "g")
+        for point in covered_points(path.get("d"), points)
+    }
+
+
+def gray_level(color):
+    channels = [int(color[at:at + 2], 16) / 255 for at in (1, 3, 5)]
+    linear = [c / 12.92 if c <= 0.04045 else ((c + 0.055) / 1.055) ** 2.4 for c in channels]
+    light = 0.2126 * linear[0] + 0.7152 * linear[1] + 0.0722 * linear[2]
+    return round(255 * (12.92 * light if light <= 0.0031308 else 1.055 * light ** (1 / 2.4) - 0.055))
+
+
+def check_cards(sections, fabric_in, fabrics):
+    root, colors = read_picture("recipes")
+    shown = {}
+    for card in root.findall(SVG + "g"):
+        heading, *lines = [text.text for text in card.findall(SVG + "text")]
+        assert f"BLOCK {heading}" in sections, heading
+        for line, path in zip(lines, card.iter(SVG + "path")):
+            label, name = re.fullmatch(r"(\w+): (.*?)(?: \(.*\))?", line).groups()
+            shown[f"{heading.split(':')[0]} {label}"] = name
+            assert colors[path.get("fill")] == fabrics[name]["color"], line
+    assert shown == fabric_in
+
+
+def check(plan):
+    """Returns the seams that are listed as matching or weak."""
+    Path("plan.txt").write_text(plan)
+    subprocess.run([os.environ["PROGRAM"], "plan.txt", "--out", "made"], check=True, stdout=subprocess.DEVNULL)
+    fabrics, pins = read_plan(plan)
+    sections = read_sections(Path("made/recipes.txt").read_text())
+    patch_at, fabric_in = sew(sections)
+
+    used = Counter(fabric_in.values())
+    assert all(used[name] <= fabric["count"] for name, fabric in fabrics.items())
+    assert +Counter({row[0]: int(row[4]) for row in sections["WHAT TO CUT"][1:]}) == used
+    for place, label, name in pins:
+        pinned = [each for each in fabric_in if each.split()[1] == label and place in ("all", each.split()[0])]
+        assert pinned and all(fabric_in[each] == name for each in pinned)
+
+    matching = set()
+    for (x, y), patch in patch_at.items():
+        for right, down in TOUCHING:
+            other = patch_at.get((x + right, y + down), patch)
+            is_corner = right != 0 and down != 0 and (x // 6, y // 6) != ((x + right) // 6, (y + down) // 6)
+            if other != patch and not is_corner and fabrics[fabric_in[patch]]["print"] == fabrics[fabric_in[other]]["print"]:
+                matching.add(tuple(sorted((patch, other))))
+    listed = [row for row in sections["SEAMS BETWEEN MATCHING PRINTS"] if row != ["None."]]
+    assert sorted(tuple(sorted((row[0], row[3]))) for row in listed) == sorted(matching)
+
+    colors = {point: fabrics[fabric_in[patch]]["color"] for point, patch in patch_at.items()}
+    grays = {color: "#" + f"{gray_level(color):02x}" * 3 for color in set(colors.values())}
+    assert painted("quilt", patch_at) == colors
+    assert painted("gray", patch_at) == {point: grays[color] for point, color in colors.items()}
+    check_cards(sections, fabric_in, fabrics)
+    return listed + [row for row in sections["SEAMS WHERE LIGHT AND DARK ARE WEAK OR REVERSED"] if row != ["None."]]
+
+
+def random_plan(rng, columns, rows, squares, fabric_count):
+    """The pile has little or nothing to spare, and some of its prints match."""
+    def square():
+        return rng.choice("LDA") + rng.choice(["", rng.choice("/\\") + rng.choice("LDA")])
+
+    drawing = [[square() for _ in range(squares)] for _ in range(squares)]
+    drawing[0] = ["L1"] * squares
+    patches = 1 + sum(len(re.findall("[LDA]", "".join(row))) for row in drawing[1:])
+    counts = Counter(rng.randrange(fabric_count) for _ in range(columns * rows * patches + rng.choice([0, 5])))
+    lines = [f"size {columns} x {rows}", f"arrangement {rng.choice(ARRANGEMENTS)}", "block"]
+    lines += [" ".join(row) for row in drawing]
+    for number in range(fabric_count):
+        print_name = rng.choice(["", "", "", f", dot {rng.randrange(fabric_count // 4 + 1)}"])
+        lines.append(f"fabric Scrap <{number}>, #{rng.getrandbits(24):06x}, {counts[number]}{print_name}")
+    lines.append(f"pin R{rng.randint(1, rows)}C{rng.randint(1, columns)} L1 Scrap <{rng.choice(list(counts))}>")
+    return "\n".join(lines)
+
+
+examples = sorted((Path(__file__).parent.parent / "examples").glob("*.txt"))
+assert examples
+for example in examples:
+    assert check(example.read_text()) == [], example.name
+
+for seed in range(60):
+    print("random plan", seed)
+    rng = random.Random(seed)
+    check(random_plan(rng, rng.randint(1, 4), rng.randint(1, 4), rng.randint(1, 4), rng.choice([1, 2, 5, 30])))
+
+print("a quilt of some 10,000 patches, which is more than a king size takes")
+check(random_plan(random.Random(1), 24, 24, 4, 500))
