@@ -1,6 +1,6 @@
 // Scores how a change of fabrics would look. A cost is in points, and lower is better.
 //
-// No fabric is classed as light or dark beforehand. A medium one costs the same in either kind of
+// No fabric is classed as light or dark beforehand. A medium one costs little in either kind of
 // position, so the fabrics across its seams decide where it ends up.
 import ./block { Role }
 import ./fabric { Fabric }
@@ -10,7 +10,7 @@ import ./layout { Layout }
 // A tone is a lightness measured against this pile, so that a pile of pastels still gets a
 // pattern. Its typical light is at +50, and its typical dark is at -50.
 const typical_tone = 50
-const medium_tone = 15          // Within this of 0, a fabric is equally welcome on either side.
+const medium_tone = 10          // Within this of 0, a fabric is equally welcome on either side.
 const wanted_contrast = 80      // In tones, across a seam between light and dark.
 const least_lightness_gap = 10  // Keeps a pile of one shade from being split by tiny differences.
 
@@ -33,15 +33,14 @@ data Link {
 
 data Position {
   role: Role,
-  area_weight: Int,      // As a percentage of the average.
-  wrong_side_cost: Int,  // For a typical dark in a light position, or the reverse.
+  area_weight: Int,  // As a percentage of the average.
   links: List<Link>,
 }
 
 // What the critic sees of a fabric. Matching fabrics have the same `print`.
 data Look { tone: Int, print: Int }
 
-pub type Critic { positions: List<Position>, looks: List<Look> }
+pub type Critic { positions: List<Position>, looks: List<Look>, wrong_side_cost: Int }
 
 pub fn Critic.new(layout: Layout, fabrics: [Fabric]) -> Critic {
   total_area = layout.patches.sum(patch => patch.area)
@@ -55,14 +54,14 @@ pub fn Critic.new(layout: Layout, fabrics: [Fabric]) -> Critic {
     positions.push(Position {
       role: patch.role,
       area_weight: 100 * patch.area * layout.patches.size / total_area,
-
-      // More than could ever be saved by parting prints here, since the pattern comes first.
-      wrong_side_cost: 2 * links.sum(link => link.matching_cost),
       links,
     })
   }
 
-  Critic { positions, looks: looks_of(fabrics, layout) }
+  // The pattern comes first, so this is more than a swap could ever save by parting prints.
+  most_saved = positions.map(position => position.links.sum(link => link.matching_cost)).max()
+  wrong_side_cost = 2 * (most_saved else panic("a quilt has a patch"))
+  Critic { positions, looks: looks_of(fabrics, layout), wrong_side_cost }
 }
 
 // Sorts the patches into squares as wide as `radius`, so that only nine need searching for each.
@@ -154,12 +153,12 @@ fn Look.shortfall(self, sign: Int) -> Int { max(typical_tone - sign * @tone, 0) 
 
 // A fabric pays a little for being less light or dark than is typical, and a lot for being plainly
 // on the wrong side.
-fn Position.cost(self, look: Look) -> Int {
-  if @role == :accent { return 0 }
-  short = look.shortfall(@role.sign)
-  wrong = max(-medium_tone - @role.sign * look.tone, 0)
-  span = typical_tone - medium_tone
-  short * short * @area_weight / 400 + wrong * wrong * @wrong_side_cost / (span * span)
+fn Critic.position_cost(self, position: Position, look: Look) -> Int {
+  if position.role == :accent { return 0 }
+  short = look.shortfall(position.role.sign)
+  little = short * short * position.area_weight / 400
+  is_on_wrong_side = position.role.sign * look.tone < -medium_tone
+  if is_on_wrong_side { little + @wrong_side_cost * short / typical_tone } else { little }
 }
 
 fn Link.cost(self, own: Look, other: Look) -> Int {
@@ -191,7 +190,7 @@ fn Critic.change_at(self, fabric_at: [Size], patch: Size, fabric: Size, partner:
   position = @positions[patch]
   before = @looks[fabric_at[patch]]
   after = @looks[fabric]
-  var change = position.cost(after) - position.cost(before)
+  var change = @position_cost(position, after) - @position_cost(position, before)
   for link in position.links {
     neighbor = @looks[fabric_at[link.other]]
     if link.other != partner {

@@ -23,7 +23,7 @@ fn critic_for(shape: Shape) -> Critic {
 fn Critic.total(self, fabric_at: [Size]) -> Int {
   var total = 0
   for patch, position in @positions {
-    total += position.cost(@looks[fabric_at[patch]])
+    total += @position_cost(position, @looks[fabric_at[patch]])
     for link in position.links.filter(link => link.other < patch) {
       total += link.cost(@looks[fabric_at[patch]], @looks[fabric_at[link.other]])
     }

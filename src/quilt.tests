@@ -56,3 +56,12 @@ test "a quilt that's all pinned is left as it is" {
   plan = pair.plan("fabric Snow, white, 2\nfabric Coal, black, 2\npin all L1 Coal\npin all D1 Snow")
   expect design(plan, quick).fabric_at == [1, 0, 1, 0]
 }
+
+test "a dark fabric stays out of the light areas while there's a light one to spare" {
+  shape = Shape { drawing: each(:geese, :log_cabin), arrangement: :diamonds, columns: 2, rows: 2 }
+  pile = ["white", "black", "#333", "#444", "#555"].map(color => "fabric {color}, {color}, 99")
+  quilt = design(shape.plan(pile.join("\n")), quick)
+  for number, patch in quilt.layout.patches {
+    if patch.role == :light { expect quilt.fabric(number).name == "white" }
+  }
+}
