@@ -44,7 +44,11 @@ fn save(files: [Output], folder: Path, plan_file: Path) {
     }
   }
 
-  for file in files { io.save("{folder}/{file.name}", file.contents) }
+  for file in files {
+    io.save("{folder}/{file.name}", file.contents) catch e {
+      fail Failure.not_saved("{e}. The files in the folder may now be from different runs")
+    }
+  }
 }
 
 fn run(options: Options) {
@@ -55,11 +59,11 @@ fn run(options: Options) {
   }
 
   save(outputs(design), options.out.path(), options.plan.path()) catch io.Error(e) {
-    fail Failure.not_saved("{e}. Any files in the folder may be from different runs")
+    fail Failure.not_saved("{e}")
   }
 
   Console.print(
-    "{recipe.summary(design)}Saved in {options.out.text()}. The seams are listed in recipes.txt."
+    "{recipe.summary(design)}The recipes and those seams are listed in {options.out.text().trim_suffix("/")}/recipes.txt"
   )
 }
 

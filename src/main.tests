@@ -96,7 +96,7 @@ test "prints a summary, and lists the matching seams with the recipes" with scen
       4 patches, from 2 of 2 fabrics
       Seams between matching prints: 1 of 3
       Weak seams between light and dark: 0 of 2
-      Saved in out. The seams are listed in recipes.txt.
+      The recipes and those seams are listed in out/recipes.txt
 
       """
     expect saved("recipes.txt").contains("R1C1 D1  Navy & dot  meets  R1C2 D1  Navy & dot\n")
@@ -109,5 +109,15 @@ test "a card shows its block before it's turned" with scenarios {
     card = saved("recipes.svg").cut_text("R1C2: quarter turn clockwise").1 else panic("no card")
     expect card.contains(`<path d="M6 0L6 6L0 6Z" fill="url(#fabric1)"/>`)
     expect card.contains(">D1: Navy &amp; dot (pinned)<")
+  })
+}
+
+test "warns of mixed files only if saving had begun" with scenarios {
+  with_tool(() => {
+    write_file("out/gray.svg/in the way", "")
+    late = run_command("doll.txt -o out")
+    expect late.exit_code == 3 and late.stderr.contains("may now be from different runs")
+    expect run_command("doll.txt -o doll.txt")
+      == CommandResult { exit_code: 3, stderr: "quilt: \"doll.txt\": it isn't a folder\n" }
   })
 }
