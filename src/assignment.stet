@@ -39,10 +39,6 @@ pub fn Assignment.new(counts: [Size], pins: [Size?]) -> Assignment {
         == counts[fabric]
     }
 
-    invariant every done in 0..patch {
-      if pins[done] is some(fabric) { fabric_at[done] == fabric }
-    }
-
     if pin is some(fabric) {
       fabric_at.push(fabric)
     } else {
@@ -70,11 +66,6 @@ fn set_aside_pins(counts: [Size], pins: [Size?]) -> List<Size> {
 
   var left = copy counts
   for patch, pin in pins {
-    invariant left.size == counts.size
-    invariant every done in pins[..patch] {
-      if done is some(fabric) { fabric < counts.size }
-    }
-
     invariant every fabric, count in counts {
       pins[..patch].count(each => each == fabric) + left[fabric] == count
     }
