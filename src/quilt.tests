@@ -65,3 +65,10 @@ test "a dark fabric stays out of the light areas while there's a light one to sp
     if patch.role == :light { expect quilt.fabric(number).name == "white" }
   }
 }
+
+test "no patch is left on the wrong side for want of trying a leftover" {
+  shape = Shape { drawing: :geese, arrangement: :basket, columns: 2, rows: 1 }
+  plan = shape.plan("fabric Pale, white, 100\nfabric Deep, navy, 100")
+  quilt = design(plan, Settings { rounds: each(1, 60) })
+  expect quilt.fabric_at == [0, 0, 0, 0, 1, 1, 0, 0, 0, 0, 1, 1]
+}

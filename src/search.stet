@@ -38,6 +38,27 @@ pub fn improve(edit assignment: Assignment, critic: Critic, settings: Settings) 
       }
     }
   }
+
+  use_better_leftovers(edit assignment, critic, free)
+}
+
+// Random moves can miss the one leftover that suits a patch, so this tries them all. It ends
+// because each change lowers the quilt's cost.
+fn use_better_leftovers(edit assignment: Assignment, critic: Critic, free: [Size]) {
+  claim assignment.counts == old assignment.counts and assignment.pins == old assignment.pins
+
+  var has_changed = true
+  while has_changed {
+    has_changed = false
+    for patch in free {
+      for fabric in 0..assignment.left.size {
+        if assignment.left[fabric] > 0
+            and critic.replacing(assignment.fabric_at, patch, fabric) < 0 {
+          if assignment.replace(patch, fabric) { has_changed = true }
+        }
+      }
+    }
+  }
 }
 
 // `progress` runs from 0 to 1.
