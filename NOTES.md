@@ -1,23 +1,22 @@
 # Notes
 
 ## Open questions about the spec
-- **What are "matching prints"?** Taken as two patches of one fabric, or of two fabrics that the
-  quilter gives the same print name, such as one rosebud print in two colors.
-- **Which wins when the pile can't both show the pattern and keep prints apart?** The pattern. A
-  plainly dark fabric isn't moved into a light area to separate two prints. The seam is listed.
-- **Does a large patch use up more of a fabric than a small one?** No. The spec counts patches, so
-  each one takes 1 from the count, whatever its size.
+None.
 
 ## Rules that must always hold
 1. I'm never told to cut more patches of a fabric than I said I have.
 2. A patch that I pinned has the fabric that I pinned there.
-3. Every seam between matching prints is on the list, and no other seam is.
+3. Every seam between matching prints is on the list, and no other seam is. Matching means the same
+   fabric or the same print name.
 4. The arrangement that I picked shows in light and dark, as far as my pile allows. A medium fabric
    is light or dark by what it's sewn to.
 5. If I sew what the recipes say, I get the quilt in the pictures.
 6. My plan is never overwritten, and the same plan and options give me the same quilt again.
 
 ## Other rules that a user would notice
+- When the pile can't both show the pattern and keep prints apart, the pattern wins. A plainly dark
+  fabric isn't moved into a light area to separate two prints. The seam is listed.
+- A patch takes 1 from its fabric's count, whatever its size.
 - Two patches that only meet at a corner have no seam. The search still tries to part them.
 - A seam between a light and a dark position is weak if the light side is less than 10 lighter, on
   CIE L*'s scale from 0 to 100.
