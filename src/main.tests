@@ -121,3 +121,104 @@ test "warns of mixed files only if saving had begun" with scenarios {
       == CommandResult { exit_code: 3, stderr: "quilt: \"doll.txt\": it isn't a folder\n" }
   })
 }
+
+const rail_fence = "L1 L1 L1;L2 L2 L2;D1 D1 D1"
+const every_rail_pinned = "pin all L1 Snow\npin all L2 Cream\npin all D1 Coal"
+
+// Runs a plan that has plenty of light and dark fabric, and returns what's printed.
+fn printed_for(size: Str, arrangement: Str, drawing: Str, pins: Str = every_rail_pinned) -> Text {
+  write_file(
+    "plan.txt",
+    """
+      size {size}
+      arrangement {arrangement}
+      block
+      {drawing.replace(";", "\n")}
+
+      fabric Snow, #ffffff, 16
+      fabric Cream, #f6e8cf, 16
+      fabric Coal, #000000, 16
+      {pins}
+      """,
+  )
+  result = run_command("plan.txt --out out")
+  expect result.exit_code == 0
+  result.stdout
+}
+
+test "a rail fence set in zigzags has zigzags" with scenarios {
+  with_tool(() => {
+    printed = printed_for("4 x 4", "zigzags", rail_fence)
+    expect saved("recipes.txt").contains("BLOCK R2C1: quarter turn clockwise\n")
+    expect printed == """
+      Scrap quilt
+      4 x 4 blocks, arranged as zigzags (seed 1, rounds 2000)
+      48 patches, from 3 of 3 fabrics
+      Seams between matching prints: 24 of 104
+      Weak seams between light and dark: 0 of 52
+      The recipes and those seams are listed in out/recipes.txt
+
+      """
+  })
+}
+
+test "a rail fence that's drawn on its side has zigzags too" with scenarios {
+  with_tool(() => {
+    expect printed_for("3 x 2", "zigzags", "L1 L2 D1;L1 L2 D1;L1 L2 D1") == """
+      Scrap quilt
+      3 x 2 blocks, arranged as zigzags (seed 1, rounds 2000)
+      18 patches, from 3 of 3 fabrics
+      Seams between matching prints: 7 of 33
+      Weak seams between light and dark: 0 of 17
+      The recipes and those seams are listed in out/recipes.txt
+
+      """
+  })
+}
+
+test "two blocks of two rails join at the ends of their dark rails" with scenarios {
+  (size, drawing, second) = each(("2 x 1", "D1 D1;L1 L1", "R1C2"), ("1 x 2", "D1 L1;D1 L1", "R2C1"))
+  with_tool(() => {
+    pins = "pin R1C1 L1 Snow\npin {second} L1 Cream\npin all D1 Coal"
+    expect printed_for(size, "zigzags", drawing, pins) == """
+      Scrap quilt
+      {size} blocks, arranged as zigzags (seed 1, rounds 2000)
+      4 patches, from 3 of 3 fabrics
+      Seams between matching prints: 1 of 4
+      Weak seams between light and dark: 0 of 3
+      The recipes and those seams are listed in out/recipes.txt
+
+      """
+  })
+}
+
+test "half-square triangles in zigzags are turned by their dark corner" with scenarios {
+  with_tool(() => {
+    write_file(
+      "plan.txt",
+      """
+        size 4 x 3
+        arrangement zigzags
+        block
+        L/D
+
+        fabric Snow, #ffffff, 16
+        fabric Coal, #000000, 16
+        pin all L1 Snow
+        pin all D1 Coal
+        """,
+    )
+    expect run_command("plan.txt --out out") == CommandResult {
+      exit_code: 0,
+      stdout: """
+        Scrap quilt
+        4 x 3 blocks, arranged as zigzags (seed 1, rounds 2000)
+        24 patches, from 2 of 2 fabrics
+        Seams between matching prints: 17 of 29
+        Weak seams between light and dark: 0 of 12
+        The recipes and those seams are listed in out/recipes.txt
+
+        """,
+    }
+  })
+}
