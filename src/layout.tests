@@ -1,3 +1,4 @@
+import ./arrangement { Arrangement }
 import ./geometry { cell }
 import ./samples { Shape }
 
@@ -54,4 +55,135 @@ test "the seams are those found by probing each grid square" (shape: Shape) {
   for number, patch in layout.patches {
     expect patch_under(plan, layout, patch.middle.x, patch.middle.y) == number
   }
+}
+
+fn plan_for(squares: [List<Text>], arrangement: Arrangement, columns: Int, rows: Int) -> Plan {
+  drawing = squares.map(row => row.join(" ")).join("\n")
+  plan.parse("size {columns} x {rows}\narrangement {arrangement.name}\nblock\n{drawing}\n{plenty}")
+}
+
+type Blocks = Int where 1 <= it <= 6
+type Thickness = Int where 1 <= it <= 3
+type Rail = light | accent
+type Rails = List<Rail> where 1 <= it.size <= 8
+
+// `others` are the rest of the rails, from the dark one outward, each a square thick.
+data Fence { thickness: Thickness, others: Rails }
+
+// With its dark rail at the top, the right, the bottom or the left.
+fn Fence.drawn(self, turns: Turns) -> List<List<Text>> {
+  var labels = List.filled(@thickness, Text("D1"))
+  for number, rail in @others {
+    labels.push(if rail == :light { "L{number}" } else { "A{number}" })
+  }
+
+  last = labels.size - 1
+  List.filled_by(labels.size, row => List.filled_by(labels.size, column => {
+    labels[[row, last - column, last - row, column][turns]]
+  }))
+}
+
+// This looks only at the dark rails in the quilt, and not at how the blocks were turned.
+fn expect_staircases(fence: Fence, columns: Blocks, rows: Blocks) {
+  plan = plan_for(fence.drawn(each(0..4)), :zigzags, columns, rows)
+  layout = lay_out(plan)
+  joins = layout.seams.filter(
+    seam => layout.patches[seam.first].role == :dark and layout.patches[seam.second].role == :dark
+  )
+
+  // Rails only meet at an end, and each step goes up to the right.
+  for join in joins {
+    expect join.length == 100 * fence.thickness
+    one = geometry.average(layout.patches[join.first].outline[0])
+    other = geometry.average(layout.patches[join.second].outline[0])
+    expect (other.x - one.x) * (other.y - one.y) < 0
+  }
+
+  // A staircase doesn't fork, and only stops at the edge of the quilt.
+  side = plan.block.side()
+  for number, patch in layout.patches {
+    if patch.role != :dark { continue }
+    joined = joins.count(join => join.first == number or join.second == number)
+    is_at_edge = patch.outline[0].any(
+      point => point.x == 0 or point.y == 0 or point.x == columns * side or point.y == rows * side
+    )
+    expect joined == 2 or (joined < 2 and is_at_edge)
+  }
+}
+
+test "in zigzags, a rail fence's dark rails join end to end" (
+  fence: Fence,
+  columns: Blocks,
+  rows: Blocks,
+) {
+  expect_staircases(fence, columns, rows)
+}
+
+// Which way the dark lies in one block of the quilt. The diagonals cut each grid square into four
+// quarters of one area, and this weighs each at its middle.
+fn darkward(plan: Plan, layout: Layout, placed: PlacedBlock) -> (Int, Int) {
+  side = plan.block.side()
+  var right = 0, down = 0
+  for top in 0..side by cell {
+    for left in 0..side by cell {
+      for (x, y) in [
+        (left + 3, top + 1),
+        (left + 5, top + 3),
+        (left + 3, top + 5),
+        (left + 1, top + 3),
+      ] {
+        patch = patch_under(plan, layout, placed.origin.x + x, placed.origin.y + y)
+          else panic("the point is in the quilt")
+        weight = match layout.patches[patch].role {
+          :dark => 1
+          :light => -1
+          :accent => 0
+        }
+
+        right += weight * (2 * x - side)
+        down += weight * (2 * y - side)
+      }
+    }
+  }
+
+  (right.sign(), down.sign())
+}
+
+fn expect_zigzag_turns(squares: [List<Text>]) {
+  plan = plan_for(squares, :zigzags, 2, 2)
+  layout = lay_out(plan)
+  found = layout.blocks.map(placed => darkward(plan, layout, placed))
+  match found[0] {
+    (0, 0) => expect layout.blocks.map(
+      placed => (placed.turns - layout.blocks[0].turns).floor_mod(4)
+    ) == [0, 1, 2, 3]
+    (0, _) | (_, 0) => expect found == [(0, 1), (-1, 0), (-1, 0), (0, 1)]
+    else => expect found == [(1, 1), (-1, 1), (-1, -1), (1, -1)]
+  }
+}
+
+test "in zigzags, a dark side goes to the bottom or the left, and a dark corner as ever" {
+  kinds: List<Text> = ["L", "D", "A", "L/D", `D\L`]
+  expect_zigzag_turns([[each(kinds), each(kinds)], [each(kinds), each(kinds)]])
+}
+
+data Square { left: Role, right: Role, is_rising: Bool }
+
+fn Square.text(self) -> Text {
+  "{@left.letter}{if @is_rising { "/" } else { `\` }}{@right.letter}"
+}
+
+fn Square.mirrored(self) -> Square {
+  Square { left: @right, right: @left, is_rising: not @is_rising }
+}
+
+// Few blocks have a dark side by chance, but most do whose halves are mirror images.
+test "in zigzags, larger blocks are turned by the same rule" (left_half: [[Square; 2]; 4]) {
+  expect_zigzag_turns(
+    left_half.map(
+      ([outer, inner]) => [outer, inner, inner.mirrored(), outer.mirrored()].map(
+        square => square.text()
+      )
+    )
+  )
 }
