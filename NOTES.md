@@ -5,13 +5,15 @@ None.
 
 ## Rules that must always hold
 1. I'm never told to cut more patches of a fabric than I said I have.
-2. A patch that I pinned has the fabric that I pinned there.
+2. A patch that I pinned has the fabric that I pinned there, however its block is turned.
 3. Every seam between matching prints is on the list, and no other seam is. Matching means the same
    fabric or the same print name.
 4. The arrangement that I picked shows in light and dark, as far as my pile allows. A medium fabric
    is light or dark by what it's sewn to.
 5. If I sew what the recipes say, I get the quilt in the pictures.
 6. My plan is never overwritten, and the same plan and options give me the same quilt again.
+7. A rail fence with its dark rail along an edge, set in zigzags, has its dark rails joined end to
+   end, at any size and whichever way up I drew it.
 
 ## Other rules that a user would notice
 - When the pile can't both show the pattern and keep prints apart, the pattern wins. A plainly dark

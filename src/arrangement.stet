@@ -14,6 +14,14 @@ pub table Corner | x: Int | y: Int {
   bottom_left    | -1     | 1
 }
 
+// In clockwise order, with the corners at each end.
+pub table Side | start: Corner | end: Corner {
+  top          | :top_left     | :top_right
+  right        | :top_right    | :bottom_right
+  bottom       | :bottom_right | :bottom_left
+  left         | :bottom_left  | :top_left
+}
+
 // The number of blocks across and down the quilt.
 pub data Grid { columns: Size, rows: Size }
 
@@ -32,10 +40,28 @@ pub fn Grid.places(self) -> List<Place> {
   places
 }
 
+// Where the dark lies in a block as it's drawn. Zigzags go by the side, if there is one, and all
+// else goes by the corner.
+pub data Shading { corner: Corner, side: Side? = none }
+
+pub fn Shading.new(block: Block) -> Shading {
+  Shading { corner: dark_corner(block), side: dark_side(block) }
+}
+
+// The side that the block's dark patches lean toward, if they lean no more toward one of its
+// corners than the other.
+fn dark_side(block: Block) -> Side? {
+  Side.all.first_where(side => {
+    (start_lean, _) = lightness_toward(block, side.start)
+    (end_lean, _) = lightness_toward(block, side.end)
+    start_lean < 0 and start_lean == end_lean
+  })
+}
+
 // The corner that the block's dark patches lean toward. If they lean no way but lie along one
 // diagonal, as in a four-patch, it's a corner off that diagonal. The dark band then runs where the
 // line between light and dark would run in any other block.
-pub fn dark_corner(block: Block) -> Corner {
+fn dark_corner(block: Block) -> Corner {
   Corner.all.min_by(corner => lightness_toward(block, corner)) else panic("there are four corners")
 }
 
@@ -56,9 +82,14 @@ fn lightness_toward(block: Block, corner: Corner) -> (i128, i128) {
   (lean, stretch)
 }
 
-// How to turn the block at `place`, if it's drawn with its dark side toward `dark`.
-pub fn Arrangement.turns(self, dark: Corner, place: Place, grid: Grid) -> Turns {
+// How to turn the block at `place`.
+pub fn Arrangement.turns(self, dark: Shading, place: Place, grid: Grid) -> Turns {
   Place { row, column } = place
+  if self == :zigzags and dark.side is some(side) {
+    wanted = if (row + column) % 2 == 0 { Side.bottom } else { Side.left }
+    return (Int(wanted) - Int(side)).floor_mod(4)
+  }
+
   is_even_row = row % 2 == 0
   is_even_column = column % 2 == 0
   wanted = match self {
@@ -71,10 +102,11 @@ pub fn Arrangement.turns(self, dark: Corner, place: Place, grid: Grid) -> Turns 
     :sunshine => corner_at(is_bottom: is_even_row, is_right: is_even_column)
   }
 
-  (Int(wanted) - Int(dark)).floor_mod(4)
+  (Int(wanted) - Int(dark.corner)).floor_mod(4)
 }
 
-// The blocks form rings around the middle of the quilt, whose dark sides face in and out by turns.
+// The blocks form rings around the middle of the quilt, whose dark corners face in and out by
+// turns.
 fn diamond_corner(place: Place, grid: Grid) -> Corner {
   is_above = place.row < grid.rows / 2
   is_left = place.column < grid.columns / 2

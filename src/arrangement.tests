@@ -4,8 +4,9 @@ fn drawn(drawing: Str) -> Block { block.parse(drawing.split(';').list()) }
 fn sketch(arrangement: Arrangement, dark: Corner, columns: Size, rows: Size) -> Text {
   grid = Grid { columns, rows }
   triangles = ["◤", "◥", "◢", "◣"]
-  blocks =
-    grid.places().map(place => triangles[(Int(dark) + arrangement.turns(dark, place, grid)) % 4])
+  blocks = grid.places().map(
+    place => triangles[(Int(dark) + arrangement.turns(Shading { corner: dark }, place, grid)) % 4]
+  )
   blocks.chunks(columns).map(row => row.join("")).join("\n")
 }
 
@@ -41,4 +42,37 @@ test "finds a block's dark corner" {
 test "a balanced block's corner is off its dark diagonal" {
   expect dark_corner(drawn("D L;L D")) == :top_right
   expect dark_corner(drawn("L D;D L")) == :top_left
+}
+
+test "finds a block's dark side" {
+  expect dark_side(drawn("D D;L L")) == :top
+  expect dark_side(drawn("L L D;L L L;L L D")) == :right
+  expect dark_side(drawn(`L L;L/D D\L`)) == :bottom
+  expect dark_side(drawn("A L;A L")) == :left
+}
+
+test "a dark side is weighed by area, and accents count for neither" {
+  expect dark_side(drawn("L A;D A")) == :bottom
+  expect dark_side(drawn("A A A;A A A;D1 D1 D2")) == :bottom
+  expect dark_side(drawn("A A;D A/D")) is none
+}
+
+test "a block that leans to a corner, or no way, has no dark side" {
+  expect dark_side(drawn(each("L/D", "L L L;L L L;D D L", "D L;L D", "D D D;L L L;D D D", "A")))
+    is none
+}
+
+test "only zigzags go by a dark side" {
+  dark = Shading(drawn("L1 L1 L1;L2 L2 L2;D1 D1 D1"))
+  (arrangement, turns) = each(
+    (Arrangement.zigzags, [0, 1, 1, 0]),
+    (:diamonds, [0, 1, 3, 2]),
+    (:furrows, [0, 2, 2, 0]),
+    (:pinwheels, [3, 0, 2, 1]),
+    (:sunshine, [0, 1, 3, 2]),
+    (:basket, [0, 1, 1, 0]),
+    (:straight, [0, 0, 0, 0]),
+  )
+  grid = Grid { columns: 2, rows: 2 }
+  expect grid.places().map(place => Int(arrangement.turns(dark, place, grid))) == turns
 }

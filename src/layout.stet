@@ -1,5 +1,5 @@
 // The quilt top before it has any fabric: where each patch lies, and which are sewn together.
-import ./arrangement { Place, Turns }
+import ./arrangement { Place, Shading, Turns }
 import ./block { Role }
 import ./geometry { Edge, Point }
 import ./plan { Plan }
@@ -31,7 +31,7 @@ pub data Layout { blocks: List<PlacedBlock>, patches: List<PlacedPatch>, seams: 
 pub fn PlacedPatch.name(self) -> Text { "{@place.name()} {@label}" }
 
 pub fn lay_out(plan: Plan) -> Layout {
-  dark = arrangement.dark_corner(plan.block)
+  dark = Shading(plan.block)
   side = plan.block.side()
   var blocks = List<PlacedBlock>(), patches = List<PlacedPatch>()
   for place in plan.grid.places() {
