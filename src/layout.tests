@@ -119,6 +119,13 @@ test "in zigzags, a rail fence's dark rails join end to end" (
   expect_staircases(fence, columns, rows)
 }
 
+// Drawn fences are seldom this wide. From seven rails on, the lights can cancel the dark rail's
+// lean, or outweigh it.
+test "the dark rails join, however the lights and accents beside them fall" {
+  others = List.filled_by(each(6, 7), _ => each(Rail.all))
+  expect_staircases(Fence { thickness: 1, others }, 2, 2)
+}
+
 // Which way the dark lies in one block of the quilt. The diagonals cut each grid square into four
 // quarters of one area, and this weighs each at its middle.
 fn darkward(plan: Plan, layout: Layout, placed: PlacedBlock) -> (Int, Int) {
