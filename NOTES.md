@@ -1,7 +1,10 @@
 # Notes
 
 ## Open questions about the spec
-None.
+- **Which wins for a rail fence that has no dark side?** With seven or more rails, the lights can
+  exactly cancel the dark rail, as in the rails D L L L A A A. The ticket asks both that such a block
+  keep its answers and that its dark rails join (rule 7). Rule 7 was taken to win, so zigzags turn it
+  by its dark rail. In every other arrangement it's a block with no dark side, and gets no warning.
 
 ## Rules that must always hold
 1. I'm never told to cut more patches of a fabric than I said I have.

@@ -1,5 +1,6 @@
 // How each block is turned so that the blocks add up to one large pattern.
-import ./block { Block }
+import ./block { Block, Role }
+import ./geometry { cell }
 
 pub type Arrangement = diamonds | zigzags | furrows | pinwheels | sunshine | basket | straight
 
@@ -45,7 +46,7 @@ pub fn Grid.places(self) -> List<Place> {
 pub data Shading { corner: Corner, side: Side? = none }
 
 pub fn Shading.new(block: Block) -> Shading {
-  Shading { corner: dark_corner(block), side: dark_side(block) }
+  Shading { corner: dark_corner(block), side: dark_side(block) else dark_rail(block) }
 }
 
 // The side that the block's dark patches lean toward, if they lean no more toward one of its
@@ -55,6 +56,24 @@ fn dark_side(block: Block) -> Side? {
     (start_lean, _) = lightness_toward(block, side.start)
     (end_lean, _) = lightness_toward(block, side.end)
     start_lean < 0 and start_lean == end_lean
+  })
+}
+
+// For a rail fence with one dark rail, the side that it lies along. A fence can have that and no
+// dark side, if accents push its lights far enough toward the dark rail to cancel it.
+fn dark_rail(block: Block) -> Side? {
+  Side.all.first_where(side => {
+    var rails = Map<Int, Role>()  // By how many squares they are from the side.
+    for patch in block.patches {
+      for piece in patch.pieces {
+        depth = piece.middle().turned(4 - Int(side), block.side()).y / cell
+        if rails.get_or_insert(depth, patch.role) != patch.role { return false }
+      }
+    }
+
+    thickness = rails.count((_, role) => role == :dark)
+    0 < thickness < rails.size
+      and rails.all((depth, role) => (role == :dark) == (depth < thickness))
   })
 }
 

@@ -62,6 +62,12 @@ test "a block that leans to a corner, or no way, has no dark side" {
     is none
 }
 
+test "finds the dark rail only in a fence that has one, along an edge" {
+  expect dark_rail(drawn("L D D;L D D;L D D")) == :right
+  expect dark_rail(drawn("D/D D;A L/L")) is none
+  expect dark_rail(drawn(each("D", "L", "L L L;D D D;L L L", "D D D;L L L;D D D"))) is none
+}
+
 test "only zigzags go by a dark side" {
   dark = Shading(drawn("L1 L1 L1;L2 L2 L2;D1 D1 D1"))
   (arrangement, turns) = each(
