@@ -222,3 +222,49 @@ test "half-square triangles in zigzags are turned by their dark corner" with sce
     }
   })
 }
+
+test "warns that a rail fence may not show diamonds" with scenarios {
+  with_tool(() => {
+    expect printed_for("4 x 4", "diamonds", rail_fence) == """
+      Scrap quilt
+      4 x 4 blocks, arranged as diamonds (seed 1, rounds 2000)
+      This block has no dark corner, so diamonds may not show.
+      48 patches, from 3 of 3 fabrics
+      Seams between matching prints: 24 of 88
+      Weak seams between light and dark: 0 of 44
+      The recipes and those seams are listed in out/recipes.txt
+
+      """
+    expect saved("recipes.txt").lines()[2]
+      == "This block has no dark corner, so diamonds may not show."
+  })
+}
+
+test "warns that a rail fence may not show furrows" with scenarios {
+  with_tool(() => {
+    expect printed_for("3 x 2", "furrows", rail_fence) == """
+      Scrap quilt
+      3 x 2 blocks, arranged as furrows (seed 1, rounds 2000)
+      This block has no dark corner, so furrows may not show.
+      18 patches, from 3 of 3 fabrics
+      Seams between matching prints: 7 of 27
+      Weak seams between light and dark: 0 of 14
+      The recipes and those seams are listed in out/recipes.txt
+
+      """
+  })
+}
+
+test "a rail fence in pinwheels gets no warning" with scenarios {
+  with_tool(() => {
+    expect printed_for("2 x 2", "pinwheels", rail_fence) == """
+      Scrap quilt
+      2 x 2 blocks, arranged as pinwheels (seed 1, rounds 2000)
+      12 patches, from 3 of 3 fabrics
+      Seams between matching prints: 4 of 20
+      Weak seams between light and dark: 0 of 12
+      The recipes and those seams are listed in out/recipes.txt
+
+      """
+  })
+}
