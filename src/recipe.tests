@@ -1,3 +1,5 @@
+import ./arrangement { Arrangement }
+import ./plan
 import ./samples { Shape }
 import ./search { Settings }
 
@@ -44,4 +46,31 @@ test "a whole recipe" {
       D1  Coal
 
     """
+}
+
+test "the summary warns just when a block with a dark side is set to show dark corners" {
+  (drawing, has_dark_side) = each(
+    ("D D;L L", true),
+    ("L D;L D", true),
+    (`L L;L/D D\L`, true),
+    ("A L;A L", true),
+    ("L A;D A", true),
+    ("L/D", false),
+    ("L L L;L L L;D D L", false),
+    ("L D;D L", false),
+    ("D D D;L L L;D D D", false),
+    ("A", false),
+    (["D", "L", "L", "L", "A", "A", "A"].map(rail => "{rail}1 ".repeat(7)).join(";"), false),
+  )
+  name = each(Arrangement.all).name
+  plan = plan.parse(
+    "size 1 x 1\narrangement {name}\nblock\n{drawing.replace(";", "\n")}\nfabric Snow, white, 9"
+  )
+  text = summary(quilt.design(plan, Settings { rounds: 1 }))
+  lines = text.lines()
+  if has_dark_side and ["diamonds", "furrows", "sunshine"].has(name) {
+    expect lines.size == 6 and lines[2] == "This block has no dark corner, so {name} may not show."
+  } else {
+    expect lines.size == 5
+  }
 }
