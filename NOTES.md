@@ -31,6 +31,8 @@
 - With fabric to spare, the search uses what looks best, and may leave a fabric out altogether.
 - With an odd number of rows or columns, the middle of the diamonds is half a block up or to the
   left of the quilt's.
+- The warning that diamonds, furrows or sunshine may not show is the summary's third line, on the
+  screen and in recipes.txt. A block whose dark leans no way doesn't get it.
 - A pin names a patch in the block as it's drawn, and turns with the block. Two pins that disagree
   are a mistake, even if one says `all`.
 - Keywords, labels, names and prints ignore case. A name or a color can't contain a comma.

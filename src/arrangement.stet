@@ -101,6 +101,11 @@ fn lightness_toward(block: Block, corner: Corner) -> (i128, i128) {
   (lean, stretch)
 }
 
+// Whether the pattern is drawn by dark corners, and the block has a dark side in place of one.
+pub fn Arrangement.may_not_show(self, block: Block) -> Bool {
+  self is :diamonds | :furrows | :sunshine and dark_side(block) is not none
+}
+
 // How to turn the block at `place`.
 pub fn Arrangement.turns(self, dark: Shading, place: Place, grid: Grid) -> Turns {
   Place { row, column } = place

@@ -20,10 +20,16 @@ pub fn write(quilt: Quilt) -> Text {
 pub fn summary(quilt: Quilt) -> Text {
   plan = quilt.plan
   patches = quilt.fabric_at.size.with_noun("patch", "patches")
+  warning = if plan.arrangement.may_not_show(plan.block) {
+    "This block has no dark corner, so {plan.arrangement.name} may not show.\n"
+  } else {
+    ""
+  }
+
   """
     {plan.title}
     {plan.grid.columns} x {plan.grid.rows} blocks, arranged as {plan.arrangement.name} (seed {quilt.settings.seed}, rounds {quilt.settings.rounds})
-    {patches}, from {Set.of(quilt.fabric_at).size} of {plan.fabrics.size.with_noun("fabric", "fabrics")}
+    {warning}{patches}, from {Set.of(quilt.fabric_at).size} of {plan.fabrics.size.with_noun("fabric", "fabrics")}
     Seams between matching prints: {review.matching_seams(quilt).size} of {quilt.layout.seams.size}
     Weak seams between light and dark: {review.weak_seams(quilt).size} of {review.pattern_seams(quilt).size}
 
