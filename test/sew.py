@@ -172,6 +172,20 @@ assert examples
 for example in examples:
     assert check(example.read_text()) == [], example.name
 
+# Two pins go against the pattern, so the search wouldn't have put those fabrics there.
+fence = [[label] * 3 for label in ("L1", "L2", "D1")]
+for turns in range(4):
+    print("rail fence, drawn with", TURNS[turns])
+    lines = ["size 5 x 4", "arrangement zigzags", "block", *map(" ".join, fence)]
+    lines += ["fabric Snow, #ffffff, 30", "fabric Cream, #f6e8cf, 30", "fabric Coal, #000000, 30"]
+    check("\n".join(lines + ["pin R2C1 L1 Coal", "pin R2C2 D1 Snow", "pin all L2 Cream"]))
+    patch_at, _ = sew(read_sections(Path("made/recipes.txt").read_text()))
+    for row in range(4):
+        for column in range(5):
+            x, y = (3, 7) if (row + column) % 2 else (9, 17)
+            assert patch_at[18 * column + x, 18 * row + y] == f"R{row + 1}C{column + 1} D1"
+    fence = list(zip(*reversed(fence)))
+
 for seed in range(60):
     print("random plan", seed)
     rng = random.Random(seed)
