@@ -23,8 +23,14 @@ pub type Assignment {
 pub data Overpinned { fabric: Size }
 
 // Follows the pins, and fills the other patches from the top of the pile, with no eye for looks.
-// The pile has to be large enough.
 pub fn Assignment.new(counts: [Size], pins: [Size?]) -> Assignment {
+  proved require pins.size <= counts.sum()
+  proved require every pin in pins {
+    if pin is some(fabric) { fabric < counts.size }
+  }
+
+  // The pile never runs out.
+  claim never panics
   claim if succeeds { result.counts == counts and result.pins == pins }
   claim fails == any fabric, count in counts { pins.count(pin => pin == fabric) > count }
 
@@ -32,6 +38,8 @@ pub fn Assignment.new(counts: [Size], pins: [Size?]) -> Assignment {
   for patch, pin in pins {
     invariant left.size == counts.size and fabric_at.size == patch
     invariant every fabric in fabric_at { fabric < counts.size }
+    invariant top <= left.size and every fabric in 0..top { left[fabric] == 0 }
+    invariant pins[patch..].count(each => each is none) <= left.sum()
     invariant every fabric in 0..counts.size {
       fabric_at.count(each => each == fabric)
           + pins[patch..].count(each => each == fabric)
@@ -42,7 +50,12 @@ pub fn Assignment.new(counts: [Size], pins: [Size?]) -> Assignment {
     if pin is some(fabric) {
       fabric_at.push(fabric)
     } else {
-      while left[top] == 0 { top += 1 }
+      while left[top] == 0 {
+        invariant top < left.size and every fabric in 0..top { left[fabric] == 0 }
+
+        top += 1
+      }
+
       left[top] -= 1
       fabric_at.push(top)
     }
@@ -64,8 +77,13 @@ fn set_aside_pins(counts: [Size], pins: [Size?]) -> List<Size> {
       }
   }
 
+  claim if succeeds {
+    result.sum() + pins.size == counts.sum() + pins.count(pin => pin is none)
+  }
+
   var left = copy counts
   for patch, pin in pins {
+    invariant left.sum() + patch == counts.sum() + pins[..patch].count(each => each is none)
     invariant every fabric, count in counts {
       pins[..patch].count(each => each == fabric) + left[fabric] == count
     }

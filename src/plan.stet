@@ -6,14 +6,29 @@ import ./fabric { Fabric }
 
 // The quilt's patches are numbered block by block in reading order, and within each block in the
 // order of `block.patches`.
-pub data Plan {
-  title: Text,
-  grid: Grid,
-  arrangement: Arrangement,
-  block: Block,
-  fabrics: List<Fabric>,
-  pins: List<Size?>,  // For each patch of the quilt, the number of the fabric that's pinned there.
+pub type Plan {
+  pub readonly title: Text,
+  pub readonly grid: Grid,
+  pub readonly arrangement: Arrangement,
+  pub readonly block: Block,
+  pub readonly fabrics: List<Fabric>,
+
+  // For each patch of the quilt, the number of the fabric that's pinned there.
+  pub readonly pins: List<Size?>,
 }
+  claim @pins.size == patches_needed(@grid, @block)
+  claim every pin in @pins {
+    if pin is some(number) { number < @fabrics.size }
+  }
+
+  // The pile is large enough for the quilt.
+  claim patches_needed(@grid, @block) <= patches_given(@fabrics)
+
+spec fn patches_needed(grid: Grid, block: Block) -> Int {
+  grid.rows * grid.columns * block.patches.size
+}
+
+spec fn patches_given(fabrics: [Fabric]) -> Int { fabrics.sum(fabric => fabric.count) }
 
 // `line` counts from 1, and is none if no one line is at fault.
 pub data Mistake { line: Int?, message: Text }
@@ -152,6 +167,13 @@ fn read_fabrics(lines: [Line]) -> List<Fabric> {
 
 // Refuses a quilt that the pile can't cover, before any memory is spent on its patches.
 fn count_patches(grid: Grid, block: Block, fabrics: [Fabric]) -> Size {
+  claim if succeeds {
+    result == patches_needed(grid, block) <= patches_given(fabrics)
+  }
+
+  // A pile that's large enough is accepted, if the quilt's patches can be counted.
+  claim if 0 < patches_needed(grid, block) <= min(patches_given(fabrics), 1 << 56) { succeeds }
+
   needed = checked_patch_count(grid, block)
     else fail Mistake { line: none, message: "the quilt has too many patches to count" }
   available = fabrics.sum(each => i128(each.count))

@@ -15,6 +15,15 @@ test "says which fabric is pinned too often" {
   ) fails Mistake { line: none, message: "'Coal' is pinned to 2 patches, but its count is 1" }
 }
 
+test "a pile that's just large enough is used up, and one patch less is refused" (shape: Shape) {
+  needed = layout.lay_out(shape.plan("fabric Snow, white, 1000")).patches.size
+  short = "fabric Used up, red, 0\nfabric Snow, white, {needed - 1}"
+  expect shape.plan(short) fails Mistake { line: none, .. }
+
+  quilt = design(shape.plan("{short}\nfabric Coal, black, 1"), Settings { rounds: 1 })
+  expect quilt.fabric_at.sorted() == List.filled(needed - 1, Size(1)) + [2]
+}
+
 fn Quilt.name_at(self, name: Str) -> Text {
   @fabric(
     @layout.patches.find_where(patch => patch.name() == name) else panic("no such patch")
