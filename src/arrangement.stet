@@ -1,6 +1,6 @@
 // How each block is turned so that the blocks add up to one large pattern.
 import ./block { Block, Role }
-import ./geometry { cell }
+import ./geometry { Point, cell }
 
 pub type Arrangement = diamonds | zigzags | furrows | pinwheels | sunshine | basket | straight
 
@@ -108,6 +108,34 @@ pub fn Arrangement.may_not_show(self, block: Block) -> Bool {
 
 // How to turn the block at `place`.
 pub fn Arrangement.turns(self, dark: Shading, place: Place, grid: Grid) -> Turns {
+  claim if self == :straight { result == 0 }
+  claim if self == :basket { result == (place.row + place.column) % 2 }
+
+  // In zigzags, a dark side ends up at the bottom and at the left by turns.
+  claim if self == :zigzags and dark.side is some(side) {
+    ends = (side.start.after(result), side.end.after(result))
+    if (place.row + place.column) % 2 == 0 {
+      ends == ((1, 1), (-1, 1))
+    } else {
+      ends == ((-1, 1), (-1, -1))
+    }
+  }
+
+  // Otherwise the dark corner ends up where README.md draws it, whichever way up it was drawn.
+  claim if @goes_by_corner(dark) and first_four(self) is some(corners) {
+    pictured = corners[place.row % 2 * 2 + place.column % 2]
+    dark.corner.after(result) == (pictured.x, pictured.y)
+  }
+
+  // In diamonds it points at the middle of the quilt from the first ring, away from the second, and
+  // so on.
+  claim if self == :diamonds {
+    (x, y) = from_middle(place, grid)
+    ring = (x.abs() + y.abs()) / 2
+    outward = if ring % 2 == 0 { 1 } else { -1 }
+    dark.corner.after(result) == (outward * x.sign(), outward * y.sign())
+  }
+
   Place { row, column } = place
   if self == :zigzags and dark.side is some(side) {
     wanted = if (row + column) % 2 == 0 { Side.bottom } else { Side.left }
@@ -127,6 +155,51 @@ pub fn Arrangement.turns(self, dark: Shading, place: Place, grid: Grid) -> Turns
   }
 
   (Int(wanted) - Int(dark.corner)).floor_mod(4)
+}
+
+// Where the corner points once its block is turned. It's turned as the patches' points are.
+spec fn Corner.after(self, turns: Turns) -> (Int, Int) {
+  geometry.turned_position(Point { x: @x, y: @y }, turns, 0)
+}
+
+spec fn Arrangement.goes_by_corner(self, dark: Shading) -> Bool {
+  self is :diamonds | :furrows | :pinwheels | :sunshine or (self == :zigzags and dark.side is none)
+}
+
+// The top left four blocks of an arrangement that repeats every two blocks, in reading order.
+table first_four(arrangement: Arrangement) -> [Corner; 4]? {
+  :zigzags   => [:bottom_right, :bottom_left, :top_left, :top_right]
+  :furrows   => [:bottom_right, :top_left, :top_left, :bottom_right]
+  :pinwheels => [:top_right, :bottom_right, :top_left, :bottom_left]
+  :sunshine  => [:bottom_right, :bottom_left, :top_right, :top_left]
+  else       => none
+}
+
+// From the middle of the quilt to the middle of the block, in half blocks.
+spec fn from_middle(place: Place, grid: Grid) -> (Int, Int) {
+  (2 * (place.column - grid.columns / 2) + 1, 2 * (place.row - grid.rows / 2) + 1)
+}
+
+// Across every join between two blocks, dark meets dark and light meets light, so the pattern runs
+// on unbroken. Only in pinwheels does dark always meet light.
+pub proof fn pattern_carries_on(
+  arrangement: Arrangement,
+  dark: Shading,
+  grid: Grid,
+  one: Place,
+  next: Place,
+) {
+  require arrangement.goes_by_corner(dark)
+
+  spec here = dark.corner.after(arrangement.turns(dark, one, grid))
+  spec there = dark.corner.after(arrangement.turns(dark, next, grid))
+  claim if next.row == one.row and next.column == one.column + 1 {
+    (here.0 == -there.0) == (arrangement != :pinwheels)
+  }
+
+  claim if next.column == one.column and next.row == one.row + 1 {
+    (here.1 == -there.1) == (arrangement != :pinwheels)
+  }
 }
 
 // The blocks form rings around the middle of the quilt, whose dark corners face in and out by

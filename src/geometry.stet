@@ -63,7 +63,24 @@ pub fn Edge.length(self) -> Int {
 
 // Where the point ends up when a square with this side is given some quarter turns clockwise.
 pub fn Point.turned(self, turns: Int, side: Int) -> Point {
+  claim if 0 <= turns <= 4 { (result.x, result.y) == turned_position(self, turns, side) }
+
   var point = self
-  for _ in 0..turns { point = Point { x: side - point.y, y: point.x } }
+  for done in 0..turns {
+    invariant if turns <= 4 { (point.x, point.y) == turned_position(self, done, side) }
+
+    point = Point { x: side - point.y, y: point.x }
+  }
+
   point
+}
+
+// A quarter turn takes the top left corner to the top right. Four leave the point where it was.
+pub spec fn turned_position(point: Point, turns: Int, side: Int) -> (Int, Int) {
+  match turns {
+    1 => (side - point.y, point.x)
+    2 => (side - point.x, side - point.y)
+    3 => (point.y, side - point.x)
+    else => (point.x, point.y)
+  }
 }
