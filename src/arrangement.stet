@@ -31,11 +31,27 @@ pub data Place { row: Size, column: Size }
 
 pub fn Place.name(self) -> Text { "R{@row + 1}C{@column + 1}" }
 
+pub fn Grid.has(self, place: Place) -> Bool { place.row < @rows and place.column < @columns }
+
+// How many blocks come before this one, in reading order.
+pub spec fn Grid.number_of(self, place: Place) -> Int { place.row * @columns + place.column }
+
 // In reading order.
 pub fn Grid.places(self) -> List<Place> {
+  claim result.size == @rows * @columns
+  claim every number, place in result { @has(place) and @number_of(place) == number }
+
   var places = List<Place>()
   for row in 0..@rows {
-    for column in 0..@columns { places.push(Place { row, column }) }
+    invariant places.size == row * @columns
+    invariant every number, place in places { @has(place) and @number_of(place) == number }
+
+    for column in 0..@columns {
+      invariant places.size == row * @columns + column
+      invariant every number, place in places { @has(place) and @number_of(place) == number }
+
+      places.push(Place { row, column })
+    }
   }
 
   places

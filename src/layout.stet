@@ -1,7 +1,7 @@
 // The quilt top before it has any fabric: where each patch lies, and which are sewn together.
 import ./arrangement { Place, Shading, Turns }
-import ./block { Role }
-import ./geometry { Edge, Point }
+import ./block { Block, Patch, Role }
+import ./geometry { Edge, Point, cell }
 import ./plan { Plan }
 
 // `first_patch..end_patch` are the numbers of its patches.
@@ -30,31 +30,89 @@ pub data Layout { blocks: List<PlacedBlock>, patches: List<PlacedPatch>, seams: 
 
 pub fn PlacedPatch.name(self) -> Text { "{@place.name()} {@label}" }
 
+// The layout has each of the plan's blocks in reading order, and each block has the drawing's
+// patches in their order, so its numbers are the ones that the plan's pins go by.
+pub spec fn Layout.follows(self, plan: Plan) -> Bool {
+  @blocks.size == plan.grid.rows * plan.grid.columns
+    and @patches.size == @blocks.size * plan.block.patches.size
+    and every number, placed in @blocks { is_block(placed, number, plan) }
+    and has_patches(@patches, @blocks, plan.block)
+}
+
+spec fn is_block(placed: PlacedBlock, number: Int, plan: Plan) -> Bool {
+  side = plan.block.cells_across * cell
+  plan.grid.has(placed.place)
+    and plan.grid.number_of(placed.place) == number
+    and placed.turns == plan.arrangement.turns(Shading(plan.block), placed.place, plan.grid)
+    and placed.origin.x == placed.place.column * side
+    and placed.origin.y == placed.place.row * side
+    and placed.first_patch == number * plan.block.patches.size
+    and placed.end_patch == placed.first_patch + plan.block.patches.size
+}
+
+spec fn has_patches(patches: [PlacedPatch], blocks: [PlacedBlock], block: Block) -> Bool {
+  every placed in blocks {
+    every offset, drawn in block.patches {
+      patches.get(placed.first_patch + offset) is some(patch)
+        and is_copy(patch, drawn, placed, block.cells_across * cell)
+    }
+  }
+}
+
+// Whether the patch is the drawn one, turned with its block and moved to where that lies.
+spec fn is_copy(patch: PlacedPatch, drawn: Patch, placed: PlacedBlock, side: Int) -> Bool {
+  patch.place == placed.place
+    and patch.label == drawn.label
+    and patch.role == drawn.role
+    and patch.outline.size == drawn.outline.size
+    and every number, corners in drawn.outline {
+      patch.outline[number].size == corners.size and every at, point in corners {
+        (x, y) = geometry.turned_position(point, placed.turns, side)
+        moved = patch.outline[number][at]
+        moved.x == placed.origin.x + x and moved.y == placed.origin.y + y
+      }
+    }
+}
+
 pub fn lay_out(plan: Plan) -> Layout {
+  claim result.follows(plan)
+
   dark = Shading(plan.block)
   side = plan.block.side()
   var blocks = List<PlacedBlock>(), patches = List<PlacedPatch>()
-  for place in plan.grid.places() {
-    turns = plan.arrangement.turns(dark, place, plan.grid)
-    origin = Point { x: place.column * side, y: place.row * side }
-    first_patch = patches.size
-    for patch in plan.block.patches {
-      patches.push(PlacedPatch {
-        place,
-        label: patch.label,
-        role: patch.role,
-        area: patch.area(),
-        outline: patch.outline.map(
-          corners => corners.map(point => point.turned(turns, side).plus(origin))
-        ),
-        middle: patch.middle.turned(turns, side).plus(origin),
-      })
+  for number, place in plan.grid.places() {
+    invariant blocks.size == number and patches.size == number * plan.block.patches.size
+    invariant every at, placed in blocks { is_block(placed, at, plan) }
+    invariant has_patches(patches, blocks, plan.block)
+
+    placed = PlacedBlock {
+      place,
+      turns: plan.arrangement.turns(dark, place, plan.grid),
+      origin: Point { x: place.column * side, y: place.row * side },
+      first_patch: patches.size,
+      end_patch: patches.size + plan.block.patches.size,
     }
 
-    blocks.push(PlacedBlock { place, turns, origin, first_patch, end_patch: patches.size })
+    patches.append(plan.block.patches.map(drawn => place_patch(drawn, placed, side)))
+    blocks.push(placed)
   }
 
   Layout { blocks, seams: find_seams(patches), patches }
+}
+
+fn place_patch(drawn: Patch, placed: PlacedBlock, side: Int) -> PlacedPatch {
+  claim is_copy(result, drawn, placed, side)
+
+  PlacedPatch {
+    place: placed.place,
+    label: drawn.label,
+    role: drawn.role,
+    area: drawn.area(),
+    outline: drawn.outline.map(
+      corners => corners.map(point => point.turned(placed.turns, side).plus(placed.origin))
+    ),
+    middle: drawn.middle.turned(placed.turns, side).plus(placed.origin),
+  }
 }
 
 // Pairs up the edges that two patches share, whether or not they're in the same block.

@@ -1,5 +1,4 @@
 import ./arrangement { Arrangement }
-import ./geometry { cell }
 import ./samples { Shape }
 
 const plenty = "fabric Muslin, linen, 1000"

@@ -224,11 +224,7 @@ fn add_pin(edit pins: List<Size?>, line: Line, grid: Grid, block: Block, fabrics
 }
 
 fn read_place(line: Line, text: Str, grid: Grid) -> Place {
-  if parse_place(text.upper_ascii()) is some(place)
-      and place.row < grid.rows
-      and place.column < grid.columns {
-    return place
-  }
+  if parse_place(text.upper_ascii()) is some(place) and grid.has(place) { return place }
 
   last = Place { row: grid.rows - 1, column: grid.columns - 1 }
   fail line.mistake(

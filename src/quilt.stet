@@ -12,8 +12,10 @@ pub type Quilt {
   pub readonly layout: Layout,
   pub readonly fabric_at: List<Size>,  // For each patch, a position in `plan.fabrics`.
 }
+  claim @layout.follows(@plan)
+
   // Every patch has a fabric from the pile.
-  claim @fabric_at.size == @plan.pins.size
+  claim @fabric_at.size == @plan.pins.size == @layout.patches.size
   claim every number in @fabric_at { number < @plan.fabrics.size }
 
   // No fabric is used more often than its count allows.
@@ -27,10 +29,7 @@ pub type Quilt {
   }
 
 pub fn design(plan: Plan, settings: Settings) -> Quilt {
-  claim if succeeds {
-    result.plan.fabrics == plan.fabrics and result.plan.pins == plan.pins
-  }
-
+  claim if succeeds { identical(result.plan, plan) }
   claim fails
     == any number, fabric in plan.fabrics { plan.pins.count(pin => pin == number) > fabric.count }
 
