@@ -40,6 +40,9 @@ pub spec fn Grid.number_of(self, place: Place) -> Int { place.row * @columns + p
 pub fn Grid.places(self) -> List<Place> {
   claim result.size == @rows * @columns
   claim every number, place in result { @has(place) and @number_of(place) == number }
+  claim every place: Place {
+    if @has(place) { result.get(@number_of(place)) == place }
+  }
 
   var places = List<Place>()
   for row in 0..@rows {

@@ -12,6 +12,7 @@ pub type Plan {
   pub readonly arrangement: Arrangement,
   pub readonly block: Block,
   pub readonly fabrics: List<Fabric>,
+  pub readonly written_pins: List<Pin>,
 
   // For each patch of the quilt, the number of the fabric that's pinned there.
   pub readonly pins: List<Size?>,
@@ -21,6 +22,8 @@ pub type Plan {
     if pin is some(number) { number < @fabrics.size }
   }
 
+  claim pins_agree(@pins, @written_pins, @grid, @block)
+
   // The pile is large enough for the quilt.
   claim patches_needed(@grid, @block) <= patches_given(@fabrics)
 
@@ -29,6 +32,47 @@ spec fn patches_needed(grid: Grid, block: Block) -> Int {
 }
 
 spec fn patches_given(fabrics: [Fabric]) -> Int { fabrics.sum(fabric => fabric.count) }
+
+// One pin line. `place` is none for "all". `patch` is a position in `block.patches`, and `fabric`
+// is one in `fabrics`.
+pub data Pin { place: Place?, patch: Size, fabric: Size }
+
+// Whether the pin is for the block at this place.
+pub spec fn Pin.covers(self, place: Place, grid: Grid) -> Bool {
+  grid.has(place) and (@place is none or @place == place)
+}
+
+spec fn patch_number(place: Place, patch: Size, grid: Grid, block: Block) -> Int {
+  grid.number_of(place) * block.patches.size + patch
+}
+
+// Whether the pin is for the patch of the quilt that has this number.
+spec fn Pin.names(self, number: Int, grid: Grid, block: Block) -> Bool {
+  any place: Place {
+    @covers(place, grid) and patch_number(place, @patch, grid, block) == number
+  }
+}
+
+// Whether the patch has the pin's fabric, in each block that the pin is for.
+spec fn Pin.is_in(self, pins: [Size?], grid: Grid, block: Block) -> Bool {
+  every place: Place {
+    if @covers(place, grid) {
+      pins.get(patch_number(place, @patch, grid, block)) is some(pinned) and pinned == @fabric
+    }
+  }
+}
+
+// Every pin that was written is in `pins`, and nothing else is.
+spec fn pins_agree(pins: [Size?], written: [Pin], grid: Grid, block: Block) -> Bool {
+  every pin in written {
+    pin.patch < block.patches.size and pin.is_in(pins, grid, block)
+  }
+    and every number, pinned in pins {
+      if pinned is some(fabric) {
+        any pin in written { pin.fabric == fabric and pin.names(number, grid, block) }
+      }
+    }
+}
 
 // `line` counts from 1, and is none if no one line is at fault.
 pub data Mistake { line: Int?, message: Text }
@@ -53,15 +97,33 @@ pub fn parse(text: Str) -> Plan {
   arrangement = read_arrangement(exactly_one(statements, :arrangement).line)
   block = read_block(exactly_one(statements, :block))
   fabrics = read_fabrics(lines_of(statements, :fabric))
-  var pins = List<Size?>()
+  var written_pins = List<Pin>(), pins = List<Size?>()
   pins.grow_to(count_patches(grid, block, fabrics), none)
-  for line in lines_of(statements, :pin) { add_pin(edit pins, line, grid, block, fabrics) }
+  for line in lines_of(statements, :pin) {
+    invariant pins.size == patches_needed(grid, block)
+    invariant every pinned in pins {
+      if pinned is some(number) { number < fabrics.size }
+    }
+
+    invariant pins_agree(pins, written_pins, grid, block)
+
+    pin = read_pin(line, grid, block, fabrics)
+    add_pin(edit pins, pin, grid, block) catch clash {
+      fail line.mistake(
+        "{clash.place.name()} {block.patches[pin.patch].label} is already pinned to '{fabrics[clash.fabric].name}'"
+      )
+    }
+
+    written_pins.push(pin)
+  }
+
   Plan {
     title: if title.is_empty() { "Scrap quilt" } else { title },
     grid,
     arrangement,
     block,
     fabrics,
+    written_pins,
     pins,
   }
 }
@@ -191,14 +253,20 @@ fn checked_patch_count(grid: Grid, block: Block) -> Size? {
 }
 
 // Reads "R2C3 D1 Red dot", or "all D1 Red dot" for that patch of every block.
-fn add_pin(edit pins: List<Size?>, line: Line, grid: Grid, block: Block, fabrics: [Fabric]) {
+fn read_pin(line: Line, grid: Grid, block: Block, fabrics: [Fabric]) -> Pin {
+  claim if succeeds {
+    result.patch < block.patches.size
+      and result.fabric < fabrics.size
+      and if result.place is some(place) { grid.has(place) }
+  }
+
   words = line.text.words().list()
   [target, label, _, ..] = words
     else fail line.mistake("write a pin as: pin BLOCK PATCH FABRIC, as in: pin R2C3 D1 Red dot")
-  places = if target.equals_no_case_ascii("all") {
-    grid.places()
+  place: Place? = if target.equals_no_case_ascii("all") {
+    none
   } else {
-    [read_place(line, target, grid)]
+    read_place(line, target, grid)
   }
 
   patch = block.find(label) else {
@@ -211,15 +279,40 @@ fn add_pin(edit pins: List<Size?>, line: Line, grid: Grid, block: Block, fabrics
   pinned = fabrics.find_where(each => unicode.name_key(each.name) == key)
     else fail line.mistake("there's no fabric called '{name}'")
 
-  for place in places {
-    edit pin = pins[(place.row * grid.columns + place.column) * block.patches.size + patch]
-    if pin is some(earlier) and earlier != pinned {
-      fail line.mistake(
-        "{place.name()} {block.patches[patch].label} is already pinned to '{fabrics[earlier].name}'"
-      )
+  Pin { place, patch, fabric: pinned }
+}
+
+// In the block at this place, the patch is already pinned to this other fabric.
+data Clash { place: Place, fabric: Size }
+
+fn add_pin(edit pins: List<Size?>, pin: Pin, grid: Grid, block: Block) {
+  proved require if pin.place is some(place) { grid.has(place) }
+
+  claim pins.size == old pins.size
+  claim if succeeds { pin.is_in(pins, grid, block) }
+
+  // It only fills patches that it names, and that had no pin.
+  claim every number, pinned in pins {
+    pinned == (old pins)[number]
+      or ((old pins)[number] is none and pinned == pin.fabric and pin.names(number, grid, block))
+  }
+
+  places = if pin.place is some(place) { [place] } else { grid.places() }
+  prove every place: Place { pin.covers(place, grid) == places.has(place) }
+  for at, place in places {
+    invariant pins.size == old pins.size
+    invariant every done in places[..at] {
+      pins.get(patch_number(done, pin.patch, grid, block)) is some(pinned) and pinned == pin.fabric
     }
 
-    pin = pinned
+    invariant every number, pinned in pins {
+      pinned == (old pins)[number]
+        or ((old pins)[number] is none and pinned == pin.fabric and pin.names(number, grid, block))
+    }
+
+    edit pinned = pins[(place.row * grid.columns + place.column) * block.patches.size + pin.patch]
+    if pinned is some(earlier) and earlier != pin.fabric { fail Clash { place, fabric: earlier } }
+    pinned = pin.fabric
   }
 }
 

@@ -1,9 +1,10 @@
 // A finished design. The pictures and the recipes are all made from one of these.
+import ./arrangement { Place }
 import ./assignment { Assignment }
 import ./critic { Critic }
 import ./fabric { Fabric }
 import ./layout { Layout }
-import ./plan { Mistake, Plan }
+import ./plan { Mistake, Pin, Plan }
 import ./search { Settings }
 
 pub type Quilt {
@@ -27,6 +28,22 @@ pub type Quilt {
   claim every patch, pin in @plan.pins {
     if pin is some(number) { @fabric_at[patch] == number }
   }
+
+// A pin lands on the patch that it names, in each block that it names, however that's turned.
+pub proof fn pins_land(quilt: Quilt, pin: Pin, place: Place) {
+  require quilt.plan.written_pins.has(pin) and pin.covers(place, quilt.plan.grid)
+
+  claim any number, patch in quilt.layout.patches {
+    patch.place == place
+      and patch.label == quilt.plan.block.patches[pin.patch].label
+      and quilt.fabric_at[number] == pin.fabric
+  }
+
+  spec placed = quilt.layout.blocks[quilt.plan.grid.number_of(place)]
+  prove placed.place == place
+  prove quilt.layout.patches[placed.first_patch + pin.patch].place == place
+  prove quilt.fabric_at[placed.first_patch + pin.patch] == pin.fabric
+}
 
 pub fn design(plan: Plan, settings: Settings) -> Quilt {
   claim if succeeds { identical(result.plan, plan) }

@@ -8,6 +8,45 @@ test "a pin is followed even against the pattern" {
   expect quilt.fabric_at == [0, 0, 1, 0]
 }
 
+type Cloth = snow | stone | coal
+
+// `row`, `column` and `patch` wrap around to fit the quilt.
+data TypedPin { is_all: Bool, row: u8, column: u8, patch: u8, cloth: Cloth }
+
+type TypedPins = List<TypedPin> where it.size <= 5
+
+// The model knows a patch only by its name, as the quilter does.
+test "pins land on the patches that they name, unless two disagree" (
+  shape: Shape,
+  pins: TypedPins,
+) {
+  var lines = Cloth.all.map(cloth => "fabric {cloth.name}, gray, 100")
+  labels = shape.plan(lines.join("\n")).block.patches.map(patch => patch.label)
+  var wanted = Map<Text, Cloth>(), has_clash = false
+  for pin in pins {
+    label = labels[Int(pin.patch) % labels.size]
+    named = "R{Int(pin.row) % shape.rows + 1}C{Int(pin.column) % shape.columns + 1}"
+    lines.push("pin {if pin.is_all { "all" } else { named }} {label} {pin.cloth.name}")
+    for row in 1..=shape.rows {
+      for column in 1..=shape.columns {
+        place = "R{row}C{column}"
+        if not pin.is_all and place != named { continue }
+        if wanted.get_or_insert("{place} {label}", pin.cloth) != pin.cloth { has_clash = true }
+      }
+    }
+  }
+
+  plan = shape.plan(lines.join("\n")) catch e {
+    expect has_clash and e.message.contains("is already pinned")
+    return
+  }
+
+  expect not has_clash
+  expect plan.pins.count(pin => pin is not none) == wanted.size
+  quilt = design(plan, Settings { rounds: 2 })
+  for name, cloth in wanted { expect quilt.name_at(name) == cloth.name }
+}
+
 test "says which fabric is pinned too often" {
   expect design(
     pair.plan("fabric Snow, white, 3\nfabric Coal, black, 1\npin all D1 Coal"),
