@@ -25,6 +25,21 @@ pub fn edges_around(corners: [Point]) -> List<Edge> {
   })
 }
 
+// Whether the edge runs from one corner of the outline to the next.
+pub spec fn has_edge(outline: [List<Point>], edge: Edge) -> Bool {
+  any corners in outline {
+    any at, corner in corners {
+      edge.from == corner and edge.to == corners[if at + 1 < corners.size { at + 1 } else { 0 }]
+    }
+  }
+}
+
+pub fn edges_of(outline: [List<Point>]) -> List<Edge> {
+  claim every edge: Edge { result.has(edge) == has_edge(outline, edge) }
+
+  outline.flat_map(corners => edges_around(corners))
+}
+
 pub fn average(points: [Point]) -> Point {
   require not points.is_empty()
 

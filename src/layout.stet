@@ -1,7 +1,7 @@
 // The quilt top before it has any fabric: where each patch lies, and which are sewn together.
 import ./arrangement { Place, Shading, Turns }
 import ./block { Block, Patch, Role }
-import ./geometry { Edge, Point, cell }
+import ./geometry { Edge, Point, cell, has_edge }
 import ./plan { Plan }
 
 // `first_patch..end_patch` are the numbers of its patches.
@@ -26,7 +26,12 @@ pub data PlacedPatch {
 // hundredths of a grid square's side. Patches that only meet at a corner have no seam.
 pub data Seam { first: Size, second: Size, length: Int }
 
-pub data Layout { blocks: List<PlacedBlock>, patches: List<PlacedPatch>, seams: List<Seam> }
+pub type Layout {
+  pub readonly blocks: List<PlacedBlock>,
+  pub readonly patches: List<PlacedPatch>,
+  pub readonly seams: List<Seam>,
+}
+  claim are_seams_of(@seams, @patches)
 
 pub fn PlacedPatch.name(self) -> Text { "{@place.name()} {@label}" }
 
@@ -115,19 +120,122 @@ fn place_patch(drawn: Patch, placed: PlacedBlock, side: Int) -> PlacedPatch {
   }
 }
 
-// Pairs up the edges that two patches share, whether or not they're in the same block.
-fn find_seams(patches: [PlacedPatch]) -> List<Seam> {
-  var unpaired = Map<Edge, Size>(), lengths = Map<(Size, Size), Int>()
-  for number, patch in patches {
-    for edge in patch.outline.flat_map(corners => geometry.edges_around(corners)) {
-      if unpaired.swap_remove(edge.reversed()) is some(earlier) {
-        lengths.get_or_insert((earlier, number), 0) += edge.length()
-      } else {
-        unpaired[edge] = number
+// Whether one's outline runs back along an edge of the other's.
+pub spec fn PlacedPatch.touches(self, other: PlacedPatch) -> Bool {
+  any edge: Edge {
+    has_edge(other.outline, edge) and has_edge(@outline, edge.reversed())
+  }
+}
+
+// There's one seam for each two patches that touch, and there are no others.
+spec fn are_seams_of(seams: [Seam], patches: [PlacedPatch]) -> Bool {
+  every seam in seams {
+    seam.first < seam.second < patches.size and patches[seam.first].touches(patches[seam.second])
+  }
+    and every second, patch in patches {
+      every first in 0..second {
+        if patches[first].touches(patch) {
+          any seam in seams { seam.first == first and seam.second == second }
+        }
       }
+    }
+    and has_no_repeats(seams)
+}
+
+pub spec fn has_no_repeats(seams: [Seam]) -> Bool {
+  every at, seam in seams {
+    every earlier in 0..at {
+      seams[earlier].first != seam.first or seams[earlier].second != seam.second
+    }
+  }
+}
+
+fn find_seams(patches: [PlacedPatch]) -> List<Seam> {
+  claim are_seams_of(result, patches)
+
+  lengths = shared_lengths(patches)
+  seams = lengths.map((pair, length) => Seam { first: pair.0, second: pair.1, length })
+  prove every second, patch in patches {
+    every first in 0..second {
+      if patches[first].touches(patch) { lengths.has((first, second)) }
     }
   }
 
-  seams = lengths.map((pair, length) => Seam { first: pair.0, second: pair.1, length })
+  prove every pair, _ in lengths {
+    any seam in seams { seam.first == pair.0 and seam.second == pair.1 }
+  }
+
+  prove are_seams_of(seams, patches)
   seams.sorted_by(seam => (seam.first, seam.second))
+}
+
+// Two patches' numbers, with the lower one first.
+type Pair = (Size, Size)
+
+// Pairs up the edges that two patches share, whether or not they're in the same block.
+fn shared_lengths(patches: [PlacedPatch]) -> Map<Pair, Int> {
+  claim has_touching_pairs(result, patches, patches.size)
+
+  var owners = Map<Edge, List<Size>>(), lengths = Map<Pair, Int>()
+  for number, patch in patches {
+    invariant has_touching_pairs(lengths, patches, number)
+    invariant every edge: Edge {
+      every owner: Size {
+        owns(owners, edge, owner) == (owner < number and has_edge(patches[owner].outline, edge))
+      }
+    }
+
+    edges = geometry.edges_of(patch.outline)
+    for at, edge in edges {
+      invariant every pair: Pair {
+        lengths.has(pair)
+          == if pair.1 == number {
+            any done in edges[..at] { owns(owners, done.reversed(), pair.0) }
+          } else {
+            pair.0 < pair.1 < number and patches[pair.0].touches(patches[pair.1])
+          }
+      }
+
+      if owners.get(edge.reversed()) is some(across) {
+        lengthen(edit lengths, across, number, edge.length())
+      }
+    }
+
+    add_owner(edit owners, edges, number)
+  }
+
+  lengths
+}
+
+// Whether the keys are just the pairs that touch, of the patches before `end`.
+spec fn has_touching_pairs(lengths: Map<Pair, Int>, patches: [PlacedPatch], end: Int) -> Bool {
+  require end <= patches.size
+
+  every pair: Pair {
+    lengths.has(pair) == (pair.0 < pair.1 < end and patches[pair.0].touches(patches[pair.1]))
+  }
+}
+
+spec fn owns(owners: Map<Edge, List<Size>>, edge: Edge, patch: Size) -> Bool {
+  owners.get(edge) is some(patches) and patches.has(patch)
+}
+
+fn add_owner(edit owners: Map<Edge, List<Size>>, edges: [Edge], patch: Size) {
+  claim every edge: Edge {
+    every owner: Size {
+      owns(owners, edge, owner)
+        == (owns(old owners, edge, owner) or (owner == patch and edges.has(edge)))
+    }
+  }
+
+  for edge in edges { owners.get_or_insert(edge, []).push(patch) }
+}
+
+// Adds to the patch's seam with each of the earlier ones.
+fn lengthen(edit lengths: Map<Pair, Int>, earlier: [Size], patch: Size, length: Int) {
+  claim every pair: Pair {
+    lengths.has(pair) == ((old lengths).has(pair) or (earlier.has(pair.0) and pair.1 == patch))
+  }
+
+  for other in earlier { lengths.get_or_insert((other, patch), 0) += length }
 }

@@ -14,6 +14,17 @@ pub fn matching_seams(quilt: Quilt) -> List<Seam> {
 
   claim every seam in result { quilt.layout.seams.has(seam) }
 
+  // Wherever two patches touch and their prints match, it lists them, and only once.
+  claim every second, patch in quilt.layout.patches {
+    every first in 0..second {
+      result.any(seam => seam.first == first and seam.second == second)
+        == (quilt.layout.patches[first].touches(patch)
+          and print_at(quilt, first) == print_at(quilt, second))
+    }
+  }
+
+  claim layout.has_no_repeats(result)
+
   // She never sews a fabric to itself without a warning.
   claim every seam in quilt.layout.seams {
     if quilt.fabric_at[seam.first] == quilt.fabric_at[seam.second] { result.has(seam) }
