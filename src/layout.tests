@@ -35,25 +35,59 @@ fn holds(corners: [Point], x: Int, y: Int) -> Bool {
 }
 
 // The model uses no outlines. It looks at both sides of every line that could be a seam.
-test "the seams are those found by probing each grid square" (shape: Shape) {
-  plan = shape.plan(plenty)
+fn expect_probed_seams(plan: Plan) {
   layout = lay_out(plan)
-  probes = [(3, 1, 5, 3), (5, 3, 3, 5), (3, 5, 1, 3), (1, 3, 3, 1), (5, 3, 7, 3), (3, 5, 3, 7)]
-  var expected = Set<(Int, Int)>()
-  for y in 0..shape.rows * plan.block.side() by cell {
-    for x in 0..shape.columns * plan.block.side() by cell {
-      for (x1, y1, x2, y2) in probes {
+
+  // Two points, and twice the length of the line between them. Four cross half a diagonal.
+  probes = [
+    (3, 1, 5, 3, 141),
+    (5, 3, 3, 5, 141),
+    (3, 5, 1, 3, 141),
+    (1, 3, 3, 1, 141),
+    (5, 3, 7, 3, 200),
+    (3, 5, 3, 7, 200),
+  ]
+  var expected = Map<(Int, Int), Int>()
+  for y in 0..plan.grid.rows * plan.block.side() by cell {
+    for x in 0..plan.grid.columns * plan.block.side() by cell {
+      for (x1, y1, x2, y2, doubled) in probes {
         one = patch_under(plan, layout, x + x1, y + y1) else continue
         other = patch_under(plan, layout, x + x2, y + y2) else continue
-        if one != other { _ = expected.add((min(one, other), max(one, other))) }
+        if one != other {
+          expected.get_or_insert((min(one, other), max(one, other)), 0) += doubled
+        }
       }
     }
   }
 
-  expect layout.seams.map(seam => (Int(seam.first), Int(seam.second))) == expected.keys().sorted()
+  expect layout.seams.map(seam => (Int(seam.first), Int(seam.second), 2 * seam.length))
+    == expected.map((pair, doubled) => (pair.0, pair.1, doubled)).sorted()
   for number, patch in layout.patches {
     expect patch_under(plan, layout, patch.middle.x, patch.middle.y) == number
   }
+}
+
+test "the seams are those found by probing each grid square" (shape: Shape) {
+  expect_probed_seams(shape.plan(plenty))
+}
+
+// The proof about seams starts from the outlines, so these try every way to trace a small patch.
+test "a patch of squares has the right seams, however it bends or closes on itself" {
+  expect_seams_if_joined(List.filled_by(3, _ => List.filled_by(3, _ => Text(each("L1", "D")))))
+}
+
+test "a patch of squares and triangles has the right seams" {
+  kinds: List<Text> = ["L1", "D", "L1/D", "D/L1", `L1\D`, `D\L1`]
+  expect_seams_if_joined([[each(kinds), each(kinds)], [each(kinds), each(kinds)]])
+}
+
+fn expect_seams_if_joined(squares: [List<Text>]) {
+  plan = plan_for(squares, :pinwheels, 2, 2) catch e {
+    expect e.message == "the squares of L1 don't all join up, so they can't be one patch"
+    return
+  }
+
+  expect_probed_seams(plan)
 }
 
 fn plan_for(squares: [List<Text>], arrangement: Arrangement, columns: Int, rows: Int) -> Plan {
