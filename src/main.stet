@@ -9,6 +9,10 @@ import ./quilt { Quilt }
 import ./recipe
 import ./search
 
+// Only `save` changes anything on the disk, and it's told which file the plan was read from.
+claim never uses files except [files.read, save]
+claim before save(_, _, plan_file) { last io.read_text(path, _) returned _ and path == plan_file }
+
 // Assigns a pile of scrap fabrics to the blocks of a quilt, and saves its pictures and recipes.
 data Options {
   plan: cli.File,
@@ -24,7 +28,10 @@ type Failure = bad_plan(Text) | bad_command(Text) | not_saved(Text)
 
 data Output { name: Text, contents: Text }
 
-fn outputs(quilt: Quilt) -> List<Output> {
+fn Output.path_in(self, folder: Path) -> Path { "{folder}/{@name}" }
+
+// With no ports, nothing but the design can decide what's in the files.
+fn outputs(quilt: Quilt) -> List<Output> uses nothing {
   [
     Output { name: "quilt.svg", contents: picture.in_color(quilt) },
     Output { name: "gray.svg", contents: picture.in_gray(quilt) },
@@ -34,18 +41,26 @@ fn outputs(quilt: Quilt) -> List<Output> {
 }
 
 fn save(files: [Output], folder: Path, plan_file: Path) {
+  // Nothing is saved until its path has been found not to lead to the plan.
+  claim before io.save(path, _, _) { io.is_same_file(path, plan_file) returned false }
+  claim never uses files except [files.read, io.make_folders, io.lock, io.save]
+
   io.make_folders(folder)
 
   // Without this, two runs could leave one's picture beside the other's recipes.
   _lock = io.lock("{folder}/")
-  for file in files {
-    if io.is_same_file("{folder}/{file.name}", plan_file) {
+  for at, file in files {
+    invariant every checked in files[..at] {
+      io.is_same_file(checked.path_in(folder), plan_file) returned false
+    }
+
+    if io.is_same_file(file.path_in(folder), plan_file) {
       fail Failure.bad_command("saving {file.name} would overwrite the plan. Choose another folder")
     }
   }
 
   for file in files {
-    io.save("{folder}/{file.name}", file.contents) catch e {
+    io.save(file.path_in(folder), file.contents) catch e {
       fail Failure.not_saved("{e}. The files in the folder may now be from different runs")
     }
   }

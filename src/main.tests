@@ -60,11 +60,13 @@ test "a full disk exits with 3" with scenarios {
 }
 
 test "the plan is never overwritten" with scenarios {
+  names = ["quilt.svg", "gray.svg", "recipes.txt", "recipes.svg"]
+  name = each(names)
   with_tool(() => {
-    write_file("out/gray.svg", doll)
-    expect run_command("out/gray.svg -o out").exit_code == 2
-    expect saved("gray.svg") == doll
-    expect read_file("out/quilt.svg") is none
+    write_file("out/{name}", doll)
+    expect run_command("out/{name} -o out").exit_code == 2
+    expect saved(name) == doll
+    expect names.all(other => other == name or read_file("out/{other}") is none)
   })
 }
 

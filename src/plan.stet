@@ -90,7 +90,7 @@ data Statement { keyword: Keyword, line: Line, rows: List<Line> = [] }
 
 fn Line.mistake(self, message: Str) -> Mistake { Mistake { line: @number, message } }
 
-pub fn parse(text: Str) -> Plan {
+pub fn parse(text: Str) -> Plan uses nothing {
   statements = read_statements(text)
   title = at_most_one(statements, :title)?.line.text else ""
   grid = read_grid(exactly_one(statements, :size).line)

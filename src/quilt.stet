@@ -45,7 +45,8 @@ pub proof fn pins_land(quilt: Quilt, pin: Pin, place: Place) {
   prove quilt.fabric_at[placed.first_patch + pin.patch] == pin.fabric
 }
 
-pub fn design(plan: Plan, settings: Settings) -> Quilt {
+// With no ports, it has no clock and no chance but the seed, so a design can be made again.
+pub fn design(plan: Plan, settings: Settings) -> Quilt uses nothing {
   claim if succeeds { identical(result.plan, plan) }
   claim fails
     == any number, fabric in plan.fabrics { plan.pins.count(pin => pin == number) > fabric.count }
