@@ -52,8 +52,25 @@ fn step(quilt: Quilt, seam: Seam) -> Int {
 
 // The pattern's seams whose light side isn't clearly the lighter.
 pub fn weak_seams(quilt: Quilt) -> List<Seam> {
+  claim every seam: Seam {
+    result.has(seam)
+      == (quilt.layout.seams.has(seam)
+        and (is_weak(quilt, seam.first, seam.second) or is_weak(quilt, seam.second, seam.first)))
+  }
+
   pattern_seams(quilt)
     .filter(seam => quilt.layout.patches[seam.first].role.sign * step(quilt, seam) < clear_step)
+}
+
+// Whether these are a light position and a dark one, and the light one is less than 10 lighter.
+spec fn is_weak(quilt: Quilt, light: Size, dark: Size) -> Bool {
+  quilt.layout.patches[light].role == :light
+    and quilt.layout.patches[dark].role == :dark
+    and lightness_at(quilt, light) < lightness_at(quilt, dark) + 10
+}
+
+spec fn lightness_at(quilt: Quilt, patch: Size) -> Int {
+  quilt.plan.fabrics[quilt.fabric_at[patch]].lightness()
 }
 
 pub type Service = light | dark | neither
@@ -61,8 +78,20 @@ pub type Service = light | dark | neither
 // For each patch, whether it's lighter or darker than the fabrics across its pattern seams, with
 // longer seams counting for more. A patch that has none serves as neither.
 pub fn services(quilt: Quilt) -> List<Service> {
+  claim result.size == quilt.fabric_at.size
+  claim every patch, service in result {
+    balance = quilt.layout.seams.sum(seam => lighter_by(quilt, patch, seam) * seam.length)
+    (service == :light) == (balance > 0) and (service == :dark) == (balance < 0)
+  }
+
   var balances = List.filled(quilt.fabric_at.size, 0)
-  for seam in pattern_seams(quilt) {
+  seams = pattern_seams(quilt)
+  for at, seam in seams {
+    invariant balances.size == quilt.fabric_at.size
+    invariant every patch, balance in balances {
+      balance == seams[..at].sum(done => lighter_by(quilt, patch, done) * done.length)
+    }
+
     weighted = step(quilt, seam) * seam.length
     balances[seam.first] += weighted
     balances[seam.second] -= weighted
@@ -75,4 +104,15 @@ pub fn services(quilt: Quilt) -> List<Service> {
   } else {
     :neither
   })
+}
+
+// How much lighter the patch is than the one across the seam, if it's the patch's own seam and lies
+// between a light position and a dark one. Otherwise 0.
+spec fn lighter_by(quilt: Quilt, patch: Int, seam: Seam) -> Int {
+  if patch != seam.first and patch != seam.second { return 0 }
+  other = if patch == seam.first { seam.second } else { seam.first }
+  match (quilt.layout.patches[patch].role, quilt.layout.patches[other].role) {
+    (:light, :dark) | (:dark, :light) => lightness_at(quilt, patch) - lightness_at(quilt, other)
+    else => 0
+  }
 }
