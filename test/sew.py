@@ -1,8 +1,8 @@
 #!/usr/bin/env python3
 """Runs the built program, and sews each quilt on paper from recipes.txt alone.
 
-The sewn quilt has to keep to the plan's counts and pins, have just the matching seams that are
-listed, and be the quilt in the pictures.
+The sewn quilt has to keep to the plan's counts and pins, have just the matching and weak seams that
+are listed, bear out each note on a medium, and be the quilt in the pictures.
 """
 import os
 import random
@@ -19,7 +19,13 @@ ARRANGEMENTS = "diamonds zigzags furrows pinwheels sunshine basket straight".spl
 # Both diagonals cut a grid square into four quarters. These are points inside them, in the
 # picture's units, of which a square has six.
 TOP, RIGHT, BOTTOM, LEFT = (3, 1), (5, 3), (3, 5), (1, 3)
-TOUCHING = [(2, 2), (-2, 2), (2, 0), (0, 2)]
+
+# The steps from a quarter to those that it touches, and the length of the line between them, in
+# two-hundredths of a square's side.
+TOUCHING = {(2, 2): 141, (-2, 2): 141, (2, 0): 200, (0, 2): 200}
+
+# Every note that a patch has had, to show that each kind was checked.
+seen_notes = set()
 
 
 def read_plan(text):
@@ -53,19 +59,33 @@ def quarters(drawing):
 
 
 def sew(sections):
-    """Returns the patch at each quarter's point, and the fabric in each patch."""
+    """Returns the patch at each quarter's point, and each patch's fabric and note."""
     drawing = sections["THE BLOCK"]
     side = 6 * len(drawing)
-    patch_at, fabric_in = {}, {}
+    patch_at, fabric_in, note_on = {}, {}, {}
     for heading, rows in sections.items():
         if match := re.fullmatch(r"BLOCK (R(\d+)C(\d+)): (.*)", heading):
             place, row, column, turn = match.groups()
-            fabric_in.update({f"{place} {label}": name for label, name, *_ in rows})
+            for label, name, *note in rows:
+                fabric_in[f"{place} {label}"] = name
+                note_on[f"{place} {label}"] = "".join(note)
             for x, y, label in quarters(drawing):
                 for _ in range(TURNS.index(turn)):
                     x, y = side - y, x
                 patch_at[(int(column) - 1) * side + x, (int(row) - 1) * side + y] = f"{place} {label}"
-    return patch_at, fabric_in
+    return patch_at, fabric_in, note_on
+
+
+def find_seams(patch_at):
+    """Returns the length of each seam, by its two patches."""
+    seams = Counter()
+    for (x, y), patch in patch_at.items():
+        for (right, down), length in TOUCHING.items():
+            other = patch_at.get((x + right, y + down), patch)
+            is_corner = right != 0 and down != 0 and (x // 6, y // 6) != ((x + right) // 6, (y + down) // 6)
+            if other != patch and not is_corner:
+                seams[tuple(sorted((patch, other)))] += length
+    return seams
 
 
 def covered_points(path, points):
@@ -96,57 +116,108 @@ def painted(name, points):
     }
 
 
-def gray_level(color):
+def luminance(color):
     channels = [int(color[at:at + 2], 16) / 255 for at in (1, 3, 5)]
     linear = [c / 12.92 if c <= 0.04045 else ((c + 0.055) / 1.055) ** 2.4 for c in channels]
-    light = 0.2126 * linear[0] + 0.7152 * linear[1] + 0.0722 * linear[2]
+    return 0.2126 * linear[0] + 0.7152 * linear[1] + 0.0722 * linear[2]
+
+
+def gray_level(color):
+    light = luminance(color)
     return round(255 * (12.92 * light if light <= 0.0031308 else 1.055 * light ** (1 / 2.4) - 0.055))
 
 
-def check_cards(sections, fabric_in, fabrics):
+def lightness(color):
+    """CIE L*, to the nearest whole number."""
+    light = luminance(color)
+    return round(116 * light ** (1 / 3) - 16 if light > (6 / 29) ** 3 else (29 / 3) ** 3 * light)
+
+
+def shade(color):
+    return "dark" if lightness(color) < 40 else "medium" if lightness(color) < 70 else "light"
+
+
+def role(patch):
+    return patch.split()[1][0]
+
+
+def contrasts(seams, color_in):
+    """Returns how much lighter the light position is, for each seam between light and dark."""
+    # Sorted by role, the dark position is first.
+    pairs = {seam: sorted(seam, key=role) for seam in seams if {role(seam[0]), role(seam[1])} == {"L", "D"}}
+    return {seam: lightness(color_in[light]) - lightness(color_in[dark]) for seam, (dark, light) in pairs.items()}
+
+
+def expected_notes(seams, color_in, pinned):
+    balance = Counter()
+    for seam, contrast in contrasts(seams, color_in).items():
+        for patch in seam:
+            balance[patch] += seams[seam] * (contrast if role(patch) == "L" else -contrast)
+
+    notes = {}
+    for patch, color in color_in.items():
+        parts = ["pinned"] if patch in pinned else []
+        if shade(color) == "medium":
+            parts.append("medium as light" if balance[patch] > 0 else "medium as dark" if balance[patch] < 0 else "medium")
+        notes[patch] = ", ".join(parts)
+    return notes
+
+
+def check_seam_list(rows, seams, fabric_in):
+    listed = [] if rows == [["None."]] else rows
+    assert sorted(tuple(sorted((row[0], row[3]))) for row in listed) == sorted(seams)
+    assert all(row == [row[0], fabric_in[row[0]], "meets", row[3], fabric_in[row[3]]] for row in listed)
+
+
+def check_cards(sections, fabric_in, note_on, fabrics):
     root, colors = read_picture("recipes")
     shown = {}
     for card in root.findall(SVG + "g"):
         heading, *lines = [text.text for text in card.findall(SVG + "text")]
         assert f"BLOCK {heading}" in sections, heading
         for line, path in zip(lines, card.iter(SVG + "path")):
-            label, name = re.fullmatch(r"(\w+): (.*?)(?: \(.*\))?", line).groups()
-            shown[f"{heading.split(':')[0]} {label}"] = name
+            label, name, note = re.fullmatch(r"(\w+): (.*?)(?: \((.*)\))?", line).groups("")
+            shown[f"{heading.split(':')[0]} {label}"] = name, note
             assert colors[path.get("fill")] == fabrics[name]["color"], line
-    assert shown == fabric_in
+    assert shown == {patch: (name, note_on[patch]) for patch, name in fabric_in.items()}
 
 
 def check(plan):
     """Returns the seams that are listed as matching or weak."""
     Path("plan.txt").write_text(plan)
-    subprocess.run([os.environ["PROGRAM"], "plan.txt", "--out", "made"], check=True, stdout=subprocess.DEVNULL)
+    printed = subprocess.check_output([os.environ["PROGRAM"], "plan.txt", "--out", "made"], text=True)
     fabrics, pins = read_plan(plan)
     sections = read_sections(Path("made/recipes.txt").read_text())
-    patch_at, fabric_in = sew(sections)
+    patch_at, fabric_in, note_on = sew(sections)
 
     used = Counter(fabric_in.values())
     assert all(used[name] <= fabric["count"] for name, fabric in fabrics.items())
     assert +Counter({row[0]: int(row[4]) for row in sections["WHAT TO CUT"][1:]}) == used
+    pinned = set()
     for place, label, name in pins:
-        pinned = [each for each in fabric_in if each.split()[1] == label and place in ("all", each.split()[0])]
-        assert pinned and all(fabric_in[each] == name for each in pinned)
+        named = [each for each in fabric_in if each.split()[1] == label and place in ("all", each.split()[0])]
+        assert named and all(fabric_in[each] == name for each in named)
+        pinned.update(named)
 
-    matching = set()
-    for (x, y), patch in patch_at.items():
-        for right, down in TOUCHING:
-            other = patch_at.get((x + right, y + down), patch)
-            is_corner = right != 0 and down != 0 and (x // 6, y // 6) != ((x + right) // 6, (y + down) // 6)
-            if other != patch and not is_corner and fabrics[fabric_in[patch]]["print"] == fabrics[fabric_in[other]]["print"]:
-                matching.add(tuple(sorted((patch, other))))
-    listed = [row for row in sections["SEAMS BETWEEN MATCHING PRINTS"] if row != ["None."]]
-    assert sorted(tuple(sorted((row[0], row[3]))) for row in listed) == sorted(matching)
+    seams = find_seams(patch_at)
+    color_in = {patch: fabrics[name]["color"] for patch, name in fabric_in.items()}
+    print_in = {patch: fabrics[name]["print"] for patch, name in fabric_in.items()}
+    matching = [(one, other) for one, other in seams if print_in[one] == print_in[other]]
+    pattern = contrasts(seams, color_in)
+    weak = [seam for seam, contrast in pattern.items() if contrast < 10]
+    check_seam_list(sections["SEAMS BETWEEN MATCHING PRINTS"], matching, fabric_in)
+    check_seam_list(sections["SEAMS WHERE LIGHT AND DARK ARE WEAK OR REVERSED"], weak, fabric_in)
+    assert note_on == expected_notes(seams, color_in, pinned)
+    assert f"\nSeams between matching prints: {len(matching)} of {len(seams)}\n" in printed
+    assert f"\nWeak seams between light and dark: {len(weak)} of {len(pattern)}\n" in printed
+    seen_notes.update(note_on.values())
 
-    colors = {point: fabrics[fabric_in[patch]]["color"] for point, patch in patch_at.items()}
+    colors = {point: color_in[patch] for point, patch in patch_at.items()}
     grays = {color: "#" + f"{gray_level(color):02x}" * 3 for color in set(colors.values())}
     assert painted("quilt", patch_at) == colors
     assert painted("gray", patch_at) == {point: grays[color] for point, color in colors.items()}
-    check_cards(sections, fabric_in, fabrics)
-    return listed + [row for row in sections["SEAMS WHERE LIGHT AND DARK ARE WEAK OR REVERSED"] if row != ["None."]]
+    check_cards(sections, fabric_in, note_on, fabrics)
+    return matching + weak
 
 
 def random_plan(rng, columns, rows, squares, fabric_count):
@@ -179,17 +250,28 @@ for turns in range(4):
     lines = ["size 5 x 4", "arrangement zigzags", "block", *map(" ".join, fence)]
     lines += ["fabric Snow, #ffffff, 30", "fabric Cream, #f6e8cf, 30", "fabric Coal, #000000, 30"]
     check("\n".join(lines + ["pin R2C1 L1 Coal", "pin R2C2 D1 Snow", "pin all L2 Cream"]))
-    patch_at, _ = sew(read_sections(Path("made/recipes.txt").read_text()))
+    patch_at, _, _ = sew(read_sections(Path("made/recipes.txt").read_text()))
     for row in range(4):
         for column in range(5):
             x, y = (3, 7) if (row + column) % 2 else (9, 17)
             assert patch_at[18 * column + x, 18 * row + y] == f"R{row + 1}C{column + 1} D1"
     fence = list(zip(*reversed(fence)))
 
+# The first two pairs of grays are 9 and 10 apart. The rest lie on each side of a medium's limits.
+print("grays at the limits")
+grays = ["#8e8e8e", "#777777", "#919191", "#777777", "#5e5e5e", "#5c5c5c", "#ababab", "#a8a8a8"]
+assert [lightness(gray) for gray in grays] == [59, 50, 60, 50, 40, 39, 70, 69]
+lines = ["size 4 x 1", "arrangement zigzags", "block", "L1/D1"]
+for number, gray in enumerate(grays):
+    lines += [f"fabric Gray {number}, {gray}, 1", f"pin R1C{number // 2 + 1} {'LD'[number % 2]}1 Gray {number}"]
+weak = check("\n".join(lines))
+assert ("R1C1 D1", "R1C1 L1") in weak and ("R1C2 D1", "R1C2 L1") not in weak
+
 for seed in range(60):
     print("random plan", seed)
     rng = random.Random(seed)
     check(random_plan(rng, rng.randint(1, 4), rng.randint(1, 4), rng.randint(1, 4), rng.choice([1, 2, 5, 30])))
+assert seen_notes >= {"", "pinned", "medium", "medium as light", "medium as dark", "pinned, medium as dark"}
 
 print("a quilt of some 10,000 patches, which is more than a king size takes")
 check(random_plan(random.Random(1), 24, 24, 4, 500))
