@@ -1,9 +1,11 @@
 #!/usr/bin/env python3
 """Runs the built program, and sews each quilt on paper from recipes.txt alone.
 
-The sewn quilt has to keep to the plan's counts and pins, have just the matching and weak seams that
-are listed, bear out each note on a medium, and be the quilt in the pictures.
+The sewn quilt has to keep to the plan's block, size, counts and pins, use just what was cut, have
+just the matching and weak seams that are listed, bear out each note on a medium, and be the quilt
+in the pictures.
 """
+import itertools
 import os
 import random
 import re
@@ -40,10 +42,24 @@ def read_plan(text):
     return fabrics, pins
 
 
+def read_drawing(text):
+    """Returns the plan's block, with the lowest free number on each piece that has none."""
+    rows = re.search(r"^block\n((?: *[LDA].*\n)+)", text, re.MULTILINE)[1]
+    taken = set(re.findall(r"[LDA]\d+", rows))
+
+    def numbered(letter):
+        label = next(f"{letter[0]}{n}" for n in itertools.count(1) if f"{letter[0]}{n}" not in taken)
+        taken.add(label)
+        return label
+
+    return [row.split() for row in re.sub(r"[LDA](?!\d)", numbered, rows).splitlines()]
+
+
 def read_sections(text):
     sections = {}
     for section in text.split("\n\n"):
         heading, *lines = section.splitlines()
+        assert heading not in sections, heading
         sections[heading] = [re.split("  +", line.strip()) for line in lines if line.startswith("  ")]
     return sections
 
@@ -169,8 +185,32 @@ def check_seam_list(rows, seams, fabric_in):
     assert all(row == [row[0], fabric_in[row[0]], "meets", row[3], fabric_in[row[3]]] for row in listed)
 
 
+def check_shape(plan, sections, patch_at, fabric_in):
+    assert sections["THE BLOCK"] == read_drawing(plan)
+    columns, rows = map(int, re.search(r"^size (\d+) x (\d+)", plan, re.MULTILINE).groups())
+    labels = {label for _, _, label in quarters(sections["THE BLOCK"])}
+    places = [f"R{row + 1}C{column + 1}" for row in range(rows) for column in range(columns)]
+    assert set(fabric_in) == set(patch_at.values()) == {f"{place} {label}" for place in places for label in labels}
+
+
+def check_cutting_list(rows, fabric_in, fabrics):
+    needed = {name: Counter() for name in fabrics}
+    for patch, name in fabric_in.items():
+        needed[name][patch.split()[1]] += 1
+
+    assert [row[0] for row in rows] == list(fabrics)
+    for name, color, shade_name, have, cut, left, *patches in rows:
+        count, used = fabrics[name]["count"], sum(needed[name].values())
+        assert used <= count, name
+        assert (color, shade_name) == (fabrics[name]["color"], shade(color)), name
+        assert (int(have), int(cut), int(left)) == (count, used, count - used), name
+        listed = patches[0].split(", ") if patches else []
+        assert sorted(listed) == sorted(f"{number} x {label}" for label, number in needed[name].items()), name
+
+
 def check_cards(sections, fabric_in, note_on, fabrics):
     root, colors = read_picture("recipes")
+    label_at = {(x, y): label for x, y, label in quarters(sections["THE BLOCK"])}
     shown = {}
     for card in root.findall(SVG + "g"):
         heading, *lines = [text.text for text in card.findall(SVG + "text")]
@@ -179,6 +219,8 @@ def check_cards(sections, fabric_in, note_on, fabrics):
             label, name, note = re.fullmatch(r"(\w+): (.*?)(?: \((.*)\))?", line).groups("")
             shown[f"{heading.split(':')[0]} {label}"] = name, note
             assert colors[path.get("fill")] == fabrics[name]["color"], line
+            covered = set(covered_points(path.get("d"), label_at))
+            assert covered == {point for point, each in label_at.items() if each == label}, line
     assert shown == {patch: (name, note_on[patch]) for patch, name in fabric_in.items()}
 
 
@@ -190,9 +232,9 @@ def check(plan):
     sections = read_sections(Path("made/recipes.txt").read_text())
     patch_at, fabric_in, note_on = sew(sections)
 
-    used = Counter(fabric_in.values())
-    assert all(used[name] <= fabric["count"] for name, fabric in fabrics.items())
-    assert +Counter({row[0]: int(row[4]) for row in sections["WHAT TO CUT"][1:]}) == used
+    check_shape(plan, sections, patch_at, fabric_in)
+    check_cutting_list(sections["WHAT TO CUT"][1:], fabric_in, fabrics)
+
     pinned = set()
     for place, label, name in pins:
         named = [each for each in fabric_in if each.split()[1] == label and place in ("all", each.split()[0])]
@@ -220,17 +262,44 @@ def check(plan):
     return matching + weak
 
 
-def random_plan(rng, columns, rows, squares, fabric_count):
-    """The pile has little or nothing to spare, and some of its prints match."""
+def loose_drawing(rng, squares):
+    """Below one strip, each piece is a patch by itself."""
     def square():
         return rng.choice("LDA") + rng.choice(["", rng.choice("/\\") + rng.choice("LDA")])
 
     drawing = [[square() for _ in range(squares)] for _ in range(squares)]
     drawing[0] = ["L1"] * squares
-    patches = 1 + sum(len(re.findall("[LDA]", "".join(row))) for row in drawing[1:])
+    return drawing
+
+
+def joined_drawing(rng, squares):
+    """Most pieces join the patch to their left or above them, so patches bend and branch."""
+    drawing, label_at, numbers = [], {}, itertools.count(1)
+
+    def label(*touching):
+        number = next(numbers)
+        fresh = "L1" if number == 1 else f"{rng.choice('LDA')}{number}"
+        return rng.choice([each for each in touching if each] * 2 + [fresh])
+
+    for row in range(squares):
+        drawing.append([])
+        for column in range(squares):
+            slash = rng.choice(["", "/", "\\"])
+            left, above = label_at.get((row, column - 1, RIGHT)), label_at.get((row - 1, column, BOTTOM))
+            first = label(left, None if slash == "\\" else above)
+            second = label(above if slash == "\\" else None) if slash else first
+            label_at[row, column, RIGHT] = second
+            label_at[row, column, BOTTOM] = second if slash == "/" else first
+            drawing[-1].append(first + slash + second if slash else first)
+    return drawing
+
+
+def random_plan(rng, columns, rows, squares, fabric_count, draw=loose_drawing):
+    """The pile has little or nothing to spare, and some of its prints match."""
+    block = ["block", *map(" ".join, draw(rng, squares))]
+    patches = len({label for _, _, label in quarters(read_drawing("\n".join(block) + "\n"))})
     counts = Counter(rng.randrange(fabric_count) for _ in range(columns * rows * patches + rng.choice([0, 5])))
-    lines = [f"size {columns} x {rows}", f"arrangement {rng.choice(ARRANGEMENTS)}", "block"]
-    lines += [" ".join(row) for row in drawing]
+    lines = [f"size {columns} x {rows}", f"arrangement {rng.choice(ARRANGEMENTS)}", *block]
     for number in range(fabric_count):
         print_name = rng.choice(["", "", "", f", dot {rng.randrange(fabric_count // 4 + 1)}"])
         lines.append(f"fabric Scrap <{number}>, #{rng.getrandbits(24):06x}, {counts[number]}{print_name}")
@@ -271,6 +340,12 @@ for seed in range(60):
     print("random plan", seed)
     rng = random.Random(seed)
     check(random_plan(rng, rng.randint(1, 4), rng.randint(1, 4), rng.randint(1, 4), rng.choice([1, 2, 5, 30])))
+
+for seed in range(40):
+    print("random plan of joined patches", seed)
+    rng = random.Random(seed)
+    check(random_plan(rng, rng.randint(1, 3), rng.randint(1, 3), rng.randint(2, 6), rng.choice([2, 5, 30]), joined_drawing))
+
 assert seen_notes >= {"", "pinned", "medium", "medium as light", "medium as dark", "pinned, medium as dark"}
 
 print("a quilt of some 10,000 patches, which is more than a king size takes")
