@@ -44,11 +44,33 @@ fn the_block(quilt: Quilt) -> Text {
     """
 }
 
+// For each fabric, how many to cut of each of the block's patches.
+fn count_cuts(quilt: Quilt) -> List<Map<Size, Int>> {
+  claim result.size == quilt.plan.fabrics.size
+
+  // She cuts as many of a fabric as the quilt uses, and never more than she has.
+  claim every number, fabric in quilt.plan.fabrics {
+    result[number].values().sum() == quilt.fabric_at.count(each => each == number) <= fabric.count
+  }
+
+  var cuts = List.filled(quilt.plan.fabrics.size, Map<Size, Int>())
+  for patch, number in quilt.fabric_at {
+    invariant cuts.size == quilt.plan.fabrics.size
+    invariant every fabric, cut in cuts {
+      cut.values().sum() == quilt.fabric_at[..patch].count(each => each == fabric)
+    }
+
+    spec before = cuts[number].values().sum()
+    cuts[number].get_or_insert(patch % quilt.plan.block.patches.size, 0) += 1
+    prove cuts[number].values().sum() == before + 1
+  }
+
+  cuts
+}
+
 fn cutting_list(quilt: Quilt) -> Text {
   shapes = quilt.plan.block.patches
-  var cuts = List.filled(quilt.plan.fabrics.size, Map<Size, Int>())
-  for patch, number in quilt.fabric_at { cuts[number].increment(patch % shapes.size) }
-
+  cuts = count_cuts(quilt)
   var rows: List<List<Text>> = [["Fabric", "Color", "Shade", "Have", "Cut", "Left", "Patches"]]
   for number, fabric in quilt.plan.fabrics {
     cut = cuts[number].values().sum()
