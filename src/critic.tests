@@ -1,4 +1,5 @@
 import random
+import ./plan
 import ./samples { Shape }
 
 const pile = """
@@ -73,4 +74,41 @@ test "a medium costs more beside another medium than among true lights" {
   medium = Look { tone: 0, print: 0 }
   expect seam.cost(medium, Look { tone: typical_tone, print: 1 }) == 0
   expect 0 < seam.cost(medium, Look { tone: 0, print: 1 }) < matching_seam_cost
+}
+
+// Each half is all one print, so a swap between them parts as many prints as a swap can.
+test "no swap gains by putting even a barely dark fabric in a light area" {
+  plan =
+    plan.parse("size 1 x 1\narrangement straight\nblock\n{"L L L L A A A A\n".repeat(8)}{pile}")
+  looks: List<Look> = [
+    Look { tone: typical_tone, print: 0 },
+    Look { tone: -medium_tone - 1, print: 1 },
+  ]
+  critic = Critic { ..Critic(layout.lay_out(plan), plan.fabrics), looks }
+  fabric_at = List.filled(32, Size(0)) + List.filled(32, Size(1))
+  for light in 0..32 {
+    for accent in 32..64 { expect critic.swapping(fabric_at, light, accent) > 0 }
+  }
+}
+
+test "an accent may be of any shade" {
+  plan = plan.parse("size 1 x 1\narrangement straight\nblock\nA/D\n{pile}")
+  critic = Critic(layout.lay_out(plan), plan.fabrics)
+  expect critic.replacing([coal, stone], 1, each(snow, cream, wine)) == 0
+}
+
+fn tones(fabrics: Str) -> List<Int> {
+  plan = Shape { ..one_block, columns: 2, rows: 2 }.plan(fabrics)
+  looks_of(plan.fabrics, layout.lay_out(plan)).map(look => look.tone)
+}
+
+test "a typical light or dark is one that the pile has enough of" {
+  grays = "fabric Mist, #ccc, 4\nfabric Stone, #777, 4"
+  expect tones(grays) == [typical_tone, -typical_tone]
+  expect tones("{grays}\nfabric Snow, white, 0\nfabric Coal, black, 0")[..2] == tones(grays)
+}
+
+test "a pile of one shade isn't split into lights and darks" {
+  expect tones("fabric Stone, #777, 4\nfabric Flint, #797979, 4")
+    .all(tone => tone.abs() <= medium_tone)
 }

@@ -120,3 +120,26 @@ test "no patch is left on the wrong side for want of trying a leftover" {
   quilt = design(plan, Settings { rounds: each(1, 60) })
   expect quilt.fabric_at == [0, 0, 0, 0, 1, 1, 0, 0, 0, 0, 1, 1]
 }
+
+// Keeping only the better swaps gets stuck for five of these seeds, with two halves out of step. On
+// a larger quilt the real search sometimes does too.
+test "the search escapes a dead end to find a larger checkerboard" {
+  plan = plan.parse(
+    "size 4 x 4\narrangement straight\nblock\nL\nfabric Linen, linen, 8\nfabric Ivory, ivory, 8"
+  )
+  quilt = design(plan, Settings { seed: each(1..=24) })
+  expect quilt.layout.seams.all(seam => quilt.fabric_at[seam.first] != quilt.fabric_at[seam.second])
+}
+
+test "however short the search, no leftover would look better" (shape: Shape, seed: u8) {
+  pile = ["white", "linen", "gold", "gray", "teal", "navy", "black"]
+  plan = shape.plan(pile.map(color => "fabric {color}, {color}, 12").join("\n"))
+  quilt = design(plan, Settings { seed, rounds: 1 })
+  critic = Critic(quilt.layout, plan.fabrics)
+  for number, fabric in plan.fabrics {
+    if quilt.fabric_at.count(each => each == number) == fabric.count { continue }
+    for patch in 0..quilt.fabric_at.size {
+      expect critic.replacing(quilt.fabric_at, patch, number) >= 0
+    }
+  }
+}
