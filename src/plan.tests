@@ -93,3 +93,13 @@ test "refuses a pin that can't be followed" {
   )
   expect complaint("2, dot", "2, dot\n{lines}").starts_with(message)
 }
+
+test "names and prints ignore case in any alphabet, and how an accent was typed" {
+  plan = small.replace("Muslin", "Écru")
+  other = each("ÉCRU", "écru", "E\u{301}cru")
+  expect parse("{plan}\npin R1C1 L1 {other}").pins == [0, none, none, none]
+  expect parse("{plan}\nfabric {other}, red, 1") fails Mistake { line: 10, .. }
+
+  fabrics = parse("{plan}\nfabric Rose, red, 1, {other}").fabrics
+  expect fabrics[2].print == fabrics[0].print
+}
