@@ -124,9 +124,10 @@ def read_picture(name):
 
 
 def painted(name, points):
+    """Returns the color at each point, and what pointing there shows."""
     root, colors = read_picture(name)
     return {
-        point: colors.get(path.get("fill"), path.get("fill"))
+        point: (colors.get(path.get("fill"), path.get("fill")), path.find(SVG + "title").text)
         for path in root.find(SVG + "g")
         for point in covered_points(path.get("d"), points)
     }
@@ -254,10 +255,10 @@ def check(plan):
     assert f"\nWeak seams between light and dark: {len(weak)} of {len(pattern)}\n" in printed
     seen_notes.update(note_on.values())
 
-    colors = {point: color_in[patch] for point, patch in patch_at.items()}
-    grays = {color: "#" + f"{gray_level(color):02x}" * 3 for color in set(colors.values())}
-    assert painted("quilt", patch_at) == colors
-    assert painted("gray", patch_at) == {point: grays[color] for point, color in colors.items()}
+    shown = {point: (color_in[patch], f"{patch}: {fabric_in[patch]}") for point, patch in patch_at.items()}
+    grays = {color: "#" + f"{gray_level(color):02x}" * 3 for color in set(color_in.values())}
+    assert painted("quilt", patch_at) == shown
+    assert painted("gray", patch_at) == {point: (grays[color], hint) for point, (color, hint) in shown.items()}
     check_cards(sections, fabric_in, note_on, fabrics)
     return matching + weak
 
