@@ -123,7 +123,7 @@ fn place_patch(drawn: Patch, placed: PlacedBlock, side: Int) -> PlacedPatch {
 // Whether one's outline runs back along an edge of the other's.
 pub spec fn PlacedPatch.touches(self, other: PlacedPatch) -> Bool {
   any edge: Edge {
-    has_edge(other.outline, edge) and has_edge(@outline, edge.reversed())
+    has_edge(other.outline, edge) and has_edge(@outline, Edge { from: edge.to, to: edge.from })
   }
 }
 
