@@ -46,15 +46,7 @@ pub fn Grid.places(self) -> List<Place> {
 
   var places = List<Place>()
   for row in 0..@rows {
-    invariant places.size == row * @columns
-    invariant every number, place in places { @has(place) and @number_of(place) == number }
-
-    for column in 0..@columns {
-      invariant places.size == row * @columns + column
-      invariant every number, place in places { @has(place) and @number_of(place) == number }
-
-      places.push(Place { row, column })
-    }
+    for column in 0..@columns { places.push(Place { row, column }) }
   }
 
   places

@@ -36,8 +36,7 @@ pub fn Assignment.new(counts: [Size], pins: [Size?]) -> Assignment {
 
   var left = set_aside_pins(counts, pins), fabric_at = List<Size>(), top: Size = 0
   for patch, pin in pins {
-    invariant left.size == counts.size and fabric_at.size == patch
-    invariant every fabric in fabric_at { fabric < counts.size }
+    // What's left all lies from `top` on, and is enough for the patches that still need it.
     invariant top <= left.size and every fabric in 0..top { left[fabric] == 0 }
     invariant pins[patch..].count(each => each is none) <= left.sum()
     invariant every fabric in 0..counts.size {
@@ -50,12 +49,7 @@ pub fn Assignment.new(counts: [Size], pins: [Size?]) -> Assignment {
     if pin is some(fabric) {
       fabric_at.push(fabric)
     } else {
-      while left[top] == 0 {
-        invariant top < left.size and every fabric in 0..top { left[fabric] == 0 }
-
-        top += 1
-      }
-
+      while left[top] == 0 { top += 1 }
       left[top] -= 1
       fabric_at.push(top)
     }

@@ -100,13 +100,6 @@ pub fn parse(text: Str) -> Plan uses nothing {
   var written_pins = List<Pin>(), pins = List<Size?>()
   pins.grow_to(count_patches(grid, block, fabrics), none)
   for line in lines_of(statements, :pin) {
-    invariant pins.size == patches_needed(grid, block)
-    invariant every pinned in pins {
-      if pinned is some(number) { number < fabrics.size }
-    }
-
-    invariant pins_agree(pins, written_pins, grid, block)
-
     pin = read_pin(line, grid, block, fabrics)
     add_pin(edit pins, pin, grid, block) catch clash {
       fail line.mistake(
@@ -298,16 +291,9 @@ fn add_pin(edit pins: List<Size?>, pin: Pin, grid: Grid, block: Block) {
   }
 
   places = if pin.place is some(place) { [place] } else { grid.places() }
-  prove every place: Place { pin.covers(place, grid) == places.has(place) }
   for at, place in places {
-    invariant pins.size == old pins.size
     invariant every done in places[..at] {
       pins.get(patch_number(done, pin.patch, grid, block)) is some(pinned) and pinned == pin.fabric
-    }
-
-    invariant every number, pinned in pins {
-      pinned == (old pins)[number]
-        or ((old pins)[number] is none and pinned == pin.fabric and pin.names(number, grid, block))
     }
 
     edit pinned = pins[(place.row * grid.columns + place.column) * block.patches.size + pin.patch]

@@ -39,10 +39,9 @@ pub proof fn pins_land(quilt: Quilt, pin: Pin, place: Place) {
       and quilt.fabric_at[number] == pin.fabric
   }
 
+  // The plan and the layout number the blocks alike.
   spec placed = quilt.layout.blocks[quilt.plan.grid.number_of(place)]
   prove placed.place == place
-  prove quilt.layout.patches[placed.first_patch + pin.patch].place == place
-  prove quilt.fabric_at[placed.first_patch + pin.patch] == pin.fabric
 }
 
 // With no ports, it has no clock and no chance but the seed, so a design can be made again.

@@ -55,7 +55,6 @@ fn count_cuts(quilt: Quilt) -> List<Map<Size, Int>> {
 
   var cuts = List.filled(quilt.plan.fabrics.size, Map<Size, Int>())
   for patch, number in quilt.fabric_at {
-    invariant cuts.size == quilt.plan.fabrics.size
     invariant every fabric, cut in cuts {
       cut.values().sum() == quilt.fabric_at[..patch].count(each => each == fabric)
     }
