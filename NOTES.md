@@ -24,10 +24,11 @@
 - A patch takes 1 from its fabric's count, whatever its size.
 - Two patches that only meet at a corner have no seam. The search still tries to part them.
 - A seam between a light and a dark position is weak if the light side is less than 10 lighter, on
-  CIE L*'s scale from 0 to 100.
+  CIE L*'s scale from 0 to 100. Each fabric's L* is first rounded to a whole number.
 - The cutting list calls a fabric medium if its L* is from 40 to 69. That's only a label.
 - A medium serves as light or dark by the fabrics across its seams with the opposite kind of
-  position. If it has no such seam, or they balance, its recipe just says "medium".
+  position, and longer seams count for more. If it has no such seam, or they balance, its recipe
+  just says "medium".
 - With fabric to spare, the search uses what looks best, and may leave a fabric out altogether.
 - With an odd number of rows or columns, the middle of the diamonds is half a block up or to the
   left of the quilt's.
@@ -36,4 +37,5 @@
 - A pin names a patch in the block as it's drawn, and turns with the block. Two pins that disagree
   are a mistake, even if one says `all`.
 - Keywords, labels, names and prints ignore case. A name or a color can't contain a comma.
+- If one of the four files is a link that leads out of the folder, nothing is saved.
 - The files are saved one at a time. After a failed or interrupted save, run the command again.
