@@ -1,3 +1,4 @@
+import ./block { Role }
 import ./samples { Shape }
 
 const quick = Settings { rounds: 200 }
@@ -142,4 +143,31 @@ test "however short the search, no leftover would look better" (shape: Shape, se
       expect critic.replacing(quilt.fabric_at, patch, number) >= 0
     }
   }
+}
+
+// The names of the fabrics in the unpinned patches that have this role.
+fn Quilt.dealt_to(self, role: Role) -> Set<Text> {
+  var names = Set<Text>()
+  for number, patch in @layout.patches {
+    if patch.role == role and @plan.pins[number] is none { names.add(@fabric(number).name) }
+  }
+
+  names
+}
+
+test "a red that's all pinned to accents doesn't spoil a pattern in pink and white" {
+  plan = plan.parse("""
+    size 6 x 6
+    arrangement diamonds
+    block
+      L L/D
+      A D
+    fabric Hearth, #b5302a, 36
+    fabric White, white, 100
+    fabric Pink, #e0a8b8, 100
+    pin all A1 Hearth
+    """)
+  quilt = design(plan, quick)
+  expect quilt.dealt_to(:light).keys() == ["White"]
+  expect quilt.dealt_to(:dark).keys() == ["Pink"]
 }
