@@ -1,4 +1,4 @@
-import ./block { Role }
+import ./block { Patch, Role }
 import ./samples { Shape }
 
 const quick = Settings { rounds: 200 }
@@ -170,4 +170,53 @@ test "a red that's all pinned to accents doesn't spoil a pattern in pink and whi
   quilt = design(plan, quick)
   expect quilt.dealt_to(:light).keys() == ["White"]
   expect quilt.dealt_to(:dark).keys() == ["Pink"]
+}
+
+// The lines for a gray fabric at each of these levels.
+fn gray_pile(levels: [u8], count: Size) -> Text {
+  var lines = ""
+  for number, level in levels {
+    lines.add("fabric Gray {number}, #{level.hex(2).repeat(3)}, {count}\n")
+  }
+
+  lines
+}
+
+// The lines for a fabric that's all used up by pins, in each block's patches with these labels.
+fn pinned_away(shape: Shape, color: Str, labels: [Text]) -> Text {
+  count = labels.size * shape.columns * shape.rows
+  "fabric Odd, {color}, {count}\n{labels.map(label => "pin all {label} Odd\n").join("")}"
+}
+
+fn patches_of(shape: Shape) -> List<Patch> { shape.plan("fabric Snow, white, 100").block.patches }
+
+// Each bit of `chosen` says whether to pin one of the block's patches.
+test "a black or white that's pinned out of reach leaves the pattern to the rest" (
+  shape: Shape,
+  chosen: u8,
+  is_black: Bool,
+) {
+  (color, suited) = if is_black { ("black", Role.dark) } else { ("white", Role.light) }
+  var labels = List<Text>()
+  for at, patch in patches_of(shape) {
+    if patch.role != suited and (Int(chosen) >> at) % 2 == 1 { labels.push(patch.label) }
+  }
+
+  pile = "fabric Pale, #999, 100\nfabric Deep, #666, 100\n{pinned_away(shape, color, labels)}"
+  quilt = design(shape.plan(pile), Settings { rounds: 5 })
+  expect not quilt.dealt_to(:light).has("Deep") and not quilt.dealt_to(:dark).has("Pale")
+}
+
+test "the color of a fabric that's all pinned to accents changes no other patch" (
+  drawn: Shape,
+  grays: [u8; 5],
+) {
+  shape = Shape { ..drawn, drawing: each(:log_cabin, :frame) }
+  pile = gray_pile(grays, 99)
+  dealt = ["black", "white"].map(color => {
+    plan = shape.plan("{pile}{pinned_away(shape, color, ["A1"])}")
+    design(plan, Settings { rounds: 5 }).fabric_at
+  })
+
+  expect dealt[0] == dealt[1]
 }
