@@ -29,6 +29,8 @@
 - A medium serves as light or dark by the fabrics across its seams with the opposite kind of
   position, and longer seams count for more. If it has no such seam, or they balance, its recipe
   just says "medium".
+- Light and dark are judged against what the light and dark patches can have, so a red that's all
+  pinned to accents doesn't make the pile's pink count as light.
 - With fabric to spare, the search uses what looks best, and may leave a fabric out altogether.
 - With an odd number of rows or columns, the middle of the diamonds is half a block up or to the
   left of the quilt's.

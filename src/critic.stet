@@ -3,9 +3,9 @@
 // No fabric is classed as light or dark beforehand. A medium one costs little in either kind of
 // position, so the fabrics across its seams decide where it ends up.
 import ./block { Role }
-import ./fabric { Fabric }
 import ./geometry { Point }
 import ./layout { Layout }
+import ./plan { Plan }
 
 // A tone is a lightness measured against this pile, so that a pile of pastels still gets a
 // pattern. Its typical light is at +50, and its typical dark is at -50.
@@ -42,7 +42,7 @@ data Look { tone: Int, print: Int }
 
 pub type Critic { positions: List<Position>, looks: List<Look>, wrong_side_cost: Int }
 
-pub fn Critic.new(layout: Layout, fabrics: [Fabric]) -> Critic {
+pub fn Critic.new(layout: Layout, plan: Plan) -> Critic {
   total_area = layout.patches.sum(patch => patch.area)
   width = (F64(total_area) / F64(layout.patches.size)).sqrt()
   var all_links = links_nearby(layout, reach * width)
@@ -61,7 +61,7 @@ pub fn Critic.new(layout: Layout, fabrics: [Fabric]) -> Critic {
   // The pattern comes first, so this is more than a swap could ever save by parting prints.
   most_saved = positions.map(position => position.links.sum(link => link.matching_cost)).max()
   wrong_side_cost = 2 * (most_saved else panic("a quilt has a patch"))
-  Critic { positions, looks: looks_of(fabrics, layout), wrong_side_cost }
+  Critic { positions, looks: looks_of(plan, layout), wrong_side_cost }
 }
 
 // Sorts the patches into squares as wide as `radius`, so that only nine need searching for each.
@@ -118,15 +118,13 @@ fn add_seam_links(edit links: List<List<Link>>, layout: Layout) {
   }
 }
 
-fn looks_of(fabrics: [Fabric], layout: Layout) -> List<Look> {
-  darkest_first = fabrics.sorted_by(fabric => fabric.lightness())
-  dark = average_lightness(darkest_first, layout.patches.count(patch => patch.role == :dark))
-  light =
-    average_lightness(darkest_first.reversed(), layout.patches.count(patch => patch.role == :light))
+fn looks_of(plan: Plan, layout: Layout) -> List<Look> {
+  dark = typical_lightness(plan, layout, :dark)
+  light = typical_lightness(plan, layout, :light)
   gap = max(light - dark, least_lightness_gap)
 
   var prints = Map<Text, Int>(), looks = List<Look>()
-  for number, fabric in fabrics {
+  for number, fabric in plan.fabrics {
     tone = typical_tone * (2 * fabric.lightness() - light - dark) / gap
     looks.push(Look { tone, print: prints.get_or_insert(fabric.print, number) })
   }
@@ -134,12 +132,21 @@ fn looks_of(fabrics: [Fabric], layout: Layout) -> List<Look> {
   looks
 }
 
-// The average over the first `patches` patches that the fabrics give, or of just the first if none
-// are wanted.
-fn average_lightness(fabrics: [Fabric], patches: Size) -> Int {
+// The average lightness of the role's patches if they had first pick of the pile, apart from what's
+// pinned to other roles. For a role that has no patches, it's the far end of the whole pile.
+fn typical_lightness(plan: Plan, layout: Layout, role: Role) -> Int {
+  patches = layout.patches.count(patch => patch.role == role)
+  var pile = copy plan.fabrics
+  if patches > 0 {
+    for patch, pin in plan.pins {
+      if pin is some(number) and layout.patches[patch].role != role { pile[number].count -= 1 }
+    }
+  }
+
+  pile.sort_by(fabric => -role.sign * fabric.lightness())
   wanted = max(patches, 1)
   var cut = 0, total = 0
-  for fabric in fabrics {
+  for fabric in pile {
     taken = min(fabric.count, wanted - cut)
     cut += taken
     total += taken * fabric.lightness()

@@ -17,7 +17,7 @@ const coal = 4
 
 fn critic_for(shape: Shape) -> Critic {
   plan = shape.plan(pile)
-  Critic(layout.lay_out(plan), plan.fabrics)
+  Critic(layout.lay_out(plan), plan)
 }
 
 // Adds up the whole quilt from nothing.
@@ -84,7 +84,7 @@ test "no swap gains by putting even a barely dark fabric in a light area" {
     Look { tone: typical_tone, print: 0 },
     Look { tone: -medium_tone - 1, print: 1 },
   ]
-  critic = Critic { ..Critic(layout.lay_out(plan), plan.fabrics), looks }
+  critic = Critic { ..Critic(layout.lay_out(plan), plan), looks }
   fabric_at = List.filled(32, Size(0)) + List.filled(32, Size(1))
   for light in 0..32 {
     for accent in 32..64 { expect critic.swapping(fabric_at, light, accent) > 0 }
@@ -93,13 +93,13 @@ test "no swap gains by putting even a barely dark fabric in a light area" {
 
 test "an accent may be of any shade" {
   plan = plan.parse("size 1 x 1\narrangement straight\nblock\nA/D\n{pile}")
-  critic = Critic(layout.lay_out(plan), plan.fabrics)
+  critic = Critic(layout.lay_out(plan), plan)
   expect critic.replacing([coal, stone], 1, each(snow, cream, wine)) == 0
 }
 
 fn tones(fabrics: Str) -> List<Int> {
   plan = Shape { ..one_block, columns: 2, rows: 2 }.plan(fabrics)
-  looks_of(plan.fabrics, layout.lay_out(plan)).map(look => look.tone)
+  looks_of(plan, layout.lay_out(plan)).map(look => look.tone)
 }
 
 test "a typical light or dark is one that the pile has enough of" {

@@ -55,7 +55,7 @@ pub fn design(plan: Plan, settings: Settings) -> Quilt uses nothing {
   }
 
   layout = layout.lay_out(plan)
-  search.improve(edit assignment, Critic(layout, plan.fabrics), settings)
+  search.improve(edit assignment, Critic(layout, plan), settings)
   Quilt { plan, settings, layout, fabric_at: assignment.fabric_at }
 }
 

@@ -136,7 +136,7 @@ test "however short the search, no leftover would look better" (shape: Shape, se
   pile = ["white", "linen", "gold", "gray", "teal", "navy", "black"]
   plan = shape.plan(pile.map(color => "fabric {color}, {color}, 12").join("\n"))
   quilt = design(plan, Settings { seed, rounds: 1 })
-  critic = Critic(quilt.layout, plan.fabrics)
+  critic = Critic(quilt.layout, plan)
   for number, fabric in plan.fabrics {
     if quilt.fabric_at.count(each => each == number) == fabric.count { continue }
     for patch in 0..quilt.fabric_at.size {
@@ -219,4 +219,19 @@ test "the color of a fabric that's all pinned to accents changes no other patch"
   })
 
   expect dealt[0] == dealt[1]
+}
+
+test "with no dark patches, any fabric that's far lighter than the accent is a light" {
+  plan = plan.parse("""
+    size 2 x 2
+    arrangement straight
+    block
+      L L
+      L A
+    fabric Coal, black, 4
+    fabric Snow, white, 99
+    fabric Sand, tan, 99
+    pin all A1 Coal
+    """)
+  expect design(plan, quick).dealt_to(:light) == Set.of(["Snow", "Sand"])
 }
