@@ -45,3 +45,22 @@ test "a real pile ends up with no matching seam and no weak one" {
   expect matching_seams(design) == []
   expect weak_seams(design) == []
 }
+
+test "a medium isn't sewn to itself across the pattern while there's a light to spare" {
+  plan = plan.parse("""
+    size 4 x 4
+    arrangement zigzags
+    block
+      L6 L6 L6 L6 L6 L6 D5
+      L5 L4 L4 L4 L4 D3 D5
+      L5 L3 L2 L2 D1 D3 D5
+      L5 L3 L1 A1 D1 D3 D5
+      L5 L3 D2 D2 D2 D3 D5
+      L5 D4 D4 D4 D4 D4 D5
+      D6 D6 D6 D6 D6 D6 D6
+    fabric Mist, #d7d7d7, 134
+    fabric Stone, #9e9e9e, 150
+    fabric Coal, #1b1b1b, 28
+    """)
+  expect weak_seams(quilt.design(plan, Settings { rounds: 200 })).size == 0
+}
