@@ -172,16 +172,6 @@ test "a red that's all pinned to accents doesn't spoil a pattern in pink and whi
   expect quilt.dealt_to(:dark).keys() == ["Pink"]
 }
 
-// The lines for a gray fabric at each of these levels.
-fn gray_pile(levels: [u8], count: Size) -> Text {
-  var lines = ""
-  for number, level in levels {
-    lines.add("fabric Gray {number}, #{level.hex(2).repeat(3)}, {count}\n")
-  }
-
-  lines
-}
-
 // The lines for a fabric that's all used up by pins, in each block's patches with these labels.
 fn pinned_away(shape: Shape, color: Str, labels: [Text]) -> Text {
   count = labels.size * shape.columns * shape.rows
@@ -212,7 +202,7 @@ test "the color of a fabric that's all pinned to accents changes no other patch"
   grays: [u8; 5],
 ) {
   shape = Shape { ..drawn, drawing: each(:log_cabin, :frame) }
-  pile = gray_pile(grays, 99)
+  pile = samples.gray_pile(grays, 99)
   dealt = ["black", "white"].map(color => {
     plan = shape.plan("{pile}{pinned_away(shape, color, ["A1"])}")
     design(plan, Settings { rounds: 5 }).fabric_at

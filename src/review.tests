@@ -64,3 +64,28 @@ test "a medium isn't sewn to itself across the pattern while there's a light to 
     """)
   expect weak_seams(quilt.design(plan, Settings { rounds: 200 })).size == 0
 }
+
+// The lightest leftover in the light patch, or the darkest in the dark one, would harm no other
+// part of the pattern. So only parting prints could be a reason to keep the seam weak.
+test "however short the search, no leftover would mend a weak seam" (
+  shape: Shape,
+  grays: [u8; 4],
+  rounds: u8,
+) {
+  plan = shape.plan(samples.gray_pile(grays, 25))
+  design = quilt.design(plan, Settings { rounds: Int(rounds) % 20 + 1 })
+  for seam in weak_seams(design) {
+    is_light_first = design.layout.patches[seam.first].role == :light
+    (light, dark) = if is_light_first {
+      (seam.first, seam.second)
+    } else {
+      (seam.second, seam.first)
+    }
+
+    for number, spare in plan.fabrics {
+      if design.fabric_at.count(each => each == number) == spare.count { continue }
+      expect spare.lightness() - design.fabric(dark).lightness() < 10
+      expect design.fabric(light).lightness() - spare.lightness() < 10
+    }
+  }
+}

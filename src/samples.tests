@@ -22,3 +22,13 @@ pub fn Shape.text(self, rest: Str) -> Text {
 }
 
 pub fn Shape.plan(self, rest: Str) -> Plan { plan.parse(@text(rest)) }
+
+// The lines for a gray fabric at each of these levels.
+pub fn gray_pile(levels: [u8], count: Size) -> Text {
+  var lines = ""
+  for number, level in levels {
+    lines.add("fabric Gray {number}, #{level.hex(2).repeat(3)}, {count}\n")
+  }
+
+  lines
+}
