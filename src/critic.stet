@@ -3,6 +3,7 @@
 // No fabric is classed as light or dark beforehand. A medium one costs little in either kind of
 // position, so the fabrics across its seams decide where it ends up.
 import ./block { Role }
+import ./fabric { Lightness, clear_step }
 import ./geometry { Point }
 import ./layout { Layout }
 import ./plan { Plan }
@@ -38,9 +39,11 @@ data Position {
 }
 
 // What the critic sees of a fabric. Matching fabrics have the same `print`.
-data Look { tone: Int, print: Int }
+data Look { lightness: Lightness, tone: Int, print: Int }
 
-pub type Critic { positions: List<Position>, looks: List<Look>, wrong_side_cost: Int }
+// `flaw_cost` is for a flaw in the pattern: a weak seam, or a fabric that's plainly on the wrong
+// side.
+pub type Critic { positions: List<Position>, looks: List<Look>, flaw_cost: Int }
 
 pub fn Critic.new(layout: Layout, plan: Plan) -> Critic {
   total_area = layout.patches.sum(patch => patch.area)
@@ -60,8 +63,8 @@ pub fn Critic.new(layout: Layout, plan: Plan) -> Critic {
 
   // The pattern comes first, so this is more than a swap could ever save by parting prints.
   most_saved = positions.map(position => position.links.sum(link => link.matching_cost)).max()
-  wrong_side_cost = 2 * (most_saved else panic("a quilt has a patch"))
-  Critic { positions, looks: looks_of(plan, layout), wrong_side_cost }
+  flaw_cost = 2 * (most_saved else panic("a quilt has a patch"))
+  Critic { positions, looks: looks_of(plan, layout), flaw_cost }
 }
 
 // Sorts the patches into squares as wide as `radius`, so that only nine need searching for each.
@@ -101,7 +104,7 @@ fn add_seam_links(edit links: List<List<Link>>, layout: Layout) {
   for seam in layout.seams {
     role = layout.patches[seam.first].role
     other_role = layout.patches[seam.second].role
-    weight = 100 * seam.length * layout.seams.size / total_length
+    weight = max(100 * seam.length * layout.seams.size / total_length, 1)
     link = Link {
       other: seam.second,
       matching_cost: matching_seam_cost,
@@ -125,8 +128,9 @@ fn looks_of(plan: Plan, layout: Layout) -> List<Look> {
 
   var prints = Map<Text, Int>(), looks = List<Look>()
   for number, fabric in plan.fabrics {
-    tone = typical_tone * (2 * fabric.lightness() - light - dark) / gap
-    looks.push(Look { tone, print: prints.get_or_insert(fabric.print, number) })
+    lightness = fabric.lightness()
+    tone = typical_tone * (2 * lightness - light - dark) / gap
+    looks.push(Look { lightness, tone, print: prints.get_or_insert(fabric.print, number) })
   }
 
   looks
@@ -165,10 +169,10 @@ fn Critic.position_cost(self, position: Position, look: Look) -> Int {
   short = look.shortfall(position.role.sign)
   little = short * short * position.area_weight / 400
   is_on_wrong_side = position.role.sign * look.tone < -medium_tone
-  if is_on_wrong_side { little + @wrong_side_cost * short / typical_tone } else { little }
+  if is_on_wrong_side { little + @flaw_cost * short / typical_tone } else { little }
 }
 
-fn Link.cost(self, own: Look, other: Look) -> Int {
+fn Link.cost(self, own: Look, other: Look, flaw_cost: Int) -> Int {
   matching = if own.print == other.print { @matching_cost } else { 0 }
 
   // One medium passes among lights or darks, but a run of them makes a gap in the pattern.
@@ -177,8 +181,10 @@ fn Link.cost(self, own: Look, other: Look) -> Int {
   }
 
   if @contrast_weight == 0 { return matching }
-  short = max(wanted_contrast - @contrast_weight.sign() * (own.tone - other.tone), 0)
-  matching + short * short * @contrast_weight.abs() / 100
+  sign = @contrast_weight.sign()
+  short = max(wanted_contrast - sign * (own.tone - other.tone), 0)
+  weak = if sign * (own.lightness - other.lightness) < clear_step { flaw_cost } else { 0 }
+  matching + weak + short * short * @contrast_weight.abs() / 100
 }
 
 // How the quilt's cost would change if the patch were given this fabric.
@@ -201,9 +207,9 @@ fn Critic.change_at(self, fabric_at: [Size], patch: Size, fabric: Size, partner:
   for link in position.links {
     neighbor = @looks[fabric_at[link.other]]
     if link.other != partner {
-      change += link.cost(after, neighbor) - link.cost(before, neighbor)
+      change += link.cost(after, neighbor, @flaw_cost) - link.cost(before, neighbor, @flaw_cost)
     } else if patch < partner {
-      change += link.cost(after, before) - link.cost(before, after)
+      change += link.cost(after, before, @flaw_cost) - link.cost(before, after, @flaw_cost)
     }
   }
 

@@ -26,7 +26,7 @@ fn Critic.total(self, fabric_at: [Size]) -> Int {
   for patch, position in @positions {
     total += @position_cost(position, @looks[fabric_at[patch]])
     for link in position.links.filter(link => link.other < patch) {
-      total += link.cost(@looks[fabric_at[patch]], @looks[fabric_at[link.other]])
+      total += link.cost(@looks[fabric_at[patch]], @looks[fabric_at[link.other]], @flaw_cost)
     }
   }
 
@@ -68,22 +68,22 @@ test "matching prints are better farther apart, even if they don't touch" {
   expect across < beside
 }
 
+// In a pile that runs from black to white.
+fn look_at(tone: Int, print: Int) -> Look { Look { lightness: 50 + tone, tone, print } }
+
 test "a medium costs more beside another medium than among true lights" {
   critic = critic_for(Shape { ..one_block, drawing: :one_patch, columns: 2 })
   seam = critic.positions[0].links.first_where(link => link.shared_sign == 1) else panic("no seam")
-  medium = Look { tone: 0, print: 0 }
-  expect seam.cost(medium, Look { tone: typical_tone, print: 1 }) == 0
-  expect 0 < seam.cost(medium, Look { tone: 0, print: 1 }) < matching_seam_cost
+  medium = look_at(0, print: 0)
+  expect seam.cost(medium, look_at(typical_tone, print: 1), critic.flaw_cost) == 0
+  expect 0 < seam.cost(medium, look_at(0, print: 1), critic.flaw_cost) < matching_seam_cost
 }
 
 // Each half is all one print, so a swap between them parts as many prints as a swap can.
 test "no swap gains by putting even a barely dark fabric in a light area" {
   plan =
     plan.parse("size 1 x 1\narrangement straight\nblock\n{"L L L L A A A A\n".repeat(8)}{pile}")
-  looks: List<Look> = [
-    Look { tone: typical_tone, print: 0 },
-    Look { tone: -medium_tone - 1, print: 1 },
-  ]
+  looks: List<Look> = [look_at(typical_tone, print: 0), look_at(-medium_tone - 1, print: 1)]
   critic = Critic { ..Critic(layout.lay_out(plan), plan), looks }
   fabric_at = List.filled(32, Size(0)) + List.filled(32, Size(1))
   for light in 0..32 {

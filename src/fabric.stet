@@ -5,6 +5,9 @@ import unicode
 // CIE L*, on which equal steps look about equally large. Black is 0 and white is 100.
 pub type Lightness = Int where 0 <= it <= 100
 
+// A smaller step in lightness than this is hard to see from across a room.
+pub const clear_step = 10
+
 pub type Shade = light | medium | dark
 
 pub data Fabric {

@@ -1,10 +1,8 @@
 // What the quilter should know about a finished design. This looks only at the quilt, and not at
 // the critic's scores.
+import ./fabric { clear_step }
 import ./layout { Seam }
 import ./quilt { Quilt }
-
-// A smaller step in lightness than this is hard to see from across a room.
-const clear_step = 10
 
 pub fn matching_seams(quilt: Quilt) -> List<Seam> {
   // The list has every seam between matching prints, and nothing else.
