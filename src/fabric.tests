@@ -42,3 +42,7 @@ test "a fabric's gray is as light as the fabric" (red: u8, green: u8, blue: u8) 
   expect gray.red() == gray.green() == gray.blue()
   expect (Fabric { ..fabric, color: gray }.lightness() - fabric.lightness()).abs() <= 1
 }
+
+test "a count of 1,200 isn't taken for a count of 1 and a print called 200" {
+  expect parse("Muslin, linen, 1,200") fails _
+}
