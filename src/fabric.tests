@@ -46,3 +46,15 @@ test "a fabric's gray is as light as the fabric" (red: u8, green: u8, blue: u8) 
 test "a count of 1,200 isn't taken for a count of 1 and a print called 200" {
   expect parse("Muslin, linen, 1,200") fails _
 }
+
+test "however a count is written, it's read as that number or refused" (count: u32) {
+  digits = Int(count).with_commas().replace(",", each(",", ".", " ", "'"))
+  after = each("", " patches", ", dot")
+  fabric = parse("Muslin, linen, {digits}{after}") catch _ {
+    expect count >= 1000 or after == " patches"
+    return
+  }
+
+  expect fabric.count == Int(count)
+  expect fabric.print == if after == ", dot" { "dot" } else { "muslin" }
+}
