@@ -17,7 +17,12 @@ pub data Fabric {
   print: Text,  // Two fabrics match if this is equal. It's a `unicode.name_key`.
 }
 
-pub type FabricError = wrong_fields | bad_color(Text) | see_through(Text) | bad_count(Text)
+pub type FabricError =
+  | wrong_fields
+  | bad_color(Text)
+  | see_through(Text)
+  | bad_count(Text)
+  | comma_in_count
 
 pub fn FabricError.message(self) -> Text {
   match self {
@@ -26,6 +31,7 @@ pub fn FabricError.message(self) -> Text {
     :bad_color(text) => "'{text}' isn't a color. Write one like #a03c2f or navy"
     :see_through(text) => "'{text}' is see-through, and a fabric needs a solid color"
     :bad_count(text) => "'{text}' isn't a count of patches. Write a whole number, such as 6"
+    :comma_in_count => "write the count with no comma, as in 1200. If what follows the comma is a print, put a space before it"
   }
 }
 
@@ -40,7 +46,15 @@ pub fn parse(text: Str) -> Fabric {
   color = colors.parse(fields[1]) else fail FabricError.bad_color(fields[1])
   if color.alpha() != 255 { fail FabricError.see_through(fields[1]) }
   count = parse_count(fields[2]) else fail FabricError.bad_count(fields[2])
+  if fields.size == 4 and ends_in_thousands(text) { fail FabricError.comma_in_count }
   Fabric { name, color, count, print: unicode.name_key(fields.get(3) else name) }
+}
+
+// Whether a word of three digits comes right after the last comma, as in "1,200".
+fn ends_in_thousands(text: Str) -> Bool {
+  (_, some(last)) = text.cut_last(',') else return false
+  (word, _) = last.cut(' ')
+  word.size == 3 and word.parse_digits(10) is not none
 }
 
 fn parse_count(text: Str) -> Size? { Size.of(try text.to_int()) }

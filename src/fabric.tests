@@ -44,7 +44,14 @@ test "a fabric's gray is as light as the fabric" (red: u8, green: u8, blue: u8) 
 }
 
 test "a count of 1,200 isn't taken for a count of 1 and a print called 200" {
-  expect parse("Muslin, linen, 1,200") fails _
+  expect parse("Muslin, linen, 1,200") fails :comma_in_count
+}
+
+test "a print may still be a number" {
+  expect parse("Muslin, linen, 1, 200").print == "200"
+  expect parse("Muslin,linen,200").count == 200
+  print = each("12", "1930", "100% linen")
+  expect parse("Muslin,linen,1,{print}").print == print
 }
 
 test "however a count is written, it's read as that number or refused" (count: u32) {
