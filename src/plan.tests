@@ -103,3 +103,9 @@ test "names and prints ignore case in any alphabet, and how an accent was typed"
   fabrics = parse("{plan}\nfabric Rose, red, 1, {other}").fabrics
   expect fabrics[2].print == fabrics[0].print
 }
+
+test "a no-break space doesn't make a print or a name another one" {
+  plan = "{small}\nfabric Red dot, red, 1, small dot\nfabric Tan, tan, 1, small\u{a0}dot"
+  expect parse(plan).fabrics[2].print == parse(plan).fabrics[3].print
+  expect parse(plan.replace(" ", each("\u{a0}", "\u{202f}", "\u{3000}"))) == parse(plan)
+}
