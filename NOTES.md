@@ -39,7 +39,8 @@
   screen and in recipes.txt. A block whose dark leans no way doesn't get it.
 - A pin names a patch in the block as it's drawn, and turns with the block. Two pins that disagree
   are a mistake, even if one says `all`.
-- Keywords, labels, names and prints ignore case. A name or a color can't contain a comma.
+- Keywords, labels, names and prints ignore case, and any run of spaces of any kind is one space.
+  A name or a color can't contain a comma.
 - A count written as `1,200` is refused. A print of three digits needs a space after its comma.
 - If one of the four files is a link that leads out of the folder, nothing is saved.
 - The files are saved one at a time. After a failed or interrupted save, run the command again.

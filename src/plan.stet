@@ -125,9 +125,11 @@ pub fn parse(text: Str) -> Plan uses nothing {
 fn read_statements(text: Str) -> List<Statement> {
   var statements = List<Statement>(), is_in_block = false
   for index, typed in text.trim_prefix("\u{feff}").lines() {
-    line = Line { number: index + 1, text: unicode.trim(typed).words().list().join(" ") }
+    line = Line { number: index + 1, text: unicode.words(typed).join(" ") }
     if line.text.starts_with("#") { continue }
-    if line.text.char_list().any(is_unprintable) {
+
+    // This looks at what was typed, so that a line separator can't run two lines together.
+    if unicode.trim(typed).words().any(word => word.char_list().any(is_unprintable)) {
       fail line.mistake("there's a character here that can't be printed")
     }
 

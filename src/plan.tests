@@ -39,7 +39,8 @@ test "doesn't mind how the plan was typed" {
 
 test "points to the line with the mistake" {
   expect complaint("title", "name").starts_with("line 2: a line can't begin with 'name'")
-  expect complaint("Doll", each("\u{1b}", "\u{ffff}")).starts_with("line 2: there's a character")
+  expect complaint("Doll", each("\u{1b}", "\u{ffff}", "\u{85}", "\u{2028}"))
+    .starts_with("line 2: there's a character")
   expect complaint("2 x 1", each("2", "0 x 1", "2 x -1", "2 x 1 x 1"))
     .starts_with("line 3: write the size")
   expect complaint("zigzags", "stars").starts_with("line 4: 'stars' isn't an arrangement")
