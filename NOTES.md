@@ -5,6 +5,17 @@
   exactly cancel the dark rail, as in the rails D L L L A A A. The ticket asks both that such a block
   keep its answers and that its dark rails join (rule 7). Rule 7 was taken to win, so zigzags turn it
   by its dark rail. In every other arrangement it's a block with no dark side, and gets no warning.
+- **May a medium go in a light area just to part prints?** It does now, if no seam ends up weak.
+  With 100 white, 100 pink and 36 red for 72 light and 72 dark patches, about half of each can be
+  pink, which blurs the pattern. Keeping the lights white would leave many more matching seams.
+- **Should the cutting list show each fabric's print?** Prints match by their spelling, and no file
+  shows them. So `rosebud # from Mom` isn't `rosebud`, nor is `Mom’s` `Mom's`, and such a seam goes
+  unlisted with nothing to give it away.
+- **Should the pictures show their seed?** A run that's killed while saving can leave its quilt.svg
+  beside an earlier run's recipes, and nothing in the folder says so.
+- **Should a rail fence in pinwheels come out the same whichever way up it's drawn?** With its dark
+  rail drawn at the left, the pinwheels spin the other way and lie a block further along. The ticket
+  on zigzags asked that pinwheels stay as they were.
 
 ## Rules that must always hold
 1. I'm never told to cut more patches of a fabric than I said I have.
@@ -30,8 +41,8 @@
 - A medium serves as light or dark by the fabrics across its seams with the opposite kind of
   position, and longer seams count for more. If it has no such seam, or they balance, its recipe
   just says "medium".
-- Light and dark are judged against what the light and dark patches can have, so a red that's all
-  pinned to accents doesn't make the pile's pink count as light.
+- Fabric that's pinned to accents, or against the pattern, has no say in which of the rest count as
+  light or dark, unless the block has no light patches or no dark ones.
 - With fabric to spare, the search uses what looks best, and may leave a fabric out altogether.
 - With an odd number of rows or columns, the middle of the diamonds is half a block up or to the
   left of the quilt's.
