@@ -1,21 +1,12 @@
 # Notes
 
 ## Open questions about the spec
-- **Which wins for a rail fence that has no dark side?** With seven or more rails, the lights can
-  exactly cancel the dark rail, as in the rails D L L L A A A. The ticket asks both that such a block
-  keep its answers and that its dark rails join (rule 7). Rule 7 was taken to win, so zigzags turn it
-  by its dark rail. In every other arrangement it's a block with no dark side, and gets no warning.
 - **May a medium go in a light area just to part prints?** It does now, if no seam ends up weak.
   With 100 white, 100 pink and 36 red for 72 light and 72 dark patches, about half of each can be
   pink, which blurs the pattern. Keeping the lights white would leave many more matching seams.
 - **Should the cutting list show each fabric's print?** Prints match by their spelling, and no file
   shows them. So `rosebud # from Mom` isn't `rosebud`, nor is `Mom’s` `Mom's`, and such a seam goes
   unlisted with nothing to give it away.
-- **Should the pictures show their seed?** A run that's killed while saving can leave its quilt.svg
-  beside an earlier run's recipes, and nothing in the folder says so.
-- **Should a rail fence in pinwheels come out the same whichever way up it's drawn?** With its dark
-  rail drawn at the left, the pinwheels spin the other way and lie a block further along. The ticket
-  on zigzags asked that pinwheels stay as they were.
 
 ## Rules that must always hold
 1. I'm never told to cut more patches of a fabric than I said I have.
@@ -48,10 +39,14 @@
   left of the quilt's.
 - The warning that diamonds, furrows or sunshine may not show is the summary's third line, on the
   screen and in recipes.txt. A block whose dark leans no way doesn't get it.
+- A fence whose lights exactly cancel its dark rail, such as D L L L A A A, zigzags by that rail. In
+  every other arrangement it's a block with no dark side, and gets no warning.
+- Pinwheels may spin either way, by how the block was drawn.
 - A pin names a patch in the block as it's drawn, and turns with the block. Two pins that disagree
   are a mistake, even if one says `all`.
 - Keywords, labels, names and prints ignore case, and any run of spaces of any kind is one space.
   A name or a color can't contain a comma.
 - A count written as `1,200` is refused. A print of three digits needs a space after its comma.
 - If one of the four files is a link that leads out of the folder, nothing is saved.
-- The files are saved one at a time. After a failed or interrupted save, run the command again.
+- The files are saved one at a time, and the pictures don't show the seed. After a failed or
+  interrupted save, run the command again.
