@@ -270,3 +270,60 @@ test "a rail fence in pinwheels gets no warning" with scenarios {
       """
   })
 }
+
+// Runs the plan with the usual options.
+fn run_plan(text: Str) -> CommandResult {
+  write_file("plan.txt", text)
+  run_command("plan.txt --out out")
+}
+
+test "lights are kept apart from darks, though more prints then match" with scenarios {
+  red_pins = "fabric Red, #b5302a, 32\npin all D1 Red\npin all A1 Red"
+  (pile, fabrics, matching) = each(
+    ("fabric White, #ffffff, 50\nfabric Pink, #e0a8b8, 50\n{red_pins}", 3, 36),
+    (
+      "fabric White, #ffffff, 32\nfabric Gray, #777777, 50\nfabric Navy, #1f2f4a, 50\npin all L2 White\npin all A1 White",
+      3,
+      36,
+    ),
+    (
+      "fabric White, #ffffff, 32\nfabric Pink, #e0a8b8, 60\nfabric Red, #b5302a, 16\npin all D1 Red",
+      3,
+      56,
+    ),
+    (
+      "fabric White, #ffffff, 50\nfabric Pink, #e0a8b8, 14, blush\nfabric Rose, #dca0b0, 14, blush\n{red_pins}\npin R1C1 L1 Pink",
+      4,
+      35,
+    ),
+  )
+  with_tool(() => {
+    result = run_plan("size 4 x 4\narrangement diamonds\nblock\nL1 L2/D1\nA1 D2\n\n{pile}")
+    expect result.stdout == """
+      Scrap quilt
+      4 x 4 blocks, arranged as diamonds (seed 1, rounds 2000)
+      80 patches, from {fabrics} of {fabrics} fabrics
+      Seams between matching prints: {matching} of 128
+      Weak seams between light and dark: 0 of 16
+      The recipes and those seams are listed in out/recipes.txt
+
+      """
+  })
+}
+
+test "with nothing spare, a medium is the light in one block and the dark in another"
+    with scenarios {
+  pile = "fabric White, #ffffff, 1\nfabric Gray, #777777, 2\nfabric Coal, #000000, 1"
+  with_tool(() => {
+    expect run_plan("size 2 x 1\narrangement straight\nblock\nL/D\n\n{pile}").stdout == """
+      Scrap quilt
+      2 x 1 blocks, arranged as straight (seed 1, rounds 2000)
+      4 patches, from 3 of 3 fabrics
+      Seams between matching prints: 0 of 3
+      Weak seams between light and dark: 0 of 3
+      The recipes and those seams are listed in out/recipes.txt
+
+      """
+    expect ["light", "dark"].all(side => saved("recipes.txt").contains("medium as {side}"))
+  })
+}

@@ -225,3 +225,18 @@ test "with no dark patches, any fabric that's far lighter than the accent is a l
     """)
   expect design(plan, quick).dealt_to(:light) == Set.of(["Snow", "Sand"])
 }
+
+test "pink stays out of the light patches while it's among the darks and white is spare" {
+  plan = plan.parse("""
+    size 6 x 6
+    arrangement diamonds
+    block
+      L L/D
+      A D
+    fabric White, #ffffff, 100
+    fabric Pink, #e0a8b8, 100
+    fabric Red, #b5302a, 36
+    """)
+  quilt = design(plan, Settings { seed: each(1..=3), rounds: each(1, 10, 200) })
+  expect quilt.dealt_to(:light).keys() == ["White"]
+}
