@@ -1,6 +1,7 @@
 // A finished design. The pictures and the recipes are all made from one of these.
 import ./arrangement { Place }
 import ./assignment { Assignment }
+import ./block { Role }
 import ./critic { Critic }
 import ./fabric { Fabric }
 import ./layout { Layout }
@@ -28,6 +29,38 @@ pub type Quilt {
   claim every patch, pin in @plan.pins {
     if pin is some(number) { @fabric_at[patch] == number }
   }
+
+  // Lights and darks are never left alike while a spare fabric would tell them apart.
+  claim shows_pattern(@plan, @layout, @fabric_at)
+
+// Take any light patch and any dark one, neither of them pinned. If the light one is less than 10
+// lighter, then no spare fabric is 10 lighter than it, and none is 10 darker than the dark one.
+spec fn shows_pattern(plan: Plan, layout: Layout, fabric_at: [Size]) -> Bool {
+  every light, light_fabric in fabric_at {
+    every dark, dark_fabric in fabric_at {
+      every number, spare in plan.fabrics {
+        if is_free(plan, layout, light, :light)
+            and is_free(plan, layout, dark, :dark)
+            and plan.fabrics[light_fabric].lightness() < plan.fabrics[dark_fabric].lightness() + 10
+            and is_spare(plan, layout, fabric_at, number) {
+          spare.lightness() < plan.fabrics[light_fabric].lightness() + 10
+            and spare.lightness() > plan.fabrics[dark_fabric].lightness() - 10
+        }
+      }
+    }
+  }
+}
+
+// Whether the patch has this role and isn't pinned.
+spec fn is_free(plan: Plan, layout: Layout, patch: Int, role: Role) -> Bool {
+  layout.patches[patch].role == role and plan.pins[patch] is none
+}
+
+// Whether some of the fabric is left over, or it fills an accent that isn't pinned.
+spec fn is_spare(plan: Plan, layout: Layout, fabric_at: [Size], number: Int) -> Bool {
+  fabric_at.count(each => each == number) < plan.fabrics[number].count
+    or any patch, each in fabric_at { each == number and is_free(plan, layout, patch, :accent) }
+}
 
 // A pin lands on the patch that it names, in each block that it names, however that's turned.
 pub proof fn pins_land(quilt: Quilt, pin: Pin, place: Place) {

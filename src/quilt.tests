@@ -1,4 +1,4 @@
-import ./block { Patch, Role }
+import ./block { Patch }
 import ./samples { Shape }
 
 const quick = Settings { rounds: 200 }
@@ -239,4 +239,54 @@ test "pink stays out of the light patches while it's among the darks and white i
     """)
   quilt = design(plan, Settings { seed: each(1..=3), rounds: each(1, 10, 200) })
   expect quilt.dealt_to(:light).keys() == ["White"]
+}
+
+// `level` is a gray's, and `share` sets its count. `pinned` wraps around to fit the quilt.
+data Scrap { level: u8, share: u8, pinned: u8? }
+
+// Grays that run from a narrow range to the whole one, with few to spare or plenty.
+fn scrap_plan(shape: Shape, scraps: [Scrap], narrowing: u8, extra: u8) -> Plan {
+  patches = layout.lay_out(shape.plan("fabric Snow, white, 100")).patches
+  needed = patches.size + Int(extra) % (2 * patches.size)
+  shares = scraps.sum(scrap => Int(scrap.share) + 1)
+  var lines = "", pins = Map<Text, Int>()
+  for number, scrap in scraps {
+    level = 128 + (Int(scrap.level) - 128) / (Int(narrowing) % 3 + 1)
+    count = (needed * (Int(scrap.share) + 1)).ceil_div(shares)
+    lines.add("fabric Gray {number}, #{level.hex(2).repeat(3)}, {count}\n")
+    if scrap.pinned is some(at) { pins[patches[Int(at) % patches.size].name()] = number }
+  }
+
+  for name, number in pins { lines.add("pin {name} Gray {number}\n") }
+  shape.plan(lines)
+}
+
+fn Quilt.has_leftover(self, number: Size) -> Bool {
+  @fabric_at.count(each => each == number) < @plan.fabrics[number].count
+}
+
+fn Quilt.lightnesses_in(self, role: Role) -> List<Int> {
+  names = @dealt_to(role)
+  @plan.fabrics.filter(fabric => names.has(fabric.name)).map(fabric => Int(fabric.lightness()))
+}
+
+test "lights and darks are only left alike if no spare fabric would tell them apart" (
+  shape: Shape,
+  scraps: [Scrap; 5],
+  narrowing: u8,
+  extra: u8,
+  seed: u8,
+) {
+  plan = scrap_plan(shape, scraps, narrowing, extra)
+  quilt = design(plan, Settings { seed, rounds: each(1, 30) })
+  var spares = quilt.lightnesses_in(:accent)
+  for number, fabric in plan.fabrics {
+    if quilt.has_leftover(number) { spares.push(fabric.lightness()) }
+  }
+
+  for light in quilt.lightnesses_in(:light) {
+    for dark in quilt.lightnesses_in(:dark) {
+      expect light >= dark + 10 or spares.all(spare => dark - 10 < spare < light + 10)
+    }
+  }
 }
