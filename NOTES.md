@@ -1,9 +1,6 @@
 # Notes
 
 ## Open questions about the spec
-- **May a medium go in a light area just to part prints?** It does now, if no seam ends up weak.
-  With 100 white, 100 pink and 36 red for 72 light and 72 dark patches, about half of each can be
-  pink, which blurs the pattern. Keeping the lights white would leave many more matching seams.
 - **Should the cutting list show each fabric's print?** Prints match by their spelling, and no file
   shows them. So `rosebud # from Mom` isn't `rosebud`, nor is `Mom’s` `Mom's`, and such a seam goes
   unlisted with nothing to give it away.
@@ -19,6 +16,11 @@
 6. My plan is never overwritten, and the same plan and options give me the same quilt again.
 7. A rail fence with its dark rail along an edge, set in zigzags, has its dark rails joined end to
    end, at any size and whichever way up I drew it.
+8. My lights and darks are never left alike while I have spare fabric that would tell them apart.
+   Take any light patch and any dark one, anywhere, with neither pinned. If the light one is less
+   than 10 lighter, then no spare fabric is 10 or more lighter than it, and none is 10 or more darker
+   than the dark one. A fabric is spare if some is left over, or if it fills an accent that isn't
+   pinned. This holds at every seed and number of rounds.
 
 ## Other rules that a user would notice
 - When the pile can't both show the pattern and keep prints apart, the pattern wins. A plainly dark

@@ -183,8 +183,20 @@ fn Link.cost(self, own: Look, other: Look, flaw_cost: Int) -> Int {
   if @contrast_weight == 0 { return matching }
   sign = @contrast_weight.sign()
   short = max(wanted_contrast - sign * (own.tone - other.tone), 0)
-  weak = if sign * (own.lightness - other.lightness) < clear_step { flaw_cost } else { 0 }
+  weak = if @is_weak(own, other) { flaw_cost } else { 0 }
   matching + weak + short * short * @contrast_weight.abs() / 100
+}
+
+fn Link.is_weak(self, own: Look, other: Look) -> Bool {
+  @contrast_weight != 0 and @contrast_weight.sign() * (own.lightness - other.lightness) < clear_step
+}
+
+// Whether one of the patch's weak seams would be clear if the patch were given this fabric.
+pub fn Critic.mends_weak_seam(self, fabric_at: [Size], patch: Size, fabric: Size) -> Bool {
+  @positions[patch].links.any(link => {
+    neighbor = @looks[fabric_at[link.other]]
+    link.is_weak(@looks[fabric_at[patch]], neighbor) and not link.is_weak(@looks[fabric], neighbor)
+  })
 }
 
 // How the quilt's cost would change if the patch were given this fabric.

@@ -5,6 +5,7 @@ import ./block { Role }
 import ./critic { Critic }
 import ./fabric { Fabric }
 import ./layout { Layout }
+import ./pattern { Pattern }
 import ./plan { Mistake, Pin, Plan }
 import ./search { Settings }
 
@@ -88,8 +89,15 @@ pub fn design(plan: Plan, settings: Settings) -> Quilt uses nothing {
   }
 
   layout = layout.lay_out(plan)
-  search.improve(edit assignment, Critic(layout, plan), settings)
+  search.improve(edit assignment, Critic(layout, plan), pattern_of(plan, layout), settings)
   Quilt { plan, settings, layout, fabric_at: assignment.fabric_at }
+}
+
+fn pattern_of(plan: Plan, layout: Layout) -> Pattern {
+  Pattern {
+    roles: layout.patches.map(patch => patch.role),
+    lightnesses: plan.fabrics.map(fabric => fabric.lightness()),
+  }
 }
 
 fn overpinned(plan: Plan, number: Size) -> Mistake {

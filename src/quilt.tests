@@ -1,5 +1,6 @@
+import random
 import ./block { Patch }
-import ./samples { Shape }
+import ./samples { Scraps, Shape }
 
 const quick = Settings { rounds: 200 }
 const pair = Shape { drawing: :half_square, arrangement: :straight, columns: 2, rows: 1 }
@@ -132,7 +133,10 @@ test "the search escapes a dead end to find a larger checkerboard" {
   expect quilt.layout.seams.all(seam => quilt.fabric_at[seam.first] != quilt.fabric_at[seam.second])
 }
 
-test "however short the search, no leftover would look better" (shape: Shape, seed: u8) {
+test "however short the search, no leftover would look better without blurring the pattern" (
+  shape: Shape,
+  seed: u8,
+) {
   pile = ["white", "linen", "gold", "gray", "teal", "navy", "black"]
   plan = shape.plan(pile.map(color => "fabric {color}, {color}, 12").join("\n"))
   quilt = design(plan, Settings { seed, rounds: 1 })
@@ -140,7 +144,9 @@ test "however short the search, no leftover would look better" (shape: Shape, se
   for number, fabric in plan.fabrics {
     if quilt.fabric_at.count(each => each == number) == fabric.count { continue }
     for patch in 0..quilt.fabric_at.size {
-      expect critic.replacing(quilt.fabric_at, patch, number) >= 0
+      var changed = copy quilt.fabric_at
+      changed[patch] = number
+      expect critic.replacing(quilt.fabric_at, patch, number) >= 0 or quilt.blurs(changed)
     }
   }
 }
@@ -241,52 +247,67 @@ test "pink stays out of the light patches while it's among the darks and white i
   expect quilt.dealt_to(:light).keys() == ["White"]
 }
 
-// `level` is a gray's, and `share` sets its count. `pinned` wraps around to fit the quilt.
-data Scrap { level: u8, share: u8, pinned: u8? }
-
-// Grays that run from a narrow range to the whole one, with few to spare or plenty.
-fn scrap_plan(shape: Shape, scraps: [Scrap], narrowing: u8, extra: u8) -> Plan {
-  patches = layout.lay_out(shape.plan("fabric Snow, white, 100")).patches
-  needed = patches.size + Int(extra) % (2 * patches.size)
-  shares = scraps.sum(scrap => Int(scrap.share) + 1)
-  var lines = "", pins = Map<Text, Int>()
-  for number, scrap in scraps {
-    level = 128 + (Int(scrap.level) - 128) / (Int(narrowing) % 3 + 1)
-    count = (needed * (Int(scrap.share) + 1)).ceil_div(shares)
-    lines.add("fabric Gray {number}, #{level.hex(2).repeat(3)}, {count}\n")
-    if scrap.pinned is some(at) { pins[patches[Int(at) % patches.size].name()] = number }
+// Whether dealing the fabrics this way leaves a light patch and a dark one alike, though a spare
+// fabric would tell them apart. It tries every pair.
+fn Quilt.blurs(self, fabric_at: [Size]) -> Bool {
+  var lights = List<Int>(), darks = List<Int>(), spares = List<Int>()
+  for patch, number in fabric_at {
+    if @plan.pins[patch] is not none { continue }
+    lightness = @plan.fabrics[number].lightness()
+    match @layout.patches[patch].role {
+      :light => lights.push(lightness)
+      :dark => darks.push(lightness)
+      :accent => spares.push(lightness)
+    }
   }
 
-  for name, number in pins { lines.add("pin {name} Gray {number}\n") }
-  shape.plan(lines)
-}
+  for number, fabric in @plan.fabrics {
+    if fabric_at.count(each => each == number) < fabric.count { spares.push(fabric.lightness()) }
+  }
 
-fn Quilt.has_leftover(self, number: Size) -> Bool {
-  @fabric_at.count(each => each == number) < @plan.fabrics[number].count
-}
-
-fn Quilt.lightnesses_in(self, role: Role) -> List<Int> {
-  names = @dealt_to(role)
-  @plan.fabrics.filter(fabric => names.has(fabric.name)).map(fabric => Int(fabric.lightness()))
+  lights.any(light => darks.any(dark => {
+    light < dark + 10 and spares.any(spare => spare >= light + 10 or spare <= dark - 10)
+  }))
 }
 
 test "lights and darks are only left alike if no spare fabric would tell them apart" (
   shape: Shape,
-  scraps: [Scrap; 5],
-  narrowing: u8,
-  extra: u8,
+  scraps: Scraps,
   seed: u8,
 ) {
-  plan = scrap_plan(shape, scraps, narrowing, extra)
-  quilt = design(plan, Settings { seed, rounds: each(1, 30) })
-  var spares = quilt.lightnesses_in(:accent)
-  for number, fabric in plan.fabrics {
-    if quilt.has_leftover(number) { spares.push(fabric.lightness()) }
-  }
+  quilt = design(shape.scrap_plan(scraps), Settings { seed, rounds: each(1, 30) })
+  expect not quilt.blurs(quilt.fabric_at)
+}
 
-  for light in quilt.lightnesses_in(:light) {
-    for dark in quilt.lightnesses_in(:dark) {
-      expect light >= dark + 10 or spares.all(spare => dark - 10 < spare < light + 10)
+test "the search is refused just the moves that would blur the pattern" (
+  shape: Shape,
+  scraps: Scraps,
+  seed: u8,
+) {
+  plan = shape.scrap_plan(scraps)
+  quilt = design(plan, Settings { rounds: 1 })
+  pattern = pattern_of(plan, quilt.layout)
+  var assignment = Assignment(plan.fabrics.map(fabric => fabric.count), plan.pins)
+  pattern.sharpen(edit assignment)
+  var tally = pattern.tally(assignment), rng = random.new(seed)
+  for _ in 0..40 {
+    var moved = copy assignment
+    patch = rng.below(plan.pins.size)
+    trade = if rng.chance(0.5) {
+      other = rng.below(plan.pins.size)
+      if not moved.swap(patch, other) { continue }
+      pattern.swapping(assignment.fabric_at, patch, other)
+    } else {
+      fabric = rng.below(plan.fabrics.size)
+      if not moved.replace(patch, fabric) { continue }
+      pattern.replacing(assignment.fabric_at, patch, fabric)
+    }
+
+    is_allowed = tally.allows(trade)
+    expect is_allowed == not quilt.blurs(moved.fabric_at)
+    if is_allowed {
+      tally.record(trade)
+      assignment = moved
     }
   }
 }

@@ -1,5 +1,5 @@
 import ./plan
-import ./samples { Shape }
+import ./samples { Scraps, Shape }
 import ./search { Settings }
 
 // Two blocks side by side, with L1 and D1 of the first and then of the second pinned as given.
@@ -73,7 +73,30 @@ test "however short the search, no leftover would mend a weak seam" (
   rounds: u8,
 ) {
   plan = shape.plan(samples.gray_pile(grays, 25))
-  design = quilt.design(plan, Settings { rounds: Int(rounds) % 20 + 1 })
+  expect_no_seam_to_mend(quilt.design(plan, Settings { rounds: Int(rounds) % 20 + 1 }))
+}
+
+test "no leftover would mend a weak seam in a poor pile, or beside a pin" (
+  shape: Shape,
+  scraps: Scraps,
+) {
+  expect_no_seam_to_mend(quilt.design(shape.scrap_plan(scraps), Settings { rounds: each(1, 10) }))
+}
+
+test "a weak seam is mended even if the fabric that's freed then has to go somewhere else" {
+  plan = Shape { drawing: :half_square, arrangement: :furrows, columns: 2, rows: 2 }.plan("""
+    fabric Soot, #565656, 4
+    fabric Flint, #717171, 1
+    fabric Slate, #565656, 1
+    fabric Stone, #6f6f6f, 1
+    fabric Iron, #595959, 2
+    pin R1C1 L1 Slate
+    pin R1C1 D1 Iron
+    """)
+  expect_no_seam_to_mend(quilt.design(plan, Settings { seed: each(1..=20), rounds: 1 }))
+}
+
+fn expect_no_seam_to_mend(design: Quilt) {
   for seam in weak_seams(design) {
     is_light_first = design.layout.patches[seam.first].role == :light
     (light, dark) = if is_light_first {
@@ -82,10 +105,15 @@ test "however short the search, no leftover would mend a weak seam" (
       (seam.second, seam.first)
     }
 
-    for number, spare in plan.fabrics {
+    for number, spare in design.plan.fabrics {
       if design.fabric_at.count(each => each == number) == spare.count { continue }
-      expect spare.lightness() - design.fabric(dark).lightness() < 10
-      expect design.fabric(light).lightness() - spare.lightness() < 10
+      if design.plan.pins[light] is none {
+        expect spare.lightness() - design.fabric(dark).lightness() < 10
+      }
+
+      if design.plan.pins[dark] is none {
+        expect design.fabric(light).lightness() - spare.lightness() < 10
+      }
     }
   }
 }

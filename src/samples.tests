@@ -1,5 +1,6 @@
 // Plans for the tests to share.
 import ./arrangement { Arrangement }
+import ./layout
 import ./plan { Plan }
 
 pub table Drawing | rows: Str {
@@ -31,4 +32,26 @@ pub fn gray_pile(levels: [u8], count: Size) -> Text {
   }
 
   lines
+}
+
+// `level` is a gray's, and `share` sets its count. `pinned` wraps around to fit the quilt.
+pub data Scrap { level: u8, share: u8, pinned: u8? }
+
+// Grays that run from a narrow range to the whole one, with few to spare or plenty.
+pub data Scraps { grays: [Scrap; 5], narrowing: u8, extra: u8 }
+
+pub fn Shape.scrap_plan(self, scraps: Scraps) -> Plan {
+  patches = layout.lay_out(@plan("fabric Snow, white, 100")).patches
+  needed = patches.size + Int(scraps.extra) % (2 * patches.size)
+  shares = scraps.grays.sum(scrap => Int(scrap.share) + 1)
+  var lines = "", pins = Map<Text, Int>()
+  for number, scrap in scraps.grays {
+    level = 128 + (Int(scrap.level) - 128) / (Int(scraps.narrowing) % 3 + 1)
+    count = (needed * (Int(scrap.share) + 1)).ceil_div(shares)
+    lines.add("fabric Gray {number}, #{level.hex(2).repeat(3)}, {count}\n")
+    if scrap.pinned is some(at) { pins[patches[Int(at) % patches.size].name()] = number }
+  }
+
+  for name, number in pins { lines.add("pin {name} Gray {number}\n") }
+  @plan(lines)
 }

@@ -3,6 +3,7 @@
 import random { Rng }
 import ./assignment { Assignment }
 import ./critic { Critic }
+import ./pattern { Pattern }
 
 pub type Rounds = Int where it >= 1, "has to be at least 1"
 
@@ -15,7 +16,7 @@ const last_temperature = 5.0
 const cooling_share = 0.95    // The rounds after this share keep no move that's worse.
 const leftover_chance = 0.25  // How often a move tries a leftover fabric and not another patch.
 
-pub fn improve(edit assignment: Assignment, critic: Critic, settings: Settings) {
+pub fn improve(edit assignment: Assignment, critic: Critic, pattern: Pattern, settings: Settings) {
   claim assignment.counts == old assignment.counts and assignment.pins == old assignment.pins
 
   var free = List<Size>(), rng = random.new(settings.seed)
@@ -23,41 +24,70 @@ pub fn improve(edit assignment: Assignment, critic: Critic, settings: Settings) 
     if pin is none { free.push(patch) }
   }
 
-  for round in 0..settings.rounds {
-    heat = temperature(F64(round + 1) / F64(settings.rounds))
-    for patch in free {
+  search = Search { critic, pattern, free }
+  pattern.sharpen(edit assignment)
+  search.anneal(edit assignment, settings.rounds, edit rng)
+  search.use_better_leftovers(edit assignment)
+}
+
+// `free` has the patches that aren't pinned.
+data Search { critic: read Critic, pattern: read Pattern, free: List<Size> }
+
+// Keeps no move that would blur the pattern.
+fn Search.anneal(self, edit assignment: Assignment, rounds: Int, edit rng: Rng) {
+  claim assignment.counts == old assignment.counts and assignment.pins == old assignment.pins
+
+  var tally = @pattern.tally(assignment)
+  for round in 0..rounds {
+    heat = temperature(F64(round + 1) / F64(rounds))
+    for patch in @free {
       if rng.chance(leftover_chance) {
         fabric = rng.below(assignment.left.size)
         if assignment.left[fabric] == 0 { continue }
-        change = critic.replacing(assignment.fabric_at, patch, fabric)
-        if is_kept(change, heat, edit rng) { _ = assignment.replace(patch, fabric) }
+        trade = @pattern.replacing(assignment.fabric_at, patch, fabric)
+        if not tally.allows(trade) { continue }
+        change = @critic.replacing(assignment.fabric_at, patch, fabric)
+        if is_kept(change, heat, edit rng) and assignment.replace(patch, fabric) {
+          tally.record(trade)
+        }
       } else {
-        other = free[rng.below(free.size)]
-        change = critic.swapping(assignment.fabric_at, patch, other)
-        if is_kept(change, heat, edit rng) { _ = assignment.swap(patch, other) }
+        other = @free[rng.below(@free.size)]
+        trade = @pattern.swapping(assignment.fabric_at, patch, other)
+        if not tally.allows(trade) { continue }
+        change = @critic.swapping(assignment.fabric_at, patch, other)
+        if is_kept(change, heat, edit rng) and assignment.swap(patch, other) { tally.record(trade) }
       }
     }
   }
-
-  use_better_leftovers(edit assignment, critic, free)
 }
 
-// Random moves can miss the one leftover that suits a patch, so this tries them all. It ends
-// because each change lowers the quilt's cost.
-fn use_better_leftovers(edit assignment: Assignment, critic: Critic, free: [Size]) {
+// Random moves can miss the one leftover that suits a patch, so this tries them all. It mends a
+// weak seam even if the fabric that's freed leaves a blur, and then clears that. It ends because
+// nothing here makes a seam weak, and any change that doesn't mend one lowers the quilt's cost.
+fn Search.use_better_leftovers(self, edit assignment: Assignment) {
   claim assignment.counts == old assignment.counts and assignment.pins == old assignment.pins
 
-  var has_changed = true
-  while has_changed {
-    has_changed = false
-    for patch in free {
+  loop {
+    @pattern.sharpen(edit assignment)
+    var tally = @pattern.tally(assignment), has_changed = false
+    for patch in @free {
       for fabric in 0..assignment.left.size {
-        if assignment.left[fabric] > 0
-            and critic.replacing(assignment.fabric_at, patch, fabric) < 0 {
-          if assignment.replace(patch, fabric) { has_changed = true }
+        if assignment.left[fabric] == 0
+            or @critic.replacing(assignment.fabric_at, patch, fabric) >= 0 {
+          continue
+        }
+
+        trade = @pattern.replacing(assignment.fabric_at, patch, fabric)
+        is_wanted =
+          tally.allows(trade) or @critic.mends_weak_seam(assignment.fabric_at, patch, fabric)
+        if is_wanted and assignment.replace(patch, fabric) {
+          tally.record(trade)
+          has_changed = true
         }
       }
     }
+
+    if not has_changed { return }
   }
 }
 

@@ -1,0 +1,164 @@
+// Keeps the large pattern from blurring. Every light patch has to be clearly lighter than every
+// dark one, unless no spare fabric would help. Pinned patches have no part in that.
+import ./assignment { Assignment }
+import ./block { Role }
+import ./fabric { Lightness, clear_step }
+
+pub data Pattern {
+  roles: List<Role>,             // For each patch.
+  lightnesses: List<Lightness>,  // For each fabric.
+}
+
+// The darkest and the lightest of some fabrics.
+data Range { darkest: Lightness, lightest: Lightness }
+
+fn range_of(lightnesses: [Lightness]) -> Range? {
+  Range { darkest: try lightnesses.min(), lightest: try lightnesses.max() }
+}
+
+// Whether the darkest lights, or the lightest darks, are too like the other side and could be
+// traded for a clearly better spare.
+data Blur { in_lights: Bool, in_darks: Bool }
+
+fn blur_of(lights: Range, darks: Range, spares: Range) -> Blur {
+  are_alike = lights.darkest < darks.lightest + clear_step
+  Blur {
+    in_lights: are_alike and spares.lightest >= lights.darkest + clear_step,
+    in_darks: are_alike and spares.darkest <= darks.lightest - clear_step,
+  }
+}
+
+// Trades patches for spare fabric until there's no blur. It ends because each trade makes a light
+// patch lighter or a dark one darker.
+pub fn Pattern.sharpen(self, edit assignment: Assignment) {
+  claim assignment.counts == old assignment.counts and assignment.pins == old assignment.pins
+
+  loop {
+    lights = range_of(@dealt_to(assignment, :light)) else return
+    darks = range_of(@dealt_to(assignment, :dark)) else return
+    spares = range_of(@left_over(assignment) + @dealt_to(assignment, :accent)) else return
+    blur = blur_of(lights, darks, spares)
+    if blur.in_lights {
+      @trade_away(edit assignment, :light, lights.darkest)
+    } else if blur.in_darks {
+      @trade_away(edit assignment, :dark, darks.lightest)
+    } else {
+      return
+    }
+  }
+}
+
+// The patches that have this role and aren't pinned.
+fn Pattern.free_patches(self, assignment: Assignment, role: Role) -> List<Size> {
+  var patches = List<Size>()
+  for patch, pin in assignment.pins {
+    if pin is none and @roles[patch] == role { patches.push(patch) }
+  }
+
+  patches
+}
+
+fn Pattern.dealt_to(self, assignment: Assignment, role: Role) -> List<Lightness> {
+  @free_patches(assignment, role).map(patch => @lightnesses[assignment.fabric_at[patch]])
+}
+
+fn Pattern.left_over(self, assignment: Assignment) -> List<Lightness> {
+  var lightnesses = List<Lightness>()
+  for fabric, left in assignment.left {
+    if left > 0 { lightnesses.push(@lightnesses[fabric]) }
+  }
+
+  lightnesses
+}
+
+// Gives the role's patches of this lightness a clearly better spare, for as long as any lasts.
+fn Pattern.trade_away(self, edit assignment: Assignment, role: Role, lightness: Lightness) {
+  claim assignment.counts == old assignment.counts and assignment.pins == old assignment.pins
+
+  is_better = @lightnesses.map(spare => role.sign * (spare - lightness) >= clear_step)
+  var waiting = @free_patches(assignment, role)
+  waiting.retain(patch => @lightnesses[assignment.fabric_at[patch]] == lightness)
+  for fabric in 0..assignment.left.size {
+    while is_better[fabric] and assignment.left[fabric] > 0 {
+      _ = assignment.replace(waiting.pop() else return, fabric)
+    }
+  }
+
+  for accent in @free_patches(assignment, :accent) {
+    if is_better[assignment.fabric_at[accent]] {
+      _ = assignment.swap(waiting.pop() else return, accent)
+    }
+  }
+}
+
+// Follows an assignment, to tell quickly whether a move would leave a blur. For each role, it
+// counts the patches of each lightness that aren't pinned. Leftovers count as accents, as both are
+// spare.
+pub type Tally { counts: [[i128; 101]; 3] }
+
+// A move, as the tally sees it: two patches trade fabrics.
+pub data Trade { one: Piece, other: Piece }
+
+data Piece { role: Role, lightness: Lightness }
+
+pub fn Pattern.tally(self, assignment: Assignment) -> Tally {
+  var tally = Tally { counts: [[0; 101]; 3] }
+  for role in Role.all {
+    for lightness in @dealt_to(assignment, role) { tally.counts[Int(role)][lightness] += 1 }
+  }
+
+  for fabric, left in assignment.left {
+    tally.counts[Int(Role.accent)][@lightnesses[fabric]] += left
+  }
+
+  tally
+}
+
+fn Pattern.piece_at(self, fabric_at: [Size], patch: Size) -> Piece {
+  Piece { role: @roles[patch], lightness: @lightnesses[fabric_at[patch]] }
+}
+
+pub fn Pattern.swapping(self, fabric_at: [Size], one: Size, other: Size) -> Trade {
+  Trade { one: @piece_at(fabric_at, one), other: @piece_at(fabric_at, other) }
+}
+
+pub fn Pattern.replacing(self, fabric_at: [Size], patch: Size, fabric: Size) -> Trade {
+  leftover = Piece { role: :accent, lightness: @lightnesses[fabric] }
+  Trade { one: @piece_at(fabric_at, patch), other: leftover }
+}
+
+pub fn Tally.record(edit self, trade: Trade) { @shift(trade, 1) }
+
+// Makes the trade for a `change` of 1, and takes it back for -1.
+fn Tally.shift(edit self, trade: Trade, change: Int) {
+  for (own, other) in [(trade.one, trade.other), (trade.other, trade.one)] {
+    @counts[Int(own.role)][own.lightness] -= change
+    @counts[Int(own.role)][other.lightness] += change
+  }
+}
+
+// Whether a quilt that has no blur would still have none. The tally ends up as it was.
+pub fn Tally.allows(edit self, trade: Trade) -> Bool {
+  if trade.one.role == trade.other.role { return true }
+  @shift(trade, 1)
+  is_blurred = @is_blurred()
+  @shift(trade, -1)
+  not is_blurred
+}
+
+fn Tally.is_blurred(self) -> Bool {
+  blur = blur_of(
+    @range(:light) else return false,
+    @range(:dark) else return false,
+    @range(:accent) else return false,
+  )
+  blur.in_lights or blur.in_darks
+}
+
+fn Tally.range(self, role: Role) -> Range? {
+  counts = @counts[Int(role)][..]
+  Range {
+    darkest: try counts.find_where(count => count > 0),
+    lightest: try counts.find_last_where(count => count > 0),
+  }
+}
