@@ -26,6 +26,7 @@
 - When the pile can't both show the pattern and keep prints apart, the pattern wins. A plainly dark
   fabric isn't moved into a light area to separate two prints, and a seam between light and dark
   isn't left weak for that either. The matching seam is listed.
+- When rule 8 keeps a medium to one side, it goes to the one where it makes the better quilt.
 - A patch takes 1 from its fabric's count, whatever its size.
 - Two patches that only meet at a corner have no seam. The search still tries to part them.
 - A seam between a light and a dark position is weak if the light side is less than 10 lighter, on

@@ -199,6 +199,20 @@ pub fn Critic.mends_weak_seam(self, fabric_at: [Size], patch: Size, fabric: Size
   })
 }
 
+// Adds up the whole quilt from nothing.
+pub fn Critic.total(self, fabric_at: [Size]) -> Int {
+  var total = 0
+  for patch, position in @positions {
+    total += @position_cost(position, @looks[fabric_at[patch]])
+    for link in position.links {
+      if link.other > patch { continue }
+      total += link.cost(@looks[fabric_at[patch]], @looks[fabric_at[link.other]], @flaw_cost)
+    }
+  }
+
+  total
+}
+
 // How the quilt's cost would change if the patch were given this fabric.
 pub fn Critic.replacing(self, fabric_at: [Size], patch: Size, fabric: Size) -> Int {
   @change_at(fabric_at, patch, fabric, partner: patch)

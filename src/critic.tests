@@ -20,19 +20,6 @@ fn critic_for(shape: Shape) -> Critic {
   Critic(layout.lay_out(plan), plan)
 }
 
-// Adds up the whole quilt from nothing.
-fn Critic.total(self, fabric_at: [Size]) -> Int {
-  var total = 0
-  for patch, position in @positions {
-    total += @position_cost(position, @looks[fabric_at[patch]])
-    for link in position.links.filter(link => link.other < patch) {
-      total += link.cost(@looks[fabric_at[patch]], @looks[fabric_at[link.other]], @flaw_cost)
-    }
-  }
-
-  total
-}
-
 test "a move's score is the change in the whole quilt's" (shape: Shape, seed: u8) {
   critic = critic_for(shape)
   var rng = random.new(seed), fabric_at = List<Size>()

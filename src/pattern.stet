@@ -16,36 +16,53 @@ fn range_of(lightnesses: [Lightness]) -> Range? {
   Range { darkest: try lightnesses.min(), lightest: try lightnesses.max() }
 }
 
-// Whether the darkest lights, or the lightest darks, are too like the other side and could be
-// traded for a clearly better spare.
-data Blur { in_lights: Bool, in_darks: Bool }
+// The darkest light is too like the lightest dark. `in_lights` and `in_darks` say which of them a
+// clearly better spare could replace, and at least one is true.
+data Blur { darkest_light: Lightness, lightest_dark: Lightness, in_lights: Bool, in_darks: Bool }
 
-fn blur_of(lights: Range, darks: Range, spares: Range) -> Blur {
-  are_alike = lights.darkest < darks.lightest + clear_step
-  Blur {
-    in_lights: are_alike and spares.lightest >= lights.darkest + clear_step,
-    in_darks: are_alike and spares.darkest <= darks.lightest - clear_step,
-  }
+fn blur_of(lights: Range, darks: Range, spares: Range) -> Blur? {
+  if lights.darkest >= darks.lightest + clear_step { return none }
+  in_lights = spares.lightest >= lights.darkest + clear_step
+  in_darks = spares.darkest <= darks.lightest - clear_step
+  if not in_lights and not in_darks { return none }
+  Blur { darkest_light: lights.darkest, lightest_dark: darks.lightest, in_lights, in_darks }
 }
 
 // Trades patches for spare fabric until there's no blur. It ends because each trade makes a light
-// patch lighter or a dark one darker.
-pub fn Pattern.sharpen(self, edit assignment: Assignment) {
+// patch lighter or a dark one darker. Where either side could give way, the lights that are darker
+// than `floor` do, and then the darks.
+pub fn Pattern.sharpen(self, edit assignment: Assignment, floor: Int = 0) {
   claim assignment.counts == old assignment.counts and assignment.pins == old assignment.pins
 
   loop {
-    lights = range_of(@dealt_to(assignment, :light)) else return
-    darks = range_of(@dealt_to(assignment, :dark)) else return
-    spares = range_of(@left_over(assignment) + @dealt_to(assignment, :accent)) else return
-    blur = blur_of(lights, darks, spares)
-    if blur.in_lights {
-      @trade_away(edit assignment, :light, lights.darkest)
-    } else if blur.in_darks {
-      @trade_away(edit assignment, :dark, darks.lightest)
+    blur = @blur(assignment) else return
+    if blur.in_lights and (blur.darkest_light < floor or not blur.in_darks) {
+      @trade_away(edit assignment, :light, blur.darkest_light)
     } else {
-      return
+      @trade_away(edit assignment, :dark, blur.lightest_dark)
     }
   }
+}
+
+// The floors for `sharpen` that could each lead to another result, from the darkest up. There are
+// none if there's no blur.
+pub fn Pattern.floors_to_try(self, assignment: Assignment) -> List<Int> {
+  blur = @blur(assignment) else return []
+  highest = blur.lightest_dark + clear_step
+  var floors = List<Int>()
+  for lightness in @dealt_to(assignment, :light) {
+    if lightness < highest { floors.push_unique(lightness) }
+  }
+
+  floors.sorted() + [highest]
+}
+
+fn Pattern.blur(self, assignment: Assignment) -> Blur? {
+  blur_of(
+    try range_of(@dealt_to(assignment, :light)),
+    try range_of(@dealt_to(assignment, :dark)),
+    try range_of(@left_over(assignment) + @dealt_to(assignment, :accent)),
+  )
 }
 
 // The patches that have this role and aren't pinned.
@@ -141,18 +158,13 @@ fn Tally.shift(edit self, trade: Trade, change: Int) {
 pub fn Tally.allows(edit self, trade: Trade) -> Bool {
   if trade.one.role == trade.other.role { return true }
   @shift(trade, 1)
-  is_blurred = @is_blurred()
+  blur = @blur()
   @shift(trade, -1)
-  not is_blurred
+  blur is none
 }
 
-fn Tally.is_blurred(self) -> Bool {
-  blur = blur_of(
-    @range(:light) else return false,
-    @range(:dark) else return false,
-    @range(:accent) else return false,
-  )
-  blur.in_lights or blur.in_darks
+fn Tally.blur(self) -> Blur? {
+  blur_of(try @range(:light), try @range(:dark), try @range(:accent))
 }
 
 fn Tally.range(self, role: Role) -> Range? {

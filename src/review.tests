@@ -117,3 +117,37 @@ fn expect_no_seam_to_mend(design: Quilt) {
     }
   }
 }
+
+// In one block only the lights are sewn to each other, and in the other only the darks are.
+test "a gray joins whichever side has prints to part, wherever it is in the plan" {
+  (rows, side) = each(("L L\nL D", "L"), ("D D\nD L", "D"))
+  (white, gray, navy) = ("White, #ffffff", "Gray, #777777", "Navy, navy")
+  pile = each([white, gray, navy], [gray, navy, white], [navy, white, gray])
+  lines = pile.map(fabric => "fabric {fabric}, 100").join("\n")
+  plan = plan.parse("size 4 x 4\narrangement straight\nblock\n{rows}\n{lines}")
+  design = quilt.design(plan, Settings { seed: each(1..=2), rounds: 200 })
+  for number, patch in design.layout.patches {
+    if design.fabric(number).name == "Gray" { expect patch.role.letter == side }
+  }
+
+  expect matching_seams(design) == []
+}
+
+// Each side takes two fabrics to part. Any one side could have all three grays, but then the other
+// would have none.
+test "several grays are shared between the lights and the darks" {
+  grays = ["#898989", "#777777", "#6a6a6a"].map(color => "fabric {color}, {color}, 100").join("\n")
+  plan = plan.parse("""
+    size 1 x 6
+    arrangement straight
+    block
+      L1 L1 L1 L1
+      L2 L2 L2 L2
+      D1 D1 D1 D1
+      D2 D2 D2 D2
+    {grays}
+    fabric Snow, white, 100
+    fabric Coal, black, 100
+    """)
+  expect matching_seams(quilt.design(plan, Settings { seed: each(1..=8), rounds: 500 })) == []
+}

@@ -15,6 +15,7 @@ const first_temperature = 2000.0
 const last_temperature = 5.0
 const cooling_share = 0.95    // The rounds after this share keep no move that's worse.
 const leftover_chance = 0.25  // How often a move tries a leftover fabric and not another patch.
+const trial_divisor = 16      // The search for each medium's side is this many times shorter.
 
 pub fn improve(edit assignment: Assignment, critic: Critic, pattern: Pattern, settings: Settings) {
   claim assignment.counts == old assignment.counts and assignment.pins == old assignment.pins
@@ -25,7 +26,7 @@ pub fn improve(edit assignment: Assignment, critic: Critic, pattern: Pattern, se
   }
 
   search = Search { critic, pattern, free }
-  pattern.sharpen(edit assignment)
+  search.choose_sides(edit assignment, settings.rounds.ceil_div(trial_divisor), edit rng)
   search.anneal(edit assignment, settings.rounds, edit rng)
   search.use_better_leftovers(edit assignment)
 }
@@ -33,8 +34,36 @@ pub fn improve(edit assignment: Assignment, critic: Critic, pattern: Pattern, se
 // `free` has the patches that aren't pinned.
 data Search { critic: read Critic, pattern: read Pattern, free: List<Size> }
 
-// Keeps no move that would blur the pattern.
-fn Search.anneal(self, edit assignment: Assignment, rounds: Int, edit rng: Rng) {
+// Once the lights have a medium, the darks can't take it, and single moves would hardly ever get it
+// across. So this makes a sketch that's allowed to blur, to see where each fabric is wanted. Then
+// it shares out the same number of rounds among ways of clearing the blur, and keeps the best.
+fn Search.choose_sides(self, edit assignment: Assignment, rounds: Int, edit rng: Rng) {
+  claim assignment.counts == old assignment.counts and assignment.pins == old assignment.pins
+
+  @anneal(edit assignment, rounds, edit rng, may_blur: true)
+  floors = @pattern.floors_to_try(assignment)
+  trials = min(floors.size, rounds)
+  sketch = copy assignment
+  var lowest_cost = Int.max_value()
+  for number in 0..trials {
+    var trial = copy sketch
+    @pattern.sharpen(edit trial, floors[(2 * number + 1) * floors.size / (2 * trials)])
+    @anneal(edit trial, rounds / trials, edit rng)
+    cost = @critic.total(trial.fabric_at)
+    if cost < lowest_cost {
+      lowest_cost = cost
+      assignment = trial
+    }
+  }
+}
+
+fn Search.anneal(
+  self,
+  edit assignment: Assignment,
+  rounds: Int,
+  edit rng: Rng,
+  may_blur: Bool = false,
+) {
   claim assignment.counts == old assignment.counts and assignment.pins == old assignment.pins
 
   var tally = @pattern.tally(assignment)
@@ -45,7 +74,7 @@ fn Search.anneal(self, edit assignment: Assignment, rounds: Int, edit rng: Rng) 
         fabric = rng.below(assignment.left.size)
         if assignment.left[fabric] == 0 { continue }
         trade = @pattern.replacing(assignment.fabric_at, patch, fabric)
-        if not tally.allows(trade) { continue }
+        if not may_blur and not tally.allows(trade) { continue }
         change = @critic.replacing(assignment.fabric_at, patch, fabric)
         if is_kept(change, heat, edit rng) and assignment.replace(patch, fabric) {
           tally.record(trade)
@@ -53,7 +82,7 @@ fn Search.anneal(self, edit assignment: Assignment, rounds: Int, edit rng: Rng) 
       } else {
         other = @free[rng.below(@free.size)]
         trade = @pattern.swapping(assignment.fabric_at, patch, other)
-        if not tally.allows(trade) { continue }
+        if not may_blur and not tally.allows(trade) { continue }
         change = @critic.swapping(assignment.fabric_at, patch, other)
         if is_kept(change, heat, edit rng) and assignment.swap(patch, other) { tally.record(trade) }
       }
