@@ -11,7 +11,7 @@ import ./plan { Plan }
 // A tone is a lightness measured against this pile, so that a pile of pastels still gets a
 // pattern. Its typical light is at +50, and its typical dark is at -50.
 const typical_tone = 50
-const medium_tone = 10          // Within this of 0, a fabric is equally welcome on either side.
+const medium_tone = 12          // Within this of 0, a fabric is equally welcome on either side.
 const wanted_contrast = 80      // In tones, across a seam between light and dark.
 const least_lightness_gap = 10  // Keeps a pile of one shade from being split by tiny differences.
 

@@ -121,7 +121,7 @@ fn expect_no_seam_to_mend(design: Quilt) {
 // In one block only the lights are sewn to each other, and in the other only the darks are.
 test "a gray joins whichever side has prints to part, wherever it is in the plan" {
   (rows, side) = each(("L L\nL D", "L"), ("D D\nD L", "D"))
-  (white, gray, navy) = ("White, #ffffff", "Gray, #777777", "Navy, navy")
+  (white, gray, navy) = ("White, #ffffff", "Gray, #777777", "Navy, #1f2f4a")
   pile = each([white, gray, navy], [gray, navy, white], [navy, white, gray])
   lines = pile.map(fabric => "fabric {fabric}, 100").join("\n")
   plan = plan.parse("size 4 x 4\narrangement straight\nblock\n{rows}\n{lines}")
