@@ -16,39 +16,50 @@ fn range_of(lightnesses: [Lightness]) -> Range? {
   Range { darkest: try lightnesses.min(), lightest: try lightnesses.max() }
 }
 
-// The darkest light is too like the lightest dark. `in_lights` and `in_darks` say which of them a
-// clearly better spare could replace, and at least one is true.
-data Blur { darkest_light: Lightness, lightest_dark: Lightness, in_lights: Bool, in_darks: Bool }
+// The darkest light is too like the lightest dark, and a spare is clearly better than one of them.
+// That one has this role and lightness.
+data Blur { role: Role, lightness: Lightness }
 
 fn blur_of(lights: Range, darks: Range, spares: Range) -> Blur? {
   if lights.darkest >= darks.lightest + clear_step { return none }
-  in_lights = spares.lightest >= lights.darkest + clear_step
-  in_darks = spares.darkest <= darks.lightest - clear_step
-  if not in_lights and not in_darks { return none }
-  Blur { darkest_light: lights.darkest, lightest_dark: darks.lightest, in_lights, in_darks }
-}
-
-// Trades patches for spare fabric until there's no blur. It ends because each trade makes a light
-// patch lighter or a dark one darker. Where either side could give way, the lights that are darker
-// than `floor` do, and then the darks.
-pub fn Pattern.sharpen(self, edit assignment: Assignment, floor: Int = 0) {
-  claim assignment.counts == old assignment.counts and assignment.pins == old assignment.pins
-
-  loop {
-    blur = @blur(assignment) else return
-    if blur.in_lights and (blur.darkest_light < floor or not blur.in_darks) {
-      @trade_away(edit assignment, :light, blur.darkest_light)
-    } else {
-      @trade_away(edit assignment, :dark, blur.lightest_dark)
-    }
+  if spares.lightest >= lights.darkest + clear_step {
+    Blur { role: :light, lightness: lights.darkest }
+  } else if spares.darkest <= darks.lightest - clear_step {
+    Blur { role: :dark, lightness: darks.lightest }
+  } else {
+    none
   }
 }
 
-// The floors for `sharpen` that could each lead to another result, from the darkest up. There are
+// Trades patches for spare fabric until there's no blur. It ends because each trade makes a light
+// patch lighter or a dark one darker.
+pub fn Pattern.sharpen(self, edit assignment: Assignment) {
+  claim assignment.counts == old assignment.counts and assignment.pins == old assignment.pins
+
+  while @blur(assignment) is some(blur) {
+    wanted = blur.lightness + blur.role.sign * clear_step
+    @trade_away(edit assignment, blur.role, blur.lightness, wanted)
+  }
+}
+
+// As far as the spares allow, makes every light at least as light as `floor`, and every dark
+// clearly darker than it.
+pub fn Pattern.split(self, edit assignment: Assignment, floor: Int) {
+  claim assignment.counts == old assignment.counts and assignment.pins == old assignment.pins
+
+  ceiling = floor - clear_step
+  @trade_away(edit assignment, :light, floor - 1, wanted: floor)
+  @trade_away(edit assignment, :dark, ceiling + 1, wanted: ceiling)
+
+  // The darks may have freed what the lights were short of.
+  @trade_away(edit assignment, :light, floor - 1, wanted: floor)
+}
+
+// The floors for `split` that could each lead to another result, from the darkest up. There are
 // none if there's no blur.
 pub fn Pattern.floors_to_try(self, assignment: Assignment) -> List<Int> {
-  blur = @blur(assignment) else return []
-  highest = blur.lightest_dark + clear_step
+  if @blur(assignment) is none { return [] }
+  highest = (@dealt_to(assignment, :dark).max() else panic("a blur has a dark")) + clear_step
   var floors = List<Int>()
   for lightness in @dealt_to(assignment, :light) {
     if lightness < highest { floors.push_unique(lightness) }
@@ -88,21 +99,22 @@ fn Pattern.left_over(self, assignment: Assignment) -> List<Lightness> {
   lightnesses
 }
 
-// Gives the role's patches of this lightness a clearly better spare, for as long as any lasts.
-fn Pattern.trade_away(self, edit assignment: Assignment, role: Role, lightness: Lightness) {
+// Takes the role's patches whose lightness is no better than `unwanted`, and gives each a spare
+// that's as good as `wanted`, for as long as any lasts.
+fn Pattern.trade_away(self, edit assignment: Assignment, role: Role, unwanted: Int, wanted: Int) {
   claim assignment.counts == old assignment.counts and assignment.pins == old assignment.pins
 
-  is_better = @lightnesses.map(spare => role.sign * (spare - lightness) >= clear_step)
+  is_wanted = @lightnesses.map(lightness => role.sign * (lightness - wanted) >= 0)
   var waiting = @free_patches(assignment, role)
-  waiting.retain(patch => @lightnesses[assignment.fabric_at[patch]] == lightness)
+  waiting.retain(patch => role.sign * (@lightnesses[assignment.fabric_at[patch]] - unwanted) <= 0)
   for fabric in 0..assignment.left.size {
-    while is_better[fabric] and assignment.left[fabric] > 0 {
+    while is_wanted[fabric] and assignment.left[fabric] > 0 {
       _ = assignment.replace(waiting.pop() else return, fabric)
     }
   }
 
   for accent in @free_patches(assignment, :accent) {
-    if is_better[assignment.fabric_at[accent]] {
+    if is_wanted[assignment.fabric_at[accent]] {
       _ = assignment.swap(waiting.pop() else return, accent)
     }
   }

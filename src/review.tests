@@ -151,3 +151,25 @@ test "several grays are shared between the lights and the darks" {
     """)
   expect matching_seams(quilt.design(plan, Settings { seed: each(1..=8), rounds: 500 })) == []
 }
+
+// Stone can only be a light if Slate takes Flint's place among the darks, though it's just 8
+// darker.
+test "a gray makes way for one that's only a little darker, if that parts more prints" {
+  plan = plan.parse("""
+    size 6 x 2
+    arrangement zigzags
+    block
+      L   L/D
+      L/D D
+    fabric Mist, #cdcdcd, 34
+    fabric Coal, #060606, 24
+    fabric Stone, #868686, 30
+    fabric Flint, #828282, 21
+    fabric Slate, #6e6e6e, 37
+    """)
+  design = quilt.design(plan, Settings { seed: each(1..=6), rounds: 500 })
+  for number, patch in design.layout.patches {
+    names: List<Text> = if patch.role == :light { ["Mist", "Stone"] } else { ["Coal", "Slate"] }
+    expect names.has(design.fabric(number).name)
+  }
+}

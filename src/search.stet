@@ -47,7 +47,8 @@ fn Search.choose_sides(self, edit assignment: Assignment, rounds: Int, edit rng:
   var lowest_cost = Int.max_value()
   for number in 0..trials {
     var trial = copy sketch
-    @pattern.sharpen(edit trial, floors[(2 * number + 1) * floors.size / (2 * trials)])
+    @pattern.split(edit trial, floors[(2 * number + 1) * floors.size / (2 * trials)])
+    @pattern.sharpen(edit trial)
     @anneal(edit trial, rounds / trials, edit rng)
     cost = @critic.total(trial.fabric_at)
     if cost < lowest_cost {
