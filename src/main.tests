@@ -327,3 +327,18 @@ test "with nothing spare, a medium is the light in one block and the dark in ano
     expect ["light", "dark"].all(side => saved("recipes.txt").contains("medium as {side}"))
   })
 }
+
+test "a note on a fabric doesn't hide its matching seam" with scenarios {
+  pile = "fabric Cream bud, #f6e8cf, 1, rosebud\nfabric Wine bud, #6b1f35, 1, rosebud # from Mom"
+  with_tool(() => {
+    expect run_plan("size 2 x 1\narrangement straight\nblock\nA\n\n{pile}").stdout == """
+      Scrap quilt
+      2 x 1 blocks, arranged as straight (seed 1, rounds 2000)
+      2 patches, from 2 of 2 fabrics
+      Seams between matching prints: 1 of 1
+      Weak seams between light and dark: 0 of 0
+      The recipes and those seams are listed in out/recipes.txt
+
+      """
+  })
+}
