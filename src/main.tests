@@ -342,3 +342,76 @@ test "a note on a fabric doesn't hide its matching seam" with scenarios {
       """
   })
 }
+
+test "any line but the title can have a note, and not every # begins one" with scenarios {
+  with_tool(() => {
+    result = run_plan("""
+      title Quilt # 3
+      size 2 x 1 # a mat
+      arrangement straight #
+      block # one square
+      A # any shade
+
+      fabric Moda #12, #f6e8cf, 1 # from Mom, 1,200 cm
+      fabric Wine, #6b1f35, 1, Moda #13 # not the same
+      pin R1C1 A1 Moda #12 # her favorite
+      """)
+    expect result.stdout == """
+      Quilt # 3
+      2 x 1 blocks, arranged as straight (seed 1, rounds 2000)
+      2 patches, from 2 of 2 fabrics
+      Seams between matching prints: 0 of 1
+      Weak seams between light and dark: 0 of 0
+      The recipes and those seams are listed in out/recipes.txt
+
+      """
+
+    cut_short =
+      run_plan("size 1 x 1\narrangement straight\nblock\nA\n\nfabric Moda # 12, #f6e8cf, 1")
+    expect cut_short.exit_code == 1 and cut_short.stdout == ""
+    expect cut_short.stderr.contains("line 6: write a fabric as")
+  })
+}
+
+// It has every kind of line, and each # that doesn't begin a note. The title is first.
+const every_line = """
+  TITLE Quilt # 3
+  size 2 x 1
+  arrangement zigzags
+
+  block
+    L1 L1
+    # A comment doesn't end the block.
+    L/D D
+
+  fabric Moda #12, #f3ecdc, 3
+  fabric Lot# 4,#777,3,Moda #12\u{2028}
+  fabric Wine, #6b1f35, 3, no.#
+  pin R1C1 D1 Lot# 4
+  """
+
+type Gap = space | tab | no_break | wide
+
+fn Gap.text(self) -> Str {
+  match self {
+    :space => " "
+    :tab => "\t"
+    :no_break => "\u{a0}"
+    :wide => " \u{3000}"
+  }
+}
+
+fn files_for(text: Str) -> List<Output> {
+  outputs(quilt.design(plan.parse(text), search.Settings { rounds: 2 }))
+}
+
+test "a note on any line but the title changes nothing in the four files" (
+  before: Gap,
+  after: Gap,
+  words: Text,
+) {
+  var lines = every_line.lines().map(line => "{line}")
+  note = each("", "{after.text()}{words.replace("\n", "")}", " from Mom, 1,200 # title \u{1b}")
+  lines[each(1..lines.size)].add("{before.text()}#{note}")
+  expect files_for(lines.join("\n")) == files_for(every_line)
+}
