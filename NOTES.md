@@ -2,7 +2,7 @@
 
 ## Open questions about the spec
 - **Should the cutting list show each fabric's print?** Prints match by their spelling, and no file
-  shows them. So `rosebud # from Mom` isn't `rosebud`, nor is `Mom’s` `Mom's`, and such a seam goes
+  shows them. So `Mom’s` isn't `Mom's`, and such a seam goes
   unlisted with nothing to give it away.
 
 ## Rules that must always hold
@@ -21,6 +21,7 @@
    than 10 lighter, then no spare fabric is 10 or more lighter than it, and none is 10 or more darker
    than the dark one. A fabric is spare if some is left over, or if it fills an accent that isn't
    pinned. This holds at every seed and number of rounds.
+9. Adding a note to any line but the title changes nothing in the four files.
 
 ## Other rules that a user would notice
 - When the pile can't both show the pattern and keep prints apart, the pattern wins. A plainly dark

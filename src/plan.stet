@@ -124,9 +124,10 @@ pub fn parse(text: Str) -> Plan uses nothing {
 // A block's rows go on until a blank line or the next keyword.
 fn read_statements(text: Str) -> List<Statement> {
   var statements = List<Statement>(), is_in_block = false
-  for index, typed in text.trim_prefix("\u{feff}").lines() {
+  for index, whole in text.trim_prefix("\u{feff}").lines() {
+    if unicode.trim(whole).starts_with("#") { continue }
+    typed = if keyword_of(whole) == :title { whole } else { before_note(whole) }
     line = Line { number: index + 1, text: unicode.words(typed).join(" ") }
-    if line.text.starts_with("#") { continue }
 
     // This looks at what was typed, so that a line separator can't run two lines together.
     if unicode.trim(typed).words().any(word => word.char_list().any(is_unprintable)) {
@@ -134,7 +135,7 @@ fn read_statements(text: Str) -> List<Statement> {
     }
 
     (first, rest) = line.text.cut(' ')
-    if Keyword.from_name(first.lower_ascii()) is some(keyword) {
+    if keyword_of(typed) is some(keyword) {
       statements.push(Statement { keyword, line: Line { ..line, text: rest else "" } })
       is_in_block = keyword == :block
     } else if line.text.is_empty() {
@@ -148,6 +149,25 @@ fn read_statements(text: Str) -> List<Statement> {
   }
 
   statements
+}
+
+fn keyword_of(line: Str) -> Keyword? {
+  Keyword.from_name((try unicode.words(line).first()).lower_ascii())
+}
+
+// A note begins at a # that's a word by itself, and runs to the end of the line.
+fn before_note(line: Str) -> Str {
+  var is_after_space = false
+  for (at, character) in unicode.char_indices(line) {
+    if is_after_space and character == '#' {
+      next = line.decode_char(at + 1)?.0 else ' '
+      if next.is_space() { return line[..at] }
+    }
+
+    is_after_space = character.is_space()
+  }
+
+  line
 }
 
 // An SVG file can't hold the last two.

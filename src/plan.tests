@@ -110,3 +110,15 @@ test "a no-break space doesn't make a print or a name another one" {
   expect parse(plan).fabrics[2].print == parse(plan).fabrics[3].print
   expect parse(plan.replace(" ", each("\u{a0}", "\u{202f}", "\u{3000}"))) == parse(plan)
 }
+
+test "a # only begins a note if it's a word by itself" {
+  print = each("Moda #12", "Lot# 4", "no. ## 4", "é#é")
+  plan = parse("{small}\nfabric {print} #a, #f3ecdc, 1 # one, # two")
+  expect plan.fabrics[2].name == "{print} #a"
+}
+
+test "a note doesn't excuse a mistake before it" {
+  expect complaint("linen, 2", "linen,\u{2028}2 # x").starts_with("line 8: there's a character")
+  expect complaint("linen, 2", "linen, 1,200 # x").starts_with("line 8: write the count with no")
+  expect complaint("Doll quilt", "Doll # \u{1b}").starts_with("line 2: there's a character")
+}
