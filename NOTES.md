@@ -1,9 +1,7 @@
 # Notes
 
 ## Open questions about the spec
-- **Should the cutting list show each fabric's print?** Prints match by their spelling, and no file
-  shows them. So `Mom’s` isn't `Mom's`, and such a seam goes
-  unlisted with nothing to give it away.
+None.
 
 ## Rules that must always hold
 1. I'm never told to cut more patches of a fabric than I said I have.
@@ -22,6 +20,7 @@
    than the dark one. A fabric is spare if some is left over, or if it fills an accent that isn't
    pinned. This holds at every seed and number of rounds.
 9. Adding a note to any line but the title changes nothing in the four files.
+10. Two different fabrics match exactly when they share a line under PRINTS.
 
 ## Other rules that a user would notice
 - When the pile can't both show the pattern and keep prints apart, the pattern wins. A plainly dark
@@ -50,6 +49,9 @@
   are a mistake, even if one says `all`.
 - Keywords, labels, names and prints ignore case, and any run of spaces of any kind is one space.
   A name or a color can't contain a comma.
+- PRINTS comes just after WHAT TO CUT. It has a line for each print that a fabric line gives, in order
+  of first mention and spelled as it was there. A fabric's name doesn't count as a mention. The line
+  names every fabric with that print, used or not, in the plan's order. With no prints it says `None.`
 - A count written as `1,200` is refused. A print of three digits needs a space after its comma.
 - If one of the four files is a link that leads out of the folder, nothing is saved.
 - The files are saved one at a time, and the pictures don't show the seed. After a failed or

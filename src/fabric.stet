@@ -15,6 +15,9 @@ pub data Fabric {
   color: Color,
   count: Size,  // How many patches can be cut from it.
   print: Text,  // Two fabrics match if this is equal. It's a `unicode.name_key`.
+
+  // The print as its line spelled it. If the line gave none, `print` comes from the name.
+  given_print: Text?,
 }
 
 pub type FabricError =
@@ -47,7 +50,8 @@ pub fn parse(text: Str) -> Fabric {
   if color.alpha() != 255 { fail FabricError.see_through(fields[1]) }
   count = parse_count(fields[2]) else fail FabricError.bad_count(fields[2])
   if fields.size == 4 and ends_in_thousands(text) { fail FabricError.comma_in_count }
-  Fabric { name, color, count, print: unicode.name_key(fields.get(3) else name) }
+  given_print = fields.get(3)
+  Fabric { name, color, count, print: unicode.name_key(given_print else name), given_print }
 }
 
 // Whether a word of three digits comes right after the last comma, as in "1,200".

@@ -1,8 +1,14 @@
 fn colored(color: Str) -> Fabric { parse("Scrap, {color}, 1") }
 
 test "reads a fabric" {
-  expect parse("Red dot ,#a03c2f, 6")
-    == Fabric { name: "Red dot", color: colors.rgb(160, 60, 47), count: 6, print: "red dot" }
+  expect parse("Red dot ,#a03c2f, 6") == Fabric {
+    name: "Red dot",
+    color: colors.rgb(160, 60, 47),
+    count: 6,
+    print: "red dot",
+    given_print: none,
+  }
+
   expect parse("Used up, navy, 0").count == 0
 }
 

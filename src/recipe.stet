@@ -2,6 +2,7 @@
 import unicode
 import ./arrangement { Turns }
 import ./layout { PlacedBlock, Seam }
+import ./plan { Plan }
 import ./quilt { Quilt }
 import ./review
 
@@ -11,6 +12,7 @@ pub fn write(quilt: Quilt) -> Text {
     summary(quilt),
     the_block(quilt),
     cutting_list(quilt),
+    print_list(quilt.plan),
     seam_list(quilt, "SEAMS BETWEEN MATCHING PRINTS", review.matching_seams(quilt)),
     seam_list(quilt, "SEAMS WHERE LIGHT AND DARK ARE WEAK OR REVERSED", review.weak_seams(quilt)),
   ]
@@ -86,6 +88,30 @@ fn cutting_list(quilt: Quilt) -> Text {
   }
 
   section("WHAT TO CUT", rows)
+}
+
+// `fabrics` has positions in `plan.fabrics`.
+data PrintLine { spelling: Text, fabrics: List<Size> }
+
+// A line for each print that a fabric gives, in order of first mention.
+fn print_lines(plan: Plan) -> List<PrintLine> {
+  var lines = List<PrintLine>(), listed = Set<Text>(), sharing = Map<Text, List<Size>>()
+  for number, fabric in plan.fabrics { sharing.get_or_insert(fabric.print, []).push(number) }
+  for fabric in plan.fabrics {
+    spelling = fabric.given_print else continue
+    if listed.add(fabric.print) {
+      fabrics = sharing.get(fabric.print) else panic("each fabric's print was added")
+      lines.push(PrintLine { spelling, fabrics })
+    }
+  }
+
+  lines
+}
+
+fn print_list(plan: Plan) -> Text {
+  rows: List<List<Text>> = print_lines(plan)
+    .map(line => [line.spelling, line.fabrics.map(number => plan.fabrics[number].name).join(", ")])
+  section("PRINTS", if rows.is_empty() { [["None."]] } else { rows })
 }
 
 fn seam_list(quilt: Quilt, heading: Str, seams: [Seam]) -> Text {

@@ -30,6 +30,9 @@ test "a whole recipe" {
       Coal     #000000  dark    1     1    0     1 x D1
       Used up  #ff0000  medium  0     0    0
 
+    PRINTS
+      tweed  Stone, Coal
+
     SEAMS BETWEEN MATCHING PRINTS
       R1C1 D1  Stone  meets  R1C2 D1  Coal
       R1C2 L1  Stone  meets  R1C2 D1  Coal
@@ -73,4 +76,32 @@ test "the summary warns just when a block with a dark side is set to show dark c
   } else {
     expect lines.size == 5
   }
+}
+
+fn prints_in(pile: Str) -> Text {
+  print_list(Shape { drawing: :one_patch, arrangement: :straight, columns: 1, rows: 1 }.plan(pile))
+}
+
+test "lists each print as it was first given, with every fabric that has it" {
+  expect prints_in("""
+    fabric SMALL DOT, gray, 0
+    fabric Cream bud, linen, 1, rosebud
+    fabric Muslin, linen, 1
+    fabric Shell dot, pink, 1, Small   dot
+    fabric Wine bud, maroon, 0, Rosebud # from Mom
+    fabric Rosebud, red, 1, Mom's
+    fabric Tan, tan, 1, Mom’s
+    """)
+    == """
+      PRINTS
+        rosebud    Cream bud, Wine bud
+        Small dot  SMALL DOT, Shell dot
+        Mom's      Rosebud
+        Mom’s      Tan
+
+      """
+}
+
+test "says so if no fabric gives a print" {
+  expect prints_in("fabric Muslin, linen, 1\nfabric Rosebud, red, 1") == "PRINTS\n  None.\n"
 }

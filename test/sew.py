@@ -2,8 +2,8 @@
 """Runs the built program, and sews each quilt on paper from recipes.txt alone.
 
 The sewn quilt has to keep to the plan's block, size, counts and pins, use just what was cut, have
-just the matching and weak seams that are listed, bear out each note on a medium, and be the quilt
-in the pictures.
+just the matching and weak seams that are listed, bear out each note on a medium and the list of
+prints, and be the quilt in the pictures.
 """
 import itertools
 import os
@@ -36,7 +36,7 @@ def read_plan(text):
         keyword, _, rest = line.partition(" ")
         if keyword == "fabric":
             name, color, count, *print_name = rest.split(", ")
-            fabrics[name] = dict(color=color, count=int(count), print=(print_name or [name])[0].lower())
+            fabrics[name] = dict(color=color, count=int(count), print=(print_name or [name])[0].lower(), given=print_name)
         elif keyword == "pin":
             pins.append(rest.split(" ", 2))
     return fabrics, pins
@@ -209,6 +209,24 @@ def check_cutting_list(rows, fabric_in, fabrics):
         assert sorted(listed) == sorted(f"{number} x {label}" for label, number in needed[name].items()), name
 
 
+def check_prints(sections, fabrics):
+    headings = list(sections)
+    assert headings[headings.index("WHAT TO CUT") + 1] == "PRINTS"
+    rows = [] if sections["PRINTS"] == [["None."]] else sections["PRINTS"]
+    spellings = {}
+    for fabric in fabrics.values():
+        for spelling in fabric["given"]:
+            spellings.setdefault(fabric["print"], spelling)
+    assert rows == [
+        [spelling, ", ".join(name for name in fabrics if fabrics[name]["print"] == key)]
+        for key, spelling in spellings.items()
+    ]
+
+    sharing = {pair for _, names in rows for pair in itertools.combinations(names.split(", "), 2)}
+    pairs = itertools.combinations(fabrics, 2)
+    assert sharing == {(one, other) for one, other in pairs if fabrics[one]["print"] == fabrics[other]["print"]}
+
+
 def check_cards(sections, fabric_in, note_on, fabrics):
     root, colors = read_picture("recipes")
     label_at = {(x, y): label for x, y, label in quarters(sections["THE BLOCK"])}
@@ -235,6 +253,7 @@ def check(plan):
 
     check_shape(plan, sections, patch_at, fabric_in)
     check_cutting_list(sections["WHAT TO CUT"][1:], fabric_in, fabrics)
+    check_prints(sections, fabrics)
 
     pinned = set()
     for place, label, name in pins:
@@ -336,6 +355,10 @@ for number, gray in enumerate(grays):
     lines += [f"fabric Gray {number}, {gray}, 1", f"pin R1C{number // 2 + 1} {'LD'[number % 2]}1 Gray {number}"]
 weak = check("\n".join(lines))
 assert ("R1C1 D1", "R1C1 L1") in weak and ("R1C2 D1", "R1C2 L1") not in weak
+
+print("prints that are spelled two ways, or are another fabric's name")
+lines = ["size 3 x 1", "arrangement straight", "block", "A", "fabric Daisy, #ffffff, 1", "fabric Bud, #000000, 0, Dot"]
+assert len(check("\n".join(lines + ["fabric Sky, #d3e2ec, 1, DAISY", "fabric Dot, #777777, 1, daisy"]))) == 2
 
 for seed in range(60):
     print("random plan", seed)
