@@ -3,7 +3,7 @@
 
 The sewn quilt has to keep to the plan's block, size, counts and pins, use just what was cut, have
 just the matching and weak seams that are listed, bear out each note on a medium and the list of
-prints, and be the quilt in the pictures.
+prints, leave no light like a dark while a spare would help, and be the quilt in the pictures.
 """
 import itertools
 import os
@@ -227,6 +227,17 @@ def check_prints(sections, fabrics):
     assert sharing == {(one, other) for one, other in pairs if fabrics[one]["print"] == fabrics[other]["print"]}
 
 
+def check_pattern(fabric_in, pinned, fabrics):
+    def lightnesses(names):
+        return {lightness(fabrics[name]["color"]) for name in names}
+
+    free = {letter: {name for patch, name in fabric_in.items() if role(patch) == letter and patch not in pinned} for letter in "LDA"}
+    used = Counter(fabric_in.values())
+    spares = lightnesses(free["A"] | {name for name in fabrics if used[name] < fabrics[name]["count"]})
+    for light, dark in itertools.product(lightnesses(free["L"]), lightnesses(free["D"])):
+        assert light >= dark + 10 or all(dark - 10 < spare < light + 10 for spare in spares), (light, dark, spares)
+
+
 def check_cards(sections, fabric_in, note_on, fabrics):
     root, colors = read_picture("recipes")
     label_at = {(x, y): label for x, y, label in quarters(sections["THE BLOCK"])}
@@ -260,6 +271,7 @@ def check(plan):
         named = [each for each in fabric_in if each.split()[1] == label and place in ("all", each.split()[0])]
         assert named and all(fabric_in[each] == name for each in named)
         pinned.update(named)
+    check_pattern(fabric_in, pinned, fabrics)
 
     seams = find_seams(patch_at)
     color_in = {patch: fabrics[name]["color"] for patch, name in fabric_in.items()}
