@@ -9,6 +9,37 @@ pub data Pattern {
   lightnesses: List<Lightness>,  // For each fabric.
 }
 
+// Whether the pattern is for this assignment's patches and fabrics.
+pub spec fn Pattern.fits(self, assignment: Assignment) -> Bool {
+  @roles.size == assignment.pins.size and @lightnesses.size == assignment.counts.size
+}
+
+// If a light patch and a dark one are alike, no spare fabric is clearly better than either.
+pub spec fn Pattern.is_sharp(self, assignment: Assignment) -> Bool {
+  every light, light_fabric in assignment.fabric_at {
+    every dark, dark_fabric in assignment.fabric_at {
+      every fabric, spare in @lightnesses {
+        if @is_free(assignment, light, :light)
+            and @is_free(assignment, dark, :dark)
+            and @lightnesses[light_fabric] < @lightnesses[dark_fabric] + clear_step
+            and @is_spare(assignment, fabric) {
+          @lightnesses[dark_fabric] - clear_step < spare < @lightnesses[light_fabric] + clear_step
+        }
+      }
+    }
+  }
+}
+
+spec fn Pattern.is_free(self, assignment: Assignment, patch: Int, role: Role) -> Bool {
+  @roles[patch] == role and assignment.pins[patch] is none
+}
+
+spec fn Pattern.is_spare(self, assignment: Assignment, fabric: Int) -> Bool {
+  assignment.left[fabric] > 0 or any patch, each in assignment.fabric_at {
+    each == fabric and @is_free(assignment, patch, :accent)
+  }
+}
+
 // The darkest and the lightest of some fabrics.
 data Range { darkest: Lightness, lightest: Lightness }
 
@@ -34,6 +65,7 @@ fn blur_of(lights: Range, darks: Range, spares: Range) -> Blur? {
 // Trades patches for spare fabric until there's no blur. It ends because each trade makes a light
 // patch lighter or a dark one darker.
 pub fn Pattern.sharpen(self, edit assignment: Assignment) {
+  claim if @fits(assignment) { @is_sharp(assignment) }
   claim assignment.counts == old assignment.counts and assignment.pins == old assignment.pins
 
   while @blur(assignment) is some(blur) {
@@ -69,6 +101,8 @@ pub fn Pattern.floors_to_try(self, assignment: Assignment) -> List<Int> {
 }
 
 fn Pattern.blur(self, assignment: Assignment) -> Blur? {
+  claim if @fits(assignment) and result is none { @is_sharp(assignment) }
+
   blur_of(
     try range_of(@dealt_to(assignment, :light)),
     try range_of(@dealt_to(assignment, :dark)),
@@ -78,6 +112,12 @@ fn Pattern.blur(self, assignment: Assignment) -> Blur? {
 
 // The patches that have this role and aren't pinned.
 fn Pattern.free_patches(self, assignment: Assignment, role: Role) -> List<Size> {
+  claim if @fits(assignment) {
+    every patch in 0..assignment.pins.size {
+      if @is_free(assignment, patch, role) { result.has(patch) }
+    }
+  }
+
   var patches = List<Size>()
   for patch, pin in assignment.pins {
     if pin is none and @roles[patch] == role { patches.push(patch) }
@@ -87,10 +127,22 @@ fn Pattern.free_patches(self, assignment: Assignment, role: Role) -> List<Size> 
 }
 
 fn Pattern.dealt_to(self, assignment: Assignment, role: Role) -> List<Lightness> {
+  claim if @fits(assignment) {
+    every patch, fabric in assignment.fabric_at {
+      if @is_free(assignment, patch, role) { result.has(@lightnesses[fabric]) }
+    }
+  }
+
   @free_patches(assignment, role).map(patch => @lightnesses[assignment.fabric_at[patch]])
 }
 
 fn Pattern.left_over(self, assignment: Assignment) -> List<Lightness> {
+  claim if @fits(assignment) {
+    every fabric, left in assignment.left {
+      if left > 0 { result.has(@lightnesses[fabric]) }
+    }
+  }
+
   var lightnesses = List<Lightness>()
   for fabric, left in assignment.left {
     if left > 0 { lightnesses.push(@lightnesses[fabric]) }

@@ -18,6 +18,7 @@ const leftover_chance = 0.25  // How often a move tries a leftover fabric and no
 const trial_divisor = 16      // The search for each medium's side is this many times shorter.
 
 pub fn improve(edit assignment: Assignment, critic: Critic, pattern: Pattern, settings: Settings) {
+  claim if pattern.fits(assignment) { pattern.is_sharp(assignment) }
   claim assignment.counts == old assignment.counts and assignment.pins == old assignment.pins
 
   var free = List<Size>(), rng = random.new(settings.seed)
@@ -95,13 +96,19 @@ fn Search.anneal(
 // weak seam even if the fabric that's freed leaves a blur, and then clears that. It ends because
 // nothing here makes a seam weak, and any change that doesn't mend one lowers the quilt's cost.
 fn Search.use_better_leftovers(self, edit assignment: Assignment) {
+  claim if @pattern.fits(assignment) { @pattern.is_sharp(assignment) }
   claim assignment.counts == old assignment.counts and assignment.pins == old assignment.pins
 
   loop {
     @pattern.sharpen(edit assignment)
     var tally = @pattern.tally(assignment), has_changed = false
+    spec sharpened = assignment
     for patch in @free {
+      invariant has_changed or identical(assignment, sharpened)
+
       for fabric in 0..assignment.left.size {
+        invariant has_changed or identical(assignment, sharpened)
+
         if assignment.left[fabric] == 0
             or @critic.replacing(assignment.fabric_at, patch, fabric) >= 0 {
           continue
