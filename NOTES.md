@@ -26,7 +26,9 @@ None.
 - When the pile can't both show the pattern and keep prints apart, the pattern wins. A plainly dark
   fabric isn't moved into a light area to separate two prints, and a seam between light and dark
   isn't left weak for that either. The matching seam is listed.
-- When rule 8 keeps a medium to one side, it goes to the one where it makes the better quilt.
+- When rule 8 keeps a medium to one side, it goes to the one where it makes the better quilt. A
+  gray can join either side if it's in the middle quarter of the way from the pile's typical dark to
+  its typical light. Otherwise it can only join the nearer one, and is left out if it's no use there.
 - A patch takes 1 from its fabric's count, whatever its size.
 - Two patches that only meet at a corner have no seam. The search still tries to part them.
 - A seam between a light and a dark position is weak if the light side is less than 10 lighter, on
@@ -49,6 +51,8 @@ None.
   are a mistake, even if one says `all`.
 - Keywords, labels, names and prints ignore case, and any run of spaces of any kind is one space.
   A name or a color can't contain a comma.
+- A note may hold any character, as a comment may. On a line by itself it's a comment, and doesn't end
+  a block.
 - PRINTS comes just after WHAT TO CUT. It has a line for each print that a fabric line gives, in order
   of first mention and spelled as it was there. A fabric's name doesn't count as a mention. The line
   names every fabric with that print, used or not, in the plan's order. With no prints it says `None.`

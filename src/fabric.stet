@@ -40,6 +40,10 @@ pub fn FabricError.message(self) -> Text {
 
 // Reads "NAME, COLOR, COUNT", with an optional ", PRINT". Without one, the name is the print.
 pub fn parse(text: Str) -> Fabric {
+  claim if succeeds {
+    result.print == unicode.name_key(result.given_print else result.name)
+  }
+
   fields = text.split(',').map(field => unicode.trim(field))
   if not (3 <= fields.size <= 4) or fields.any(field => field.is_empty()) {
     fail FabricError.wrong_fields

@@ -27,11 +27,22 @@ pub type Plan {
   // The pile is large enough for the quilt.
   claim patches_needed(@grid, @block) <= patches_given(@fabrics)
 
+  claim only_match_by_given_prints(@fabrics)
+
 spec fn patches_needed(grid: Grid, block: Block) -> Int {
   grid.rows * grid.columns * block.patches.size
 }
 
 spec fn patches_given(fabrics: [Fabric]) -> Int { fabrics.sum(fabric => fabric.count) }
+
+// No two fabrics have the same name, so if two match, at least one of them gave its print.
+spec fn only_match_by_given_prints(fabrics: [Fabric]) -> Bool {
+  every at, one in fabrics {
+    every other in fabrics[..at] {
+      if one.print == other.print { one.given_print is not none or other.given_print is not none }
+    }
+  }
+}
 
 // One pin line. `place` is none for "all". `patch` is a position in `block.patches`, and `fabric`
 // is one in `fabrics`.
@@ -229,8 +240,15 @@ fn read_block(statement: Statement) -> Block {
 }
 
 fn read_fabrics(lines: [Line]) -> List<Fabric> {
+  claim if succeeds { only_match_by_given_prints(result) }
+
   var fabrics = List<Fabric>(), names = Set<Text>()
   for line in lines {
+    invariant only_match_by_given_prints(fabrics)
+    invariant every earlier in fabrics {
+      if earlier.given_print is none { names.has(earlier.print) }
+    }
+
     next = fabric.parse(line.text) catch e { fail line.mistake(e.message()) }
     if not names.add(unicode.name_key(next.name)) {
       fail line.mistake("there's already a fabric called '{next.name}'")

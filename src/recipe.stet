@@ -95,9 +95,35 @@ data PrintLine { spelling: Text, fabrics: List<Size> }
 
 // A line for each print that a fabric gives, in order of first mention.
 fn print_lines(plan: Plan) -> List<PrintLine> {
-  var lines = List<PrintLine>(), listed = Set<Text>(), sharing = Map<Text, List<Size>>()
-  for number, fabric in plan.fabrics { sharing.get_or_insert(fabric.print, []).push(number) }
-  for fabric in plan.fabrics {
+  // Two different fabrics match exactly when they share a line.
+  claim every one, fabric in plan.fabrics {
+    every other in 0..one {
+      (fabric.print == plan.fabrics[other].print)
+        == any line in result { line.fabrics.has(one) and line.fabrics.has(other) }
+    }
+  }
+
+  var sharing = Map<Text, List<Size>>()
+  for at, fabric in plan.fabrics {
+    invariant every print: Text {
+      every number: Size {
+        (sharing.get(print) is some(fabrics) and fabrics.has(number))
+          == (number < at and plan.fabrics[number].print == print)
+      }
+    }
+
+    sharing.get_or_insert(fabric.print, []).push(at)
+  }
+
+  var lines = List<PrintLine>(), listed = Set<Text>()
+  for at, fabric in plan.fabrics {
+    invariant every done in plan.fabrics[..at] {
+      if done.given_print is not none { listed.has(done.print) }
+    }
+
+    invariant lines.size == listed.size
+    invariant every number, line in lines { sharing.get(listed.keys()[number]) == line.fabrics }
+
     spelling = fabric.given_print else continue
     if listed.add(fabric.print) {
       fabrics = sharing.get(fabric.print) else panic("each fabric's print was added")
