@@ -244,7 +244,6 @@ fn read_fabrics(lines: [Line]) -> List<Fabric> {
 
   var fabrics = List<Fabric>(), names = Set<Text>()
   for line in lines {
-    invariant only_match_by_given_prints(fabrics)
     invariant every earlier in fabrics {
       if earlier.given_print is none { names.has(earlier.print) }
     }

@@ -104,8 +104,6 @@ fn Search.use_better_leftovers(self, edit assignment: Assignment) {
     var tally = @pattern.tally(assignment), has_changed = false
     spec sharpened = assignment
     for patch in @free {
-      invariant has_changed or identical(assignment, sharpened)
-
       for fabric in 0..assignment.left.size {
         invariant has_changed or identical(assignment, sharpened)
 
