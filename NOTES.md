@@ -1,7 +1,10 @@
 # Notes
 
 ## Open questions about the spec
-None.
+- **How dark may a gray be and still join the lights to part prints, or how light to join the darks?**
+  It now has to be in the middle quarter of the way from the pile's typical dark to its typical light.
+  Between white and #1f2f4a, #777777 is, and #666666 isn't. So in a block whose darks never touch,
+  #666666 is left out, though the lights could use it without breaking rule 8.
 
 ## Rules that must always hold
 1. I'm never told to cut more patches of a fabric than I said I have.
@@ -26,9 +29,7 @@ None.
 - When the pile can't both show the pattern and keep prints apart, the pattern wins. A plainly dark
   fabric isn't moved into a light area to separate two prints, and a seam between light and dark
   isn't left weak for that either. The matching seam is listed.
-- When rule 8 keeps a medium to one side, it goes to the one where it makes the better quilt. A
-  gray can join either side if it's in the middle quarter of the way from the pile's typical dark to
-  its typical light. Otherwise it can only join the nearer one, and is left out if it's no use there.
+- When rule 8 keeps a medium to one side, it goes to the one where it makes the better quilt.
 - A patch takes 1 from its fabric's count, whatever its size.
 - Two patches that only meet at a corner have no seam. The search still tries to part them.
 - A seam between a light and a dark position is weak if the light side is less than 10 lighter, on
