@@ -1,10 +1,7 @@
 # Notes
 
 ## Open questions about the spec
-- **How dark may a gray be and still join the lights to part prints, or how light to join the darks?**
-  It now has to be in the middle quarter of the way from the pile's typical dark to its typical light.
-  Between white and #1f2f4a, #777777 is, and #666666 isn't. So in a block whose darks never touch,
-  #666666 is left out, though the lights could use it without breaking rule 8.
+None.
 
 ## Rules that must always hold
 1. I'm never told to cut more patches of a fabric than I said I have.
@@ -19,18 +16,35 @@
    end, at any size and whichever way up I drew it.
 8. My lights and darks are never left alike while I have spare fabric that would tell them apart.
    Take any light patch and any dark one, anywhere, with neither pinned. If the light one is less
-   than 10 lighter, then no spare fabric is 10 or more lighter than it, and none is 10 or more darker
-   than the dark one. A fabric is spare if some is left over, or if it fills an accent that isn't
-   pinned. This holds at every seed and number of rounds.
+   than 10 lighter, then no fabric that's spare for it is 10 or more lighter than it, and none that's
+   spare for the dark one is 10 or more darker than that. A fabric is spare for a patch if it fits the
+   patch, and either some is left over, or it fills an accent that isn't pinned and that the patch's
+   own fabric fits. This holds at every seed and number of rounds.
 9. Adding a note to any line but the title changes nothing in the four files.
 10. Two different fabrics match exactly when they share a line under PRINTS.
+11. I'm never told to cut a patch from a scrap that it doesn't fit.
+12. My scraps are called too small only when no dealing could make the quilt. If any dealing exists,
+    the quilt is made, at every seed and number of rounds.
+13. CUTTING SIZES lists every patch once, with its fabric and its right size.
+14. Adding only `finished` to a plan leaves its shuffle unchanged.
 
 ## Other rules that a user would notice
+- Fit outranks the pattern and the prints.
 - When the pile can't both show the pattern and keep prints apart, the pattern wins. A plainly dark
   fabric isn't moved into a light area to separate two prints, and a seam between light and dark
   isn't left weak for that either. The matching seam is listed.
 - When rule 8 keeps a medium to one side, it goes to the one where it makes the better quilt.
-- A patch takes 1 from its fabric's count, whatever its size.
+- To part prints, a gray may join either side only if it's in the middle quarter of the way from the
+  pile's typical dark to its typical light. Between white and #1f2f4a, #777777 is, and #666666 stays
+  out of the lights.
+- A label is called short if one of its patches goes unfilled in some dealing that fills as many as
+  possible. So labels that compete for too few scraps are all named.
+- A pile whose counts are too low, or a fabric that's pinned too often, is reported before scraps
+  that are too small.
+- A fraction or a decimal may be in any terms that come to whole eighths, such as `2/4` or `10.50`. A
+  decimal needs a digit on each side of its point.
+- CUTTING SIZES comes just after PRINTS. Its lines follow the plan's order of fabrics, and then their
+  first labels, L before D before A. A line names only the labels that are cut from its fabric.
 - Two patches that only meet at a corner have no seam. The search still tries to part them.
 - A seam between a light and a dark position is weak if the light side is less than 10 lighter, on
   CIE L*'s scale from 0 to 100. Each fabric's L* is first rounded to a whole number.
@@ -39,7 +53,8 @@
   position, and longer seams count for more. If it has no such seam, or they balance, its recipe
   just says "medium".
 - Fabric that's pinned to accents, or against the pattern, has no say in which of the rest count as
-  light or dark, unless the block has no light patches or no dark ones.
+  light or dark, unless the block has no light patches or no dark ones. Likewise, scraps only count
+  toward the typical light or dark as far as their sizes let them be used there.
 - With fabric to spare, the search uses what looks best, and may leave a fabric out altogether.
 - With an odd number of rows or columns, the middle of the diamonds is half a block up or to the
   left of the quilt's.
