@@ -378,6 +378,7 @@ const every_line = """
   TITLE Quilt # 3
   size 2 x 1
   arrangement zigzags
+  finished 4 1/2
 
   block
     L1 L1
@@ -414,4 +415,51 @@ test "a note on any line but the title changes nothing in the four files" (
   note = each("", "{after.text()}{words.replace("\n", "")}", " from Mom, 1,200 # title \u{1b}")
   lines[each(1..lines.size)].add("{before.text()}#{note}")
   expect files_for(lines.join("\n")) == files_for(every_line)
+}
+
+const three_rails = "block\nL1 L1 L1\nA1 A1 A1\nD1 D1 D1"
+
+test "the summary gives the finished size, across and then down" with scenarios {
+  with_tool(() => {
+    result = run_plan("""
+      size 3 x 2
+      arrangement diamonds
+      finished 10 1/2  # for the crib
+      {three_rails}
+
+      fabric White, #ffffff, 6
+      fabric Gray, #777777, 6
+      fabric Navy, #1f2f4a, 6
+      pin all L1 White
+      pin all A1 Gray
+      pin all D1 Navy
+      """)
+    expect result.stdout == """
+      Scrap quilt
+      3 x 2 blocks, arranged as diamonds (seed 1, rounds 2000)
+      This block has no dark corner, so diamonds may not show.
+      Finished size: 31 1/2 x 21 inches
+      18 patches, from 3 of 3 fabrics
+      Seams between matching prints: 7 of 31
+      Weak seams between light and dark: 0 of 7
+      The recipes and those seams are listed in out/recipes.txt
+
+      """
+    expect saved("recipes.txt").lines()[3] == "Finished size: 31 1/2 x 21 inches"
+  })
+}
+
+// Runs a plan that has to be refused, and returns the message.
+fn refusal_of(text: Str) -> Text {
+  result = run_plan(text)
+  expect result.exit_code == 1 and result.stdout == "" and read_file("out/quilt.svg") is none
+  result.stderr
+}
+
+test "a finished side has to give the block's squares whole eighths" with scenarios {
+  with_tool(() => {
+    plan =
+      "size 1 x 1\narrangement straight\nfinished 10\n{three_rails}\n\nfabric White, #ffffff, 3"
+    expect refusal_of(plan).contains("line 3: a side of 10")
+  })
 }

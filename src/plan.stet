@@ -3,6 +3,7 @@ import unicode
 import ./arrangement { Arrangement, Grid, Place }
 import ./block { Block }
 import ./fabric { Fabric }
+import ./inches { Eighths }
 
 // The quilt's patches are numbered block by block in reading order, and within each block in the
 // order of `block.patches`.
@@ -11,6 +12,7 @@ pub type Plan {
   pub readonly grid: Grid,
   pub readonly arrangement: Arrangement,
   pub readonly block: Block,
+  pub readonly finished: Eighths?,  // A sewn block's side.
   pub readonly fabrics: List<Fabric>,
   pub readonly written_pins: List<Pin>,
 
@@ -92,7 +94,7 @@ pub fn Mistake.text(self) -> Text {
   if @line is some(number) { "line {number}: {@message}" } else { @message }
 }
 
-type Keyword = title | size | arrangement | block | fabric | pin
+type Keyword = title | size | arrangement | finished | block | fabric | pin
 
 data Line { number: Int, text: Text }
 
@@ -107,6 +109,7 @@ pub fn parse(text: Str) -> Plan uses nothing {
   grid = read_grid(exactly_one(statements, :size).line)
   arrangement = read_arrangement(exactly_one(statements, :arrangement).line)
   block = read_block(exactly_one(statements, :block))
+  finished = read_finished(statements, block)
   fabrics = read_fabrics(lines_of(statements, :fabric))
   var written_pins = List<Pin>(), pins = List<Size?>()
   pins.grow_to(count_patches(grid, block, fabrics), none)
@@ -126,6 +129,7 @@ pub fn parse(text: Str) -> Plan uses nothing {
     grid,
     arrangement,
     block,
+    finished,
     fabrics,
     written_pins,
     pins,
@@ -237,6 +241,19 @@ fn read_block(statement: Statement) -> Block {
     line = if e.row() is some(row) { statement.rows[row] } else { statement.line }
     fail line.mistake(e.message())
   }
+}
+
+fn read_finished(statements: [Statement], block: Block) -> Eighths? {
+  line = (try at_most_one(statements, :finished)).line
+  side = inches.parse(line.text)
+    else fail line.mistake("'{line.text}' isn't a block's side. {inches.advice}")
+  if side % block.cells_across != 0 {
+    fail line.mistake(
+      "a side of {inches.text(side)} can't be split into {block.cells_across} squares that are each a whole number of eighths of an inch"
+    )
+  }
+
+  side
 }
 
 fn read_fabrics(lines: [Line]) -> List<Fabric> {

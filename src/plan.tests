@@ -122,3 +122,18 @@ test "a note doesn't excuse a mistake before it" {
   expect complaint("linen, 2", "linen, 1,200 # x").starts_with("line 8: write the count with no")
   expect complaint("Doll quilt", "Doll # \u{1b}").starts_with("line 2: there's a character")
 }
+
+test "a block's finished side is optional, and can be given anywhere" {
+  expect parse(small).finished is none
+  expect parse(each("Finished 10 1/2\n{small}", "{small}\nfinished 10.5 # crib")).finished == 84
+  expect parse(small.replace("L/D\n", "L/D\nfinished 7/8\n")).finished == 7
+}
+
+test "refuses a finished side that's wrong, or given twice" {
+  expect complaint("title Doll quilt", each("finished", "finished 21/2", "finished 6 x 6"))
+    .starts_with("line 2: '")
+  expect complaint("title Doll quilt", "finished 6\nfinished 6")
+    == "line 3: 'finished' was already given on line 2"
+  expect complaint("  L/D\n", "L1 L1 L1\nD1 D1 D1\nD1 D1 D1\nfinished 10\n")
+    == "line 9: a side of 10 can't be split into 3 squares that are each a whole number of eighths of an inch"
+}

@@ -1,6 +1,7 @@
 // The written instructions: what to cut, which seams to look at, and a recipe for each block.
 import unicode
 import ./arrangement { Turns }
+import ./inches
 import ./layout { PlacedBlock, Seam }
 import ./plan { Plan }
 import ./quilt { Quilt }
@@ -31,11 +32,17 @@ pub fn summary(quilt: Quilt) -> Text {
   """
     {plan.title}
     {plan.grid.columns} x {plan.grid.rows} blocks, arranged as {plan.arrangement.name} (seed {quilt.settings.seed}, rounds {quilt.settings.rounds})
-    {warning}{patches}, from {Set.of(quilt.fabric_at).size} of {plan.fabrics.size.with_noun("fabric", "fabrics")}
+    {warning}{finished_size(plan)}{patches}, from {Set.of(quilt.fabric_at).size} of {plan.fabrics.size.with_noun("fabric", "fabrics")}
     Seams between matching prints: {review.matching_seams(quilt).size} of {quilt.layout.seams.size}
     Weak seams between light and dark: {review.weak_seams(quilt).size} of {review.pattern_seams(quilt).size}
 
     """
+}
+
+// A line of the summary, or nothing if the plan has no sizes.
+fn finished_size(plan: Plan) -> Text {
+  side = i128(plan.finished else return "")
+  "Finished size: {inches.text(side * plan.grid.columns)} x {inches.text(side * plan.grid.rows)} inches\n"
 }
 
 fn the_block(quilt: Quilt) -> Text {
