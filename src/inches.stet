@@ -47,3 +47,12 @@ pub fn text(eighths: i128) -> Text {
   fraction = "{part / part.gcd(8)}/{8 / part.gcd(8)}"
   if whole == 0 { fraction } else { "{whole} {fraction}" }
 }
+
+// A scrap, or a piece to cut from one. Its sides are in eighths of an inch.
+pub data Rectangle { short: Int, long: Int } where short <= long
+
+pub fn Rectangle.new(one: Int, other: Int) -> Rectangle {
+  Rectangle { short: min(one, other), long: max(one, other) }
+}
+
+pub fn Rectangle.text(self) -> Text { "{text(@short)} x {text(@long)}" }

@@ -2,6 +2,7 @@
 import unicode
 import ./arrangement { Arrangement, Grid, Place }
 import ./block { Block }
+import ./cutting { Cut }
 import ./fabric { Fabric }
 import ./inches { Eighths }
 
@@ -13,6 +14,7 @@ pub type Plan {
   pub readonly arrangement: Arrangement,
   pub readonly block: Block,
   pub readonly finished: Eighths?,  // A sewn block's side.
+  pub readonly cuts: List<Cut>,     // For each of the block's patches, if there's a `finished`.
   pub readonly fabrics: List<Fabric>,
   pub readonly written_pins: List<Pin>,
 
@@ -110,6 +112,7 @@ pub fn parse(text: Str) -> Plan uses nothing {
   arrangement = read_arrangement(exactly_one(statements, :arrangement).line)
   block = read_block(exactly_one(statements, :block))
   finished = read_finished(statements, block)
+  cuts = cuts_for(block, finished)
   fabrics = read_fabrics(lines_of(statements, :fabric))
   var written_pins = List<Pin>(), pins = List<Size?>()
   pins.grow_to(count_patches(grid, block, fabrics), none)
@@ -130,6 +133,7 @@ pub fn parse(text: Str) -> Plan uses nothing {
     arrangement,
     block,
     finished,
+    cuts,
     fabrics,
     written_pins,
     pins,
@@ -254,6 +258,11 @@ fn read_finished(statements: [Statement], block: Block) -> Eighths? {
   }
 
   side
+}
+
+fn cuts_for(block: Block, finished: Eighths?) -> List<Cut> {
+  square = (finished else return []) / block.cells_across
+  block.patches.map(patch => cutting.cut_for(patch, square))
 }
 
 fn read_fabrics(lines: [Line]) -> List<Fabric> {

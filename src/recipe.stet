@@ -1,6 +1,7 @@
 // The written instructions: what to cut, which seams to look at, and a recipe for each block.
 import unicode
 import ./arrangement { Turns }
+import ./cutting { Cut }
 import ./inches
 import ./layout { PlacedBlock, Seam }
 import ./plan { Plan }
@@ -9,11 +10,15 @@ import ./review
 
 pub fn write(quilt: Quilt) -> Text {
   notes = patch_notes(quilt)
-  sections: List<Text> = [
+  var sections: List<Text> = [
     summary(quilt),
     the_block(quilt),
     cutting_list(quilt),
     print_list(quilt.plan),
+  ]
+
+  if quilt.plan.finished is not none { sections.push(cutting_sizes(quilt)) }
+  sections += [
     seam_list(quilt, "SEAMS BETWEEN MATCHING PRINTS", review.matching_seams(quilt)),
     seam_list(quilt, "SEAMS WHERE LIGHT AND DARK ARE WEAK OR REVERSED", review.weak_seams(quilt)),
   ]
@@ -145,6 +150,50 @@ fn print_list(plan: Plan) -> Text {
   rows: List<List<Text>> = print_lines(plan)
     .map(line => [line.spelling, line.fabrics.map(number => plan.fabrics[number].name).join(", ")])
   section("PRINTS", if rows.is_empty() { [["None."]] } else { rows })
+}
+
+// `shapes` has positions in `block.patches`.
+data SizeLine { cut: Cut, count: Int, shapes: List<Size> }
+
+// The lines for one fabric, given how many of each shape it's cut into.
+fn size_lines(cuts: [Cut], counts: Map<Size, Int>) -> List<SizeLine> {
+  var lines = List<SizeLine>()
+  for shape in counts.keys().sorted() {
+    cut = cuts[shape]
+    count = counts.get(shape) else panic("the shape is one of the map's keys")
+    if cut.kind != :template and lines.find_where(line => line.cut == cut) is some(at) {
+      lines[at].count += count
+      lines[at].shapes.push(shape)
+    } else {
+      lines.push(SizeLine { cut, count, shapes: [shape] })
+    }
+  }
+
+  lines
+}
+
+fn cutting_sizes(quilt: Quilt) -> Text {
+  plan = quilt.plan
+  var rows = List<List<Text>>()
+  for number, counts in count_cuts(quilt) {
+    for line in size_lines(plan.cuts, counts) {
+      rows.push([
+        plan.fabrics[number].name,
+        "{line.count}",
+        line.cut.size.text(),
+        line.cut.kind.name,
+        line.shapes.map(shape => plan.block.patches[shape].label).join(", "),
+      ])
+    }
+  }
+
+  section("CUTTING SIZES", rows) + """
+    Sizes are in inches, and include seams of 1/4 inch. Each patch is cut from a scrap of its own.
+    For a triangle, cut a square of that size, cut it from corner to corner, and use one half.
+    For a template, draw the patch as it lies in THE BLOCK, at its finished size, and add 1/4 inch
+    all around. Cut that from a rectangle of the size given.
+
+    """
 }
 
 fn seam_list(quilt: Quilt, heading: Str, seams: [Seam]) -> Text {

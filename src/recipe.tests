@@ -105,3 +105,39 @@ test "lists each print as it was first given, with every fabric that has it" {
 test "says so if no fabric gives a print" {
   expect prints_in("fabric Muslin, linen, 1\nfabric Rosebud, red, 1") == "PRINTS\n  None.\n"
 }
+
+test "lists cutting sizes after the prints, by fabric and then by first label" {
+  plan = plan.parse("""
+    size 2 x 1
+    arrangement straight
+    finished 8
+    block
+      L1    L2/D1 D1\\L4 L3
+      A1    A1    A2    L5
+      L6/D2 D2\\A3 A2    D3
+      A4    A4    A4    A4
+    fabric Used up, red, 0
+    fabric Navy, navy, 9
+    fabric Muslin, linen, 99
+    pin all D1 Navy
+    pin all D2 Navy
+    pin all A1 Navy
+    pin all A2 Navy
+    pin R1C2 L3 Navy
+    """)
+  text = write(quilt.design(plan, Settings { rounds: 1 }))
+  expect text.contains("""
+    PRINTS
+      None.
+
+    CUTTING SIZES
+      Navy    1  2 1/2 x 2 1/2  rectangle  L3
+      Navy    2  3 1/4 x 5 1/4  template   D1
+      Navy    2  3 1/4 x 5 1/4  template   D2
+      Navy    4  2 1/2 x 4 1/2  rectangle  A1, A2
+      Muslin  7  2 1/2 x 2 1/2  rectangle  L1, L3, L5, D3
+      Muslin  8  2 7/8 x 2 7/8  triangle   L2, L4, L6, A3
+      Muslin  2  2 1/2 x 8 1/2  rectangle  A4
+    Sizes are in inches, and include seams of 1/4 inch.
+    """)
+}

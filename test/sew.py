@@ -3,7 +3,8 @@
 
 The sewn quilt has to keep to the plan's block, size, counts and pins, use just what was cut, have
 just the matching and weak seams that are listed, bear out each note on a medium and the list of
-prints, leave no light like a dark while a spare would help, and be the quilt in the pictures.
+prints, have the cutting sizes that are listed, leave no light like a dark while a spare would help,
+and be the quilt in the pictures.
 """
 import itertools
 import os
@@ -11,6 +12,7 @@ import random
 import re
 import subprocess
 from collections import Counter
+from fractions import Fraction
 from pathlib import Path
 from xml.etree import ElementTree
 
@@ -26,8 +28,18 @@ TOP, RIGHT, BOTTOM, LEFT = (3, 1), (5, 3), (3, 5), (1, 3)
 # two-hundredths of a square's side.
 TOUCHING = {(2, 2): 141, (-2, 2): 141, (2, 0): 200, (0, 2): 200}
 
-# Every note that a patch has had, to show that each kind was checked.
-seen_notes = set()
+ALLOWANCES = {"rectangle": Fraction(1, 2), "triangle": Fraction(7, 8), "template": Fraction(5, 4)}
+
+# Every note that a patch has had, and every way that one was cut, to show that each kind was checked.
+seen_notes, seen_kinds = set(), set()
+
+
+def read_inches(text):
+    return sum(map(Fraction, text.split()))
+
+
+def write_inches(length):
+    return " ".join(str(part) for part in divmod(length, 1) if part)
 
 
 def read_plan(text):
@@ -72,6 +84,23 @@ def quarters(drawing):
             on_left = (LEFT, TOP if "/" in square else BOTTOM)
             for x, y in (TOP, RIGHT, BOTTOM, LEFT):
                 yield 6 * column + x, 6 * row + y, labels[0 if (x, y) in on_left else -1]
+
+
+def cuts_of(drawing, finished):
+    """Returns each label's cut size, with the shorter side first, and its kind."""
+    points_in, cuts = {}, {}
+    for x, y, label in quarters(drawing):
+        points_in.setdefault(label, set()).add((x, y))
+    for label, points in points_in.items():
+        left, top = (min(each) // 6 * 6 for each in zip(*points))
+        own = {(x - left, y - top) for x, y in points}
+        across, down = (max(each) // 6 + 1 for each in zip(*own))
+        whole = {(x, y) for x, y, _ in quarters([["L"] * across] * down)}
+        halves = [{(x, y) for x, y in whole if x < y}, {(x, y) for x, y in whole if x + y < 6 * across}]
+        is_half = across == down and (own in halves or whole - own in halves)
+        kind = "rectangle" if own == whole else "triangle" if is_half else "template"
+        cuts[label] = sorted(side * finished / len(drawing) + ALLOWANCES[kind] for side in (across, down)), kind
+    return cuts
 
 
 def sew(sections):
@@ -227,6 +256,24 @@ def check_prints(sections, fabrics):
     assert sharing == {(one, other) for one, other in pairs if fabrics[one]["print"] == fabrics[other]["print"]}
 
 
+def check_cutting_sizes(sections, cuts, fabric_in, fabrics):
+    headings = list(sections)
+    assert headings[headings.index("PRINTS") + 1] == "CUTTING SIZES"
+    used = Counter((name, patch.split()[1]) for patch, name in fabric_in.items())
+    lines = {}
+    for name in fabrics:
+        for label in sorted(cuts, key=lambda label: ("LDA".index(label[0]), int(label[1:]))):
+            size, kind = cuts[label]
+            if used[name, label]:
+                key = name, " x ".join(map(write_inches, size)), kind, label if kind == "template" else None
+                lines.setdefault(key, []).append(label)
+                seen_kinds.add(kind)
+    assert sections["CUTTING SIZES"] == [
+        [name, str(sum(used[name, label] for label in labels)), size, kind, ", ".join(labels)]
+        for (name, size, kind, _), labels in lines.items()
+    ]
+
+
 def check_pattern(fabric_in, pinned, fabrics):
     def lightnesses(names):
         return {lightness(fabrics[name]["color"]) for name in names}
@@ -265,6 +312,12 @@ def check(plan):
     check_shape(plan, sections, patch_at, fabric_in)
     check_cutting_list(sections["WHAT TO CUT"][1:], fabric_in, fabrics)
     check_prints(sections, fabrics)
+
+    finished = re.search(r"^finished (.*)", plan, re.MULTILINE)
+    assert bool(finished) == ("CUTTING SIZES" in sections) == ("Finished size" in printed)
+    if finished:
+        cuts = cuts_of(sections["THE BLOCK"], read_inches(finished[1]))
+        check_cutting_sizes(sections, cuts, fabric_in, fabrics)
 
     pinned = set()
     for place, label, name in pins:
@@ -382,6 +435,17 @@ for seed in range(40):
     rng = random.Random(seed)
     check(random_plan(rng, rng.randint(1, 3), rng.randint(1, 3), rng.randint(2, 6), rng.choice([2, 5, 30]), joined_drawing))
 
+for seed in range(40):
+    print("random plan with a finished side, which mustn't change the shuffle", seed)
+    rng = random.Random(seed)
+    squares, draw = rng.randint(1, 6), rng.choice([loose_drawing, joined_drawing])
+    plan = random_plan(rng, rng.randint(1, 3), rng.randint(1, 3), squares, rng.choice([2, 5, 30]), draw)
+    check(plan)
+    picture = Path("made/quilt.svg").read_text()
+    check(f"{plan}\nfinished {write_inches(Fraction(squares * rng.randint(1, 30), 8))}")
+    assert Path("made/quilt.svg").read_text() == picture
+
+assert seen_kinds == set(ALLOWANCES)
 assert seen_notes >= {"", "pinned", "medium", "medium as light", "medium as dark", "pinned, medium as dark"}
 
 print("a quilt of some 10,000 patches, which is more than a king size takes")
