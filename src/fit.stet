@@ -1,0 +1,34 @@
+// Which fabrics each patch can be cut from. Patches that take just the same fabrics are in one
+// class, so the search has only a few kinds of patch to tell apart.
+
+// The class that takes every fabric. It's always there, even if it has no patches.
+pub const any_fabric = 0
+
+pub type Fit {
+  pub readonly takes: List<List<Bool>>,       // For each class, and then for each fabric.
+  pub readonly class_at: List<Size>,          // For each patch.
+  pub readonly patches_in: List<List<Size>>,  // For each class.
+}
+
+// `shapes` says which fabrics each of a block's patches takes. The quilt's patches repeat those.
+pub fn Fit.new(shapes: [List<Bool>], patches: Size, fabrics: Size) -> Fit {
+  var takes: List<List<Bool>> = [List.filled(fabrics, true)], classes = List<Size>()
+  for shape in shapes {
+    classes.push(takes.find(shape) else takes.size)
+    takes.push_unique(shape)
+  }
+
+  var class_at = List<Size>(), patches_in = List.filled(takes.size, List<Size>())
+  for patch in 0..patches {
+    class = classes[patch % shapes.size]
+    class_at.push(class)
+    patches_in[class].push(patch)
+  }
+
+  Fit { takes, class_at, patches_in }
+}
+
+pub fn Fit.allows(self, patch: Size, fabric: Size) -> Bool { @takes[@class_at[patch]][fabric] }
+
+// Whether every fabric fits every patch.
+pub fn Fit.is_total(self) -> Bool { @takes.size == 1 }
