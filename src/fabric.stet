@@ -1,6 +1,7 @@
 // One fabric in the pile, and how light it looks.
 import colors { Color }
 import unicode
+import ./inches { Rectangle }
 
 // CIE L*, on which equal steps look about equally large. Black is 0 and white is 100.
 pub type Lightness = Int where 0 <= it <= 100
@@ -13,8 +14,9 @@ pub type Shade = light | medium | dark
 pub data Fabric {
   name: Text,
   color: Color,
-  count: Size,  // How many patches can be cut from it.
-  print: Text,  // Two fabrics match if this is equal. It's a `unicode.name_key`.
+  count: Size,        // How many patches can be cut from it.
+  scrap: Rectangle?,  // The size of its scraps, each of which gives one patch.
+  print: Text,        // Two fabrics match if this is equal. It's a `unicode.name_key`.
 
   // The print as its line spelled it. If the line gave none, `print` comes from the name.
   given_print: Text?,
@@ -26,6 +28,7 @@ pub type FabricError =
   | see_through(Text)
   | bad_count(Text)
   | comma_in_count
+  | bad_scrap(Text)
 
 pub fn FabricError.message(self) -> Text {
   match self {
@@ -35,10 +38,12 @@ pub fn FabricError.message(self) -> Text {
     :see_through(text) => "'{text}' is see-through, and a fabric needs a solid color"
     :bad_count(text) => "'{text}' isn't a count of patches. Write a whole number, such as 6"
     :comma_in_count => "write the count with no comma, as in 1200. If what follows the comma is a print, put a space before it"
+    :bad_scrap(text) => "'{text}' isn't a scrap's size, as in: 16 of 5 x 5. {inches.advice}"
   }
 }
 
-// Reads "NAME, COLOR, COUNT", with an optional ", PRINT". Without one, the name is the print.
+// Reads "NAME, COLOR, COUNT", with an optional ", PRINT". Without one, the name is the print. The
+// count can have a size, as in "16 of 5 x 5".
 pub fn parse(text: Str) -> Fabric {
   claim if succeeds {
     result.print == unicode.name_key(result.given_print else result.name)
@@ -52,10 +57,10 @@ pub fn parse(text: Str) -> Fabric {
   name = fields[0]
   color = colors.parse(fields[1]) else fail FabricError.bad_color(fields[1])
   if color.alpha() != 255 { fail FabricError.see_through(fields[1]) }
-  count = parse_count(fields[2]) else fail FabricError.bad_count(fields[2])
+  (count, scrap) = read_amount(fields[2])
   if fields.size == 4 and ends_in_thousands(text) { fail FabricError.comma_in_count }
   given_print = fields.get(3)
-  Fabric { name, color, count, print: unicode.name_key(given_print else name), given_print }
+  Fabric { name, color, count, scrap, print: unicode.name_key(given_print else name), given_print }
 }
 
 // Whether a word of three digits comes right after the last comma, as in "1,200".
@@ -65,7 +70,23 @@ fn ends_in_thousands(text: Str) -> Bool {
   word.size == 3 and word.parse_digits(10) is not none
 }
 
+fn read_amount(text: Str) -> (Size, Rectangle?) {
+  words = text.words().list()
+  if words is [digits, word, ..] and word.equals_no_case_ascii("of") {
+    size = words[2..].join(" ")
+    return (
+      parse_count(digits) else fail FabricError.bad_count(digits),
+      inches.parse_rectangle(size) else fail FabricError.bad_scrap(size),
+    )
+  }
+
+  (parse_count(text) else fail FabricError.bad_count(text), none)
+}
+
 fn parse_count(text: Str) -> Size? { Size.of(try text.to_int()) }
+
+// A fabric with no size fits any patch.
+pub fn Fabric.fits(self, piece: Rectangle) -> Bool { (@scrap else return true).holds(piece) }
 
 // The share of light that the fabric reflects, weighted by the eye's response to each channel.
 fn Fabric.luminance(self) -> F64 {

@@ -1,3 +1,5 @@
+import arrays
+
 fn colored(color: Str) -> Fabric { parse("Scrap, {color}, 1") }
 
 test "reads a fabric" {
@@ -5,6 +7,7 @@ test "reads a fabric" {
     name: "Red dot",
     color: colors.rgb(160, 60, 47),
     count: 6,
+    scrap: none,
     print: "red dot",
     given_print: none,
   }
@@ -70,4 +73,24 @@ test "however a count is written, it's read as that number or refused" (count: u
 
   expect fabric.count == Int(count)
   expect fabric.print == if after == ", dot" { "dot" } else { "muslin" }
+}
+
+test "a count may give the size of its scraps" {
+  size = each("of 5 x 10 1/2", "of 10.5x5", "OF 10 1/2 X 5", "of 5×10.5")
+  fabric = parse("Cream bud, #f6e8cf, 16 {size}, rosebud")
+  expect fabric.count == 16 and fabric.scrap == Rectangle(40, 84) and fabric.print == "rosebud"
+}
+
+test "says what's wrong with a scrap's size" {
+  size = each("", "5", "5 x", "x 5", "5 x 5 x 5", "0 x 5", "5 x 21/2", "5.1 x 5", "5 x 5 rosebud")
+  expect parse("Red, red, 4 of {size}") fails :bad_scrap(_)
+  expect parse("Red, red, {each("few of 5 x 5", "of 5 x 5", "4 5 x 5")}") fails :bad_count(_)
+  expect parse("Red, red, 1,200 of 5 x 5") fails :comma_in_count
+}
+
+test "a piece fits a scrap that's at least as large, upright or turned a quarter" (sides: [u8; 4]) {
+  [wide, high, across, down] = arrays.map(sides, side => Int(side) % 6 + 1)
+  expect parse("Red, red, 1 of {wide} x {high}").fits(Rectangle(8 * across, 8 * down))
+    == ((across <= wide and down <= high) or (down <= wide and across <= high))
+  expect parse("Red, red, 1").fits(Rectangle(8 * across, 8 * down))
 }

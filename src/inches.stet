@@ -56,3 +56,15 @@ pub fn Rectangle.new(one: Int, other: Int) -> Rectangle {
 }
 
 pub fn Rectangle.text(self) -> Text { "{text(@short)} x {text(@long)}" }
+
+// Whether the piece can be cut from this, upright or turned a quarter.
+pub fn Rectangle.holds(self, piece: Rectangle) -> Bool {
+  piece.short <= @short and piece.long <= @long
+}
+
+// Reads "5 x 10 1/2", with either side first.
+pub fn parse_rectangle(text: Str) -> Rectangle? {
+  sides = text.lower_ascii().replace("×", "x")
+  (one, other) = sides.cut('x')
+  Rectangle(try parse(one.trim()), try parse((try other).trim()))
+}

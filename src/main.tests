@@ -388,6 +388,7 @@ const every_line = """
   fabric Moda #12, #f3ecdc, 3
   fabric Lot# 4,#777,3,Moda #12\u{2028}
   fabric Wine, #6b1f35, 3, no.#
+  fabric Sky, #d3e2ec, 1 of 5 x 5 1/2
   pin R1C1 D1 Lot# 4
   """
 
@@ -461,5 +462,33 @@ test "a finished side has to give the block's squares whole eighths" with scenar
     plan =
       "size 1 x 1\narrangement straight\nfinished 10\n{three_rails}\n\nfabric White, #ffffff, 3"
     expect refusal_of(plan).contains("line 3: a side of 10")
+  })
+}
+
+test "a pin's patch has to fit its fabric" with scenarios {
+  with_tool(() => {
+    message = refusal_of("""
+      size 1 x 1
+      arrangement straight
+      finished 4
+      block
+      L1 L1/D1
+      L1/D1 D1
+
+      fabric White, #ffffff, 2 of 4 7/8 x 4 7/8
+      fabric Navy, #1f2f4a, 2 of 4 3/4 x 9
+      pin R1C1 L1 White
+      pin R1C1 D1 Navy
+      """)
+    expect message
+      == "quilt: plan.txt: line 11: D1 is cut 4 7/8 x 4 7/8, which doesn't fit a scrap of 'Navy'\n"
+  })
+}
+
+test "a scrap's size needs a finished side" with scenarios {
+  pile = "fabric White, #ffffff, 1\nfabric Navy, #1f2f4a, 1 of 5 x 5"
+  with_tool(() => {
+    expect refusal_of("size 1 x 1\narrangement straight\nblock\nL/D\n\n{pile}")
+      .contains("line 7: a scrap's size needs")
   })
 }

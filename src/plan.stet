@@ -113,11 +113,17 @@ pub fn parse(text: Str) -> Plan uses nothing {
   block = read_block(exactly_one(statements, :block))
   finished = read_finished(statements, block)
   cuts = cuts_for(block, finished)
-  fabrics = read_fabrics(lines_of(statements, :fabric))
+  fabrics = read_fabrics(lines_of(statements, :fabric), has_sizes: finished is not none)
   var written_pins = List<Pin>(), pins = List<Size?>()
   pins.grow_to(count_patches(grid, block, fabrics), none)
   for line in lines_of(statements, :pin) {
     pin = read_pin(line, grid, block, fabrics)
+    if cuts.get(pin.patch) is some(cut) and not fabrics[pin.fabric].fits(cut.size) {
+      fail line.mistake(
+        "{block.patches[pin.patch].label} is cut {cut.size.text()}, which doesn't fit a scrap of '{fabrics[pin.fabric].name}'"
+      )
+    }
+
     add_pin(edit pins, pin, grid, block) catch clash {
       fail line.mistake(
         "{clash.place.name()} {block.patches[pin.patch].label} is already pinned to '{fabrics[clash.fabric].name}'"
@@ -265,7 +271,7 @@ fn cuts_for(block: Block, finished: Eighths?) -> List<Cut> {
   block.patches.map(patch => cutting.cut_for(patch, square))
 }
 
-fn read_fabrics(lines: [Line]) -> List<Fabric> {
+fn read_fabrics(lines: [Line], has_sizes: Bool) -> List<Fabric> {
   claim if succeeds { only_match_by_given_prints(result) }
 
   var fabrics = List<Fabric>(), names = Set<Text>()
@@ -275,6 +281,10 @@ fn read_fabrics(lines: [Line]) -> List<Fabric> {
     }
 
     next = fabric.parse(line.text) catch e { fail line.mistake(e.message()) }
+    if next.scrap is not none and not has_sizes {
+      fail line.mistake("a scrap's size needs a line for the block's, as in: finished 10 1/2")
+    }
+
     if not names.add(unicode.name_key(next.name)) {
       fail line.mistake("there's already a fabric called '{next.name}'")
     }
