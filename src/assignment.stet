@@ -1,11 +1,16 @@
 // Which fabric is in each patch. Only this module can change that, so whatever a search does, it
-// can't overdraw a fabric or move a pinned patch.
+// can't overdraw a fabric, move a pinned patch or use a scrap that doesn't fit.
+import ./block { Role }
+import ./dealing
+import ./fit { Fit }
+import ./shortage
 
 pub type Assignment {
   pub readonly counts: List<Size>,     // For each fabric.
   pub readonly left: List<Size>,       // For each fabric.
   pub readonly pins: List<Size?>,      // For each patch.
   pub readonly fabric_at: List<Size>,  // For each patch.
+  pub readonly fit: Fit,
 }
   claim @left.size == @counts.size and @fabric_at.size == @pins.size
   claim every fabric in @fabric_at { fabric < @counts.size }
@@ -23,7 +28,8 @@ pub type Assignment {
 pub data Overpinned { fabric: Size }
 
 // Follows the pins, and fills the other patches from the top of the pile, with no eye for looks.
-pub fn Assignment.new(counts: [Size], pins: [Size?]) -> Assignment {
+// That only suits a pile in which everything fits.
+pub fn Assignment.new(counts: [Size], pins: [Size?], fit: Fit) -> Assignment {
   proved require pins.size <= counts.sum()
   proved require every pin in pins {
     if pin is some(fabric) { fabric < counts.size }
@@ -55,7 +61,39 @@ pub fn Assignment.new(counts: [Size], pins: [Size?]) -> Assignment {
     }
   }
 
-  Assignment { counts, left, pins, fabric_at }
+  Assignment { counts, left, pins, fabric_at, fit }
+}
+
+// Follows the pins, and fills the other patches with scraps that fit, at the least total cost.
+pub fn Assignment.by_size(
+  counts: [Size],
+  pins: [Size?],
+  fit: Fit,
+  roles: [Role],
+  cost: fn(Role, Size) -> u32,
+) -> Assignment {
+  _ = set_aside_pins(counts, pins)
+  fabric_at = dealing.deal(counts, pins, fit, roles, cost) catch e {
+    fail shortage.confirm(e.is_scarce, counts, pins, fit)
+  }
+
+  Assignment.checked(counts, pins, fit, fabric_at)
+}
+
+// The flow behind a dealing isn't proved, so its answer is checked.
+fn Assignment.checked(counts: [Size], pins: [Size?], fit: Fit, fabric_at: [Size]) -> Assignment {
+  require fabric_at.size == pins.size
+
+  var left = copy counts
+  for patch, fabric in fabric_at {
+    if left[fabric] == 0 or not fit.allows(patch, fabric) or (pins[patch] else fabric) != fabric {
+      panic("a dealing keeps to the counts, the sizes and the pins")
+    }
+
+    left[fabric] -= 1
+  }
+
+  Assignment { counts, left, pins, fabric_at, fit }
 }
 
 // Returns what's left of each fabric for the patches that aren't pinned.
@@ -90,17 +128,28 @@ fn set_aside_pins(counts: [Size], pins: [Size?]) -> List<Size> {
   left
 }
 
-// Trades two patches' fabrics, unless either is pinned.
+// Whether each of the two patches could be cut from the other's fabric.
+pub fn Assignment.would_fit_swapped(self, one: Size, other: Size) -> Bool {
+  @fit.allows(one, @fabric_at[other]) and @fit.allows(other, @fabric_at[one])
+}
+
+// Whether some of the fabric is left, and the patch could be cut from it.
+pub fn Assignment.has_leftover_for(self, patch: Size, fabric: Size) -> Bool {
+  @left[fabric] > 0 and @fit.allows(patch, fabric)
+}
+
+// Trades two patches' fabrics, unless either is pinned or wouldn't fit.
 pub fn Assignment.swap(edit self, one: Size, other: Size) -> Bool {
   if @pins[one] is not none or @pins[other] is not none { return false }
+  if not @would_fit_swapped(one, other) { return false }
   @fabric_at.swap(one, other)
   true
 }
 
-// Puts a patch's fabric back on the pile and takes a leftover one, unless the patch is pinned or
-// none of that fabric is left.
+// Puts a patch's fabric back on the pile and takes a leftover one, unless the patch is pinned, none
+// of that fabric is left or it doesn't fit.
 pub fn Assignment.replace(edit self, patch: Size, fabric: Size) -> Bool {
-  if @pins[patch] is not none or @left[fabric] == 0 { return false }
+  if @pins[patch] is not none or not @has_leftover_for(patch, fabric) { return false }
   @left[fabric] -= 1
   @left[@fabric_at[patch]] += 1
   @fabric_at[patch] = fabric

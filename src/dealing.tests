@@ -1,11 +1,7 @@
-// Each text is a patch, with a + for each fabric that it takes.
-fn fit_for(patches: [Str]) -> Fit {
-  shapes = patches.map(patch => patch.bytes.map(mark => mark == '+'))
-  Fit(shapes, patches.size, patches[0].size)
-}
+import ./samples
 
 fn dealt(counts: [Size], pins: [Size?], patches: [Str]) -> List<Size> {
-  deal(counts, pins, fit_for(patches), List.filled(pins.size, Role.accent), (_, _) => 0)
+  deal(counts, pins, samples.fit_for(patches), List.filled(pins.size, Role.accent), (_, _) => 0)
 }
 
 test "a patch leaves a fabric to the one that has no other" {
@@ -31,7 +27,7 @@ test "the dealing is the cheapest that fits" {
   fabric_at = deal(
     [1, 1, 1],
     [none, none, none],
-    fit_for(["+++", "+-+", "+++"]),
+    samples.fit_for(["+++", "+-+", "+++"]),
     roles,
     (role, fabric) => {
       u32(if role == :light { fabric } else { 2 - fabric })

@@ -4,6 +4,7 @@ import ./assignment { Assignment }
 import ./block { Role }
 import ./critic { Critic }
 import ./fabric { Fabric }
+import ./fit { Fit }
 import ./layout { Layout }
 import ./pattern { Pattern }
 import ./plan { Mistake, Pin, Plan }
@@ -84,13 +85,17 @@ pub fn design(plan: Plan, settings: Settings) -> Quilt uses nothing {
   claim fails
     == any number, fabric in plan.fabrics { plan.pins.count(pin => pin == number) > fabric.count }
 
-  var assignment = Assignment(plan.fabrics.map(fabric => fabric.count), plan.pins) catch e {
-    fail overpinned(plan, e.fabric)
-  }
-
+  var assignment = first_dealing(plan)
   layout = layout.lay_out(plan)
   search.improve(edit assignment, Critic(layout, plan), pattern_of(plan, layout), settings)
   Quilt { plan, settings, layout, fabric_at: assignment.fabric_at }
+}
+
+fn first_dealing(plan: Plan) -> Assignment {
+  fit = Fit([List.filled(plan.fabrics.size, true)], plan.pins.size, plan.fabrics.size)
+  Assignment(plan.fabrics.map(fabric => fabric.count), plan.pins, fit) catch e {
+    fail overpinned(plan, e.fabric)
+  }
 }
 
 fn pattern_of(plan: Plan, layout: Layout) -> Pattern {

@@ -287,7 +287,7 @@ test "the search is refused just the moves that would blur the pattern" (
   plan = shape.scrap_plan(scraps)
   quilt = design(plan, Settings { rounds: 1 })
   pattern = pattern_of(plan, quilt.layout)
-  var assignment = Assignment(plan.fabrics.map(fabric => fabric.count), plan.pins)
+  var assignment = first_dealing(plan)
   pattern.sharpen(edit assignment)
   var tally = pattern.tally(assignment), rng = random.new(seed)
   for _ in 0..40 {

@@ -1,5 +1,6 @@
 // Plans for the tests to share.
 import ./arrangement { Arrangement }
+import ./fit { Fit }
 import ./layout
 import ./plan { Plan }
 
@@ -54,4 +55,10 @@ pub fn Shape.scrap_plan(self, scraps: Scraps) -> Plan {
 
   for name, number in pins { lines.add("pin {name} Gray {number}\n") }
   @plan(lines)
+}
+
+// Each text is a patch, with a + for each fabric that it takes.
+pub fn fit_for(patches: [Str]) -> Fit {
+  shapes = patches.map(patch => patch.bytes.map(mark => mark == '+'))
+  Fit(shapes, patches.size, patches[0].size)
 }
