@@ -3,6 +3,7 @@
 import ./assignment { Assignment }
 import ./block { Role }
 import ./fabric { Lightness, clear_step }
+import ./fit { any_fabric }
 
 pub data Pattern {
   roles: List<Role>,             // For each patch.
@@ -14,16 +15,18 @@ pub spec fn Pattern.fits(self, assignment: Assignment) -> Bool {
   @roles.size == assignment.pins.size and @lightnesses.size == assignment.counts.size
 }
 
-// If a light patch and a dark one are alike, no spare fabric is clearly better than either.
+// If a light patch and a dark one are alike, no fabric that's spare for either is clearly better.
 pub spec fn Pattern.is_sharp(self, assignment: Assignment) -> Bool {
   every light, light_fabric in assignment.fabric_at {
     every dark, dark_fabric in assignment.fabric_at {
       every fabric, spare in @lightnesses {
         if @is_free(assignment, light, :light)
             and @is_free(assignment, dark, :dark)
-            and @lightnesses[light_fabric] < @lightnesses[dark_fabric] + clear_step
-            and @is_spare(assignment, fabric) {
-          @lightnesses[dark_fabric] - clear_step < spare < @lightnesses[light_fabric] + clear_step
+            and @lightnesses[light_fabric] < @lightnesses[dark_fabric] + clear_step {
+          (not @is_spare(assignment, fabric, light)
+              or spare < @lightnesses[light_fabric] + clear_step)
+            and (not @is_spare(assignment, fabric, dark)
+              or spare > @lightnesses[dark_fabric] - clear_step)
         }
       }
     }
@@ -34,10 +37,33 @@ spec fn Pattern.is_free(self, assignment: Assignment, patch: Int, role: Role) ->
   @roles[patch] == role and assignment.pins[patch] is none
 }
 
-spec fn Pattern.is_spare(self, assignment: Assignment, fabric: Int) -> Bool {
-  assignment.left[fabric] > 0 or any patch, each in assignment.fabric_at {
-    each == fabric and @is_free(assignment, patch, :accent)
+spec fn Pattern.is_spare(self, assignment: Assignment, fabric: Size, patch: Size) -> Bool {
+  assignment.fit.allows(patch, fabric)
+    and (assignment.left[fabric] > 0 or any accent, each in assignment.fabric_at {
+      each == fabric
+        and @is_free(assignment, accent, :accent)
+        and assignment.fit.allows(accent, assignment.fabric_at[patch])
+    })
+}
+
+// The lights and darks of one class of `Fit` trade here with the accents of the class `source`.
+// Only fabrics that fit both classes take part, so any two of them can be traded. Leftovers count
+// as accents that take any fabric. A plan with no sizes has just one market.
+data Market { class: Size, source: Size }
+
+fn Pattern.markets(self, assignment: Assignment) -> List<Market> {
+  var classes = List<Size>(), sources: List<Size> = [any_fabric]
+  for class, patches in assignment.fit.patches_in {
+    if patches.any(patch => @roles[patch] != :accent) { classes.push(class) }
+    if patches.any(patch => @roles[patch] == :accent) { sources.push_unique(class) }
   }
+
+  classes.flat_map(class => sources.map(source => Market { class, source }))
+}
+
+// The class of the market's patches that have this role, and the class that they trade with.
+fn Market.classes(self, role: Role) -> (Size, Size) {
+  if role == :accent { (@source, @class) } else { (@class, @source) }
 }
 
 // The darkest and the lightest of some fabrics.
@@ -47,16 +73,25 @@ fn range_of(lightnesses: [Lightness]) -> Range? {
   Range { darkest: try lightnesses.min(), lightest: try lightnesses.max() }
 }
 
-// The darkest light is too like the lightest dark, and a spare is clearly better than one of them.
-// That one has this role and lightness.
+// The darkest of all the lights, and the lightest of all the darks.
+data Extremes { light: Lightness, dark: Lightness }
+
+fn Extremes.are_apart(self) -> Bool { @light >= @dark + clear_step }
+
+// A light is too like some dark, or a dark too like some light, and a spare in its market is
+// clearly better. It has this role and lightness.
 data Blur { role: Role, lightness: Lightness }
 
-fn blur_of(lights: Range, darks: Range, spares: Range) -> Blur? {
-  if lights.darkest >= darks.lightest + clear_step { return none }
-  if spares.lightest >= lights.darkest + clear_step {
-    Blur { role: :light, lightness: lights.darkest }
-  } else if spares.darkest <= darks.lightest - clear_step {
-    Blur { role: :dark, lightness: darks.lightest }
+// The ranges are one market's.
+fn blur_of(extremes: Extremes, lights: Range?, darks: Range?, spares: Range) -> Blur? {
+  if lights?.darkest is some(light)
+      and light < extremes.dark + clear_step
+      and spares.lightest >= light + clear_step {
+    Blur { role: :light, lightness: light }
+  } else if darks?.lightest is some(dark)
+      and extremes.light < dark + clear_step
+      and spares.darkest <= dark - clear_step {
+    Blur { role: :dark, lightness: dark }
   } else {
     none
   }
@@ -68,9 +103,13 @@ pub fn Pattern.sharpen(self, edit assignment: Assignment) {
   claim if @fits(assignment) { @is_sharp(assignment) }
   claim assignment.counts == old assignment.counts and assignment.pins == old assignment.pins
 
-  while @blur(assignment) is some(blur) {
-    wanted = blur.lightness + blur.role.sign * clear_step
-    @trade_away(edit assignment, blur.role, blur.lightness, wanted)
+  loop {
+    blurs = @blurs(assignment)
+    if blurs.is_empty() { return }
+    for (market, blur) in blurs {
+      wanted = blur.lightness + blur.role.sign * clear_step
+      @trade_away(edit assignment, market, blur.role, blur.lightness, wanted)
+    }
   }
 }
 
@@ -79,18 +118,19 @@ pub fn Pattern.sharpen(self, edit assignment: Assignment) {
 pub fn Pattern.split(self, edit assignment: Assignment, floor: Int) {
   claim assignment.counts == old assignment.counts and assignment.pins == old assignment.pins
 
+  // The lights go twice, because the darks may free what they were short of.
   ceiling = floor - clear_step
-  @trade_away(edit assignment, :light, floor - 1, wanted: floor)
-  @trade_away(edit assignment, :dark, ceiling + 1, wanted: ceiling)
-
-  // The darks may have freed what the lights were short of.
-  @trade_away(edit assignment, :light, floor - 1, wanted: floor)
+  for (role, wanted) in [(Role.light, floor), (Role.dark, ceiling), (Role.light, floor)] {
+    for market in @markets(assignment) {
+      @trade_away(edit assignment, market, role, unwanted: wanted - role.sign, wanted)
+    }
+  }
 }
 
 // The floors for `split` that could each lead to another result, from the darkest up. There are
 // none if there's no blur.
 pub fn Pattern.floors_to_try(self, assignment: Assignment) -> List<Int> {
-  if @blur(assignment) is none { return [] }
+  if @blurs(assignment).is_empty() { return [] }
   highest = (@dealt_to(assignment, :dark).max() else panic("a blur has a dark")) + clear_step
   var floors = List<Int>()
   for lightness in @dealt_to(assignment, :light) {
@@ -100,30 +140,32 @@ pub fn Pattern.floors_to_try(self, assignment: Assignment) -> List<Int> {
   floors.sorted() + [highest]
 }
 
-fn Pattern.blur(self, assignment: Assignment) -> Blur? {
-  claim if @fits(assignment) and result is none { @is_sharp(assignment) }
+// At most one for each market.
+fn Pattern.blurs(self, assignment: Assignment) -> List<(Market, Blur)> {
+  claim if @fits(assignment) and result.is_empty() { @is_sharp(assignment) }
 
-  blur_of(
-    try range_of(@dealt_to(assignment, :light)),
-    try range_of(@dealt_to(assignment, :dark)),
-    try range_of(@left_over(assignment) + @dealt_to(assignment, :accent)),
-  )
+  extremes = Extremes {
+    light: @dealt_to(assignment, :light).min() else return [],
+    dark: @dealt_to(assignment, :dark).max() else return [],
+  }
+
+  if extremes.are_apart() { return [] }
+  var blurs = List<(Market, Blur)>()
+  for market in @markets(assignment) {
+    if @blur_in(assignment, market, extremes) is some(blur) { blurs.push((market, blur)) }
+  }
+
+  blurs
 }
 
-// The patches that have this role and aren't pinned.
-fn Pattern.free_patches(self, assignment: Assignment, role: Role) -> List<Size> {
-  claim if @fits(assignment) {
-    every patch in 0..assignment.pins.size {
-      if @is_free(assignment, patch, role) { result.has(patch) }
-    }
-  }
-
-  var patches = List<Size>()
-  for patch, pin in assignment.pins {
-    if pin is none and @roles[patch] == role { patches.push(patch) }
-  }
-
-  patches
+fn Pattern.blur_in(self, assignment: Assignment, market: Market, extremes: Extremes) -> Blur? {
+  leftovers = leftovers_in(assignment, market).map(fabric => @lightnesses[fabric])
+  blur_of(
+    extremes,
+    range_of(@offered(assignment, market, :light)),
+    range_of(@offered(assignment, market, :dark)),
+    try range_of(leftovers + @offered(assignment, market, :accent)),
+  )
 }
 
 fn Pattern.dealt_to(self, assignment: Assignment, role: Role) -> List<Lightness> {
@@ -133,108 +175,195 @@ fn Pattern.dealt_to(self, assignment: Assignment, role: Role) -> List<Lightness>
     }
   }
 
-  @free_patches(assignment, role).map(patch => @lightnesses[assignment.fabric_at[patch]])
-}
-
-fn Pattern.left_over(self, assignment: Assignment) -> List<Lightness> {
-  claim if @fits(assignment) {
-    every fabric, left in assignment.left {
-      if left > 0 { result.has(@lightnesses[fabric]) }
-    }
-  }
-
   var lightnesses = List<Lightness>()
-  for fabric, left in assignment.left {
-    if left > 0 { lightnesses.push(@lightnesses[fabric]) }
+  for patch, fabric in assignment.fabric_at {
+    if assignment.pins[patch] is none and @roles[patch] == role {
+      lightnesses.push(@lightnesses[fabric])
+    }
   }
 
   lightnesses
 }
 
-// Takes the role's patches whose lightness is no better than `unwanted`, and gives each a spare
-// that's as good as `wanted`, for as long as any lasts.
-fn Pattern.trade_away(self, edit assignment: Assignment, role: Role, unwanted: Int, wanted: Int) {
+// The market's patches that have this role and aren't pinned.
+fn Pattern.traders(self, assignment: Assignment, market: Market, role: Role) -> List<Size> {
+  (own, other) = market.classes(role)
+  assignment.fit.patches_in[own].filter(patch => {
+    assignment.pins[patch] is none
+      and @roles[patch] == role
+      and assignment.fit.takes[other][assignment.fabric_at[patch]]
+  })
+}
+
+fn Pattern.offered(self, assignment: Assignment, market: Market, role: Role) -> List<Lightness> {
+  @traders(assignment, market, role).map(patch => @lightnesses[assignment.fabric_at[patch]])
+}
+
+// The fabrics that have some left over for this market.
+fn leftovers_in(assignment: Assignment, market: Market) -> List<Size> {
+  var fabrics = List<Size>()
+  if market.source != any_fabric { return fabrics }
+  for fabric, left in assignment.left {
+    if left > 0 and assignment.fit.takes[market.class][fabric] { fabrics.push(fabric) }
+  }
+
+  fabrics
+}
+
+// Takes the market's patches of this role whose lightness is no better than `unwanted`, and gives
+// each a spare that's as good as `wanted`, for as long as any lasts.
+fn Pattern.trade_away(
+  self,
+  edit assignment: Assignment,
+  market: Market,
+  role: Role,
+  unwanted: Int,
+  wanted: Int,
+) {
   claim assignment.counts == old assignment.counts and assignment.pins == old assignment.pins
 
   is_wanted = @lightnesses.map(lightness => role.sign * (lightness - wanted) >= 0)
-  var waiting = @free_patches(assignment, role)
+  var waiting = @traders(assignment, market, role)
   waiting.retain(patch => role.sign * (@lightnesses[assignment.fabric_at[patch]] - unwanted) <= 0)
-  for fabric in 0..assignment.left.size {
+  for fabric in leftovers_in(assignment, market) {
     while is_wanted[fabric] and assignment.left[fabric] > 0 {
       _ = assignment.replace(waiting.pop() else return, fabric)
     }
   }
 
-  for accent in @free_patches(assignment, :accent) {
+  for accent in @traders(assignment, market, :accent) {
     if is_wanted[assignment.fabric_at[accent]] {
       _ = assignment.swap(waiting.pop() else return, accent)
     }
   }
 }
 
-// Follows an assignment, to tell quickly whether a move would leave a blur. For each role, it
-// counts the patches of each lightness that aren't pinned. Leftovers count as accents, as both are
-// spare.
-pub type Tally { counts: [[i128; 101]; 3] }
+// Follows an assignment, to tell quickly whether a move would leave a blur. It counts the patches
+// of each lightness that aren't pinned, both in the whole quilt and in each market.
+pub type Tally {
+  whole: Counts,
+  markets: List<Counts>,
+  outlets: [List<List<Outlet>>; 3],  // For each role, and then for each class.
+  takes: List<List<Bool>>,           // As in `Fit`.
+}
+
+// For each role.
+type Counts = [Histogram; 3]
+
+// A patch counts in this market if its fabric also fits the class `other`.
+data Outlet { market: Size, other: Size }
 
 // A move, as the tally sees it: two patches trade fabrics.
 pub data Trade { one: Piece, other: Piece }
 
-data Piece { role: Role, lightness: Lightness }
+data Piece { role: Role, class: Size, fabric: Size, lightness: Lightness }
 
 pub fn Pattern.tally(self, assignment: Assignment) -> Tally {
-  var tally = Tally { counts: [[0; 101]; 3] }
-  for role in Role.all {
-    for lightness in @dealt_to(assignment, role) { tally.counts[Int(role)][lightness] += 1 }
+  markets = @markets(assignment)
+  empty: Counts = [Histogram {}; 3]
+  by_class = List.filled(assignment.fit.takes.size, List<Outlet>())
+  var tally = Tally {
+    whole: empty,
+    markets: List.filled(markets.size, empty),
+    outlets: [by_class, by_class, by_class],
+    takes: assignment.fit.takes,
   }
 
-  for fabric, left in assignment.left {
-    tally.counts[Int(Role.accent)][@lightnesses[fabric]] += left
+  for at, market in markets {
+    for role in Role.all {
+      (own, other) = market.classes(role)
+      tally.outlets[Int(role)][own].push(Outlet { market: at, other })
+    }
   }
 
+  for patch, pin in assignment.pins {
+    if pin is none { tally.add(@piece_at(assignment, patch), 1) }
+  }
+
+  for fabric, left in assignment.left { tally.add(@leftover(fabric), left) }
   tally
 }
 
-fn Pattern.piece_at(self, fabric_at: [Size], patch: Size) -> Piece {
-  Piece { role: @roles[patch], lightness: @lightnesses[fabric_at[patch]] }
+fn Pattern.piece_at(self, assignment: Assignment, patch: Size) -> Piece {
+  class = assignment.fit.class_at[patch]
+  fabric = assignment.fabric_at[patch]
+  Piece { role: @roles[patch], class, fabric, lightness: @lightnesses[fabric] }
 }
 
-pub fn Pattern.swapping(self, fabric_at: [Size], one: Size, other: Size) -> Trade {
-  Trade { one: @piece_at(fabric_at, one), other: @piece_at(fabric_at, other) }
+fn Pattern.leftover(self, fabric: Size) -> Piece {
+  Piece { role: :accent, class: any_fabric, fabric, lightness: @lightnesses[fabric] }
 }
 
-pub fn Pattern.replacing(self, fabric_at: [Size], patch: Size, fabric: Size) -> Trade {
-  leftover = Piece { role: :accent, lightness: @lightnesses[fabric] }
-  Trade { one: @piece_at(fabric_at, patch), other: leftover }
+pub fn Pattern.swapping(self, assignment: Assignment, one: Size, other: Size) -> Trade {
+  Trade { one: @piece_at(assignment, one), other: @piece_at(assignment, other) }
 }
 
-pub fn Tally.record(edit self, trade: Trade) { @shift(trade, 1) }
+pub fn Pattern.replacing(self, assignment: Assignment, patch: Size, fabric: Size) -> Trade {
+  Trade { one: @piece_at(assignment, patch), other: @leftover(fabric) }
+}
+
+// Whether the counts would stay as they are.
+fn Trade.is_even(self) -> Bool { @one.role == @other.role and @one.class == @other.class }
+
+pub fn Tally.record(edit self, trade: Trade) {
+  if not trade.is_even() { @shift(trade, 1) }
+}
 
 // Makes the trade for a `change` of 1, and takes it back for -1.
 fn Tally.shift(edit self, trade: Trade, change: Int) {
   for (own, other) in [(trade.one, trade.other), (trade.other, trade.one)] {
-    @counts[Int(own.role)][own.lightness] -= change
-    @counts[Int(own.role)][other.lightness] += change
+    @add(own, -change)
+    @add(Piece { ..other, role: own.role, class: own.class }, change)
+  }
+}
+
+fn Tally.add(edit self, piece: Piece, change: Int) {
+  role = Int(piece.role)
+  @whole[role].add(piece.lightness, change)
+  for outlet in @outlets[role][piece.class] {
+    if @takes[outlet.other][piece.fabric] {
+      @markets[outlet.market][role].add(piece.lightness, change)
+    }
   }
 }
 
 // Whether a quilt that has no blur would still have none. The tally ends up as it was.
 pub fn Tally.allows(edit self, trade: Trade) -> Bool {
-  if trade.one.role == trade.other.role { return true }
+  if trade.is_even() { return true }
   @shift(trade, 1)
-  blur = @blur()
+  has_blur = @has_blur()
   @shift(trade, -1)
-  blur is none
+  not has_blur
 }
 
-fn Tally.blur(self) -> Blur? {
-  blur_of(try @range(:light), try @range(:dark), try @range(:accent))
+fn Tally.has_blur(self) -> Bool {
+  extremes = Extremes {
+    light: (@whole[Int(Role.light)].range() else return false).darkest,
+    dark: (@whole[Int(Role.dark)].range() else return false).lightest,
+  }
+
+  not extremes.are_apart() and @markets.any(counts => {
+    lights = counts[Int(Role.light)].range()
+    darks = counts[Int(Role.dark)].range()
+    spares = counts[Int(Role.accent)].range() else return false
+    blur_of(extremes, lights, darks, spares) is not none
+  })
 }
 
-fn Tally.range(self, role: Role) -> Range? {
-  counts = @counts[Int(role)][..]
+// How many there are of each lightness. `used` has a bit for each count that isn't 0.
+type Histogram { counts: [i128; 101] = [0; 101], used: [u64; 2] = [0; 2] }
+
+fn Histogram.add(edit self, lightness: Lightness, change: Int) {
+  was_used = @counts[lightness] != 0
+  @counts[lightness] += change
+  if was_used != (@counts[lightness] != 0) { @used[lightness / 64] ^= u64(1) << (lightness % 64) }
+}
+
+fn Histogram.range(self) -> Range? {
+  [low, high] = @used
+  if low == 0 and high == 0 { return none }
   Range {
-    darkest: try counts.find_where(count => count > 0),
-    lightest: try counts.find_last_where(count => count > 0),
+    darkest: if low != 0 { low.trailing_zeros() } else { 64 + high.trailing_zeros() },
+    lightest: if high != 0 { 127 - high.leading_zeros() } else { 63 - low.leading_zeros() },
   }
 }

@@ -296,11 +296,11 @@ test "the search is refused just the moves that would blur the pattern" (
     trade = if rng.chance(0.5) {
       other = rng.below(plan.pins.size)
       if not moved.swap(patch, other) { continue }
-      pattern.swapping(assignment.fabric_at, patch, other)
+      pattern.swapping(assignment, patch, other)
     } else {
       fabric = rng.below(plan.fabrics.size)
       if not moved.replace(patch, fabric) { continue }
-      pattern.replacing(assignment.fabric_at, patch, fabric)
+      pattern.replacing(assignment, patch, fabric)
     }
 
     is_allowed = tally.allows(trade)

@@ -74,8 +74,8 @@ fn Search.anneal(
     for patch in @free {
       if rng.chance(leftover_chance) {
         fabric = rng.below(assignment.left.size)
-        if assignment.left[fabric] == 0 { continue }
-        trade = @pattern.replacing(assignment.fabric_at, patch, fabric)
+        if not assignment.has_leftover_for(patch, fabric) { continue }
+        trade = @pattern.replacing(assignment, patch, fabric)
         if not may_blur and not tally.allows(trade) { continue }
         change = @critic.replacing(assignment.fabric_at, patch, fabric)
         if is_kept(change, heat, edit rng) and assignment.replace(patch, fabric) {
@@ -83,7 +83,8 @@ fn Search.anneal(
         }
       } else {
         other = @free[rng.below(@free.size)]
-        trade = @pattern.swapping(assignment.fabric_at, patch, other)
+        if not assignment.would_fit_swapped(patch, other) { continue }
+        trade = @pattern.swapping(assignment, patch, other)
         if not may_blur and not tally.allows(trade) { continue }
         change = @critic.swapping(assignment.fabric_at, patch, other)
         if is_kept(change, heat, edit rng) and assignment.swap(patch, other) { tally.record(trade) }
@@ -107,12 +108,12 @@ fn Search.use_better_leftovers(self, edit assignment: Assignment) {
       for fabric in 0..assignment.left.size {
         invariant has_changed or identical(assignment, sharpened)
 
-        if assignment.left[fabric] == 0
+        if not assignment.has_leftover_for(patch, fabric)
             or @critic.replacing(assignment.fabric_at, patch, fabric) >= 0 {
           continue
         }
 
-        trade = @pattern.replacing(assignment.fabric_at, patch, fabric)
+        trade = @pattern.replacing(assignment, patch, fabric)
         is_wanted =
           tally.allows(trade) or @critic.mends_weak_seam(assignment.fabric_at, patch, fabric)
         if is_wanted and assignment.replace(patch, fabric) {
