@@ -492,3 +492,84 @@ test "a scrap's size needs a finished side" with scenarios {
       .contains("line 7: a scrap's size needs")
   })
 }
+
+const sashed = "size 2 x 2\narrangement straight\nfinished 6\nblock\nL1 L1 D1\nL1 L1 D1\nA1 A1 D1\n"
+
+test "fit outranks the pattern" with scenarios {
+  with_tool(() => {
+    result = run_plan("""
+      {sashed}
+      fabric White, #ffffff, 4 of 6 1/2 x 4 1/2
+      fabric Navy, #1f2f4a, 4 of 4.5 x 4.5
+      fabric Red, #b5302a, 4 of 2 1/2 x 4 1/2
+      """)
+    expect result.stdout == """
+      Scrap quilt
+      2 x 2 blocks, arranged as straight (seed 1, rounds 2000)
+      Finished size: 12 x 12 inches
+      12 patches, from 3 of 3 fabrics
+      Seams between matching prints: 2 of 20
+      Weak seams between light and dark: 6 of 6
+      The recipes and those seams are listed in out/recipes.txt
+
+      """
+  })
+}
+
+test "scraps that are too small exit with 1, and save nothing" with scenarios {
+  with_tool(() => {
+    message = refusal_of("""
+      {sashed}
+      fabric White, #ffffff, 8 of 5 x 5
+      fabric Navy, #1f2f4a, 4 of 2 1/2 x 6 1/2
+      fabric Red, #b5302a, 4 of 2 1/2 x 6 3/8
+      pin R1C1 A1 Navy
+      """)
+    expect message
+      == "quilt: plan.txt: the scraps are too small: at least 1 patch must go unfilled. There aren't enough that fit D1 (2 1/2 x 6 1/2)\n"
+  })
+}
+
+test "scraps of just the cut size are enough" with scenarios {
+  with_tool(() => {
+    result = run_plan("""
+      size 3 x 1
+      arrangement straight
+      block
+      L1/D1 D1\\L2
+      A1 A1
+
+      fabric Cream, #f6e8cf, 6 of 2.875 x 2 7/8, rosebud
+      fabric Navy, #1f2f4a, 3 of 5.25 x 3.25
+      fabric Wine, #6b1f35, 3 of 4 1/2 x 2 1/2, rosebud
+      finished 4
+      """)
+    expect result.stdout == """
+      Scrap quilt
+      3 x 1 blocks, arranged as straight (seed 1, rounds 2000)
+      Finished size: 12 x 4 inches
+      12 patches, from 3 of 3 fabrics
+      Seams between matching prints: 4 of 13
+      Weak seams between light and dark: 0 of 6
+      The recipes and those seams are listed in out/recipes.txt
+
+      """
+  })
+}
+
+test "a fabric isn't spare for a patch that it doesn't fit" with scenarios {
+  pile = "fabric White, #ffffff, 20 of 2 1/2 x 2 1/2\nfabric Pink, #e0a8b8, 20"
+  with_tool(() => {
+    result = run_plan("size 2 x 2\narrangement straight\nfinished 4\nblock\nL1 L1\nL2 D1\n\n{pile}")
+    expect result.stdout == """
+      Scrap quilt
+      2 x 2 blocks, arranged as straight (seed 1, rounds 2000)
+      Finished size: 8 x 8 inches
+      12 patches, from 2 of 2 fabrics
+      Seams between matching prints: 8 of 20
+      Weak seams between light and dark: 6 of 12
+      The recipes and those seams are listed in out/recipes.txt
+
+      """
+  })
+}

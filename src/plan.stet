@@ -33,6 +33,11 @@ pub type Plan {
 
   claim only_match_by_given_prints(@fabrics)
 
+// Whether the block's patch at this position can be cut from the fabric.
+pub fn Plan.fits(self, shape: Size, fabric: Fabric) -> Bool {
+  fabric.fits((@cuts.get(shape) else return true).size)
+}
+
 spec fn patches_needed(grid: Grid, block: Block) -> Int {
   grid.rows * grid.columns * block.patches.size
 }

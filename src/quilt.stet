@@ -1,6 +1,6 @@
 // A finished design. The pictures and the recipes are all made from one of these.
 import ./arrangement { Place }
-import ./assignment { Assignment }
+import ./assignment { Assignment, Overpinned }
 import ./block { Role }
 import ./critic { Critic }
 import ./fabric { Fabric }
@@ -9,6 +9,7 @@ import ./layout { Layout }
 import ./pattern { Pattern }
 import ./plan { Mistake, Pin, Plan }
 import ./search { Settings }
+import ./shortage { Shortage }
 
 pub type Quilt {
   pub readonly plan: Plan,
@@ -32,21 +33,36 @@ pub type Quilt {
     if pin is some(number) { @fabric_at[patch] == number }
   }
 
+  // No patch is cut from a scrap that it doesn't fit.
+  claim every patch, number in @fabric_at { can_cut(@plan, patch, number) }
+
   // Lights and darks are never left alike while a spare fabric would tell them apart.
   claim shows_pattern(@plan, @layout, @fabric_at)
 
+// Whether the fabric has no size, or its scraps are at least the patch's cut size one way round.
+spec fn can_cut(plan: Plan, patch: Int, number: Int) -> Bool {
+  scrap = plan.fabrics[number].scrap else return true
+  cut = plan.cuts.get(patch % plan.block.patches.size) else return false
+  piece = cut.size
+  (piece.short <= scrap.short and piece.long <= scrap.long)
+    or (piece.short <= scrap.long and piece.long <= scrap.short)
+}
+
 // Take any light patch and any dark one, neither of them pinned. If the light one is less than 10
-// lighter, then no spare fabric is 10 lighter than it, and none is 10 darker than the dark one.
+// lighter, then no fabric that's spare for it is 10 lighter than it, and none that's spare for the
+// dark one is 10 darker than that.
 spec fn shows_pattern(plan: Plan, layout: Layout, fabric_at: [Size]) -> Bool {
   every light, light_fabric in fabric_at {
     every dark, dark_fabric in fabric_at {
       every number, spare in plan.fabrics {
         if is_free(plan, layout, light, :light)
             and is_free(plan, layout, dark, :dark)
-            and plan.fabrics[light_fabric].lightness() < plan.fabrics[dark_fabric].lightness() + 10
-            and is_spare(plan, layout, fabric_at, number) {
-          spare.lightness() < plan.fabrics[light_fabric].lightness() + 10
-            and spare.lightness() > plan.fabrics[dark_fabric].lightness() - 10
+            and plan.fabrics[light_fabric].lightness()
+              < plan.fabrics[dark_fabric].lightness() + 10 {
+          (not is_spare(plan, layout, fabric_at, number, light)
+              or spare.lightness() < plan.fabrics[light_fabric].lightness() + 10)
+            and (not is_spare(plan, layout, fabric_at, number, dark)
+              or spare.lightness() > plan.fabrics[dark_fabric].lightness() - 10)
         }
       }
     }
@@ -58,10 +74,16 @@ spec fn is_free(plan: Plan, layout: Layout, patch: Int, role: Role) -> Bool {
   layout.patches[patch].role == role and plan.pins[patch] is none
 }
 
-// Whether some of the fabric is left over, or it fills an accent that isn't pinned.
-spec fn is_spare(plan: Plan, layout: Layout, fabric_at: [Size], number: Int) -> Bool {
-  fabric_at.count(each => each == number) < plan.fabrics[number].count
-    or any patch, each in fabric_at { each == number and is_free(plan, layout, patch, :accent) }
+// Whether the fabric fits the patch, and either some is left over, or it fills an accent that isn't
+// pinned and that the patch's own fabric fits.
+spec fn is_spare(plan: Plan, layout: Layout, fabric_at: [Size], number: Int, patch: Int) -> Bool {
+  can_cut(plan, patch, number)
+    and (fabric_at.count(each => each == number) < plan.fabrics[number].count
+      or any accent, each in fabric_at {
+        each == number
+          and is_free(plan, layout, accent, :accent)
+          and can_cut(plan, accent, fabric_at[patch])
+      })
 }
 
 // A pin lands on the patch that it names, in each block that it names, however that's turned.
@@ -79,23 +101,62 @@ pub proof fn pins_land(quilt: Quilt, pin: Pin, place: Place) {
   prove placed.place == place
 }
 
+spec fn is_overpinned(plan: Plan) -> Bool {
+  any number, fabric in plan.fabrics { plan.pins.count(pin => pin == number) > fabric.count }
+}
+
+// Whether giving each patch this fabric would keep to the counts, the pins and the sizes.
+spec fn could_make(plan: Plan, fabric_at: [Size]) -> Bool {
+  fabric_at.size == plan.pins.size
+    and every patch, number in fabric_at {
+      number < plan.fabrics.size
+        and (plan.pins[patch] is none or plan.pins[patch] == number)
+        and can_cut(plan, patch, number)
+    }
+    and every number, fabric in plan.fabrics {
+      fabric_at.count(each => each == number) <= fabric.count
+    }
+}
+
 // With no ports, it has no clock and no chance but the seed, so a design can be made again.
 pub fn design(plan: Plan, settings: Settings) -> Quilt uses nothing {
   claim if succeeds { identical(result.plan, plan) }
-  claim fails
-    == any number, fabric in plan.fabrics { plan.pins.count(pin => pin == number) > fabric.count }
+  claim if is_overpinned(plan) { fails }
+  claim if every fabric in plan.fabrics { fabric.scrap is none } { fails == is_overpinned(plan) }
 
-  var assignment = first_dealing(plan)
+  // If any dealing could make the quilt, it's made.
+  claim every fabric_at: List<Size> {
+    if could_make(plan, fabric_at) { succeeds }
+  }
+
   layout = layout.lay_out(plan)
-  search.improve(edit assignment, Critic(layout, plan), pattern_of(plan, layout), settings)
+  pattern = pattern_of(plan, layout)
+  var assignment = first_dealing(plan, pattern)
+  search.improve(edit assignment, Critic(layout, plan), pattern, settings)
   Quilt { plan, settings, layout, fabric_at: assignment.fabric_at }
 }
 
-fn first_dealing(plan: Plan) -> Assignment {
-  fit = Fit([List.filled(plan.fabrics.size, true)], plan.pins.size, plan.fabrics.size)
-  Assignment(plan.fabrics.map(fabric => fabric.count), plan.pins, fit) catch e {
-    fail overpinned(plan, e.fabric)
+fn first_dealing(plan: Plan, pattern: Pattern) -> Assignment {
+  counts = plan.fabrics.map(fabric => fabric.count)
+  fit = fit_of(plan)
+  (if fit.is_total() {
+    Assignment(counts, plan.pins, fit)
+  } else {
+    Assignment.by_size(counts, plan.pins, fit, pattern.roles, (_, _) => 0)
+  }) catch e {
+    fail match e {
+      Overpinned(pinned) => overpinned(plan, pinned.fabric)
+      Shortage(shortage) => too_small(plan, shortage)
+    }
   }
+}
+
+fn fit_of(plan: Plan) -> Fit {
+  shapes = List.filled_by(plan.block.patches.size, shape => {
+    plan.fabrics.map(fabric => plan.fits(shape, fabric))
+  })
+
+  Fit(shapes, plan.pins.size, plan.fabrics.size)
 }
 
 fn pattern_of(plan: Plan, layout: Layout) -> Pattern {
@@ -111,6 +172,16 @@ fn overpinned(plan: Plan, number: Size) -> Mistake {
   Mistake {
     line: none,
     message: "'{fabric.name}' is pinned to {pinned}, but its count is {fabric.count}",
+  }
+}
+
+fn too_small(plan: Plan, shortage: Shortage) -> Mistake {
+  shapes = Set.of(shortage.patches.map(patch => patch % plan.block.patches.size)).keys().sorted()
+  labels = shapes.map(shape => "{plan.block.patches[shape].label} ({plan.cuts[shape].size.text()})")
+  unfilled = shortage.unfilled.with_noun("patch", "patches")
+  Mistake {
+    line: none,
+    message: "the scraps are too small: at least {unfilled} must go unfilled. There aren't enough that fit {labels.join(", ")}",
   }
 }
 

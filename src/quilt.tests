@@ -1,6 +1,6 @@
 import random
 import ./block { Patch }
-import ./samples { Scraps, Shape }
+import ./samples { Scraps, Shape, Sizes }
 
 const quick = Settings { rounds: 200 }
 const pair = Shape { drawing: :half_square, arrangement: :straight, columns: 2, rows: 1 }
@@ -250,44 +250,54 @@ test "pink stays out of the light patches while it's among the darks and white i
 // Whether dealing the fabrics this way leaves a light patch and a dark one alike, though a spare
 // fabric would tell them apart. It tries every pair.
 fn Quilt.blurs(self, fabric_at: [Size]) -> Bool {
-  var lights = List<Int>(), darks = List<Int>(), spares = List<Int>()
-  for patch, number in fabric_at {
-    if @plan.pins[patch] is not none { continue }
-    lightness = @plan.fabrics[number].lightness()
-    match @layout.patches[patch].role {
-      :light => lights.push(lightness)
-      :dark => darks.push(lightness)
-      :accent => spares.push(lightness)
+  free =
+    List.filled_by(fabric_at.size, patch => Size(patch)).filter(patch => @plan.pins[patch] is none)
+  with_role = Role.all.map(role => free.filter(patch => @layout.patches[patch].role == role))
+  [lights, darks, accents] = with_role else panic("there are three roles")
+  lightnesses = @plan.fabrics.map(fabric => fabric.lightness())
+
+  // For each patch, the lightness of each fabric that's spare for it.
+  var spares = List.filled(fabric_at.size, List<Int>())
+  for number, fabric in @plan.fabrics {
+    is_left = fabric_at.count(each => each == number) < fabric.count
+    holders = accents.filter(accent => fabric_at[accent] == number)
+    for patch in free {
+      is_at_hand = is_left or holders.any(accent => samples.fits(@plan, accent, fabric_at[patch]))
+      if is_at_hand and samples.fits(@plan, patch, number) {
+        spares[patch].push(lightnesses[number])
+      }
     }
   }
 
-  for number, fabric in @plan.fabrics {
-    if fabric_at.count(each => each == number) < fabric.count { spares.push(fabric.lightness()) }
-  }
-
-  lights.any(light => darks.any(dark => {
-    light < dark + 10 and spares.any(spare => spare >= light + 10 or spare <= dark - 10)
+  lights.any(light_patch => darks.any(dark_patch => {
+    (light, dark) = (lightnesses[fabric_at[light_patch]], lightnesses[fabric_at[dark_patch]])
+    light < dark + 10
+      and (spares[light_patch].any(spare => spare >= light + 10)
+        or spares[dark_patch].any(spare => spare <= dark - 10))
   }))
 }
 
 test "lights and darks are only left alike if no spare fabric would tell them apart" (
   shape: Shape,
   scraps: Scraps,
+  sizes: Sizes,
   seed: u8,
 ) {
-  quilt = design(shape.scrap_plan(scraps), Settings { seed, rounds: each(1, 30) })
+  plan = shape.scrap_plan(scraps, each(none, sizes))
+  quilt = design(plan, Settings { seed, rounds: each(1, 30) })
   expect not quilt.blurs(quilt.fabric_at)
 }
 
 test "the search is refused just the moves that would blur the pattern" (
   shape: Shape,
   scraps: Scraps,
+  sizes: Sizes,
   seed: u8,
 ) {
-  plan = shape.scrap_plan(scraps)
+  plan = shape.scrap_plan(scraps, each(none, sizes))
   quilt = design(plan, Settings { rounds: 1 })
   pattern = pattern_of(plan, quilt.layout)
-  var assignment = first_dealing(plan)
+  var assignment = first_dealing(plan, pattern)
   pattern.sharpen(edit assignment)
   var tally = pattern.tally(assignment), rng = random.new(seed)
   for _ in 0..40 {
@@ -310,4 +320,57 @@ test "the search is refused just the moves that would blur the pattern" (
       assignment = moved
     }
   }
+}
+
+// A label is short if a best dealing can leave it out, as one does when it's served last.
+test "the quilt is made if any dealing fits, and otherwise she's told just what's short" (
+  shape: Shape,
+  sizes: Sizes,
+  counts: [u8; 5],
+  pinned: u8,
+  seed: u8,
+) {
+  patches = layout.lay_out(shape.plan("fabric Snow, white, 100")).patches
+  var lines = "{shape.finished()}fabric Crumbs, red, 100 of 1 x 1\nfabric Pinned, tan, 1\n"
+  for number, sides in sizes.sides {
+    count = Int(counts[number]) % (patches.size + 1)
+    lines.add(
+      "fabric Gray {number}, #{"{2 * number}".repeat(3)}, {count}{samples.scrap_size(sides)}\n"
+    )
+  }
+
+  if pinned < 128 {
+    lines.add("pin {patches[Int(pinned) % patches.size].name()} Pinned")
+  }
+
+  plan = shape.plan(lines)
+  unfilled = samples.unfilled(plan).size
+  quilt = design(plan, Settings { seed, rounds: each(1, 5) }) catch e {
+    expect e.message.starts_with("the scraps are too small: at least {unfilled} patch")
+    for at, drawn in plan.block.patches {
+      last = List
+        .filled_by(shape.rows * shape.columns, block => block * plan.cuts.size + at)
+        .first_where(patch => plan.pins[patch] is none)
+      is_short = last is some(patch) and samples.unfilled(plan, patch).has(patch)
+      expect e.message.contains(" {drawn.label} (") == is_short
+    }
+
+    expect unfilled > 0
+    return
+  }
+
+  expect unfilled == 0
+  for patch, number in quilt.fabric_at { expect samples.fits(plan, patch, number) }
+}
+
+test "a finished side leaves the shuffle as it was, and so do scraps that fit every patch" (
+  shape: Shape,
+  grays: [u8; 4],
+  seed: u8,
+) {
+  pile = samples.gray_pile(grays, 15)
+  sized = shape.finished() + pile.replace("15\n", each("15\n", "15 of 4 1/4 x 4 1/4\n"))
+  settings = Settings { seed, rounds: 5 }
+  expect design(shape.plan(sized), settings).fabric_at
+    == design(shape.plan(pile), settings).fabric_at
 }

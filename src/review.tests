@@ -1,5 +1,5 @@
 import ./plan
-import ./samples { Scraps, Shape }
+import ./samples { Scraps, Shape, Sizes }
 import ./search { Settings }
 
 // Two blocks side by side, with L1 and D1 of the first and then of the second pinned as given.
@@ -79,8 +79,10 @@ test "however short the search, no leftover would mend a weak seam" (
 test "no leftover would mend a weak seam in a poor pile, or beside a pin" (
   shape: Shape,
   scraps: Scraps,
+  sizes: Sizes,
 ) {
-  expect_no_seam_to_mend(quilt.design(shape.scrap_plan(scraps), Settings { rounds: each(1, 10) }))
+  plan = shape.scrap_plan(scraps, each(none, sizes))
+  expect_no_seam_to_mend(quilt.design(plan, Settings { rounds: each(1, 10) }))
 }
 
 test "a weak seam is mended even if the fabric that's freed then has to go somewhere else" {
@@ -107,11 +109,11 @@ fn expect_no_seam_to_mend(design: Quilt) {
 
     for number, spare in design.plan.fabrics {
       if design.fabric_at.count(each => each == number) == spare.count { continue }
-      if design.plan.pins[light] is none {
+      if design.plan.pins[light] is none and samples.fits(design.plan, light, number) {
         expect spare.lightness() - design.fabric(dark).lightness() < 10
       }
 
-      if design.plan.pins[dark] is none {
+      if design.plan.pins[dark] is none and samples.fits(design.plan, dark, number) {
         expect design.fabric(light).lightness() - spare.lightness() < 10
       }
     }

@@ -41,20 +41,89 @@ pub data Scrap { level: u8, share: u8, pinned: u8? }
 // Grays that run from a narrow range to the whole one, with few to spare or plenty.
 pub data Scraps { grays: [Scrap; 5], narrowing: u8, extra: u8 }
 
-pub fn Shape.scrap_plan(self, scraps: Scraps) -> Plan {
+// Each number picks a side of one gray's scraps, or says that it has no size.
+pub data Sizes { sides: [(u8, u8); 5] }
+
+// With squares of 1 inch, these are the sides that a patch may be cut to.
+const cut_sides: List<Text> = ["1 1/2", "1 7/8", "2 1/4", "2 1/2", "3 1/4", "3 1/2", "4 1/4"]
+
+// What follows a count in a fabric's line.
+pub fn scrap_size(sides: (u8, u8)) -> Text {
+  one = cut_sides.get(Int(sides.0) % 8) else return ""
+  " of {one} x {cut_sides[Int(sides.1) % 7]}"
+}
+
+// The line that makes the block's squares 1 inch.
+pub fn Shape.finished(self) -> Text { "finished {@drawing.rows.count(";") + 1}\n" }
+
+// Whether this patch of the quilt can be cut from this fabric, upright or turned.
+pub fn fits(plan: Plan, patch: Size, fabric: Size) -> Bool {
+  scrap = plan.fabrics[fabric].scrap else return true
+  piece = plan.cuts[patch % plan.cuts.size].size
+  [(scrap.short, scrap.long), (scrap.long, scrap.short)].any(
+    ((wide, high)) => piece.short <= wide and piece.long <= high
+  )
+}
+
+// The quilt can always be made. With sizes, a gray with none makes up what the rest can't fill.
+pub fn Shape.scrap_plan(self, scraps: Scraps, sizes: Sizes? = none) -> Plan {
   patches = layout.lay_out(@plan("fabric Snow, white, 100")).patches
   needed = patches.size + Int(scraps.extra) % (2 * patches.size)
   shares = scraps.grays.sum(scrap => Int(scrap.share) + 1)
-  var lines = "", pins = Map<Text, Int>()
+  var lines = if sizes is none { "" } else { @finished() }, pins = Map<Size, Size>()
   for number, scrap in scraps.grays {
     level = 128 + (Int(scrap.level) - 128) / (Int(scraps.narrowing) % 3 + 1)
     count = (needed * (Int(scrap.share) + 1)).ceil_div(shares)
-    lines.add("fabric Gray {number}, #{level.hex(2).repeat(3)}, {count}\n")
-    if scrap.pinned is some(at) { pins[patches[Int(at) % patches.size].name()] = number }
+    size = sizes.map(given => scrap_size(given.sides[number])) else ""
+    lines.add("fabric Gray {number}, #{level.hex(2).repeat(3)}, {count}{size}\n")
+    if scrap.pinned is some(at) { pins[Int(at) % patches.size] = number }
   }
 
-  for name, number in pins { lines.add("pin {name} Gray {number}\n") }
-  @plan(lines)
+  unpinned = @plan(lines)
+  pins.retain((patch, number) => fits(unpinned, patch, number))
+  for patch, number in pins { lines.add("pin {patches[patch].name()} Gray {number}\n") }
+  short = unfilled(@plan(lines)).size
+  @plan(if short == 0 { lines } else { "{lines}fabric Yardage, #808080, {short}" })
+}
+
+// The patches that go without in one dealing that fills as many as can be. It matches single
+// patches with single scraps, and serves the patch `last` after all the others.
+pub fn unfilled(plan: Plan, last: Size = 0) -> List<Size> {
+  var holders = List.filled(plan.fabrics.size, List<Size>()), unfilled = List<Size>()
+  for patch, pin in plan.pins {
+    if pin is some(fabric) { holders[fabric].push(patch) }
+  }
+
+  for step in 1..=plan.pins.size {
+    patch = (last + step) % plan.pins.size
+    var tried = Set<Size>()
+    if plan.pins[patch] is none and not seat(plan, patch, edit holders, edit tried) {
+      unfilled.push(patch)
+    }
+  }
+
+  unfilled
+}
+
+// Finds the patch a scrap, if need be by moving others to other fabrics.
+fn seat(plan: Plan, patch: Size, edit holders: List<List<Size>>, edit tried: Set<Size>) -> Bool {
+  for number, fabric in plan.fabrics {
+    if not fits(plan, patch, number) or not tried.add(number) { continue }
+    if holders[number].size < fabric.count {
+      holders[number].push(patch)
+      return true
+    }
+
+    for at in 0..holders[number].size {
+      other = holders[number][at]
+      if plan.pins[other] is none and seat(plan, other, edit holders, edit tried) {
+        holders[number][at] = patch
+        return true
+      }
+    }
+  }
+
+  false
 }
 
 // Each text is a patch, with a + for each fabric that it takes.
