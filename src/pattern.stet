@@ -10,6 +10,18 @@ pub data Pattern {
   lightnesses: List<Lightness>,  // For each fabric.
 }
 
+// How far the fabric is from white, for a light patch, or from black, for a dark one. It's squared
+// so that the cheapest dealing has two fair patches sooner than a good one and a bad one.
+pub fn Pattern.cost(self, role: Role, fabric: Size) -> u32 {
+  distance = match role {
+    :light => 100 - @lightnesses[fabric]
+    :dark => @lightnesses[fabric]
+    :accent => 0
+  }
+
+  u32(distance * distance)
+}
+
 // Whether the pattern is for this assignment's patches and fabrics.
 pub spec fn Pattern.fits(self, assignment: Assignment) -> Bool {
   @roles.size == assignment.pins.size and @lightnesses.size == assignment.counts.size

@@ -142,7 +142,9 @@ fn first_dealing(plan: Plan, pattern: Pattern) -> Assignment {
   (if fit.is_total() {
     Assignment(counts, plan.pins, fit)
   } else {
-    Assignment.by_size(counts, plan.pins, fit, pattern.roles, (_, _) => 0)
+    Assignment.by_size(counts, plan.pins, fit, pattern.roles, (role, fabric) => {
+      pattern.cost(role, fabric)
+    })
   }) catch e {
     fail match e {
       Overpinned(pinned) => overpinned(plan, pinned.fabric)

@@ -175,3 +175,30 @@ test "a gray makes way for one that's only a little darker, if that parts more p
     expect names.has(design.fabric(number).name)
   }
 }
+
+// Each log has a fabric of its own shade that's just long enough, or one square longer. So a log
+// can only get its own fabric back if a chain of shorter ones move first.
+test "if the scraps can show the pattern they do, however short the search" (longer: [Bool; 12]) {
+  var lines = "fabric Hearth, red, 9 of 1 1/2 x 1 1/2\n"
+  for at, squares in [1, 2, 3, 4, 5, 6, 2, 3, 4, 5, 6, 7] {
+    color = if at < 6 { "#{"{8 + at % 2}".repeat(3)}" } else { "#{"{4 + at % 2}".repeat(3)}" }
+    lines.add("fabric Log {at}, {color}, 9 of 1 1/2 x {squares + Int(longer[at])} 1/2\n")
+  }
+
+  plan = plan.parse("""
+    size 3 x 3
+    arrangement diamonds
+    finished 7
+    block
+      L6 L6 L6 L6 L6 L6 D5
+      L5 L4 L4 L4 L4 D3 D5
+      L5 L3 L2 L2 D1 D3 D5
+      L5 L3 L1 A1 D1 D3 D5
+      L5 L3 D2 D2 D2 D3 D5
+      L5 D4 D4 D4 D4 D4 D5
+      D6 D6 D6 D6 D6 D6 D6
+    {lines}
+    pin all A1 Hearth
+    """)
+  expect weak_seams(quilt.design(plan, Settings { rounds: each(1, 20) })) == []
+}
