@@ -3,7 +3,9 @@
 // No fabric is classed as light or dark beforehand. A medium one costs little in either kind of
 // position, so the fabrics across its seams decide where it ends up.
 import ./block { Role }
+import ./dealing
 import ./fabric { Lightness, clear_step }
+import ./fit { Fit }
 import ./geometry { Point }
 import ./layout { Layout }
 import ./plan { Plan }
@@ -45,6 +47,7 @@ data Look { lightness: Lightness, tone: Int, print: Int }
 // side.
 pub type Critic { positions: List<Position>, looks: List<Look>, flaw_cost: Int }
 
+// There has to be some dealing that makes the quilt.
 pub fn Critic.new(layout: Layout, plan: Plan) -> Critic {
   total_area = layout.patches.sum(patch => patch.area)
   width = (F64(total_area) / F64(layout.patches.size)).sqrt()
@@ -122,8 +125,9 @@ fn add_seam_links(edit links: List<List<Link>>, layout: Layout) {
 }
 
 fn looks_of(plan: Plan, layout: Layout) -> List<Look> {
-  dark = typical_lightness(plan, layout, :dark)
-  light = typical_lightness(plan, layout, :light)
+  fit = plan.fit()
+  dark = typical_lightness(plan, layout, fit, :dark)
+  light = typical_lightness(plan, layout, fit, :light)
   gap = max(light - dark, least_lightness_gap)
 
   var prints = Map<Text, Int>(), looks = List<Look>()
@@ -136,27 +140,35 @@ fn looks_of(plan: Plan, layout: Layout) -> List<Look> {
   looks
 }
 
-// The average lightness of the role's patches if they had first pick of the pile, apart from what's
-// pinned to other roles. For a role that has no patches, it's the far end of the whole pile.
-fn typical_lightness(plan: Plan, layout: Layout, role: Role) -> Int {
-  patches = layout.patches.count(patch => patch.role == role)
-  var pile = copy plan.fabrics
-  if patches > 0 {
-    for patch, pin in plan.pins {
-      if pin is some(number) and layout.patches[patch].role != role { pile[number].count -= 1 }
-    }
+// The average lightness of the role's patches if they had first pick of the scraps that fit them,
+// apart from what's pinned to other roles, and what those can't do without. For a role that has no
+// patches, it's the far end of all the fabric that could be used.
+fn typical_lightness(plan: Plan, layout: Layout, fit: Fit, role: Role) -> Int {
+  counts = plan.fabrics.map(fabric => fabric.count)
+  lightnesses = plan.fabrics.map(fabric => fabric.lightness())
+  ranks = lightnesses.map(lightness => u32(100 - role.sign * lightness))
+  roles = layout.patches.map(patch => patch.role)
+  if not roles.has(role) {
+    usable = List
+      .filled_by(counts.size, number => number)
+      .filter(number => counts[number] > 0 and fit.has_use_for(number))
+    return lightnesses[usable.min_by(number => ranks[number]) else panic("the quilt was dealt")]
   }
 
-  pile.sort_by(fabric => -role.sign * fabric.lightness())
-  wanted = max(patches, 1)
-  var cut = 0, total = 0
-  for fabric in pile {
-    taken = min(fabric.count, wanted - cut)
-    cut += taken
-    total += taken * fabric.lightness()
+  pins =
+    List.filled_by(roles.size, patch => if roles[patch] == role { none } else { plan.pins[patch] })
+  fabric_at = dealing.deal(counts, pins, fit, roles, (own, number) => {
+    if own == role { ranks[number] } else { 0 }
+  }) catch _ {
+    panic("the quilt was dealt with these pins and more")
   }
 
-  total / wanted
+  var total = 0
+  for patch, number in fabric_at {
+    if roles[patch] == role { total += lightnesses[number] }
+  }
+
+  total / roles.count(each => each == role)
 }
 
 // How far the fabric is from being a typical light, for a sign of 1, or a typical dark, for -1.

@@ -99,3 +99,30 @@ test "a pile of one shade isn't split into lights and darks" {
   expect tones("fabric Stone, #777, 4\nfabric Flint, #797979, 4")
     .all(tone => tone.abs() <= medium_tone)
 }
+
+test "scraps count as typical only as far as they can be used there" {
+  grays = "finished 2\nfabric Mist, #ccc, 4\nfabric Stone, #777, 4"
+  expect tones("{grays}\nfabric Snow, white, 9 of 2 x 2\nfabric Coal, black, 9 of 2 x 2")[..2]
+    == [typical_tone, -typical_tone]
+}
+
+test "a red that's needed for the accents, as nothing else fits them, isn't a typical dark" {
+  plan = plan.parse("""
+    size 2 x 2
+    arrangement straight
+    finished 4
+    block
+      A1 A1
+      L  D
+    fabric White, white, 9 of 3 x 3
+    fabric Pink, #e0a8b8, 9 of 3 x 3
+    fabric Hearth, #b5302a, 4
+    """)
+  expect looks_of(plan, layout.lay_out(plan))[1].tone == -typical_tone
+}
+
+test "with no dark patches, scraps that fit nothing don't set the pile's dark end" {
+  grays = "finished 2\nfabric Mist, #ccc, 1\nfabric Stone, #777, 1\nfabric Coal, black, 9 of 2 x 2"
+  plan = Shape { ..one_block, drawing: :one_patch }.plan(grays)
+  expect looks_of(plan, layout.lay_out(plan))[1].tone == -typical_tone
+}

@@ -32,3 +32,8 @@ pub fn Fit.allows(self, patch: Size, fabric: Size) -> Bool { @takes[@class_at[pa
 
 // Whether every fabric fits every patch.
 pub fn Fit.is_total(self) -> Bool { @takes.size == 1 }
+
+// Whether the fabric fits any patch at all.
+pub fn Fit.has_use_for(self, fabric: Size) -> Bool {
+  @patches_in.any(patches => patches.first() is some(patch) and @allows(patch, fabric))
+}

@@ -4,6 +4,7 @@ import ./arrangement { Arrangement, Grid, Place }
 import ./block { Block }
 import ./cutting { Cut }
 import ./fabric { Fabric }
+import ./fit { Fit }
 import ./inches { Eighths }
 
 // The quilt's patches are numbered block by block in reading order, and within each block in the
@@ -33,8 +34,14 @@ pub type Plan {
 
   claim only_match_by_given_prints(@fabrics)
 
+pub fn Plan.fit(self) -> Fit {
+  shapes =
+    List.filled_by(@block.patches.size, shape => @fabrics.map(fabric => @fits(shape, fabric)))
+  Fit(shapes, @pins.size, @fabrics.size)
+}
+
 // Whether the block's patch at this position can be cut from the fabric.
-pub fn Plan.fits(self, shape: Size, fabric: Fabric) -> Bool {
+fn Plan.fits(self, shape: Size, fabric: Fabric) -> Bool {
   fabric.fits((@cuts.get(shape) else return true).size)
 }
 

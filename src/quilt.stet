@@ -4,7 +4,6 @@ import ./assignment { Assignment, Overpinned }
 import ./block { Role }
 import ./critic { Critic }
 import ./fabric { Fabric }
-import ./fit { Fit }
 import ./layout { Layout }
 import ./pattern { Pattern }
 import ./plan { Mistake, Pin, Plan }
@@ -138,7 +137,7 @@ pub fn design(plan: Plan, settings: Settings) -> Quilt uses nothing {
 
 fn first_dealing(plan: Plan, pattern: Pattern) -> Assignment {
   counts = plan.fabrics.map(fabric => fabric.count)
-  fit = fit_of(plan)
+  fit = plan.fit()
   (if fit.is_total() {
     Assignment(counts, plan.pins, fit)
   } else {
@@ -151,14 +150,6 @@ fn first_dealing(plan: Plan, pattern: Pattern) -> Assignment {
       Shortage(shortage) => too_small(plan, shortage)
     }
   }
-}
-
-fn fit_of(plan: Plan) -> Fit {
-  shapes = List.filled_by(plan.block.patches.size, shape => {
-    plan.fabrics.map(fabric => plan.fits(shape, fabric))
-  })
-
-  Fit(shapes, plan.pins.size, plan.fabrics.size)
 }
 
 fn pattern_of(plan: Plan, layout: Layout) -> Pattern {
