@@ -202,3 +202,28 @@ test "if the scraps can show the pattern they do, however short the search" (lon
     """)
   expect weak_seams(quilt.design(plan, Settings { rounds: each(1, 20) })) == []
 }
+
+// Only one patch in 12 could trade with another, and only one fabric in 12 fits it.
+test "a block with many sizes has its prints parted as soon as one with few" {
+  var lines = List<Text>(), rows = List<Text>()
+  for at in 1..=12 {
+    rows.push("A{at} ".repeat(at) + "D1 ".repeat(13 - at))
+    for print in ["dot", "check", "vine"] {
+      lines.push("fabric {print} {at}, gray, 3 of 1 1/2 x {at} 1/2, {print}")
+    }
+  }
+
+  plan = plan.parse("""
+    size 3 x 3
+    arrangement straight
+    finished 13
+    block
+    {rows.join("\n")}
+    {"D1 ".repeat(13)}
+    {lines.join("\n")}
+    fabric Ground, navy, 9
+    pin all D1 Ground
+    """)
+  design = quilt.design(plan, Settings { seed: each(1..=4), rounds: 60 })
+  expect matching_seams(design).count(seam => design.fabric(seam.first).name != "Ground") == 0
+}

@@ -26,14 +26,26 @@ pub fn improve(edit assignment: Assignment, critic: Critic, pattern: Pattern, se
     if pin is none { free.push(patch) }
   }
 
-  search = Search { critic, pattern, free }
+  search = Search { critic, pattern, free, choices: choices_by_class(assignment) }
   search.choose_sides(edit assignment, settings.rounds.ceil_div(trial_divisor), edit rng)
   search.anneal(edit assignment, settings.rounds, edit rng)
   search.use_better_leftovers(edit assignment)
 }
 
-// `free` has the patches that aren't pinned.
-data Search { critic: read Critic, pattern: read Pattern, free: List<Size> }
+// `free` has the patches that aren't pinned. `choices` is for each class of `Fit`.
+data Search { critic: read Critic, pattern: read Pattern, free: List<Size>, choices: List<Choices> }
+
+// The fabrics that a class takes, and its patches that aren't pinned. Moves are drawn from these,
+// or with many sizes most would be wasted on scraps that don't fit.
+data Choices { fabrics: List<Size>, peers: List<Size> }
+
+fn choices_by_class(assignment: Assignment) -> List<Choices> {
+  fabrics = List.filled_by(assignment.counts.size, fabric => Size(fabric))
+  List.filled_by(assignment.fit.takes.size, class => Choices {
+    fabrics: fabrics.filter(fabric => assignment.fit.takes[class][fabric]),
+    peers: assignment.fit.patches_in[class].filter(patch => assignment.pins[patch] is none),
+  })
+}
 
 // Once the lights have a medium, the darks can't take it, and single moves would hardly ever get it
 // across. So this makes a sketch that's allowed to blur, to see where each fabric is wanted. Then
@@ -72,9 +84,10 @@ fn Search.anneal(
   for round in 0..rounds {
     heat = temperature(F64(round + 1) / F64(rounds))
     for patch in @free {
+      choices = @choices[assignment.fit.class_at[patch]]
       if rng.chance(leftover_chance) {
-        fabric = rng.below(assignment.left.size)
-        if not assignment.has_leftover_for(patch, fabric) { continue }
+        fabric = choices.fabrics[rng.below(choices.fabrics.size)]
+        if assignment.left[fabric] == 0 { continue }
         trade = @pattern.replacing(assignment, patch, fabric)
         if not may_blur and not tally.allows(trade) { continue }
         change = @critic.replacing(assignment.fabric_at, patch, fabric)
@@ -82,8 +95,11 @@ fn Search.anneal(
           tally.record(trade)
         }
       } else {
-        other = @free[rng.below(@free.size)]
-        if not assignment.would_fit_swapped(patch, other) { continue }
+        var other = @free[rng.below(@free.size)]
+        if not assignment.would_fit_swapped(patch, other) {
+          other = choices.peers[rng.below(choices.peers.size)]
+        }
+
         trade = @pattern.swapping(assignment, patch, other)
         if not may_blur and not tally.allows(trade) { continue }
         change = @critic.swapping(assignment.fabric_at, patch, other)
