@@ -339,6 +339,10 @@ fn Tally.add(edit self, piece: Piece, change: Int) {
   }
 }
 
+// Whether `allows` takes less time than scoring a move, as measured. It only takes more if both the
+// accents and the other patches come in many sizes.
+pub fn Tally.is_quick(self) -> Bool { @markets.size <= 64 }
+
 // Whether a quilt that has no blur would still have none. The tally ends up as it was.
 pub fn Tally.allows(edit self, trade: Trade) -> Bool {
   if trade.is_even() { return true }

@@ -80,7 +80,10 @@ fn Search.anneal(
 ) {
   claim assignment.counts == old assignment.counts and assignment.pins == old assignment.pins
 
+  // Both the tally and the critic can refuse a move, so the quicker of them is asked first.
   var tally = @pattern.tally(assignment)
+  asks_first = not may_blur and tally.is_quick()
+  asks_last = not may_blur and not tally.is_quick()
   for round in 0..rounds {
     heat = temperature(F64(round + 1) / F64(rounds))
     for patch in @free {
@@ -89,11 +92,13 @@ fn Search.anneal(
         fabric = choices.fabrics[rng.below(choices.fabrics.size)]
         if assignment.left[fabric] == 0 { continue }
         trade = @pattern.replacing(assignment, patch, fabric)
-        if not may_blur and not tally.allows(trade) { continue }
+        if asks_first and not tally.allows(trade) { continue }
         change = @critic.replacing(assignment.fabric_at, patch, fabric)
-        if is_kept(change, heat, edit rng) and assignment.replace(patch, fabric) {
-          tally.record(trade)
+        if not is_kept(change, heat, edit rng) or (asks_last and not tally.allows(trade)) {
+          continue
         }
+
+        if assignment.replace(patch, fabric) { tally.record(trade) }
       } else {
         var other = @free[rng.below(@free.size)]
         if not assignment.would_fit_swapped(patch, other) {
@@ -101,9 +106,13 @@ fn Search.anneal(
         }
 
         trade = @pattern.swapping(assignment, patch, other)
-        if not may_blur and not tally.allows(trade) { continue }
+        if asks_first and not tally.allows(trade) { continue }
         change = @critic.swapping(assignment.fabric_at, patch, other)
-        if is_kept(change, heat, edit rng) and assignment.swap(patch, other) { tally.record(trade) }
+        if not is_kept(change, heat, edit rng) or (asks_last and not tally.allows(trade)) {
+          continue
+        }
+
+        if assignment.swap(patch, other) { tally.record(trade) }
       }
     }
   }
