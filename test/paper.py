@@ -1,10 +1,11 @@
 """Runs the built program, and sews each quilt on paper from recipes.txt alone.
 
-The sewn quilt has to keep to the plan's block, size, counts and pins, use just what was cut, have
-just the matching and weak seams that are listed, bear out each note on a medium and the list of
+The sewn quilt has to keep to the plan's block, size, counts, scraps and pins, use just what was cut,
+have just the matching and weak seams that are listed, bear out each note on a medium and the list of
 prints, have the cutting sizes that are listed, leave no light like a dark while a spare would help,
 and be the quilt in the pictures.
 """
+import functools
 import itertools
 import os
 import random
@@ -47,7 +48,9 @@ def read_plan(text):
         keyword, _, rest = line.partition(" ")
         if keyword == "fabric":
             name, color, count, *print_name = rest.split(", ")
-            fabrics[name] = dict(color=color, count=int(count), print=(print_name or [name])[0].lower(), given=print_name)
+            count, _, scrap = count.partition(" of ")
+            scrap = [read_inches(side) for side in scrap.split(" x ")] if scrap else None
+            fabrics[name] = dict(color=color, count=int(count), scrap=scrap, print=(print_name or [name])[0].lower(), given=print_name)
         elif keyword == "pin":
             pins.append(rest.split(" ", 2))
     return fabrics, pins
@@ -100,6 +103,11 @@ def cuts_of(drawing, finished):
         kind = "rectangle" if own == whole else "triangle" if is_half else "template"
         cuts[label] = sorted(side * finished / len(drawing) + ALLOWANCES[kind] for side in (across, down)), kind
     return cuts
+
+
+def fits(cut, scrap):
+    (wide, high), _ = cut
+    return scrap is None or any(wide <= across and high <= down for across, down in (scrap, scrap[::-1]))
 
 
 def sew(sections):
@@ -273,15 +281,31 @@ def check_cutting_sizes(sections, cuts, fabric_in, fabrics):
     ]
 
 
-def check_pattern(fabric_in, pinned, fabrics):
-    def lightnesses(names):
-        return {lightness(fabrics[name]["color"]) for name in names}
-
-    free = {letter: {name for patch, name in fabric_in.items() if role(patch) == letter and patch not in pinned} for letter in "LDA"}
+def check_pattern(fabric_in, pinned, fabrics, cuts):
+    shade_of = {name: lightness(fabric["color"]) for name, fabric in fabrics.items()}
     used = Counter(fabric_in.values())
-    spares = lightnesses(free["A"] | {name for name in fabrics if used[name] < fabrics[name]["count"]})
-    for light, dark in itertools.product(lightnesses(free["L"]), lightnesses(free["D"])):
-        assert light >= dark + 10 or all(dark - 10 < spare < light + 10 for spare in spares), (light, dark, spares)
+    left = {name for name in fabrics if used[name] < fabrics[name]["count"]}
+    free = {(patch.split()[1], name) for patch, name in fabric_in.items() if patch not in pinned}
+    lights, darks, accents = ({(label, name) for label, name in free if label[0] == letter} for letter in "LDA")
+
+    @functools.cache
+    def takes(label, name):
+        return cuts is None or fits(cuts[label], fabrics[name]["scrap"])
+
+    @functools.cache
+    def at_hand(own):
+        return left | {name for accent, name in accents if takes(accent, own)}
+
+    def spares(label, own):
+        return [shade_of[name] for name in at_hand(own) if takes(label, name)]
+
+    dark_shades, light_shades = ({shade_of[name] for _, name in side} for side in (darks, lights))
+    for label, name in lights:
+        if any(shade_of[name] < dark + 10 for dark in dark_shades):
+            assert all(spare < shade_of[name] + 10 for spare in spares(label, name)), (label, name)
+    for label, name in darks:
+        if any(light < shade_of[name] + 10 for light in light_shades):
+            assert all(spare > shade_of[name] - 10 for spare in spares(label, name)), (label, name)
 
 
 def check_cards(sections, fabric_in, note_on, fabrics):
@@ -300,10 +324,10 @@ def check_cards(sections, fabric_in, note_on, fabrics):
     assert shown == {patch: (name, note_on[patch]) for patch, name in fabric_in.items()}
 
 
-def check(plan):
+def check(plan, *options):
     """Returns the seams that are listed as matching or weak."""
     Path("plan.txt").write_text(plan)
-    printed = subprocess.check_output([os.environ["PROGRAM"], "plan.txt", "--out", "made"], text=True)
+    printed = subprocess.check_output([os.environ["PROGRAM"], "plan.txt", "--out", "made", *options], text=True)
     fabrics, pins = read_plan(plan)
     sections = read_sections(Path("made/recipes.txt").read_text())
     patch_at, fabric_in, note_on = sew(sections)
@@ -314,16 +338,18 @@ def check(plan):
 
     finished = re.search(r"^finished (.*)", plan, re.MULTILINE)
     assert bool(finished) == ("CUTTING SIZES" in sections) == ("Finished size" in printed)
+    cuts = None
     if finished:
         cuts = cuts_of(sections["THE BLOCK"], read_inches(finished[1]))
         check_cutting_sizes(sections, cuts, fabric_in, fabrics)
+        assert all(fits(cuts[patch.split()[1]], fabrics[name]["scrap"]) for patch, name in fabric_in.items())
 
     pinned = set()
     for place, label, name in pins:
         named = [each for each in fabric_in if each.split()[1] == label and place in ("all", each.split()[0])]
         assert named and all(fabric_in[each] == name for each in named)
         pinned.update(named)
-    check_pattern(fabric_in, pinned, fabrics)
+    check_pattern(fabric_in, pinned, fabrics, cuts)
 
     seams = find_seams(patch_at)
     color_in = {patch: fabrics[name]["color"] for patch, name in fabric_in.items()}

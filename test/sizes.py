@@ -1,10 +1,33 @@
 #!/usr/bin/env python3
 """Sews plans that have sizes on paper. paper.py says what's checked."""
+import os
 import random
+import re
+import subprocess
+from collections import Counter
 from fractions import Fraction
 from pathlib import Path
 
-from paper import ALLOWANCES, check, joined_drawing, loose_drawing, random_plan, seen_kinds, write_inches
+from paper import (
+    ALLOWANCES, ARRANGEMENTS, check, cuts_of, joined_drawing, loose_drawing, random_plan, read_drawing, seen_kinds,
+    write_inches,
+)
+
+
+def sized_plan(rng, blocks, drawing, fabrics_per_label):
+    """Each label has scraps of its own, which are just large enough or have some to spare."""
+    side = Fraction(len(drawing) * rng.randint(4, 16), 8)
+    fabrics = []
+    for label, (size, _) in cuts_of(drawing, side).items():
+        for number, count in Counter(rng.randrange(fabrics_per_label) for _ in range(blocks * blocks)).items():
+            scrap = [write_inches(each + Fraction(rng.choice([0, 0, rng.randrange(30)]), 8)) for each in size]
+            rng.shuffle(scrap)
+            amount = f"{count + rng.choice([0, 0, 2])} of {' x '.join(scrap)}"
+            fabrics.append(f"fabric For {label} {number}, #{rng.getrandbits(24):06x}, {amount}")
+    rng.shuffle(fabrics)
+    lines = [f"size {blocks} x {blocks}", f"arrangement {rng.choice(ARRANGEMENTS)}", f"finished {write_inches(side)}"]
+    return "\n".join([*lines, "block", *map(" ".join, drawing), *fabrics])
+
 
 for seed in range(40):
     print("random plan with a finished side, which mustn't change the shuffle", seed)
@@ -15,5 +38,29 @@ for seed in range(40):
     picture = Path("made/quilt.svg").read_text()
     check(f"{plan}\nfinished {write_inches(Fraction(squares * rng.randint(1, 30), 8))}")
     assert Path("made/quilt.svg").read_text() == picture
+
+for seed in range(90):
+    print("random plan with scraps that can make the quilt", seed)
+    rng = random.Random(seed)
+    plan = sized_plan(rng, rng.randint(1, 3), joined_drawing(rng, rng.randint(2, 7)), rng.randint(1, 3))
+    check(plan, "--seed", str(seed), "--rounds", rng.choice(["1", "20", "500"]))
+
+print("accents and other patches in so many sizes that the search checks for blur last")
+stairs = [[f"A{row}"] * row + [f"{'LD'[row % 2]}{row}"] * (13 - row) for row in range(1, 14)]
+check(sized_plan(random.Random(1), 2, stairs, 3))
+
+print("the log cabin, with Cream bud in 5 inch squares")
+cabin = (Path(__file__).parent.parent / "examples/log-cabin.txt").read_text() + "finished 10 1/2\n"
+assert "16, rosebud" in cabin
+check(cabin.replace("16, rosebud", "16 of 5 x 5, rosebud", 1))
+
+print("the log cabin with nothing longer than 9 1/2, which is the second longest log")
+Path("short.txt").write_text(re.sub(r"(#\w{6}, \d+)", r"\1 of 9 1/2 x 2", cabin))
+run = subprocess.run([os.environ["PROGRAM"], "short.txt", "--out", "short"], capture_output=True, text=True)
+assert run.returncode == 1 and not Path("short").exists()
+assert run.stderr.endswith("too small: at least 36 patches must go unfilled. There aren't enough that fit D6 (2 x 11)\n")
+
+print("some 10,000 patches, from some 500 fabrics")
+check(sized_plan(random.Random(1), 28, read_drawing(cabin), 40), "--rounds", "200")
 
 assert seen_kinds == set(ALLOWANCES)
