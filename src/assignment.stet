@@ -24,12 +24,21 @@ pub type Assignment {
     if pin is some(fabric) { @fabric_at[patch] == fabric }
   }
 
+  claim @fit.is_for(@pins.size, @counts.size)
+  claim every patch, fabric in @fabric_at { @fit.allows(patch, fabric) }
+
+// Whether the two have the same pile, pins and sizes, however they're dealt.
+pub spec fn Assignment.has_terms_of(self, other: Assignment) -> Bool {
+  @counts == other.counts and @pins == other.pins and identical(@fit, other.fit)
+}
+
 // More patches are pinned to this fabric than it gives.
 pub data Overpinned { fabric: Size }
 
 // Follows the pins, and fills the other patches from the top of the pile, with no eye for looks.
 // That only suits a pile in which everything fits.
 pub fn Assignment.new(counts: [Size], pins: [Size?], fit: Fit) -> Assignment {
+  proved require fit.is_for(pins.size, counts.size) and fit.is_total()
   proved require pins.size <= counts.sum()
   proved require every pin in pins {
     if pin is some(fabric) { fabric < counts.size }
@@ -37,7 +46,10 @@ pub fn Assignment.new(counts: [Size], pins: [Size?], fit: Fit) -> Assignment {
 
   // The pile never runs out.
   claim never panics
-  claim if succeeds { result.counts == counts and result.pins == pins }
+  claim if succeeds {
+    result.counts == counts and result.pins == pins and identical(result.fit, fit)
+  }
+
   claim fails == any fabric, count in counts { pins.count(pin => pin == fabric) > count }
 
   var left = set_aside_pins(counts, pins), fabric_at = List<Size>(), top: Size = 0
@@ -72,6 +84,17 @@ pub fn Assignment.by_size(
   roles: [Role],
   cost: fn(Role, Size) -> u32,
 ) -> Assignment {
+  proved require fit.is_for(pins.size, counts.size)
+
+  claim if succeeds {
+    result.counts == counts and result.pins == pins and identical(result.fit, fit)
+  }
+
+  claim if any fabric, count in counts { pins.count(pin => pin == fabric) > count } { fails }
+  claim every fabric_at: List<Size> {
+    if shortage.is_dealing(fabric_at, counts, pins, fit) { succeeds }
+  }
+
   _ = set_aside_pins(counts, pins)
   fabric_at = dealing.deal(counts, pins, fit, roles, cost) catch e {
     fail shortage.confirm(e.is_scarce, counts, pins, fit)
@@ -82,10 +105,15 @@ pub fn Assignment.by_size(
 
 // The flow behind a dealing isn't proved, so its answer is checked.
 fn Assignment.checked(counts: [Size], pins: [Size?], fit: Fit, fabric_at: [Size]) -> Assignment {
+  proved require fit.is_for(pins.size, counts.size)
   require fabric_at.size == pins.size
 
   var left = copy counts
   for patch, fabric in fabric_at {
+    invariant every number, count in counts {
+      fabric_at[..patch].count(each => each == number) + left[number] == count
+    }
+
     if left[fabric] == 0 or not fit.allows(patch, fabric) or (pins[patch] else fabric) != fabric {
       panic("a dealing keeps to the counts, the sizes and the pins")
     }

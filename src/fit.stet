@@ -9,11 +9,28 @@ pub type Fit {
   pub readonly class_at: List<Size>,          // For each patch.
   pub readonly patches_in: List<List<Size>>,  // For each class.
 }
+  claim @patches_in.size == @takes.size > 0
+  claim every row in @takes { row.size == @takes[any_fabric].size }
+  claim every is_taken in @takes[any_fabric] { is_taken }
+  claim every patch, class in @class_at { class < @takes.size and @patches_in[class].has(patch) }
+
+pub spec fn Fit.is_for(self, patches: Int, fabrics: Int) -> Bool {
+  @class_at.size == patches and @takes[any_fabric].size == fabrics
+}
 
 // `shapes` says which fabrics each of a block's patches takes. The quilt's patches repeat those.
 pub fn Fit.new(shapes: [List<Bool>], patches: Size, fabrics: Size) -> Fit {
+  proved require every shape in shapes { shape.size == fabrics }
+
+  claim result.is_for(patches, fabrics)
+  claim every patch, class in result.class_at { result.takes[class] == shapes[patch % shapes.size] }
+  claim if every shape in shapes { shape.all(is_taken => is_taken) } { result.is_total() }
+
   var takes: List<List<Bool>> = [List.filled(fabrics, true)], classes = List<Size>()
-  for shape in shapes {
+  for at, shape in shapes {
+    invariant classes.size == at
+    invariant every done, class in classes { class < takes.size and takes[class] == shapes[done] }
+
     classes.push(takes.find(shape) else takes.size)
     takes.push_unique(shape)
   }

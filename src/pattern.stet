@@ -64,8 +64,28 @@ spec fn Pattern.is_spare(self, assignment: Assignment, fabric: Size, patch: Size
 data Market { class: Size, source: Size }
 
 fn Pattern.markets(self, assignment: Assignment) -> List<Market> {
+  claim if @fits(assignment) {
+    every patch, class in assignment.fit.class_at {
+      if @roles[patch] != :accent {
+        result.has(Market { class, source: any_fabric })
+          and every accent, source in assignment.fit.class_at {
+            if @roles[accent] == :accent { result.has(Market { class, source }) }
+          }
+      }
+    }
+  }
+
   var classes = List<Size>(), sources: List<Size> = [any_fabric]
   for class, patches in assignment.fit.patches_in {
+    invariant sources.has(any_fabric)
+    invariant if @fits(assignment) {
+      every patch, own in assignment.fit.class_at {
+        if own < class {
+          if @roles[patch] == :accent { sources.has(own) } else { classes.has(own) }
+        }
+      }
+    }
+
     if patches.any(patch => @roles[patch] != :accent) { classes.push(class) }
     if patches.any(patch => @roles[patch] == :accent) { sources.push_unique(class) }
   }
@@ -113,7 +133,7 @@ fn blur_of(extremes: Extremes, lights: Range?, darks: Range?, spares: Range) -> 
 // patch lighter or a dark one darker.
 pub fn Pattern.sharpen(self, edit assignment: Assignment) {
   claim if @fits(assignment) { @is_sharp(assignment) }
-  claim assignment.counts == old assignment.counts and assignment.pins == old assignment.pins
+  claim assignment.has_terms_of(old assignment)
 
   loop {
     blurs = @blurs(assignment)
@@ -128,7 +148,7 @@ pub fn Pattern.sharpen(self, edit assignment: Assignment) {
 // As far as the spares allow, makes every light at least as light as `floor`, and every dark
 // clearly darker than it.
 pub fn Pattern.split(self, edit assignment: Assignment, floor: Int) {
-  claim assignment.counts == old assignment.counts and assignment.pins == old assignment.pins
+  claim assignment.has_terms_of(old assignment)
 
   // The lights go twice, because the darks may free what they were short of.
   ceiling = floor - clear_step
@@ -163,14 +183,70 @@ fn Pattern.blurs(self, assignment: Assignment) -> List<(Market, Blur)> {
 
   if extremes.are_apart() { return [] }
   var blurs = List<(Market, Blur)>()
-  for market in @markets(assignment) {
+  markets = @markets(assignment)
+  for at, market in markets {
+    invariant if @fits(assignment) and blurs.is_empty() {
+      every done in markets[..at] { @is_settled(assignment, done, extremes) }
+    }
+
     if @blur_in(assignment, market, extremes) is some(blur) { blurs.push((market, blur)) }
   }
 
   blurs
 }
 
+// Whether no light or dark that's too near the extremes could trade here for a clearly better one.
+spec fn Pattern.is_settled(
+  self,
+  assignment: Assignment,
+  market: Market,
+  extremes: Extremes,
+) -> Bool {
+  every patch, own in assignment.fabric_at {
+    every fabric, spare in @lightnesses {
+      if @is_on_offer(assignment, market, fabric) {
+        lightness = @lightnesses[own]
+        (not @trades_in(assignment, market, patch, :light)
+            or lightness >= extremes.dark + clear_step
+            or spare < lightness + clear_step)
+          and (not @trades_in(assignment, market, patch, :dark)
+            or extremes.light >= lightness + clear_step
+            or spare > lightness - clear_step)
+      }
+    }
+  }
+}
+
+spec fn Pattern.trades_in(
+  self,
+  assignment: Assignment,
+  market: Market,
+  patch: Int,
+  role: Role,
+) -> Bool {
+  (own, other) = market.classes(role)
+  @is_free(assignment, patch, role)
+    and assignment.fit.class_at[patch] == own
+    and other < assignment.fit.takes.size
+    and assignment.fit.takes[other][assignment.fabric_at[patch]]
+}
+
+spec fn Pattern.is_on_offer(self, assignment: Assignment, market: Market, fabric: Int) -> Bool {
+  is_left_for(assignment, market, fabric) or any accent, each in assignment.fabric_at {
+    each == fabric and @trades_in(assignment, market, accent, :accent)
+  }
+}
+
+spec fn is_left_for(assignment: Assignment, market: Market, fabric: Int) -> Bool {
+  market.source == any_fabric
+    and assignment.left[fabric] > 0
+    and market.class < assignment.fit.takes.size
+    and assignment.fit.takes[market.class][fabric]
+}
+
 fn Pattern.blur_in(self, assignment: Assignment, market: Market, extremes: Extremes) -> Blur? {
+  claim if @fits(assignment) and result is none { @is_settled(assignment, market, extremes) }
+
   leftovers = leftovers_in(assignment, market).map(fabric => @lightnesses[fabric])
   blur_of(
     extremes,
@@ -199,6 +275,12 @@ fn Pattern.dealt_to(self, assignment: Assignment, role: Role) -> List<Lightness>
 
 // The market's patches that have this role and aren't pinned.
 fn Pattern.traders(self, assignment: Assignment, market: Market, role: Role) -> List<Size> {
+  claim if @fits(assignment) {
+    every patch in 0..assignment.pins.size {
+      if @trades_in(assignment, market, patch, role) { result.has(patch) }
+    }
+  }
+
   (own, other) = market.classes(role)
   assignment.fit.patches_in[own].filter(patch => {
     assignment.pins[patch] is none
@@ -208,11 +290,21 @@ fn Pattern.traders(self, assignment: Assignment, market: Market, role: Role) -> 
 }
 
 fn Pattern.offered(self, assignment: Assignment, market: Market, role: Role) -> List<Lightness> {
+  claim if @fits(assignment) {
+    every patch, fabric in assignment.fabric_at {
+      if @trades_in(assignment, market, patch, role) { result.has(@lightnesses[fabric]) }
+    }
+  }
+
   @traders(assignment, market, role).map(patch => @lightnesses[assignment.fabric_at[patch]])
 }
 
 // The fabrics that have some left over for this market.
 fn leftovers_in(assignment: Assignment, market: Market) -> List<Size> {
+  claim every fabric in 0..assignment.left.size {
+    if is_left_for(assignment, market, fabric) { result.has(fabric) }
+  }
+
   var fabrics = List<Size>()
   if market.source != any_fabric { return fabrics }
   for fabric, left in assignment.left {
@@ -232,7 +324,7 @@ fn Pattern.trade_away(
   unwanted: Int,
   wanted: Int,
 ) {
-  claim assignment.counts == old assignment.counts and assignment.pins == old assignment.pins
+  claim assignment.has_terms_of(old assignment)
 
   is_wanted = @lightnesses.map(lightness => role.sign * (lightness - wanted) >= 0)
   var waiting = @traders(assignment, market, role)

@@ -34,7 +34,30 @@ pub type Plan {
 
   claim only_match_by_given_prints(@fabrics)
 
+  claim @cuts.size == if @finished is none { 0 } else { @block.patches.size }
+  claim if @finished is none {
+    every fabric in @fabrics { fabric.scrap is none }
+  }
+
+// Whether the fabric has no size, or its scraps are at least the patch's cut size one way round.
+pub spec fn Plan.can_cut(self, patch: Int, number: Int) -> Bool {
+  scrap = @fabrics[number].scrap else return true
+  cut = @cuts.get(patch % @block.patches.size) else return false
+  piece = cut.size
+  (piece.short <= scrap.short and piece.long <= scrap.long)
+    or (piece.short <= scrap.long and piece.long <= scrap.short)
+}
+
+pub spec fn Plan.agrees_with(self, fit: Fit) -> Bool {
+  fit.is_for(@pins.size, @fabrics.size) and every patch in 0..@pins.size {
+    every number in 0..@fabrics.size { fit.allows(patch, number) == @can_cut(patch, number) }
+  }
+}
+
 pub fn Plan.fit(self) -> Fit {
+  claim @agrees_with(result)
+  claim if every fabric in @fabrics { fabric.scrap is none } { result.is_total() }
+
   shapes =
     List.filled_by(@block.patches.size, shape => @fabrics.map(fabric => @fits(shape, fabric)))
   Fit(shapes, @pins.size, @fabrics.size)
@@ -285,6 +308,9 @@ fn cuts_for(block: Block, finished: Eighths?) -> List<Cut> {
 
 fn read_fabrics(lines: [Line], has_sizes: Bool) -> List<Fabric> {
   claim if succeeds { only_match_by_given_prints(result) }
+  claim if succeeds and not has_sizes {
+    every fabric in result { fabric.scrap is none }
+  }
 
   var fabrics = List<Fabric>(), names = Set<Text>()
   for line in lines {

@@ -33,19 +33,10 @@ pub type Quilt {
   }
 
   // No patch is cut from a scrap that it doesn't fit.
-  claim every patch, number in @fabric_at { can_cut(@plan, patch, number) }
+  claim every patch, number in @fabric_at { @plan.can_cut(patch, number) }
 
   // Lights and darks are never left alike while a spare fabric would tell them apart.
   claim shows_pattern(@plan, @layout, @fabric_at)
-
-// Whether the fabric has no size, or its scraps are at least the patch's cut size one way round.
-spec fn can_cut(plan: Plan, patch: Int, number: Int) -> Bool {
-  scrap = plan.fabrics[number].scrap else return true
-  cut = plan.cuts.get(patch % plan.block.patches.size) else return false
-  piece = cut.size
-  (piece.short <= scrap.short and piece.long <= scrap.long)
-    or (piece.short <= scrap.long and piece.long <= scrap.short)
-}
 
 // Take any light patch and any dark one, neither of them pinned. If the light one is less than 10
 // lighter, then no fabric that's spare for it is 10 lighter than it, and none that's spare for the
@@ -76,12 +67,12 @@ spec fn is_free(plan: Plan, layout: Layout, patch: Int, role: Role) -> Bool {
 // Whether the fabric fits the patch, and either some is left over, or it fills an accent that isn't
 // pinned and that the patch's own fabric fits.
 spec fn is_spare(plan: Plan, layout: Layout, fabric_at: [Size], number: Int, patch: Int) -> Bool {
-  can_cut(plan, patch, number)
+  plan.can_cut(patch, number)
     and (fabric_at.count(each => each == number) < plan.fabrics[number].count
       or any accent, each in fabric_at {
         each == number
           and is_free(plan, layout, accent, :accent)
-          and can_cut(plan, accent, fabric_at[patch])
+          and plan.can_cut(accent, fabric_at[patch])
       })
 }
 
@@ -110,7 +101,7 @@ spec fn could_make(plan: Plan, fabric_at: [Size]) -> Bool {
     and every patch, number in fabric_at {
       number < plan.fabrics.size
         and (plan.pins[patch] is none or plan.pins[patch] == number)
-        and can_cut(plan, patch, number)
+        and plan.can_cut(patch, number)
     }
     and every number, fabric in plan.fabrics {
       fabric_at.count(each => each == number) <= fabric.count
@@ -136,6 +127,18 @@ pub fn design(plan: Plan, settings: Settings) -> Quilt uses nothing {
 }
 
 fn first_dealing(plan: Plan, pattern: Pattern) -> Assignment {
+  claim if succeeds {
+    result.counts == plan.fabrics.map(fabric => fabric.count)
+      and result.pins == plan.pins
+      and plan.agrees_with(result.fit)
+  }
+
+  claim if is_overpinned(plan) { fails }
+  claim if every fabric in plan.fabrics { fabric.scrap is none } { fails == is_overpinned(plan) }
+  claim every fabric_at: List<Size> {
+    if could_make(plan, fabric_at) { succeeds }
+  }
+
   counts = plan.fabrics.map(fabric => fabric.count)
   fit = plan.fit()
   (if fit.is_total() {

@@ -19,7 +19,7 @@ const trial_divisor = 16      // The search for each medium's side is this many 
 
 pub fn improve(edit assignment: Assignment, critic: Critic, pattern: Pattern, settings: Settings) {
   claim if pattern.fits(assignment) { pattern.is_sharp(assignment) }
-  claim assignment.counts == old assignment.counts and assignment.pins == old assignment.pins
+  claim assignment.has_terms_of(old assignment)
 
   var free = List<Size>(), rng = random.new(settings.seed)
   for patch, pin in assignment.pins {
@@ -51,7 +51,7 @@ fn choices_by_class(assignment: Assignment) -> List<Choices> {
 // across. So this makes a sketch that's allowed to blur, to see where each fabric is wanted. Then
 // it shares out the same number of rounds among ways of clearing the blur, and keeps the best.
 fn Search.choose_sides(self, edit assignment: Assignment, rounds: Int, edit rng: Rng) {
-  claim assignment.counts == old assignment.counts and assignment.pins == old assignment.pins
+  claim assignment.has_terms_of(old assignment)
 
   @anneal(edit assignment, rounds, edit rng, may_blur: true)
   floors = @pattern.floors_to_try(assignment)
@@ -78,7 +78,7 @@ fn Search.anneal(
   edit rng: Rng,
   may_blur: Bool = false,
 ) {
-  claim assignment.counts == old assignment.counts and assignment.pins == old assignment.pins
+  claim assignment.has_terms_of(old assignment)
 
   // Both the tally and the critic can refuse a move, so the quicker of them is asked first.
   var tally = @pattern.tally(assignment)
@@ -123,7 +123,7 @@ fn Search.anneal(
 // nothing here makes a seam weak, and any change that doesn't mend one lowers the quilt's cost.
 fn Search.use_better_leftovers(self, edit assignment: Assignment) {
   claim if @pattern.fits(assignment) { @pattern.is_sharp(assignment) }
-  claim assignment.counts == old assignment.counts and assignment.pins == old assignment.pins
+  claim assignment.has_terms_of(old assignment)
 
   loop {
     @pattern.sharpen(edit assignment)
