@@ -12,8 +12,36 @@ pub table Kind | allowance: Int {
 
 pub data Cut { kind: Kind, size: Rectangle }
 
+// Whether the size is the smallest upright rectangle around the patch, with 1/2, 7/8 or 1 1/4 inch
+// added both ways for its kind.
+pub spec fn Cut.is_for(self, patch: Patch, square: Int) -> Bool {
+  added = match @kind {
+    :rectangle => 4
+    :triangle => 7
+    :template => 10
+  }
+
+  any bounds: Bounds {
+    across = (bounds.right - bounds.left) / cell * square + added
+    down = (bounds.bottom - bounds.top) / cell * square + added
+    bounds.is_just_around(patch.pieces.flat_map(piece => piece.corners))
+      and @size.short == min(across, down)
+      and @size.long == max(across, down)
+  }
+}
+
+spec fn Bounds.is_just_around(self, points: [Point]) -> Bool {
+  points.all(point => @left <= point.x <= @right and @top <= point.y <= @bottom)
+    and points.any(point => point.x == @left)
+    and points.any(point => point.x == @right)
+    and points.any(point => point.y == @top)
+    and points.any(point => point.y == @bottom)
+}
+
 // `square` is the finished side of one of the block's squares.
 pub fn cut_for(patch: Patch, square: Eighths) -> Cut {
+  claim result.is_for(patch, square)
+
   corners = patch.pieces.flat_map(piece => piece.corners)
   bounds = bounds_of(corners)
   kind = kind_of(corners, patch.area(), bounds)
@@ -33,6 +61,8 @@ fn Bounds.height(self) -> Int { @bottom - @top }
 
 // The smallest upright rectangle around the points.
 fn bounds_of(points: [Point]) -> Bounds {
+  claim result.is_just_around(points)
+
   (left, right) = span_of(points.map(point => point.x))
   (top, bottom) = span_of(points.map(point => point.y))
   Bounds { left, top, right, bottom }

@@ -34,7 +34,7 @@ pub type Plan {
 
   claim only_match_by_given_prints(@fabrics)
 
-  claim @cuts.size == if @finished is none { 0 } else { @block.patches.size }
+  claim are_cuts_for(@cuts, @block, @finished)
   claim if @finished is none {
     every fabric in @fabrics { fabric.scrap is none }
   }
@@ -66,6 +66,11 @@ pub fn Plan.fit(self) -> Fit {
 // Whether the block's patch at this position can be cut from the fabric.
 fn Plan.fits(self, shape: Size, fabric: Fabric) -> Bool {
   fabric.fits((@cuts.get(shape) else return true).size)
+}
+
+// The positions in `block.patches` of these patches of the quilt, in order and once each.
+pub fn Plan.shapes_of(self, patches: [Size]) -> List<Size> {
+  Set.of(patches.map(patch => Size(patch % @block.patches.size))).keys().sorted()
 }
 
 spec fn patches_needed(grid: Grid, block: Block) -> Int {
@@ -301,7 +306,16 @@ fn read_finished(statements: [Statement], block: Block) -> Eighths? {
   side
 }
 
+spec fn are_cuts_for(cuts: [Cut], block: Block, finished: Eighths?) -> Bool {
+  side = finished else return cuts.is_empty()
+  block.cells_across > 0
+    and cuts.size == block.patches.size
+    and every shape, cut in cuts { cut.is_for(block.patches[shape], side / block.cells_across) }
+}
+
 fn cuts_for(block: Block, finished: Eighths?) -> List<Cut> {
+  claim are_cuts_for(result, block, finished)
+
   square = (finished else return []) / block.cells_across
   block.patches.map(patch => cutting.cut_for(patch, square))
 }

@@ -172,7 +172,7 @@ fn overpinned(plan: Plan, number: Size) -> Mistake {
 }
 
 fn too_small(plan: Plan, shortage: Shortage) -> Mistake {
-  shapes = Set.of(shortage.patches.map(patch => patch % plan.block.patches.size)).keys().sorted()
+  shapes = plan.shapes_of(shortage.patches)
   labels = shapes.map(shape => "{plan.block.patches[shape].label} ({plan.cuts[shape].size.text()})")
   unfilled = shortage.unfilled.with_noun("patch", "patches")
   Mistake {

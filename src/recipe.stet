@@ -152,40 +152,69 @@ fn print_list(plan: Plan) -> Text {
   section("PRINTS", if rows.is_empty() { [["None."]] } else { rows })
 }
 
-// `shapes` has positions in `block.patches`.
-data SizeLine { cut: Cut, count: Int, shapes: List<Size> }
+// Patches share a line if they agree in all of this. `template` is a position in `block.patches`.
+data SizeKey { fabric: Size, cut: Cut, template: Size? }
 
-// The lines for one fabric, given how many of each shape it's cut into.
-fn size_lines(cuts: [Cut], counts: Map<Size, Int>) -> List<SizeLine> {
-  var lines = List<SizeLine>()
-  for shape in counts.keys().sorted() {
-    cut = cuts[shape]
-    count = counts.get(shape) else panic("the shape is one of the map's keys")
-    if cut.kind != :template and lines.find_where(line => line.cut == cut) is some(at) {
-      lines[at].count += count
-      lines[at].shapes.push(shape)
+data SizeLine { key: SizeKey, patches: List<Size> }
+
+fn size_key(quilt: Quilt, patch: Size) -> SizeKey {
+  shape = patch % quilt.plan.block.patches.size
+  cut = quilt.plan.cuts[shape]
+  template: Size? = if cut.kind == :template { shape } else { none }
+  SizeKey { fabric: quilt.fabric_at[patch], cut, template }
+}
+
+fn size_lines(quilt: Quilt) -> List<SizeLine> {
+  // Every patch is on a line, and whatever is on a line has that line's fabric and cut.
+  claim every patch in 0..quilt.fabric_at.size {
+    any line in result { line.patches.has(patch) }
+  }
+
+  claim every line in result {
+    every patch in line.patches { is_right_for(line.key, quilt, patch) }
+  }
+
+  // The lines' counts add up to the quilt's, so no patch is there twice.
+  claim result.sum(line => line.patches.size) == quilt.fabric_at.size
+
+  var lines = List<SizeLine>(), positions = Map<SizeKey, Size>()
+  for patch in 0..quilt.fabric_at.size {
+    invariant every key, at in positions { at < lines.size and lines[at].key == key }
+    invariant lines.sum(line => line.patches.size) == patch
+    invariant every done in 0..patch {
+      any line in lines { line.patches.has(done) }
+    }
+
+    invariant every line in lines {
+      every done in line.patches { is_right_for(line.key, quilt, done) }
+    }
+
+    key = size_key(quilt, patch)
+    if positions.get(key) is some(at) {
+      lines[at].patches.push(patch)
     } else {
-      lines.push(SizeLine { cut, count, shapes: [shape] })
+      positions[key] = lines.size
+      lines.push(SizeLine { key, patches: [patch] })
     }
   }
 
-  lines
+  lines.sorted_by(line => (line.key.fabric, quilt.plan.shapes_of(line.patches)))
+}
+
+spec fn is_right_for(key: SizeKey, quilt: Quilt, patch: Size) -> Bool {
+  quilt.fabric_at.get(patch) == key.fabric
+    and quilt.plan.cuts.get(patch % quilt.plan.block.patches.size) == key.cut
 }
 
 fn cutting_sizes(quilt: Quilt) -> Text {
   plan = quilt.plan
-  var rows = List<List<Text>>()
-  for number, counts in count_cuts(quilt) {
-    for line in size_lines(plan.cuts, counts) {
-      rows.push([
-        plan.fabrics[number].name,
-        "{line.count}",
-        line.cut.size.text(),
-        line.cut.kind.name,
-        line.shapes.map(shape => plan.block.patches[shape].label).join(", "),
-      ])
-    }
-  }
+  rows: List<List<Text>> = size_lines(quilt).map(line => [
+    plan.fabrics[line.key.fabric].name,
+    "{line.patches.size}",
+    line.key.cut.size.text(),
+    line.key.cut.kind.name,
+    plan.shapes_of(line.patches).map(shape => plan.block.patches[shape].label).join(", "),
+  ])
 
   section("CUTTING SIZES", rows) + """
     Sizes are in inches, and include seams of 1/4 inch. Each patch is cut from a scrap of its own.
