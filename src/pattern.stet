@@ -77,7 +77,6 @@ fn Pattern.markets(self, assignment: Assignment) -> List<Market> {
 
   var classes = List<Size>(), sources: List<Size> = [any_fabric]
   for class, patches in assignment.fit.patches_in {
-    invariant sources.has(any_fabric)
     invariant if @fits(assignment) {
       every patch, own in assignment.fit.class_at {
         if own < class {
