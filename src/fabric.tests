@@ -1,5 +1,3 @@
-import arrays
-
 fn colored(color: Str) -> Fabric { parse("Scrap, {color}, 1") }
 
 test "reads a fabric" {
@@ -89,7 +87,7 @@ test "says what's wrong with a scrap's size" {
 }
 
 test "a piece fits a scrap that's at least as large, upright or turned a quarter" (sides: [u8; 4]) {
-  [wide, high, across, down] = arrays.map(sides, side => Int(side) % 6 + 1)
+  [wide, high, across, down] = sides.map(side => Int(side) % 6 + 1) else panic("there are four")
   expect parse("Red, red, 1 of {wide} x {high}").fits(Rectangle(8 * across, 8 * down))
     == ((across <= wide and down <= high) or (down <= wide and across <= high))
   expect parse("Red, red, 1").fits(Rectangle(8 * across, 8 * down))
