@@ -1,7 +1,11 @@
 # Notes
 
 ## Open questions about the spec
-None.
+- May a swap blur the pattern? The ticket allows more weak seams, but doesn't mention rule 8. With
+  scrap sizes, a swap can move a medium to a patch that a better spare fits, which breaks that rule.
+  The rule is kept, so such a swap is refused. Without sizes it can't happen.
+- May a swap move a pinned patch's fabric? The ticket doesn't mention pins. Rule 2 is kept, so such a
+  swap is refused.
 
 ## Rules that must always hold
 1. I'm never told to cut more patches of a fabric than I said I have.
@@ -24,9 +28,11 @@ None.
 10. Two different fabrics match exactly when they share a line under PRINTS.
 11. I'm never told to cut a patch from a scrap that it doesn't fit.
 12. My scraps are called too small only when no dealing could make the quilt. If any dealing exists,
-    the quilt is made, at every seed and number of rounds.
+    the quilt is made, at every seed and number of rounds, unless one of my swaps can't be made.
 13. CUTTING SIZES lists every patch once, with its fabric and its right size.
 14. Adding only `finished` to a plan leaves its shuffle unchanged.
+15. A swap never changes a patch that it doesn't name.
+16. A plan with no swaps gives the same four files as it did before there were swaps.
 
 ## Other rules that a user would notice
 - Fit outranks the pattern and the prints.
@@ -65,6 +71,10 @@ None.
 - Pinwheels may spin either way, by how the block was drawn.
 - A pin names a patch in the block as it's drawn, and turns with the block. Two pins that disagree
   are a mistake, even if one says `all`.
+- Swaps are refused if the quilt after the last of them would break rule 2, 8 or 11. On the way there
+  a fabric may pass through any patch, and a pinned patch may be swapped with one of the same fabric.
+- A refusal gives the line of the last swap that changed the patch at fault. For rule 8, that may be
+  the accent that holds the spare. Pins and fit are reported before rule 8, and the earliest line first.
 - Keywords, labels, names and prints ignore case, and any run of spaces of any kind is one space.
   A name or a color can't contain a comma.
 - A note may hold any character, as a comment may. On a line by itself it's a comment, and doesn't end
