@@ -21,6 +21,7 @@ pub type Plan {
 
   // For each patch of the quilt, the number of the fabric that's pinned there.
   pub readonly pins: List<Size?>,
+  pub readonly swaps: List<Swap>,  // In the order written.
 }
   claim @pins.size == patches_needed(@grid, @block)
   claim every pin in @pins {
@@ -129,6 +130,9 @@ spec fn pins_agree(pins: [Size?], written: [Pin], grid: Grid, block: Block) -> B
     }
 }
 
+// One swap line. `one` and `other` are the numbers of two of the quilt's patches.
+pub data Swap { line: Int, one: Size, other: Size }
+
 // `line` counts from 1, and is none if no one line is at fault.
 pub data Mistake { line: Int?, message: Text }
 
@@ -136,7 +140,7 @@ pub fn Mistake.text(self) -> Text {
   if @line is some(number) { "line {number}: {@message}" } else { @message }
 }
 
-type Keyword = title | size | arrangement | finished | block | fabric | pin
+type Keyword = title | size | arrangement | finished | block | fabric | pin | swap
 
 data Line { number: Int, text: Text }
 
@@ -173,6 +177,7 @@ pub fn parse(text: Str) -> Plan uses nothing {
     written_pins.push(pin)
   }
 
+  swaps = lines_of(statements, :swap).map(line => read_swap(line, grid, block))
   Plan {
     title: if title.is_empty() { "Scrap quilt" } else { title },
     grid,
@@ -183,6 +188,7 @@ pub fn parse(text: Str) -> Plan uses nothing {
     fabrics,
     written_pins,
     pins,
+    swaps,
   }
 }
 
@@ -386,14 +392,10 @@ fn read_pin(line: Line, grid: Grid, block: Block, fabrics: [Fabric]) -> Pin {
   place: Place? = if target.equals_no_case_ascii("all") {
     none
   } else {
-    read_place(line, target, grid)
+    find_place(target, grid) else fail line.mistake("{not_a_block(target, grid)}, or 'all'")
   }
 
-  patch = block.find(label) else {
-    labels = block.patches.map(each => each.label).join(", ")
-    fail line.mistake("the block has no patch '{label}'. It has: {labels}")
-  }
-
+  patch = read_label(line, label, block)
   name = words[2..].join(" ")
   key = unicode.name_key(name)
   pinned = fabrics.find_where(each => unicode.name_key(each.name) == key)
@@ -429,13 +431,52 @@ fn add_pin(edit pins: List<Size?>, pin: Pin, grid: Grid, block: Block) {
   }
 }
 
-fn read_place(line: Line, text: Str, grid: Grid) -> Place {
-  if parse_place(text.upper_ascii()) is some(place) and grid.has(place) { return place }
+// Reads "R1C1 L2 with R3C2 L1".
+fn read_swap(line: Line, grid: Grid, block: Block) -> Swap {
+  words = line.text.words().list()
+  if words.size != 5 or not words[2].equals_no_case_ascii("with") {
+    fail line.mistake(
+      "write a swap as: swap BLOCK PATCH with BLOCK PATCH, as in: swap R1C1 L2 with R3C2 L1"
+    )
+  }
 
+  one = read_patch(line, words[0], words[1], grid, block)
+  other = read_patch(line, words[3], words[4], grid, block)
+  if one == other { fail line.mistake("a patch can't be swapped with itself") }
+
+  first = block.patches[one % block.patches.size]
+  second = block.patches[other % block.patches.size]
+  if first.role != second.role {
+    fail line.mistake(
+      "{first.label} can't be swapped with {second.label}. Both patches need the same letter"
+    )
+  }
+
+  Swap { line: line.number, one, other }
+}
+
+// Returns the number of the quilt's patch that has this block and label.
+fn read_patch(line: Line, target: Str, label: Str, grid: Grid, block: Block) -> Size {
+  place = find_place(target, grid) else fail line.mistake(not_a_block(target, grid))
+  (place.row * grid.columns + place.column) * block.patches.size + read_label(line, label, block)
+}
+
+// Returns a position in `block.patches`.
+fn read_label(line: Line, label: Str, block: Block) -> Size {
+  block.find(label) else {
+    labels = block.patches.map(each => each.label).join(", ")
+    fail line.mistake("the block has no patch '{label}'. It has: {labels}")
+  }
+}
+
+fn find_place(text: Str, grid: Grid) -> Place? {
+  place = try parse_place(text.upper_ascii())
+  if grid.has(place) { place } else { none }
+}
+
+fn not_a_block(text: Str, grid: Grid) -> Text {
   last = Place { row: grid.rows - 1, column: grid.columns - 1 }
-  fail line.mistake(
-    "'{text}' isn't a block. Write a row and a column, from R1C1 to {last.name()}, or 'all'"
-  )
+  "'{text}' isn't a block. Write a row and a column, from R1C1 to {last.name()}"
 }
 
 fn parse_place(text: Str) -> Place? {

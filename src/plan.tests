@@ -137,3 +137,45 @@ test "refuses a finished side that's wrong, or given twice" {
   expect complaint("  L/D\n", "L1 L1 L1\nD1 D1 D1\nD1 D1 D1\nfinished 10\n")
     == "line 9: a side of 10 can't be split into 3 squares that are each a whole number of eighths of an inch"
 }
+
+test "reads swaps in the order written, wherever they stand" {
+  expect parse(small).swaps == []
+
+  plan = small.replace("2 x 1", "2 x 3").replace("linen, 2", "linen, 10")
+  expect parse("swap R3C1 D1 with R1C2 D1\n{plan}\nswap R1C1 L1 with R2C2 L1").swaps
+    == [Swap { line: 1, one: 9, other: 3 }, Swap { line: 11, one: 0, other: 6 }]
+}
+
+test "doesn't mind how a swap was typed" {
+  line = each("SWAP r1c1 d1 With r1C2 D1", "  swap\tR1C1  D1\u{a0}with R1C2 D1 # with R1C1 L1")
+  expect parse(small.replace("L/D\n", "L/D\n{line}")).swaps == [Swap { line: 7, one: 1, other: 3 }]
+}
+
+test "refuses a swap that's in the wrong form" {
+  line = each(
+    "swap",
+    "swap R1C1 L1 R1C2 L1",
+    "swap R1C1 L1 and R1C2 L1",
+    "swap R1C1 L1 with L1",
+    "swap R1C1 L1 with R1C2 L1 please",
+    "swap R1C1 L1 # with R1C2 L1",
+  )
+  expect complaint("2, dot", "2, dot\n{line}").starts_with("line 10: write a swap as")
+}
+
+test "refuses a swap unless it names two patches with the same letter" {
+  blocks = "isn't a block. Write a row and a column, from R1C1 to R1C2"
+  (patch, message) = each(
+    ("all L1", "'all' {blocks}"),
+    ("R2C1 L1", "'R2C1' {blocks}"),
+    ("R1C3 L1", "'R1C3' {blocks}"),
+    ("R1C2 L2", "the block has no patch 'L2'. It has: L1, D1"),
+    ("r01c1 l1", "a patch can't be swapped with itself"),
+  )
+  line = each("swap R1C1 L1 with {patch}", "swap {patch} with R1C1 L1")
+  expect complaint("2, dot", "2, dot\n{line}") == "line 10: {message}"
+
+  letter = each("D", "A")
+  expect complaint("L/D\n", "L/{letter}\nswap R1C1 L1 with R1C2 {letter}1")
+    == "line 7: L1 can't be swapped with {letter}1. Both patches need the same letter"
+}
