@@ -183,3 +183,16 @@ pub fn Assignment.replace(edit self, patch: Size, fabric: Size) -> Bool {
   @fabric_at[patch] = fabric
   true
 }
+
+// Whether the fabric fits the patch, and no other is pinned there.
+pub fn Assignment.accepts(self, patch: Size, fabric: Size) -> Bool {
+  (@pins[patch] is none or @pins[patch] == fabric) and @fit.allows(patch, fabric)
+}
+
+// Deals the same scraps another way.
+pub fn Assignment.rearrange(edit self, take fabric_at: List<Size>) {
+  proved require is_permutation(fabric_at, @fabric_at)
+  proved require every patch, fabric in fabric_at { @accepts(patch, fabric) }
+
+  @fabric_at = fabric_at
+}

@@ -390,6 +390,7 @@ const every_line = """
   fabric Wine, #6b1f35, 3, no.#
   fabric Sky, #d3e2ec, 1 of 5 x 5 1/2
   pin R1C1 D1 Lot# 4
+  swap R1C1 L2 with R1C2 L2
   """
 
 type Gap = space | tab | no_break | wide
@@ -571,5 +572,94 @@ test "a fabric isn't spare for a patch that it doesn't fit" with scenarios {
       The recipes and those seams are listed in out/recipes.txt
 
       """
+  })
+}
+
+// A row of plain blocks in two light fabrics. Any lines that are added begin at line 8.
+fn row_of(muslin: Int, cream: Int) -> Text {
+  "size {muslin + cream} x 1\narrangement straight\nblock\n  L\n\nfabric Muslin, #f3ecdc, {muslin}\nfabric Cream bud, #f6e8cf, {cream}\n"
+}
+
+test "the summary counts the matching seams after the swaps" with scenarios {
+  (muslin, cream, swaps, matching) = each(
+    (2, 1, "swap R1C1 L1 with R1C2 L1", "1 of 2"),
+    (2, 1, "swap R1C3 L1 with R1C1 L1", "0 of 2"),
+    (3, 2, "swap R1C2 L1 with R1C3 L1\nswap R1C1 L1 with R1C2 L1", "2 of 4"),
+  )
+  with_tool(() => {
+    expect run_plan(row_of(muslin, cream) + swaps).stdout == """
+      Scrap quilt
+      {muslin + cream} x 1 blocks, arranged as straight (seed 1, rounds 2000)
+      {muslin + cream} patches, from 2 of 2 fabrics
+      Seams between matching prints: {matching}
+      Weak seams between light and dark: 0 of 0
+      The recipes and those seams are listed in out/recipes.txt
+
+      """
+  })
+}
+
+test "a swap names a patch by its label, however its block is turned" with scenarios {
+  with_tool(() => {
+    result = run_plan("""
+      size 2 x 1
+      arrangement basket
+      block
+        L L
+        L L
+
+      fabric Muslin, #f3ecdc, 4
+      fabric Cream bud, #f6e8cf, 4
+      swap R1C1 L1 with R1C2 L1
+      """)
+    expect result.stdout == """
+      Scrap quilt
+      2 x 1 blocks, arranged as basket (seed 1, rounds 2000)
+      8 patches, from 2 of 2 fabrics
+      Seams between matching prints: 4 of 10
+      Weak seams between light and dark: 0 of 0
+      The recipes and those seams are listed in out/recipes.txt
+
+      """
+  })
+}
+
+const swapped_grays = """
+  size 2 x 1
+  arrangement straight
+  block
+    L/D
+
+  fabric White, #ffffff, 1
+  fabric Gray, #8a8a8a, 1
+  fabric Slate, #787878, 1
+  fabric Black, #000000, 1
+  swap R1C1 L1 with R1C2 L1
+  """
+
+test "a swap may leave a weak seam" with scenarios {
+  with_tool(() => {
+    expect run_plan(swapped_grays).stdout == """
+      Scrap quilt
+      2 x 1 blocks, arranged as straight (seed 1, rounds 2000)
+      4 patches, from 4 of 4 fabrics
+      Seams between matching prints: 0 of 3
+      Weak seams between light and dark: 1 of 3
+      The recipes and those seams are listed in out/recipes.txt
+
+      """
+  })
+}
+
+test "a swap that can't be made exits with 1, and saves nothing" with scenarios {
+  row = "{row_of(2, 1)}swap R1C1 L1 with R1C2 L1"
+  (plan, message) = each(
+    ("{swapped_grays}\nswap R1C1 L1 with R1C2 D1", "line 11: L1 can't be swapped with D1"),
+    ("{row}\nswap R1C1 L1 with R2C1 L1", "line 9: 'R2C1' isn't a block"),
+    ("{row}\nswap R1C2 L1 with R1C2 L1", "line 9: a patch can't be swapped with itself"),
+    ("{row}\npin R1C2 L1 Cream bud", "line 8: this swap leaves 'Muslin' in R1C2 L1"),
+  )
+  with_tool(() => {
+    expect refusal_of(plan).starts_with("quilt: plan.txt: {message}")
   })
 }

@@ -9,6 +9,7 @@ import ./pattern { Pattern }
 import ./plan { Mistake, Pin, Plan }
 import ./search { Settings }
 import ./shortage { Shortage }
+import ./swapping
 
 pub type Quilt {
   pub readonly plan: Plan,
@@ -112,17 +113,20 @@ spec fn could_make(plan: Plan, fabric_at: [Size]) -> Bool {
 pub fn design(plan: Plan, settings: Settings) -> Quilt uses nothing {
   claim if succeeds { identical(result.plan, plan) }
   claim if is_overpinned(plan) { fails }
-  claim if every fabric in plan.fabrics { fabric.scrap is none } { fails == is_overpinned(plan) }
+  claim if plan.swaps.is_empty() and every fabric in plan.fabrics { fabric.scrap is none } {
+    fails == is_overpinned(plan)
+  }
 
-  // If any dealing could make the quilt, it's made.
+  // If any dealing could make the quilt, it's made, unless a swap is refused.
   claim every fabric_at: List<Size> {
-    if could_make(plan, fabric_at) { succeeds }
+    if could_make(plan, fabric_at) and plan.swaps.is_empty() { succeeds }
   }
 
   layout = layout.lay_out(plan)
   pattern = pattern_of(plan, layout)
   var assignment = first_dealing(plan, pattern)
   search.improve(edit assignment, Critic(layout, plan), pattern, settings)
+  swapping.make_swaps(edit assignment, plan, layout)
   Quilt { plan, settings, layout, fabric_at: assignment.fabric_at }
 }
 
