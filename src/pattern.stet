@@ -171,6 +171,29 @@ pub fn Pattern.floors_to_try(self, assignment: Assignment) -> List<Int> {
   floors.sorted() + [highest]
 }
 
+// The patch is too like the other side, and this fabric is spare for it and clearly better. It's
+// in the patch `accent`, or else left over.
+pub data Remedy { patch: Size, fabric: Size, accent: Size? }
+
+// One trade that the pattern needs. There's none if there's no blur.
+pub fn Pattern.remedy(self, assignment: Assignment) -> Remedy? {
+  claim if @fits(assignment) and result is none { @is_sharp(assignment) }
+
+  (market, blur) = try @blurs(assignment).first()
+  patch = @traders(assignment, market, blur.role)
+      .first_where(each => @lightnesses[assignment.fabric_at[each]] == blur.lightness)
+    else panic("a blur has a patch")
+  is_better = @lightnesses.map(each => blur.role.sign * (each - blur.lightness) >= clear_step)
+  if leftovers_in(assignment, market).first_where(each => is_better[each]) is some(fabric) {
+    return Remedy { patch, fabric, accent: none }
+  }
+
+  accent = @traders(assignment, market, :accent)
+      .first_where(each => is_better[assignment.fabric_at[each]])
+    else panic("a blur has a spare")
+  Remedy { patch, fabric: assignment.fabric_at[accent], accent }
+}
+
 // At most one for each market.
 fn Pattern.blurs(self, assignment: Assignment) -> List<(Market, Blur)> {
   claim if @fits(assignment) and result.is_empty() { @is_sharp(assignment) }

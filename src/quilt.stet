@@ -126,7 +126,7 @@ pub fn design(plan: Plan, settings: Settings) -> Quilt uses nothing {
   pattern = pattern_of(plan, layout)
   var assignment = first_dealing(plan, pattern)
   search.improve(edit assignment, Critic(layout, plan), pattern, settings)
-  swapping.make_swaps(edit assignment, plan, layout)
+  swapping.make_swaps(edit assignment, plan, layout, pattern)
   Quilt { plan, settings, layout, fabric_at: assignment.fabric_at }
 }
 

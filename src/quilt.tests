@@ -374,3 +374,52 @@ test "a finished side leaves the shuffle as it was, and so do scraps that fit ev
   expect design(shape.plan(sized), settings).fabric_at
     == design(shape.plan(pile), settings).fabric_at
 }
+
+// Whether sewing this would break a pin, need a scrap that doesn't fit or blur the pattern.
+fn Quilt.forbids(self, fabric_at: [Size]) -> Bool {
+  for patch, number in fabric_at {
+    if (@plan.pins[patch] else number) != number or not samples.fits(@plan, patch, number) {
+      return true
+    }
+  }
+
+  @blurs(fabric_at)
+}
+
+// Each pair picks a patch, and then another with its letter.
+type Picks = List<(u8, u8)> where it.size <= 6
+
+// The model makes the swaps by hand, in the quilt that the plan gives without them.
+test "swaps change just what they name, and are only refused if the result breaks a rule" (
+  shape: Shape,
+  scraps: Scraps,
+  sizes: Sizes,
+  picks: Picks,
+  seed: u8,
+) {
+  var text = shape.scrap_text(scraps, each(none, sizes))
+  settings = Settings { seed, rounds: each(1, 10) }
+  shuffled = design(plan.parse(text), settings)
+  patches = shuffled.layout.patches
+  var wanted = copy shuffled.fabric_at
+  for pick in picks {
+    one = Int(pick.0) % patches.size
+    peers = List
+      .filled_by(patches.size, patch => patch)
+      .filter(patch => patch != one and patches[patch].role == patches[one].role)
+    if peers.is_empty() { continue }
+    other = peers[Int(pick.1) % peers.size]
+    wanted.swap(one, other)
+    text.add("swap {patches[one].name()} with {patches[other].name()}\n")
+    swapped = design(plan.parse(text), settings) catch e {
+      expect shuffled.forbids(wanted)
+      expect e.line is some(line) and text.lines()[line - 1].starts_with("swap")
+
+      // Without sizes, only a pin can stand in a swap's way.
+      expect shuffled.plan.finished is not none or e.message.contains("it's pinned to")
+      continue
+    }
+
+    expect swapped.fabric_at == wanted and not shuffled.forbids(wanted)
+  }
+}

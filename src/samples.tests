@@ -67,6 +67,10 @@ pub fn fits(plan: Plan, patch: Size, fabric: Size) -> Bool {
 
 // The quilt can always be made. With sizes, a gray with none makes up what the rest can't fill.
 pub fn Shape.scrap_plan(self, scraps: Scraps, sizes: Sizes? = none) -> Plan {
+  plan.parse(@scrap_text(scraps, sizes))
+}
+
+pub fn Shape.scrap_text(self, scraps: Scraps, sizes: Sizes?) -> Text {
   patches = layout.lay_out(@plan("fabric Snow, white, 100")).patches
   needed = patches.size + Int(scraps.extra) % (2 * patches.size)
   shares = scraps.grays.sum(scrap => Int(scrap.share) + 1)
@@ -83,7 +87,7 @@ pub fn Shape.scrap_plan(self, scraps: Scraps, sizes: Sizes? = none) -> Plan {
   pins.retain((patch, number) => fits(unpinned, patch, number))
   for patch, number in pins { lines.add("pin {patches[patch].name()} Gray {number}\n") }
   short = unfilled(@plan(lines)).size
-  @plan(if short == 0 { lines } else { "{lines}fabric Yardage, #808080, {short}" })
+  @text(if short == 0 { lines } else { "{lines}fabric Yardage, #808080, {short}\n" })
 }
 
 // The patches that go without in one dealing that fills as many as can be. It matches single

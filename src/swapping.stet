@@ -2,12 +2,13 @@
 // one is sewn, so only that has to keep the rules.
 import ./assignment { Assignment }
 import ./layout { Layout }
+import ./pattern { Pattern, Remedy }
 import ./plan { Mistake, Plan }
 
 // For each patch that a swap changed, the line of the last one to do so.
 type ChangedOn = Map<Size, Int>
 
-pub fn make_swaps(edit assignment: Assignment, plan: Plan, layout: Layout) {
+pub fn make_swaps(edit assignment: Assignment, plan: Plan, layout: Layout, pattern: Pattern) {
   if plan.swaps.is_empty() { return }
 
   var fabric_at = copy assignment.fabric_at, changed_on = ChangedOn()
@@ -28,6 +29,14 @@ pub fn make_swaps(edit assignment: Assignment, plan: Plan, layout: Layout) {
   }
 
   assignment.rearrange(fabric_at)
+  if pattern.remedy(assignment) is some(remedy) {
+    // The shuffle had no blur, so a swap changed the patch, or the accent that holds the spare.
+    suspects = [remedy.patch, remedy.accent else remedy.patch]
+    fail Mistake {
+      line: suspects.filter_map(patch => changed_on.get(patch)).max(),
+      message: why_blurred(plan, layout, assignment, remedy),
+    }
+  }
 }
 
 fn why_misplaced(plan: Plan, layout: Layout, patch: Size, fabric: Size) -> Text {
@@ -38,4 +47,12 @@ fn why_misplaced(plan: Plan, layout: Layout, patch: Size, fabric: Size) -> Text 
   }
 
   "this swap leaves '{plan.fabrics[fabric].name}' in {layout.patches[patch].name()}, but {reason}"
+}
+
+fn why_blurred(plan: Plan, layout: Layout, assignment: Assignment, remedy: Remedy) -> Text {
+  patch = layout.patches[remedy.patch]
+  own = plan.fabrics[assignment.fabric_at[remedy.patch]]
+  others = if patch.role == :light { "darks" } else { "lights" }
+  source = remedy.accent.map(accent => "in {layout.patches[accent].name()}") else "left over"
+  "this swap would blur the pattern: '{own.name}' in {patch.name()} is too like the {others}, while '{plan.fabrics[remedy.fabric].name}' is {source} and could take its place"
 }

@@ -61,3 +61,64 @@ test "a scrap may pass through a patch that it doesn't fit, but can't stay there
   expect outcome(there + each("", "swap R1C1 L1 with R1C1 L3"))
     == "line 9: this swap leaves 'Square' in R1C2 L1, but it's cut 2 1/2 x 4 1/2, which doesn't fit those scraps"
 }
+
+// What she's told if the shuffle comes out as `fabric_at`. The search seldom leaves a quilt that a
+// swap can blur, so these tests deal their own.
+fn complaint(text: Str, fabric_at: [Size]) -> Text {
+  parsed = plan.parse(text)
+  laid_out = layout.lay_out(parsed)
+  shades = Pattern {
+    roles: laid_out.patches.map(patch => patch.role),
+    lightnesses: parsed.fabrics.map(fabric => fabric.lightness()),
+  }
+
+  counts = parsed.fabrics.map(fabric => fabric.count)
+  var dealt = Assignment.by_size(counts, parsed.pins, parsed.fit(), shades.roles, (_, fabric) => {
+    if fabric_at.has(fabric) { 0 } else { 1 }
+  })
+
+  dealt.rearrange(fabric_at)
+  expect shades.remedy(dealt) is none
+  make_swaps(edit dealt, parsed, laid_out, shades) catch e { return e.text() }
+  "no complaint"
+}
+
+test "a swap can't move a medium to where a leftover would tell it from the other side" {
+  (own, other, color, others) = each(("L", "D", "white", "darks"), ("D", "L", "black", "lights"))
+  swap = "swap R1C1 {own}1 with R1C1 {own}2\n"
+  text = """
+    size 1 x 1
+    arrangement straight
+    finished 4
+    block
+      {own}1 {own}1
+      {own}2 {other}1
+    fabric Gray, gray, 2
+    fabric Large, {color}, 1
+    fabric Small, {color}, 1 of 2 1/2 x 2 1/2
+    {swap}
+    """
+  fabric_at: List<Size> = if own == "L" { [0, 1, 0] } else { [0, 0, 1] }
+  expect complaint(text, fabric_at)
+    == "line 10: this swap would blur the pattern: 'Gray' in R1C1 {own}2 is too like the {others}, while 'Small' is left over and could take its place"
+  expect complaint(text + swap, fabric_at) == "no complaint"
+}
+
+// The gray strip in L1 doesn't fit the large accent A1, so it can't be traded for the white there.
+test "a swap of accents can't make a fabric spare that the pattern needs" {
+  text = """
+    size 1 x 1
+    arrangement straight
+    finished 3
+    block
+      L1 L1 L1
+      A1 A1 A2
+      A1 A1 D1
+    fabric Strip, gray, 2 of 1 1/2 x 3 1/2
+    fabric White, white, 1
+    fabric Square, gray, 1 of 2 1/2 x 2 1/2
+    swap R1C1 A1 with R1C1 A2
+    """
+  expect complaint(text, [0, 0, 1, 2])
+    == "line 11: this swap would blur the pattern: 'Strip' in R1C1 L1 is too like the darks, while 'White' is in R1C1 A2 and could take its place"
+}
