@@ -415,3 +415,18 @@ def random_plan(rng, columns, rows, squares, fabric_count, draw=loose_drawing):
         lines.append(f"fabric Scrap <{number}>, #{rng.getrandbits(24):06x}, {counts[number]}{print_name}")
     lines.append(f"pin R{rng.randint(1, rows)}C{rng.randint(1, columns)} L1 Scrap <{rng.choice(list(counts))}>")
     return "\n".join(lines)
+
+
+def sized_plan(rng, blocks, drawing, fabrics_per_label):
+    """Each label has scraps of its own, which are just large enough or have some to spare."""
+    side = Fraction(len(drawing) * rng.randint(4, 16), 8)
+    fabrics = []
+    for label, (size, _) in cuts_of(drawing, side).items():
+        for number, count in Counter(rng.randrange(fabrics_per_label) for _ in range(blocks * blocks)).items():
+            scrap = [write_inches(each + Fraction(rng.choice([0, 0, rng.randrange(30)]), 8)) for each in size]
+            rng.shuffle(scrap)
+            amount = f"{count + rng.choice([0, 0, 2])} of {' x '.join(scrap)}"
+            fabrics.append(f"fabric For {label} {number}, #{rng.getrandbits(24):06x}, {amount}")
+    rng.shuffle(fabrics)
+    lines = [f"size {blocks} x {blocks}", f"arrangement {rng.choice(ARRANGEMENTS)}", f"finished {write_inches(side)}"]
+    return "\n".join([*lines, "block", *map(" ".join, drawing), *fabrics])

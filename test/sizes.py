@@ -4,30 +4,12 @@ import os
 import random
 import re
 import subprocess
-from collections import Counter
 from fractions import Fraction
 from pathlib import Path
 
 from paper import (
-    ALLOWANCES, ARRANGEMENTS, check, cuts_of, joined_drawing, loose_drawing, random_plan, read_drawing, seen_kinds,
-    write_inches,
+    ALLOWANCES, check, joined_drawing, loose_drawing, random_plan, read_drawing, seen_kinds, sized_plan, write_inches,
 )
-
-
-def sized_plan(rng, blocks, drawing, fabrics_per_label):
-    """Each label has scraps of its own, which are just large enough or have some to spare."""
-    side = Fraction(len(drawing) * rng.randint(4, 16), 8)
-    fabrics = []
-    for label, (size, _) in cuts_of(drawing, side).items():
-        for number, count in Counter(rng.randrange(fabrics_per_label) for _ in range(blocks * blocks)).items():
-            scrap = [write_inches(each + Fraction(rng.choice([0, 0, rng.randrange(30)]), 8)) for each in size]
-            rng.shuffle(scrap)
-            amount = f"{count + rng.choice([0, 0, 2])} of {' x '.join(scrap)}"
-            fabrics.append(f"fabric For {label} {number}, #{rng.getrandbits(24):06x}, {amount}")
-    rng.shuffle(fabrics)
-    lines = [f"size {blocks} x {blocks}", f"arrangement {rng.choice(ARRANGEMENTS)}", f"finished {write_inches(side)}"]
-    return "\n".join([*lines, "block", *map(" ".join, drawing), *fabrics])
-
 
 for seed in range(40):
     print("random plan with a finished side, which mustn't change the shuffle", seed)

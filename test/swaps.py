@@ -1,0 +1,104 @@
+#!/usr/bin/env python3
+"""Makes swaps by hand in a paper quilt, and compares that with what the swap lines give."""
+import itertools
+import os
+import random
+import re
+import subprocess
+from pathlib import Path
+
+from paper import (
+    check, check_pattern, cuts_of, fits, joined_drawing, random_plan, read_drawing, read_inches, read_plan,
+    read_sections, role, sew, sized_plan,
+)
+
+
+def sewn(plan, options):
+    """Checks the four files, and returns each patch's fabric."""
+    check(plan, *options)
+    return sew(read_sections(Path("made/recipes.txt").read_text()))[1]
+
+
+def broken_rules(plan, fabric_in):
+    """Returns the words that a refusal could have. There are none if the quilt may be sewn."""
+    fabrics, pins = read_plan(plan)
+    finished = re.search(r"^finished (.*)", plan, re.MULTILINE)
+    cuts = finished and cuts_of(read_drawing(plan), read_inches(finished[1]))
+    pinned, broken = set(), set()
+    for patch, name in fabric_in.items():
+        place, label = patch.split()
+        for pin in pins:
+            if pin[0] in ("all", place) and pin[1] == label:
+                pinned.add(patch)
+                if pin[2] != name:
+                    broken.add("it's pinned to")
+        if cuts and not fits(cuts[label], fabrics[name]["scrap"]):
+            broken.add("doesn't fit")
+    try:
+        check_pattern(fabric_in, pinned, fabrics, cuts)
+    except AssertionError:
+        return broken or {"would blur"}
+    return broken
+
+
+def check_swaps(plan, options, shuffled, swaps):
+    """Returns why the swaps were refused, or None if they were made."""
+    wanted = dict(shuffled)
+    for one, other in swaps:
+        wanted[one], wanted[other] = wanted[other], wanted[one]
+
+    # The swaps go first, so that the first is on line 1.
+    swapped = "".join(f"swap {one} with {other}\n" for one, other in swaps) + plan
+    broken = broken_rules(plan, wanted)
+    if not broken:
+        assert sewn(swapped, options) == wanted
+        return None
+
+    Path("plan.txt").write_text(swapped)
+    command = [os.environ["PROGRAM"], "plan.txt", "--out", "refused", *options]
+    run = subprocess.run(command, capture_output=True, text=True)
+    assert run.returncode == 1 and not Path("refused").exists()
+    line = int(re.search(r"line (\d+): this swap", run.stderr)[1])
+    assert any(patch in run.stderr and wanted[patch] != shuffled[patch] for patch in swaps[line - 1])
+    [reason] = [words for words in broken if words in run.stderr]
+    return reason
+
+
+def pairs_in(fabric_in):
+    return [pair for pair in itertools.combinations(fabric_in, 2) if role(pair[0]) == role(pair[1])]
+
+
+print("the log cabin, with the swap from README.md")
+cabin = (Path(__file__).parent.parent / "examples/log-cabin.txt").read_text()
+assert check_swaps(cabin, [], sewn(cabin, []), [("R1C1 L2", "R3C2 L1")]) is None
+
+outcomes = set()
+for seed in range(60):
+    print("random swaps", seed)
+    rng = random.Random(seed)
+    if seed % 2:
+        plan = sized_plan(rng, 2, joined_drawing(rng, rng.randint(2, 4)), 2)
+    else:
+        plan = random_plan(rng, 2, rng.randint(1, 3), rng.randint(1, 3), rng.choice([2, 5, 30]))
+    options = ["--seed", str(seed), "--rounds", rng.choice(["1", "50"])]
+    shuffled = sewn(plan, options)
+    pairs = pairs_in(shuffled)
+    for count in (1, 2, 5):
+        outcomes.add(check_swaps(plan, options, shuffled, rng.choices(pairs, k=count)))
+
+assert outcomes == {None, "it's pinned to", "doesn't fit"}
+
+# Hardly any shuffle can be blurred by a swap, so random plans miss this.
+print("every swap in a quilt that has Slate in a long light patch, and small Silver left over")
+lines = ["size 2 x 1", "arrangement straight", "finished 4", "block", "L1 L1", "L2 D1"]
+lines += ["fabric Coal, #161616, 1 of 3 x 3", "fabric Ash, #b8b8b8, 2"]
+plan = "\n".join(lines + ["fabric Silver, #adadad, 3 of 3 x 3, dot", "fabric Slate, #717171, 4, dot"])
+shuffled = sewn(plan, [])
+assert "would blur" in [check_swaps(plan, [], shuffled, [pair]) for pair in pairs_in(shuffled)]
+
+print("some 10,000 patches, with as many swaps")
+rng = random.Random(1)
+plan, options = random_plan(rng, 24, 24, 4, 500).rpartition("\npin")[0], ["--rounds", "5"]
+shuffled = sewn(plan, options)
+lights = [patch for patch in shuffled if role(patch) == "L"]
+assert check_swaps(plan, options, shuffled, [rng.sample(lights, 2) for _ in shuffled]) is None
