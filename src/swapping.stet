@@ -3,16 +3,62 @@
 import ./assignment { Assignment }
 import ./layout { Layout }
 import ./pattern { Pattern, Remedy }
-import ./plan { Mistake, Plan }
+import ./plan { Mistake, Plan, Swap }
 
 // For each patch that a swap changed, the line of the last one to do so.
 type ChangedOn = Map<Size, Int>
 
+// The patch that held this one's fabric before the swaps, which are made in order.
+spec fn source_of(patch: Size, swaps: [Swap]) -> Size {
+  last = swaps.last() else return patch
+  before = if patch == last.one {
+    last.other
+  } else if patch == last.other {
+    last.one
+  } else {
+    patch
+  }
+
+  source_of(before, swaps[..swaps.size - 1])
+}
+
+spec fn is_swapped(after: [Size], before: [Size], swaps: [Swap]) -> Bool {
+  after.size == before.size
+    and every patch, fabric in after { before.get(source_of(patch, swaps)) == fabric }
+}
+
 pub fn make_swaps(edit assignment: Assignment, plan: Plan, layout: Layout, pattern: Pattern) {
+  claim assignment.has_terms_of(old assignment)
+  claim if succeeds {
+    is_swapped(assignment.fabric_at, old assignment.fabric_at, plan.swaps)
+  }
+
+  claim if plan.swaps.is_empty() { succeeds and identical(assignment, old assignment) }
+
+  // A swap never changes a patch that it doesn't name.
+  claim every patch, fabric in old assignment.fabric_at {
+    if every swap in plan.swaps { swap.one != patch and swap.other != patch } {
+      assignment.fabric_at[patch] == fabric
+    }
+  }
+
+  claim if succeeds and pattern.fits(assignment) and pattern.is_sharp(old assignment) {
+    pattern.is_sharp(assignment)
+  }
+
   if plan.swaps.is_empty() { return }
 
   var fabric_at = copy assignment.fabric_at, changed_on = ChangedOn()
-  for swap in plan.swaps {
+  for at, swap in plan.swaps {
+    invariant is_permutation(fabric_at, assignment.fabric_at)
+    invariant is_swapped(fabric_at, assignment.fabric_at, plan.swaps[..at])
+    invariant every patch, fabric in fabric_at {
+      if fabric != assignment.fabric_at[patch] {
+        changed_on.has(patch)
+          and any done in plan.swaps[..at] { done.one == patch or done.other == patch }
+      }
+    }
+
     if fabric_at[swap.one] == fabric_at[swap.other] { continue }
     fabric_at.swap(swap.one, swap.other)
     changed_on[swap.one] = swap.line
