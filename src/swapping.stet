@@ -50,7 +50,7 @@ pub fn make_swaps(edit assignment: Assignment, plan: Plan, layout: Layout, patte
 
   var fabric_at = copy assignment.fabric_at, changed_on = ChangedOn()
   for at, swap in plan.swaps {
-    invariant is_permutation(fabric_at, assignment.fabric_at)
+    // So far, it's the shuffle after the first swaps.
     invariant is_swapped(fabric_at, assignment.fabric_at, plan.swaps[..at])
     invariant every patch, fabric in fabric_at {
       if fabric != assignment.fabric_at[patch] {
