@@ -127,7 +127,21 @@ pub fn design(plan: Plan, settings: Settings) -> Quilt uses nothing {
   var assignment = first_dealing(plan, pattern)
   search.improve(edit assignment, Critic(layout, plan), pattern, settings)
   swapping.make_swaps(edit assignment, plan, layout, pattern)
+
+  // Without this, the proof that the pattern shows takes a long search.
+  proof sharp_shows_pattern(plan, layout, pattern, assignment)
   Quilt { plan, settings, layout, fabric_at: assignment.fabric_at }
+}
+
+// The search's rule on blur is the quilter's.
+proof fn sharp_shows_pattern(plan: Plan, layout: Layout, pattern: Pattern, assignment: Assignment) {
+  require pattern.fits(assignment) and pattern.is_sharp(assignment)
+  require pattern.roles == layout.patches.map(patch => patch.role)
+  require pattern.lightnesses == plan.fabrics.map(fabric => fabric.lightness())
+  require assignment.counts == plan.fabrics.map(fabric => fabric.count)
+  require assignment.pins == plan.pins and plan.agrees_with(assignment.fit)
+
+  claim shows_pattern(plan, layout, assignment.fabric_at)
 }
 
 fn first_dealing(plan: Plan, pattern: Pattern) -> Assignment {
