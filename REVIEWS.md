@@ -90,3 +90,87 @@ fabric Black, #000000, 36 of 4 x 10
   such as a kill while saving, or move the plan between its check and the save.
 - Size: 12,000 fabrics, a block of 100 x 100, medallions, and blocks with dozens of cut sizes, each in
   under 20 s. A log cabin of 100,672 patches with a swap took under 3 minutes at 2000 rounds.
+
+## 2027-01-07, a second review, at bfcf71a
+
+Two more bugs, both in how fabrics are dealt. The code hasn't changed since the review above, so its
+two bugs still stand.
+
+### Bugs
+
+**1. Pin the darks to a fabric of middling shade, and it fills the lights too. The diamonds vanish.**
+
+This is the owner's plan from the ticket on blur, with two pins that go with its pattern.
+
+```
+size 6 x 6
+arrangement diamonds
+block
+  L L/D
+  A D
+
+fabric White, #ffffff, 100
+fabric Pink, #e0a8b8, 100
+fabric Red, #b5302a, 36
+pin all D1 Pink
+pin all D2 Pink
+```
+
+- Right answer: White in all 72 light patches. Rule 4 says that the arrangement shows as far as the
+  pile allows, and NOTES.md puts the pattern before the prints. White does fill all 72 with no pins,
+  or with `pin all A1 Red` as well, and the diamonds then show.
+- What it did: Pink fills all 72 darks and 28 of the lights, and 56 White are left over. gray.svg has
+  no diamonds, and the summary says "Weak seams between light and dark: 0 of 36". Seeds 2 and 3, and
+  20,000 rounds, give the same counts. With just the pin on D2, Pink fills 36 lights.
+- It also happens the other way around, and a fabric that's never cut can set it off. Take 6 x 6
+  diamonds of `L L/D`, `L/D D`, with 108 Navy (#1f2f4a), and 200 Tan (#b08f66) pinned to all of L1, L2
+  and L3. Every dark is Navy. List 108 White too, and none is used, but Tan now fills 34 darks.
+- Rule 8 isn't broken, since it leaves pins out, in the owner's own words. I count this by rule 4. It's
+  the quilt that she complained of, and pinning one background fabric is an ordinary thing to do.
+
+**2. If the block has no darks, or no lights, every seam can match while good fabric is left over.**
+
+```
+size 6 x 6
+arrangement straight
+block
+  L
+
+fabric White, #ffffff, 36
+fabric Cream, #f6e8cf, 36
+```
+
+- Right answer: White and Cream by turns, with few matching seams or none. SPEC.md keeps matching
+  prints apart, and NOTES.md only gives that up when the pattern needs it. Here both fabrics are light,
+  and there's no dark to keep them from. List one scrap of black too, and it goes unused, but the quilt
+  has 18 of each and no matching seam.
+- What it did: all 36 patches are White, and all 36 Cream are left over. The summary says "Seams
+  between matching prints: 60 of 60", as it does at seeds 2 and 3, and at 20,000 rounds.
+- It's 60 of 60 too with four pastels in Cream's place (#f5e3a1, #f4d3cb, #d3e2ec and #d5e6cd), and for
+  a block of `D` with 36 each of black, #1f2f4a and #6b1f35. A block of lights and accents can do it too.
+- The seams are listed, so nothing is hidden. Writing `A` for `L` gets around it.
+
+### For the owner to decide
+
+1. **Should a rail fence with an accent at one end of a rail still zigzag?** `L1 L1 L1`, `L2 L2 L2`,
+   `D1 D1 D1` makes staircases. Change its first row to `L1 L1 A1`, and it makes none, nor does it get
+   the warning in diamonds. README.md counts that block as having a dark corner, which "suits them all",
+   but rule 7 could be read to cover it.
+2. **Should zigzags warn of a fence whose dark leans no way?** With the rails D L D, they make upright
+   bands and no zigzags. With D L L D A, the dark rails along the edge don't all join. Neither gets a
+   warning, as NOTES.md says.
+
+### What I tried
+
+- 2,000 plans of 15 common or one-shade blocks, with piles drawn from the examples' colors and no pins.
+  Where a block had lights and darks, neither took a fabric of the other shade while a good one was spare.
+- White, gray and navy in each of those blocks, at four seeds. The gray always joined just one side.
+- 2,000 plans with scrap sizes and pins, each built from a dealing with no flaw. At 2000 rounds, none had
+  a weak seam or a fabric on the wrong side. At 1 or 20 rounds, 33 did.
+- Every fence of 2 to 8 rails with a dark one at an edge, drawn each way up. All that have one band of dark
+  beside their other rails zigzag.
+- Rule 16: 600 random plans give the same four files as the program did before swaps, at 2316f81.
+- The pictures and cards in a browser, with long names, a patch with a hole and 50 patches to a block.
+- Wrong options, a folder as the plan, a file as the folder, and a folder in a picture's place.
+- Size: 4,900 pins among as many fabrics, 100,000 swaps, 1 x 5000 blocks, counts of 2^56, and 2,800
+  scraps with a line and a size each. Each took under 5 s.
