@@ -663,3 +663,44 @@ test "a swap that can't be made exits with 1, and saves nothing" with scenarios 
     expect refusal_of(plan).starts_with("quilt: plan.txt: {message}")
   })
 }
+
+// The fabrics that the recipes give to the patches whose labels begin like this.
+fn fabrics_in(label: Str) -> Set<Text> {
+  recipes = saved("recipes.txt").cut_text("\nBLOCK R1C1").1 else panic("no recipes")
+  rows = recipes.lines().filter(line => line.starts_with("  {label}"))
+  Set.of(rows.map(row => "{row.words().get(1) else panic("no fabric")}"))
+}
+
+const white_around_pink = """
+  fabric White, #ffffff, 120
+  fabric Pink, #e0a8b8, 150
+  fabric Red, #b5302a, 108
+  pin all D1 Pink
+  pin all D2 Pink
+  pin all D3 Pink
+  """
+
+const navy_around_tan = """
+  fabric Navy, #1f2f4a, 108
+  fabric Tan, #b08f66, 200
+  fabric White, #ffffff, 108
+  pin all L1 Tan
+  pin all L2 Tan
+  pin all L3 Tan
+  """
+
+test "pinning one side to a middling fabric doesn't wipe out the diamonds" with scenarios {
+  (pile, letter, name) = each((white_around_pink, "L", "White"), (navy_around_tan, "D", "Navy"))
+  with_tool(() => {
+    expect run_plan("size 6 x 6\narrangement diamonds\nblock\nL L/D\nL/D D\n\n{pile}").stdout == """
+      Scrap quilt
+      6 x 6 blocks, arranged as diamonds (seed 1, rounds 2000)
+      216 patches, from 2 of 3 fabrics
+      Seams between matching prints: 264 of 336
+      Weak seams between light and dark: 0 of 72
+      The recipes and those seams are listed in out/recipes.txt
+
+      """
+    expect fabrics_in(letter).keys() == [name]
+  })
+}
