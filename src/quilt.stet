@@ -39,6 +39,9 @@ pub type Quilt {
   // Lights and darks are never left alike while a spare fabric would tell them apart.
   claim shows_pattern(@plan, @layout, @fabric_at)
 
+  // Nor are they if one side is a label that's pinned in every block.
+  claim stands_out_from_pins(@plan, @layout, @fabric_at)
+
 // Take any light patch and any dark one, neither of them pinned. If the light one is less than 10
 // lighter, then no fabric that's spare for it is 10 lighter than it, and none that's spare for the
 // dark one is 10 darker than that.
@@ -57,6 +60,39 @@ spec fn shows_pattern(plan: Plan, layout: Layout, fabric_at: [Size]) -> Bool {
         }
       }
     }
+  }
+}
+
+// Take a dark label that's pinned to one fabric in every block. If a light patch that isn't pinned
+// is less than 10 lighter, then no fabric that's spare for it is 10 lighter than both. Likewise for
+// a light label and a dark patch.
+spec fn stands_out_from_pins(plan: Plan, layout: Layout, fabric_at: [Size]) -> Bool {
+  every pinned, pinned_fabric in fabric_at {
+    every patch, own_fabric in fabric_at {
+      every number, spare in plan.fabrics {
+        if is_pinned_throughout(plan, layout, pinned)
+            and is_spare(plan, layout, fabric_at, number, patch) {
+          other = plan.fabrics[pinned_fabric].lightness()
+          own = plan.fabrics[own_fabric].lightness()
+          match layout.patches[pinned].role {
+            :dark => not is_free(plan, layout, patch, :light)
+              or own >= other + 10
+              or spare.lightness() < max(own, other) + 10
+            :light => not is_free(plan, layout, patch, :dark)
+              or own <= other - 10
+              or spare.lightness() > min(own, other) - 10
+            :accent => true
+          }
+        }
+      }
+    }
+  }
+}
+
+// Whether the patch's label is pinned to one fabric in every block.
+spec fn is_pinned_throughout(plan: Plan, layout: Layout, patch: Int) -> Bool {
+  plan.pins[patch] is not none and every other, pin in plan.pins {
+    if layout.patches[other].label == layout.patches[patch].label { pin == plan.pins[patch] }
   }
 }
 

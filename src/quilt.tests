@@ -247,34 +247,66 @@ test "pink stays out of the light patches while it's among the darks and white i
   expect quilt.dealt_to(:light).keys() == ["White"]
 }
 
-// Whether dealing the fabrics this way leaves a light patch and a dark one alike, though a spare
-// fabric would tell them apart. It tries every pair.
-fn Quilt.blurs(self, fabric_at: [Size]) -> Bool {
-  free =
-    List.filled_by(fabric_at.size, patch => Size(patch)).filter(patch => @plan.pins[patch] is none)
-  with_role = Role.all.map(role => free.filter(patch => @layout.patches[patch].role == role))
-  [lights, darks, accents] = with_role else panic("there are three roles")
-  lightnesses = @plan.fabrics.map(fabric => fabric.lightness())
+// The patches that have this role and aren't pinned.
+fn Quilt.free(self, role: Role) -> List<Size> {
+  List
+    .filled_by(@plan.pins.size, patch => Size(patch))
+    .filter(patch => @plan.pins[patch] is none and @layout.patches[patch].role == role)
+}
 
-  // For each patch, the lightness of each fabric that's spare for it.
-  var spares = List.filled(fabric_at.size, List<Int>())
+// For each patch, the fabrics that are spare for it if they're dealt this way.
+fn Quilt.spares(self, fabric_at: [Size]) -> List<List<Size>> {
+  accents = @free(:accent)
+  var spares = List.filled(fabric_at.size, List<Size>())
   for number, fabric in @plan.fabrics {
     is_left = fabric_at.count(each => each == number) < fabric.count
     holders = accents.filter(accent => fabric_at[accent] == number)
-    for patch in free {
-      is_at_hand = is_left or holders.any(accent => samples.fits(@plan, accent, fabric_at[patch]))
-      if is_at_hand and samples.fits(@plan, patch, number) {
-        spares[patch].push(lightnesses[number])
-      }
+    for patch, own in fabric_at {
+      is_at_hand = is_left or holders.any(accent => samples.fits(@plan, accent, own))
+      if is_at_hand and samples.fits(@plan, patch, number) { spares[patch].push(number) }
     }
   }
 
-  lights.any(light_patch => darks.any(dark_patch => {
+  spares
+}
+
+// The fabric of each of the role's labels that's pinned to just one, in every block.
+fn Quilt.pinned_throughout(self, role: Role) -> List<Size> {
+  var fabrics = List<Size>()
+  for at, drawn in @plan.block.patches {
+    pins = @layout.blocks.map(placed => @plan.pins[placed.first_patch + at])
+    if drawn.role == role and pins[0] is some(fabric) and pins.all(pin => pin == fabric) {
+      fabrics.push(fabric)
+    }
+  }
+
+  fabrics
+}
+
+// Whether dealing the fabrics this way leaves a light patch and a dark one alike, though a spare
+// fabric would tell them apart. It tries every pair.
+fn Quilt.blurs(self, fabric_at: [Size]) -> Bool {
+  lightnesses = @plan.fabrics.map(fabric => fabric.lightness())
+  spares = @spares(fabric_at).map(fabrics => fabrics.map(fabric => lightnesses[fabric]))
+  (lights, darks) = (@free(:light), @free(:dark))
+  blurs_free_pair = lights.any(light_patch => darks.any(dark_patch => {
     (light, dark) = (lightnesses[fabric_at[light_patch]], lightnesses[fabric_at[dark_patch]])
     light < dark + 10
       and (spares[light_patch].any(spare => spare >= light + 10)
         or spares[dark_patch].any(spare => spare <= dark - 10))
   }))
+
+  blurs_pinned_dark = @pinned_throughout(:dark).any(pinned => lights.any(patch => {
+    (light, dark) = (lightnesses[fabric_at[patch]], lightnesses[pinned])
+    light < dark + 10 and spares[patch].any(spare => spare >= light + 10 and spare >= dark + 10)
+  }))
+
+  blurs_pinned_light = @pinned_throughout(:light).any(pinned => darks.any(patch => {
+    (light, dark) = (lightnesses[pinned], lightnesses[fabric_at[patch]])
+    light < dark + 10 and spares[patch].any(spare => spare <= light - 10 and spare <= dark - 10)
+  }))
+
+  blurs_free_pair or blurs_pinned_dark or blurs_pinned_light
 }
 
 test "lights and darks are only left alike if no spare fabric would tell them apart" (

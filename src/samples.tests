@@ -38,8 +38,12 @@ pub fn gray_pile(levels: [u8], count: Size) -> Text {
 // `level` is a gray's, and `share` sets its count. `pinned` wraps around to fit the quilt.
 pub data Scrap { level: u8, share: u8, pinned: u8? }
 
+// One of the grays is pinned to a label in every block, apart from any that a `Scrap` pins. Both
+// numbers wrap around.
+pub data Background { label: u8, gray: u8 }
+
 // Grays that run from a narrow range to the whole one, with few to spare or plenty.
-pub data Scraps { grays: [Scrap; 5], narrowing: u8, extra: u8 }
+pub data Scraps { grays: [Scrap; 5], backgrounds: [Background?; 2], narrowing: u8, extra: u8 }
 
 // Each number picks a side of one gray's scraps, or says that it has no size.
 pub data Sizes { sides: [(u8, u8); 5] }
@@ -75,9 +79,18 @@ pub fn Shape.scrap_text(self, scraps: Scraps, sizes: Sizes?) -> Text {
   needed = patches.size + Int(scraps.extra) % (2 * patches.size)
   shares = scraps.grays.sum(scrap => Int(scrap.share) + 1)
   var lines = if sizes is none { "" } else { @finished() }, pins = Map<Size, Size>()
+  labels = patches.size / (@columns * @rows)
+  for given in scraps.backgrounds {
+    background = given else continue
+    for patch in Int(background.label) % labels..patches.size by labels {
+      pins[patch] = Int(background.gray) % scraps.grays.size
+    }
+  }
+
   for number, scrap in scraps.grays {
     level = 128 + (Int(scrap.level) - 128) / (Int(scraps.narrowing) % 3 + 1)
-    count = (needed * (Int(scrap.share) + 1)).ceil_div(shares)
+    pinned = pins.count((_, gray) => gray == number)
+    count = (needed * (Int(scrap.share) + 1)).ceil_div(shares) + pinned
     size = sizes.map(given => scrap_size(given.sides[number])) else ""
     lines.add("fabric Gray {number}, #{level.hex(2).repeat(3)}, {count}{size}\n")
     if scrap.pinned is some(at) { pins[Int(at) % patches.size] = number }

@@ -307,6 +307,19 @@ def check_pattern(fabric_in, pinned, fabrics, cuts):
         if any(light < shade_of[name] + 10 for light in light_shades):
             assert all(spare > shade_of[name] - 10 for spare in spares(label, name)), (label, name)
 
+    # A label is pinned to one fabric in every block if it has just one, and no patch that's free.
+    names_in = {}
+    for patch, name in fabric_in.items():
+        names_in.setdefault(patch.split()[1], set()).add(name if patch in pinned else None)
+    throughout = {(label[0], shade_of[name]) for label, (name, *more) in names_in.items() if name and not more}
+    for letter, other in throughout:
+        for label, name in {"D": lights, "L": darks, "A": []}[letter]:
+            own = shade_of[name]
+            if letter == "D" and own < other + 10:
+                assert all(spare < max(own, other) + 10 for spare in spares(label, name)), (label, name)
+            if letter == "L" and other < own + 10:
+                assert all(spare > min(own, other) - 10 for spare in spares(label, name)), (label, name)
+
 
 def check_cards(sections, fabric_in, note_on, fabrics):
     root, colors = read_picture("recipes")

@@ -48,6 +48,13 @@ for seed in range(40):
     rng = random.Random(seed)
     check(random_plan(rng, rng.randint(1, 3), rng.randint(1, 3), rng.randint(2, 6), rng.choice([2, 5, 30]), joined_drawing))
 
+for seed in range(40):
+    print("random plan with a label that's pinned in every block", seed)
+    rng = random.Random(seed)
+    lines = ["size 3 x 3", "arrangement diamonds", "block", "L1 L2/D1", "A1 D2"]
+    lines += [f"fabric Scrap {number}, #{rng.getrandbits(24):06x}, {rng.randint(12, 40)}" for number in range(4)]
+    check("\n".join(lines + [f"pin all {rng.choice('LD')}{rng.randint(1, 2)} Scrap 0"]), "--rounds", rng.choice(["1", "200"]))
+
 assert seen_notes >= {"", "pinned", "medium", "medium as light", "medium as dark", "pinned, medium as dark"}
 
 print("a quilt of some 10,000 patches, which is more than a king size takes")
