@@ -1,11 +1,7 @@
 # Notes
 
 ## Open questions about the spec
-- May a swap blur the pattern? The ticket allows more weak seams, but doesn't mention rule 8. With
-  scrap sizes, a swap can move a medium to a patch that a better spare fits, which breaks that rule.
-  The rule is kept, so such a swap is refused. Without sizes it can't happen.
-- May a swap move a pinned patch's fabric? The ticket doesn't mention pins. Rule 2 is kept, so such a
-  swap is refused.
+None.
 
 ## Rules that must always hold
 1. I'm never told to cut more patches of a fabric than I said I have.
@@ -24,6 +20,9 @@
    spare for the dark one is 10 or more darker than that. A fabric is spare for a patch if it fits the
    patch, and either some is left over, or it fills an accent that isn't pinned and that the patch's
    own fabric fits. This holds at every seed and number of rounds.
+   It also holds for a label that's pinned to one fabric in every block. If that's a dark, and an
+   unpinned light is less than 10 lighter than it, then no spare for the light is 10 or more lighter
+   than both. Likewise for a pinned light and an unpinned dark. Other pins stay outside the rule.
 9. Adding a note to any line but the title changes nothing in the four files.
 10. Two different fabrics match exactly when they share a line under PRINTS.
 11. I'm never told to cut a patch from a scrap that it doesn't fit.
@@ -32,7 +31,6 @@
 13. CUTTING SIZES lists every patch once, with its fabric and its right size.
 14. Adding only `finished` to a plan leaves its shuffle unchanged.
 15. A swap never changes a patch that it doesn't name.
-16. A plan with no swaps gives the same four files as it did before there were swaps.
 
 ## Other rules that a user would notice
 - Fit outranks the pattern and the prints.
@@ -40,6 +38,8 @@
   fabric isn't moved into a light area to separate two prints, and a seam between light and dark
   isn't left weak for that either. The matching seam is listed.
 - When rule 8 keeps a medium to one side, it goes to the one where it makes the better quilt.
+- For rule 8, a label counts as pinned in every block whether that took `all` or a pin for each block.
+  So in a quilt of one block, every pin counts.
 - To part prints, a gray may join either side only if it's in the middle quarter of the way from the
   pile's typical dark to its typical light. Between white and #1f2f4a, #777777 is, and #666666 stays
   out of the lights.

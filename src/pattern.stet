@@ -1,5 +1,6 @@
 // Keeps the large pattern from blurring. Every light patch has to be clearly lighter than every
-// dark one, unless no spare fabric would help. Pinned patches have no part in that.
+// dark one, unless no spare fabric would help. Of the pinned patches, only anchors have a part in
+// that.
 import ./assignment { Assignment }
 import ./block { Role }
 import ./fabric { Lightness, clear_step }
@@ -8,6 +9,28 @@ import ./fit { any_fabric }
 pub data Pattern {
   roles: List<Role>,             // For each patch.
   lightnesses: List<Lightness>,  // For each fabric.
+  anchors: List<Anchor>,
+}
+
+// A label that's pinned to one fabric in every block.
+pub data Anchor { role: Role, lightness: Lightness }
+
+// Whether `one` is clearly the lighter, if the role is light, or the darker, if it's dark.
+fn is_beyond(role: Role, one: Lightness, other: Lightness) -> Bool {
+  match role {
+    :light => one >= other + clear_step
+    :dark => one <= other - clear_step
+    :accent => false
+  }
+}
+
+// Whether a patch of this role is too like the anchor, and the spare is clearly better than both.
+pub fn Anchor.calls_for(self, role: Role, own: Lightness, spare: Lightness) -> Bool {
+  role != @role
+    and @role != :accent
+    and not is_beyond(role, own, @lightness)
+    and is_beyond(role, spare, own)
+    and is_beyond(role, spare, @lightness)
 }
 
 // How far the fabric is from white, for a light patch, or from black, for a dark one. It's squared
@@ -27,8 +50,13 @@ pub spec fn Pattern.fits(self, assignment: Assignment) -> Bool {
   @roles.size == assignment.pins.size and @lightnesses.size == assignment.counts.size
 }
 
-// If a light patch and a dark one are alike, no fabric that's spare for either is clearly better.
+// Whether there's no blur.
 pub spec fn Pattern.is_sharp(self, assignment: Assignment) -> Bool {
+  @has_sides_apart(assignment) and @stands_out_from_anchors(assignment)
+}
+
+// If a light patch and a dark one are alike, no fabric that's spare for either is clearly better.
+spec fn Pattern.has_sides_apart(self, assignment: Assignment) -> Bool {
   every light, light_fabric in assignment.fabric_at {
     every dark, dark_fabric in assignment.fabric_at {
       every fabric, spare in @lightnesses {
@@ -39,6 +67,18 @@ pub spec fn Pattern.is_sharp(self, assignment: Assignment) -> Bool {
               or spare < @lightnesses[light_fabric] + clear_step)
             and (not @is_spare(assignment, fabric, dark)
               or spare > @lightnesses[dark_fabric] - clear_step)
+        }
+      }
+    }
+  }
+}
+
+spec fn Pattern.stands_out_from_anchors(self, assignment: Assignment) -> Bool {
+  every anchor in @anchors {
+    every patch, own in assignment.fabric_at {
+      every fabric, spare in @lightnesses {
+        if assignment.pins[patch] is none and @is_spare(assignment, fabric, patch) {
+          not anchor.calls_for(@roles[patch], @lightnesses[own], spare)
         }
       }
     }
@@ -104,24 +144,36 @@ fn range_of(lightnesses: [Lightness]) -> Range? {
   Range { darkest: try lightnesses.min(), lightest: try lightnesses.max() }
 }
 
-// The darkest of all the lights, and the lightest of all the darks.
-data Extremes { light: Lightness, dark: Lightness }
+// What each light and dark is judged by. Of the patches that aren't pinned, `light` is the darkest
+// light, and `dark` is the lightest dark.
+data Standard { light: Lightness?, dark: Lightness?, anchors: [Anchor] }
 
-fn Extremes.are_apart(self) -> Bool { @light >= @dark + clear_step }
+fn Pattern.standard(self, assignment: Assignment) -> Standard {
+  Standard {
+    light: @dealt_to(assignment, :light).min(),
+    dark: @dealt_to(assignment, :dark).max(),
+    anchors: @anchors,
+  }
+}
+
+// Whether a patch of this role has to give up its own fabric for the spare. If so, it also would
+// with a worse fabric or a better spare, so only the worst and the best need asking about.
+fn Standard.calls_for(self, role: Role, own: Lightness, spare: Lightness) -> Bool {
+  nearest = if role == :light { @dark } else { @light }
+  is_alike = nearest is some(other) and not is_beyond(role, own, other)
+  (is_alike and is_beyond(role, spare, own))
+    or @anchors.any(anchor => anchor.calls_for(role, own, spare))
+}
 
 // A light is too like some dark, or a dark too like some light, and a spare in its market is
 // clearly better. It has this role and lightness.
 data Blur { role: Role, lightness: Lightness }
 
 // The ranges are one market's.
-fn blur_of(extremes: Extremes, lights: Range?, darks: Range?, spares: Range) -> Blur? {
-  if lights?.darkest is some(light)
-      and light < extremes.dark + clear_step
-      and spares.lightest >= light + clear_step {
+fn Standard.blur_of(self, lights: Range?, darks: Range?, spares: Range) -> Blur? {
+  if lights?.darkest is some(light) and @calls_for(:light, light, spares.lightest) {
     Blur { role: :light, lightness: light }
-  } else if darks?.lightest is some(dark)
-      and extremes.light < dark + clear_step
-      and spares.darkest <= dark - clear_step {
+  } else if darks?.lightest is some(dark) and @calls_for(:dark, dark, spares.darkest) {
     Blur { role: :dark, lightness: dark }
   } else {
     none
@@ -159,10 +211,10 @@ pub fn Pattern.split(self, edit assignment: Assignment, floor: Int) {
 }
 
 // The floors for `split` that could each lead to another result, from the darkest up. There are
-// none if there's no blur.
+// none if there's no blur, or if every dark is pinned.
 pub fn Pattern.floors_to_try(self, assignment: Assignment) -> List<Int> {
   if @blurs(assignment).is_empty() { return [] }
-  highest = (@dealt_to(assignment, :dark).max() else panic("a blur has a dark")) + clear_step
+  highest = (@dealt_to(assignment, :dark).max() else return []) + clear_step
   var floors = List<Int>()
   for lightness in @dealt_to(assignment, :light) {
     if lightness < highest { floors.push_unique(lightness) }
@@ -183,7 +235,8 @@ pub fn Pattern.remedy(self, assignment: Assignment) -> Remedy? {
   patch = @traders(assignment, market, blur.role)
       .first_where(each => @lightnesses[assignment.fabric_at[each]] == blur.lightness)
     else panic("a blur has a patch")
-  is_better = @lightnesses.map(each => blur.role.sign * (each - blur.lightness) >= clear_step)
+  standard = @standard(assignment)
+  is_better = @lightnesses.map(spare => standard.calls_for(blur.role, blur.lightness, spare))
   if leftovers_in(assignment, market).first_where(each => is_better[each]) is some(fabric) {
     return Remedy { patch, fabric, accent: none }
   }
@@ -198,42 +251,32 @@ pub fn Pattern.remedy(self, assignment: Assignment) -> Remedy? {
 fn Pattern.blurs(self, assignment: Assignment) -> List<(Market, Blur)> {
   claim if @fits(assignment) and result.is_empty() { @is_sharp(assignment) }
 
-  extremes = Extremes {
-    light: @dealt_to(assignment, :light).min() else return [],
-    dark: @dealt_to(assignment, :dark).max() else return [],
-  }
-
-  if extremes.are_apart() { return [] }
+  standard = @standard(assignment)
   var blurs = List<(Market, Blur)>()
   markets = @markets(assignment)
   for at, market in markets {
     invariant if @fits(assignment) and blurs.is_empty() {
-      every done in markets[..at] { @is_settled(assignment, done, extremes) }
+      every done in markets[..at] { @is_settled(assignment, done, standard) }
     }
 
-    if @blur_in(assignment, market, extremes) is some(blur) { blurs.push((market, blur)) }
+    if @blur_in(assignment, market, standard) is some(blur) { blurs.push((market, blur)) }
   }
 
   blurs
 }
 
-// Whether no light or dark that's too near the extremes could trade here for a clearly better one.
+// Whether the standard calls for no trade in this market.
 spec fn Pattern.is_settled(
   self,
   assignment: Assignment,
   market: Market,
-  extremes: Extremes,
+  standard: Standard,
 ) -> Bool {
   every patch, own in assignment.fabric_at {
     every fabric, spare in @lightnesses {
-      if @is_on_offer(assignment, market, fabric) {
-        lightness = @lightnesses[own]
-        (not @trades_in(assignment, market, patch, :light)
-            or lightness >= extremes.dark + clear_step
-            or spare < lightness + clear_step)
-          and (not @trades_in(assignment, market, patch, :dark)
-            or extremes.light >= lightness + clear_step
-            or spare > lightness - clear_step)
+      if @is_on_offer(assignment, market, fabric)
+          and @trades_in(assignment, market, patch, @roles[patch]) {
+        not standard.calls_for(@roles[patch], @lightnesses[own], spare)
       }
     }
   }
@@ -266,12 +309,11 @@ spec fn is_left_for(assignment: Assignment, market: Market, fabric: Int) -> Bool
     and assignment.fit.takes[market.class][fabric]
 }
 
-fn Pattern.blur_in(self, assignment: Assignment, market: Market, extremes: Extremes) -> Blur? {
-  claim if @fits(assignment) and result is none { @is_settled(assignment, market, extremes) }
+fn Pattern.blur_in(self, assignment: Assignment, market: Market, standard: Standard) -> Blur? {
+  claim if @fits(assignment) and result is none { @is_settled(assignment, market, standard) }
 
   leftovers = leftovers_in(assignment, market).map(fabric => @lightnesses[fabric])
-  blur_of(
-    extremes,
+  standard.blur_of(
     range_of(@offered(assignment, market, :light)),
     range_of(@offered(assignment, market, :dark)),
     try range_of(leftovers + @offered(assignment, market, :accent)),
@@ -371,6 +413,7 @@ pub type Tally {
   markets: List<Counts>,
   outlets: [List<List<Outlet>>; 3],  // For each role, and then for each class.
   takes: List<List<Bool>>,           // As in `Fit`.
+  anchors: List<Anchor>,
 }
 
 // For each role.
@@ -393,6 +436,7 @@ pub fn Pattern.tally(self, assignment: Assignment) -> Tally {
     markets: List.filled(markets.size, empty),
     outlets: [by_class, by_class, by_class],
     takes: assignment.fit.takes,
+    anchors: @anchors,
   }
 
   for at, market in markets {
@@ -467,17 +511,19 @@ pub fn Tally.allows(edit self, trade: Trade) -> Bool {
 }
 
 fn Tally.has_blur(self) -> Bool {
-  extremes = Extremes {
-    light: (@whole[Int(Role.light)].range() else return false).darkest,
-    dark: (@whole[Int(Role.dark)].range() else return false).lightest,
+  standard = Standard {
+    light: @whole[Int(Role.light)].range()?.darkest,
+    dark: @whole[Int(Role.dark)].range()?.lightest,
+    anchors: @anchors,
   }
 
-  not extremes.are_apart() and @markets.any(counts => {
-    lights = counts[Int(Role.light)].range()
-    darks = counts[Int(Role.dark)].range()
-    spares = counts[Int(Role.accent)].range() else return false
-    blur_of(extremes, lights, darks, spares) is not none
-  })
+  // The whole quilt's counts take in every market's, so they often settle it at once.
+  standard.finds_blur(@whole) and @markets.any(counts => standard.finds_blur(counts))
+}
+
+fn Standard.finds_blur(self, counts: Counts) -> Bool {
+  spares = counts[Int(Role.accent)].range() else return false
+  @blur_of(counts[Int(Role.light)].range(), counts[Int(Role.dark)].range(), spares) is not none
 }
 
 // How many there are of each lightness. `used` has a bit for each count that isn't 0.

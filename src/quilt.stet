@@ -5,7 +5,7 @@ import ./block { Role }
 import ./critic { Critic }
 import ./fabric { Fabric }
 import ./layout { Layout }
-import ./pattern { Pattern }
+import ./pattern { Anchor, Pattern }
 import ./plan { Mistake, Pin, Plan }
 import ./search { Settings }
 import ./shortage { Shortage }
@@ -174,10 +174,12 @@ proof fn sharp_shows_pattern(plan: Plan, layout: Layout, pattern: Pattern, assig
   require pattern.fits(assignment) and pattern.is_sharp(assignment)
   require pattern.roles == layout.patches.map(patch => patch.role)
   require pattern.lightnesses == plan.fabrics.map(fabric => fabric.lightness())
+  require has_every_anchor(pattern.anchors, plan, layout)
   require assignment.counts == plan.fabrics.map(fabric => fabric.count)
   require assignment.pins == plan.pins and plan.agrees_with(assignment.fit)
 
   claim shows_pattern(plan, layout, assignment.fabric_at)
+  claim stands_out_from_pins(plan, layout, assignment.fabric_at)
 }
 
 fn first_dealing(plan: Plan, pattern: Pattern) -> Assignment {
@@ -209,11 +211,56 @@ fn first_dealing(plan: Plan, pattern: Pattern) -> Assignment {
   }
 }
 
-fn pattern_of(plan: Plan, layout: Layout) -> Pattern {
+pub fn pattern_of(plan: Plan, layout: Layout) -> Pattern {
   Pattern {
     roles: layout.patches.map(patch => patch.role),
     lightnesses: plan.fabrics.map(fabric => fabric.lightness()),
+    anchors: anchors_of(plan, layout),
   }
+}
+
+spec fn has_every_anchor(anchors: [Anchor], plan: Plan, layout: Layout) -> Bool {
+  every patch, pin in plan.pins {
+    if pin is some(number) and is_pinned_throughout(plan, layout, patch) {
+      anchors.has(Anchor {
+        role: layout.patches[patch].role,
+        lightness: plan.fabrics[number].lightness(),
+      })
+    }
+  }
+}
+
+// It makes no difference whether a label was pinned by `all`, or a block at a time.
+fn anchors_of(plan: Plan, layout: Layout) -> List<Anchor> {
+  claim if layout.patches.size == plan.pins.size { has_every_anchor(result, plan, layout) }
+
+  var shared_pins = Map<Text, Size?>()
+  for patch, pin in plan.pins {
+    invariant every anchored, its_pin in plan.pins {
+      if layout.patches.size == plan.pins.size and is_pinned_throughout(plan, layout, anchored) {
+        (shared_pins.get(layout.patches[anchored].label) else its_pin) == its_pin
+      }
+    }
+
+    edit shared = shared_pins.get_or_insert(layout.patches[patch].label, pin)
+    if shared != pin { shared = none }
+  }
+
+  var anchors = List<Anchor>()
+  for at, patch in layout.patches {
+    invariant every done in layout.patches[..at] {
+      shared_pins.has(done.label)
+        and if shared_pins[done.label] is some(number) {
+          anchors.has(Anchor { role: done.role, lightness: plan.fabrics[number].lightness() })
+        }
+    }
+
+    if shared_pins[patch.label] is some(number) {
+      anchors.push_unique(Anchor { role: patch.role, lightness: plan.fabrics[number].lightness() })
+    }
+  }
+
+  anchors
 }
 
 fn overpinned(plan: Plan, number: Size) -> Mistake {

@@ -28,6 +28,7 @@ pub fn improve(edit assignment: Assignment, critic: Critic, pattern: Pattern, se
 
   search = Search { critic, pattern, free, choices: choices_by_class(assignment) }
   search.choose_sides(edit assignment, settings.rounds.ceil_div(trial_divisor), edit rng)
+  pattern.sharpen(edit assignment)
   search.anneal(edit assignment, settings.rounds, edit rng)
   search.use_better_leftovers(edit assignment)
 }

@@ -67,11 +67,7 @@ test "a scrap may pass through a patch that it doesn't fit, but can't stay there
 fn complaint(text: Str, fabric_at: [Size]) -> Text {
   parsed = plan.parse(text)
   laid_out = layout.lay_out(parsed)
-  shades = Pattern {
-    roles: laid_out.patches.map(patch => patch.role),
-    lightnesses: parsed.fabrics.map(fabric => fabric.lightness()),
-  }
-
+  shades = quilt.pattern_of(parsed, laid_out)
   counts = parsed.fabrics.map(fabric => fabric.count)
   var dealt = Assignment.by_size(counts, parsed.pins, parsed.fit(), shades.roles, (_, fabric) => {
     if fabric_at.has(fabric) { 0 } else { 1 }
@@ -121,4 +117,26 @@ test "a swap of accents can't make a fabric spare that the pattern needs" {
     """
   expect complaint(text, [0, 0, 1, 2])
     == "line 11: this swap would blur the pattern: 'Strip' in R1C1 L1 is too like the darks, while 'White' is in R1C1 A2 and could take its place"
+}
+
+test "a swap can't move a medium to where a leftover would tell it from a pinned label" {
+  text = """
+    size 1 x 1
+    arrangement straight
+    finished 4
+    block
+      L1 L1
+      L2 D1
+    fabric Stone, #777, 1
+    fabric Pewter, #919191, 1
+    fabric Ash, #9e9e9e, 1 of 2 1/2 x 2 1/2
+    fabric Small, white, 1 of 2 1/2 x 2 1/2
+    fabric Large, white, 1
+    swap R1C1 L1 with R1C1 L2
+    pin all D1 Pewter
+    """
+
+  // Ash is clearly lighter than Stone, but not than Pewter, so it isn't the one that's named.
+  expect complaint(text, [0, 4, 1])
+    == "line 12: this swap would blur the pattern: 'Stone' in R1C1 L2 is too like the darks, while 'Small' is left over and could take its place"
 }
