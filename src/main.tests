@@ -704,3 +704,61 @@ test "pinning one side to a middling fabric doesn't wipe out the diamonds" with 
     expect fabrics_in(letter).keys() == [name]
   })
 }
+
+test "one pin against the pattern doesn't let a dark fabric into the other lights" with scenarios {
+  with_tool(() => {
+    result = run_plan("""
+      size 6 x 6
+      arrangement diamonds
+      block
+        L2 L1
+        L3 D1
+
+      fabric White, #ffffff, 72
+      fabric Charcoal, #4a4a4a, 100
+      fabric Black, #000000, 36
+      fabric Red, #7b1f1f, 36
+      pin all L1 Red
+      """)
+    expect result.stdout == """
+      Scrap quilt
+      6 x 6 blocks, arranged as diamonds (seed 1, rounds 2000)
+      144 patches, from 3 of 4 fabrics
+      Seams between matching prints: 72 of 264
+      Weak seams between light and dark: 0 of 120
+      The recipes and those seams are listed in out/recipes.txt
+
+      """
+    expect ["L2", "L3"].all(label => fabrics_in(label).keys() == ["White"])
+  })
+}
+
+test "one strip that white doesn't fit doesn't let a dark fabric into the squares" with scenarios {
+  with_tool(() => {
+    result = run_plan("""
+      size 6 x 6
+      arrangement diamonds
+      finished 9
+      block
+        L1 L1 L1
+        L2 L3 L4
+        D1 D1 D1
+
+      fabric White, #ffffff, 108 of 5 x 5
+      fabric Charcoal, #4a4a4a, 200 of 4 x 10
+      fabric Black, #000000, 36 of 4 x 10
+      """)
+    expect result.stdout == """
+      Scrap quilt
+      6 x 6 blocks, arranged as diamonds (seed 1, rounds 2000)
+      This block has no dark corner, so diamonds may not show.
+      Finished size: 54 x 54 inches
+      180 patches, from 3 of 3 fabrics
+      Seams between matching prints: 132 of 420
+      Weak seams between light and dark: 0 of 176
+      The recipes and those seams are listed in out/recipes.txt
+
+      """
+    expect ["L2", "L3", "L4"].all(label => fabrics_in(label).keys() == ["White"])
+  })
+}
