@@ -42,6 +42,9 @@ pub type Quilt {
   // Nor are they if one side is a label that's pinned in every block.
   claim stands_out_from_pins(@plan, @layout, @fabric_at)
 
+  // The shuffle never deals the wrong shade while the right one is spare, though a swap may.
+  claim if @plan.swaps.is_empty() { has_right_shades(@plan, @layout, @fabric_at) }
+
 // Take any light patch and any dark one, neither of them pinned. If the light one is less than 10
 // lighter, then no fabric that's spare for it is 10 lighter than it, and none that's spare for the
 // dark one is 10 darker than that.
@@ -93,6 +96,22 @@ spec fn stands_out_from_pins(plan: Plan, layout: Layout, fabric_at: [Size]) -> B
 spec fn is_pinned_throughout(plan: Plan, layout: Layout, patch: Int) -> Bool {
   plan.pins[patch] is not none and every other, pin in plan.pins {
     if layout.patches[other].label == layout.patches[patch].label { pin == plan.pins[patch] }
+  }
+}
+
+// No dark fabric is in a light patch that isn't pinned, while a light fabric is spare for it.
+// Likewise for a light fabric in a dark patch.
+spec fn has_right_shades(plan: Plan, layout: Layout, fabric_at: [Size]) -> Bool {
+  every patch, own in fabric_at {
+    every number, spare in plan.fabrics {
+      if is_spare(plan, layout, fabric_at, number, patch) {
+        match (plan.fabrics[own].shade(), spare.shade()) {
+          (:dark, :light) => not is_free(plan, layout, patch, :light)
+          (:light, :dark) => not is_free(plan, layout, patch, :dark)
+          else => true
+        }
+      }
+    }
   }
 }
 

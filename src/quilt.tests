@@ -320,6 +320,27 @@ test "lights and darks are only left alike if no spare fabric would tell them ap
   expect not quilt.blurs(quilt.fabric_at)
 }
 
+// Whether dealing the fabrics this way puts a dark one in a light patch while a light one is spare
+// for it, or the reverse.
+fn Quilt.has_wrong_shade(self, fabric_at: [Size]) -> Bool {
+  shades = @plan.fabrics.map(fabric => fabric.shade().name)
+  spares = @spares(fabric_at)
+  [(Role.light, "dark"), (Role.dark, "light")].any(((role, wrong)) => @free(role).any(patch => {
+    shades[fabric_at[patch]] == wrong and spares[patch].any(spare => shades[spare] == role.name)
+  }))
+}
+
+test "the wrong shade is only dealt if none of the right one is spare" (
+  shape: Shape,
+  scraps: Scraps,
+  sizes: Sizes,
+  seed: u8,
+) {
+  plan = shape.scrap_plan(Scraps { ..scraps, narrowing: 0 }, each(none, sizes))
+  quilt = design(plan, Settings { seed, rounds: each(1, 30) })
+  expect not quilt.has_wrong_shade(quilt.fabric_at)
+}
+
 test "the search is refused just the moves that would blur the pattern" (
   shape: Shape,
   scraps: Scraps,

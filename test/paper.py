@@ -3,7 +3,8 @@
 The sewn quilt has to keep to the plan's block, size, counts, scraps and pins, use just what was cut,
 have just the matching and weak seams that are listed, bear out each note on a medium and the list of
 prints, have the cutting sizes that are listed, leave no light like a dark while a spare would help,
-and be the quilt in the pictures.
+and be the quilt in the pictures. If there are no swaps, it can't have the wrong shade in a patch
+while the right one is spare.
 """
 import functools
 import itertools
@@ -281,12 +282,12 @@ def check_cutting_sizes(sections, cuts, fabric_in, fabrics):
     ]
 
 
-def check_pattern(fabric_in, pinned, fabrics, cuts):
-    shade_of = {name: lightness(fabric["color"]) for name, fabric in fabrics.items()}
+def find_spares(fabric_in, pinned, fabrics, cuts):
+    """Returns the fabrics that are spare for each label and fabric that an unpinned light or dark has."""
     used = Counter(fabric_in.values())
     left = {name for name in fabrics if used[name] < fabrics[name]["count"]}
     free = {(patch.split()[1], name) for patch, name in fabric_in.items() if patch not in pinned}
-    lights, darks, accents = ({(label, name) for label, name in free if label[0] == letter} for letter in "LDA")
+    accents = {(label, name) for label, name in free if label[0] == "A"}
 
     @functools.cache
     def takes(label, name):
@@ -296,8 +297,23 @@ def check_pattern(fabric_in, pinned, fabrics, cuts):
     def at_hand(own):
         return left | {name for accent, name in accents if takes(accent, own)}
 
+    return {(label, own): [name for name in at_hand(own) if takes(label, name)] for label, own in free - accents}
+
+
+def check_shades(fabric_in, pinned, fabrics, cuts):
+    shade_of = {name: shade(fabric["color"]) for name, fabric in fabrics.items()}
+    for (label, own), names in find_spares(fabric_in, pinned, fabrics, cuts).items():
+        right, wrong = ("light", "dark") if label[0] == "L" else ("dark", "light")
+        assert shade_of[own] != wrong or all(shade_of[name] != right for name in names), (label, own)
+
+
+def check_pattern(fabric_in, pinned, fabrics, cuts):
+    shade_of = {name: lightness(fabric["color"]) for name, fabric in fabrics.items()}
+    spares_for = find_spares(fabric_in, pinned, fabrics, cuts)
+    lights, darks = ({(label, name) for label, name in spares_for if label[0] == letter} for letter in "LD")
+
     def spares(label, own):
-        return [shade_of[name] for name in at_hand(own) if takes(label, name)]
+        return [shade_of[name] for name in spares_for[label, own]]
 
     dark_shades, light_shades = ({shade_of[name] for _, name in side} for side in (darks, lights))
     for label, name in lights:
@@ -365,6 +381,9 @@ def check(plan, *options):
     check_pattern(fabric_in, pinned, fabrics, cuts)
 
     seams = find_seams(patch_at)
+    if not re.search(r"^swap ", plan, re.MULTILINE):
+        check_shades(fabric_in, pinned, fabrics, cuts)
+
     color_in = {patch: fabrics[name]["color"] for patch, name in fabric_in.items()}
     print_in = {patch: fabrics[name]["print"] for patch, name in fabric_in.items()}
     matching = [(one, other) for one, other in seams if print_in[one] == print_in[other]]
