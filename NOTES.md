@@ -31,6 +31,10 @@ None.
 13. CUTTING SIZES lists every patch once, with its fabric and its right size.
 14. Adding only `finished` to a plan leaves its shuffle unchanged.
 15. A swap never changes a patch that it doesn't name.
+16. A dark fabric never fills an unpinned light patch while a light fabric is spare for it, nor a light
+    fabric an unpinned dark patch while a dark one is. Light and dark are as the cutting list calls
+    them. This comes before parting prints, and holds at every seed and number of rounds. It applies
+    before swaps, and refuses none.
 
 ## Other rules that a user would notice
 - Fit outranks the pattern and the prints.
@@ -42,7 +46,7 @@ None.
   So in a quilt of one block, every pin counts.
 - To part prints, a gray may join either side only if it's in the middle quarter of the way from the
   pile's typical dark to its typical light. Between white and #1f2f4a, #777777 is, and #666666 stays
-  out of the lights.
+  out of the lights. Rule 16 comes first.
 - A label is called short if one of its patches goes unfilled in some dealing that fills as many as
   possible. So labels that compete for too few scraps are all named.
 - A pile whose counts are too low, or a fabric that's pinned too often, is reported before scraps
@@ -54,7 +58,7 @@ None.
 - Two patches that only meet at a corner have no seam. The search still tries to part them.
 - A seam between a light and a dark position is weak if the light side is less than 10 lighter, on
   CIE L*'s scale from 0 to 100. Each fabric's L* is first rounded to a whole number.
-- The cutting list calls a fabric medium if its L* is from 40 to 69. That's only a label.
+- The cutting list calls a fabric medium if its L* is from 40 to 69, dark below that, and light above.
 - A medium serves as light or dark by the fabrics across its seams with the opposite kind of
   position, and longer seams count for more. If it has no such seam, or they balance, its recipe
   just says "medium".

@@ -107,10 +107,14 @@ pub fn Fabric.gray(self) -> Color {
   colors.rgb(level, level, level)
 }
 
-// What a quilter would call the fabric by itself. It doesn't decide where the fabric goes.
-pub fn Fabric.shade(self) -> Shade { shade_at(@lightness()) }
+// What a quilter would call the fabric by itself, as the cutting list does.
+pub fn Fabric.shade(self) -> Shade {
+  claim (result == :dark) == (@lightness() < 40) and (result == :light) == (@lightness() >= 70)
 
-table shade_at(lightness: Lightness) -> Shade {
+  shade_at(@lightness())
+}
+
+pub table shade_at(lightness: Lightness) -> Shade {
   0..=39  => :dark
   40..=69 => :medium
   else    => :light

@@ -1,9 +1,9 @@
-// Keeps the large pattern from blurring. Every light patch has to be clearly lighter than every
-// dark one, unless no spare fabric would help. Of the pinned patches, only anchors have a part in
-// that.
+// Keeps two kinds of fault out of the large pattern, unless no spare fabric would help. A blur is a
+// light patch that isn't clearly lighter than some dark one. Of the pinned patches, only anchors
+// have a part in that. A wrong shade is a dark fabric in a light patch, or the reverse.
 import ./assignment { Assignment }
 import ./block { Role }
-import ./fabric { Lightness, clear_step }
+import ./fabric { Lightness, clear_step, shade_at }
 import ./fit { any_fabric }
 
 pub data Pattern {
@@ -31,6 +31,11 @@ pub fn Anchor.calls_for(self, role: Role, own: Lightness, spare: Lightness) -> B
     and not is_beyond(role, own, @lightness)
     and is_beyond(role, spare, own)
     and is_beyond(role, spare, @lightness)
+}
+
+// Whether a patch of this role has the opposite shade, and the spare has its own.
+pub fn is_wrong_shade(role: Role, own: Lightness, spare: Lightness) -> Bool {
+  (role, shade_at(own), shade_at(spare)) is (:light, :dark, :light) | (:dark, :light, :dark)
 }
 
 // How far the fabric is from white, for a light patch, or from black, for a dark one. It's squared
@@ -83,6 +88,20 @@ spec fn Pattern.stands_out_from_anchors(self, assignment: Assignment) -> Bool {
       }
     }
   }
+}
+
+pub spec fn Pattern.has_right_shades(self, assignment: Assignment) -> Bool {
+  every patch, own in assignment.fabric_at {
+    every fabric, spare in @lightnesses {
+      if assignment.pins[patch] is none and @is_spare(assignment, fabric, patch) {
+        not is_wrong_shade(@roles[patch], @lightnesses[own], spare)
+      }
+    }
+  }
+}
+
+pub spec fn Pattern.is_faultless(self, assignment: Assignment) -> Bool {
+  @is_sharp(assignment) and @has_right_shades(assignment)
 }
 
 spec fn Pattern.is_free(self, assignment: Assignment, patch: Int, role: Role) -> Bool {
@@ -144,12 +163,16 @@ fn range_of(lightnesses: [Lightness]) -> Range? {
   Range { darkest: try lightnesses.min(), lightest: try lightnesses.max() }
 }
 
+// The faults to look for. The shuffle may have neither kind, but a swap may leave a wrong shade.
+type Scope = blurs | all_faults
+
 // What each light and dark is judged by. Of the patches that aren't pinned, `light` is the darkest
 // light, and `dark` is the lightest dark.
-data Standard { light: Lightness?, dark: Lightness?, anchors: [Anchor] }
+data Standard { scope: Scope, light: Lightness?, dark: Lightness?, anchors: [Anchor] }
 
-fn Pattern.standard(self, assignment: Assignment) -> Standard {
+fn Pattern.standard(self, assignment: Assignment, scope: Scope) -> Standard {
   Standard {
+    scope,
     light: @dealt_to(assignment, :light).min(),
     dark: @dealt_to(assignment, :dark).max(),
     anchors: @anchors,
@@ -163,35 +186,36 @@ fn Standard.calls_for(self, role: Role, own: Lightness, spare: Lightness) -> Boo
   is_alike = nearest is some(other) and not is_beyond(role, own, other)
   (is_alike and is_beyond(role, spare, own))
     or @anchors.any(anchor => anchor.calls_for(role, own, spare))
+    or (@scope == :all_faults and is_wrong_shade(role, own, spare))
 }
 
-// A light is too like some dark, or a dark too like some light, and a spare in its market is
-// clearly better. It has this role and lightness.
-data Blur { role: Role, lightness: Lightness }
+// A patch with this role and lightness has to trade for a spare in its market, which is clearly
+// better.
+data Fault { role: Role, lightness: Lightness }
 
 // The ranges are one market's.
-fn Standard.blur_of(self, lights: Range?, darks: Range?, spares: Range) -> Blur? {
+fn Standard.fault_of(self, lights: Range?, darks: Range?, spares: Range) -> Fault? {
   if lights?.darkest is some(light) and @calls_for(:light, light, spares.lightest) {
-    Blur { role: :light, lightness: light }
+    Fault { role: :light, lightness: light }
   } else if darks?.lightest is some(dark) and @calls_for(:dark, dark, spares.darkest) {
-    Blur { role: :dark, lightness: dark }
+    Fault { role: :dark, lightness: dark }
   } else {
     none
   }
 }
 
-// Trades patches for spare fabric until there's no blur. It ends because each trade makes a light
+// Trades patches for spare fabric until there's no fault. It ends because each trade makes a light
 // patch lighter or a dark one darker.
 pub fn Pattern.sharpen(self, edit assignment: Assignment) {
-  claim if @fits(assignment) { @is_sharp(assignment) }
+  claim if @fits(assignment) { @is_faultless(assignment) }
   claim assignment.has_terms_of(old assignment)
 
   loop {
-    blurs = @blurs(assignment)
-    if blurs.is_empty() { return }
-    for (market, blur) in blurs {
-      wanted = blur.lightness + blur.role.sign * clear_step
-      @trade_away(edit assignment, market, blur.role, blur.lightness, wanted)
+    faults = @faults(assignment, :all_faults)
+    if faults.is_empty() { return }
+    for (market, fault) in faults {
+      wanted = fault.lightness + fault.role.sign * clear_step
+      @trade_away(edit assignment, market, fault.role, fault.lightness, wanted)
     }
   }
 }
@@ -213,7 +237,7 @@ pub fn Pattern.split(self, edit assignment: Assignment, floor: Int) {
 // The floors for `split` that could each lead to another result, from the darkest up. There are
 // none if there's no blur, or if every dark is pinned.
 pub fn Pattern.floors_to_try(self, assignment: Assignment) -> List<Int> {
-  if @blurs(assignment).is_empty() { return [] }
+  if @faults(assignment, :blurs).is_empty() { return [] }
   highest = (@dealt_to(assignment, :dark).max() else return []) + clear_step
   var floors = List<Int>()
   for lightness in @dealt_to(assignment, :light) {
@@ -231,11 +255,11 @@ pub data Remedy { patch: Size, fabric: Size, accent: Size? }
 pub fn Pattern.remedy(self, assignment: Assignment) -> Remedy? {
   claim if @fits(assignment) and result is none { @is_sharp(assignment) }
 
-  (market, blur) = try @blurs(assignment).first()
+  (market, blur) = try @faults(assignment, :blurs).first()
   patch = @traders(assignment, market, blur.role)
       .first_where(each => @lightnesses[assignment.fabric_at[each]] == blur.lightness)
     else panic("a blur has a patch")
-  standard = @standard(assignment)
+  standard = @standard(assignment, :blurs)
   is_better = @lightnesses.map(spare => standard.calls_for(blur.role, blur.lightness, spare))
   if leftovers_in(assignment, market).first_where(each => is_better[each]) is some(fabric) {
     return Remedy { patch, fabric, accent: none }
@@ -248,21 +272,24 @@ pub fn Pattern.remedy(self, assignment: Assignment) -> Remedy? {
 }
 
 // At most one for each market.
-fn Pattern.blurs(self, assignment: Assignment) -> List<(Market, Blur)> {
+fn Pattern.faults(self, assignment: Assignment, scope: Scope) -> List<(Market, Fault)> {
   claim if @fits(assignment) and result.is_empty() { @is_sharp(assignment) }
+  claim if @fits(assignment) and result.is_empty() and scope == :all_faults {
+    @has_right_shades(assignment)
+  }
 
-  standard = @standard(assignment)
-  var blurs = List<(Market, Blur)>()
+  standard = @standard(assignment, scope)
+  var faults = List<(Market, Fault)>()
   markets = @markets(assignment)
   for at, market in markets {
-    invariant if @fits(assignment) and blurs.is_empty() {
+    invariant if @fits(assignment) and faults.is_empty() {
       every done in markets[..at] { @is_settled(assignment, done, standard) }
     }
 
-    if @blur_in(assignment, market, standard) is some(blur) { blurs.push((market, blur)) }
+    if @fault_in(assignment, market, standard) is some(fault) { faults.push((market, fault)) }
   }
 
-  blurs
+  faults
 }
 
 // Whether the standard calls for no trade in this market.
@@ -309,11 +336,11 @@ spec fn is_left_for(assignment: Assignment, market: Market, fabric: Int) -> Bool
     and assignment.fit.takes[market.class][fabric]
 }
 
-fn Pattern.blur_in(self, assignment: Assignment, market: Market, standard: Standard) -> Blur? {
+fn Pattern.fault_in(self, assignment: Assignment, market: Market, standard: Standard) -> Fault? {
   claim if @fits(assignment) and result is none { @is_settled(assignment, market, standard) }
 
   leftovers = leftovers_in(assignment, market).map(fabric => @lightnesses[fabric])
-  standard.blur_of(
+  standard.fault_of(
     range_of(@offered(assignment, market, :light)),
     range_of(@offered(assignment, market, :dark)),
     try range_of(leftovers + @offered(assignment, market, :accent)),
@@ -406,7 +433,7 @@ fn Pattern.trade_away(
   }
 }
 
-// Follows an assignment, to tell quickly whether a move would leave a blur. It counts the patches
+// Follows an assignment, to tell quickly whether a move would leave a fault. It counts the patches
 // of each lightness that aren't pinned, both in the whole quilt and in each market.
 pub type Tally {
   whole: Counts,
@@ -501,29 +528,30 @@ fn Tally.add(edit self, piece: Piece, change: Int) {
 // accents and the other patches come in many sizes.
 pub fn Tally.is_quick(self) -> Bool { @markets.size <= 64 }
 
-// Whether a quilt that has no blur would still have none. The tally ends up as it was.
+// Whether a quilt that has no fault would still have none. The tally ends up as it was.
 pub fn Tally.allows(edit self, trade: Trade) -> Bool {
   if trade.is_even() { return true }
   @shift(trade, 1)
-  has_blur = @has_blur()
+  has_fault = @has_fault()
   @shift(trade, -1)
-  not has_blur
+  not has_fault
 }
 
-fn Tally.has_blur(self) -> Bool {
+fn Tally.has_fault(self) -> Bool {
   standard = Standard {
+    scope: :all_faults,
     light: @whole[Int(Role.light)].range()?.darkest,
     dark: @whole[Int(Role.dark)].range()?.lightest,
     anchors: @anchors,
   }
 
   // The whole quilt's counts take in every market's, so they often settle it at once.
-  standard.finds_blur(@whole) and @markets.any(counts => standard.finds_blur(counts))
+  standard.finds_fault(@whole) and @markets.any(counts => standard.finds_fault(counts))
 }
 
-fn Standard.finds_blur(self, counts: Counts) -> Bool {
+fn Standard.finds_fault(self, counts: Counts) -> Bool {
   spares = counts[Int(Role.accent)].range() else return false
-  @blur_of(counts[Int(Role.light)].range(), counts[Int(Role.dark)].range(), spares) is not none
+  @fault_of(counts[Int(Role.light)].range(), counts[Int(Role.dark)].range(), spares) is not none
 }
 
 // How many there are of each lightness. `used` has a bit for each count that isn't 0.

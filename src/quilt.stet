@@ -100,16 +100,14 @@ spec fn is_pinned_throughout(plan: Plan, layout: Layout, patch: Int) -> Bool {
 }
 
 // No dark fabric is in a light patch that isn't pinned, while a light fabric is spare for it.
-// Likewise for a light fabric in a dark patch.
+// Likewise for a light fabric in a dark patch. The limits are those of `Fabric.shade`.
 spec fn has_right_shades(plan: Plan, layout: Layout, fabric_at: [Size]) -> Bool {
-  every patch, own in fabric_at {
+  every patch, own_fabric in fabric_at {
     every number, spare in plan.fabrics {
       if is_spare(plan, layout, fabric_at, number, patch) {
-        match (plan.fabrics[own].shade(), spare.shade()) {
-          (:dark, :light) => not is_free(plan, layout, patch, :light)
-          (:light, :dark) => not is_free(plan, layout, patch, :dark)
-          else => true
-        }
+        own = plan.fabrics[own_fabric].lightness()
+        not (is_free(plan, layout, patch, :light) and own < 40 and spare.lightness() >= 70)
+          and not (is_free(plan, layout, patch, :dark) and own >= 70 and spare.lightness() < 40)
       }
     }
   }
@@ -183,22 +181,38 @@ pub fn design(plan: Plan, settings: Settings) -> Quilt uses nothing {
   search.improve(edit assignment, Critic(layout, plan), pattern, settings)
   swapping.make_swaps(edit assignment, plan, layout, pattern)
 
-  // Without this, the proof that the pattern shows takes a long search.
+  // Without these, the proofs about the pattern take a long search.
   proof sharp_shows_pattern(plan, layout, pattern, assignment)
+  proof shades_agree(plan, layout, pattern, assignment)
   Quilt { plan, settings, layout, fabric_at: assignment.fabric_at }
+}
+
+// Whether the search sees the plan as it is.
+spec fn is_for_plan(pattern: Pattern, assignment: Assignment, plan: Plan, layout: Layout) -> Bool {
+  pattern.fits(assignment)
+    and pattern.roles == layout.patches.map(patch => patch.role)
+    and pattern.lightnesses == plan.fabrics.map(fabric => fabric.lightness())
+    and assignment.counts == plan.fabrics.map(fabric => fabric.count)
+    and assignment.pins == plan.pins
+    and plan.agrees_with(assignment.fit)
 }
 
 // The search's rule on blur is the quilter's.
 proof fn sharp_shows_pattern(plan: Plan, layout: Layout, pattern: Pattern, assignment: Assignment) {
-  require pattern.fits(assignment) and pattern.is_sharp(assignment)
-  require pattern.roles == layout.patches.map(patch => patch.role)
-  require pattern.lightnesses == plan.fabrics.map(fabric => fabric.lightness())
+  require is_for_plan(pattern, assignment, plan, layout) and pattern.is_sharp(assignment)
   require has_every_anchor(pattern.anchors, plan, layout)
-  require assignment.counts == plan.fabrics.map(fabric => fabric.count)
-  require assignment.pins == plan.pins and plan.agrees_with(assignment.fit)
 
   claim shows_pattern(plan, layout, assignment.fabric_at)
   claim stands_out_from_pins(plan, layout, assignment.fabric_at)
+}
+
+// So is its rule on shade.
+proof fn shades_agree(plan: Plan, layout: Layout, pattern: Pattern, assignment: Assignment) {
+  require is_for_plan(pattern, assignment, plan, layout)
+
+  claim if pattern.has_right_shades(assignment) {
+    has_right_shades(plan, layout, assignment.fabric_at)
+  }
 }
 
 fn first_dealing(plan: Plan, pattern: Pattern) -> Assignment {

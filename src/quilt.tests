@@ -341,7 +341,7 @@ test "the wrong shade is only dealt if none of the right one is spare" (
   expect not quilt.has_wrong_shade(quilt.fabric_at)
 }
 
-test "the search is refused just the moves that would blur the pattern" (
+test "the search is refused just the moves that would leave a blur or a wrong shade" (
   shape: Shape,
   scraps: Scraps,
   sizes: Sizes,
@@ -367,7 +367,8 @@ test "the search is refused just the moves that would blur the pattern" (
     }
 
     is_allowed = tally.allows(trade)
-    expect is_allowed == not quilt.blurs(moved.fabric_at)
+    expect is_allowed
+      == not (quilt.blurs(moved.fabric_at) or quilt.has_wrong_shade(moved.fabric_at))
     if is_allowed {
       tally.record(trade)
       assignment = moved

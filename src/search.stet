@@ -18,7 +18,7 @@ const leftover_chance = 0.25  // How often a move tries a leftover fabric and no
 const trial_divisor = 16      // The search for each medium's side is this many times shorter.
 
 pub fn improve(edit assignment: Assignment, critic: Critic, pattern: Pattern, settings: Settings) {
-  claim if pattern.fits(assignment) { pattern.is_sharp(assignment) }
+  claim if pattern.fits(assignment) { pattern.is_faultless(assignment) }
   claim assignment.has_terms_of(old assignment)
 
   var free = List<Size>(), rng = random.new(settings.seed)
@@ -120,10 +120,10 @@ fn Search.anneal(
 }
 
 // Random moves can miss the one leftover that suits a patch, so this tries them all. It mends a
-// weak seam even if the fabric that's freed leaves a blur, and then clears that. It ends because
+// weak seam even if the fabric that's freed leaves a fault, and then clears that. It ends because
 // nothing here makes a seam weak, and any change that doesn't mend one lowers the quilt's cost.
 fn Search.use_better_leftovers(self, edit assignment: Assignment) {
-  claim if @pattern.fits(assignment) { @pattern.is_sharp(assignment) }
+  claim if @pattern.fits(assignment) { @pattern.is_faultless(assignment) }
   claim assignment.has_terms_of(old assignment)
 
   loop {

@@ -140,3 +140,20 @@ test "a swap can't move a medium to where a leftover would tell it from a pinned
   expect complaint(text, [0, 4, 1])
     == "line 12: this swap would blur the pattern: 'Stone' in R1C1 L2 is too like the darks, while 'Small' is left over and could take its place"
 }
+
+test "a swap may leave a dark fabric in a light patch that a light leftover fits" {
+  text = """
+    size 1 x 1
+    arrangement straight
+    finished 4
+    block
+      L1 L1
+      L2 D1
+    fabric Charcoal, #4a4a4a, 1
+    fabric Large, white, 1
+    fabric Small, white, 1 of 2 1/2 x 2 1/2
+    fabric Black, black, 1
+    swap R1C1 L1 with R1C1 L2
+    """
+  expect complaint(text, [0, 1, 3]) == "no complaint"
+}
