@@ -477,3 +477,32 @@ test "swaps change just what they name, and are only refused if the result break
     expect swapped.fabric_at == wanted and not shuffled.forbids(wanted)
   }
 }
+
+// The gray is a medium, so the rule on shade doesn't keep it out.
+test "a gray that's near the darks stays out of the lights, though one light has to be dark" {
+  pinned = """
+    block
+      L2 L1
+      L3 D1
+    fabric White, #ffffff, 72
+    fabric Gray, #666666, 100
+    fabric Navy, #1f2f4a, 36
+    fabric Red, #7b1f1f, 36
+    pin all L1 Red
+    """
+  too_long = """
+    finished 9
+    block
+      L1 L1 L1
+      L2 D1 L3
+      D1 D1 D1
+    fabric White, #ffffff, 72 of 5 x 5
+    fabric Gray, #666666, 200
+    fabric Navy, #1f2f4a, 36
+    """
+  plan = plan.parse("size 6 x 6\narrangement diamonds\n{each(pinned, too_long)}")
+  quilt = design(plan, Settings { seed: each(1..=3), rounds: each(1, 10, 200) })
+  for number, patch in quilt.layout.patches {
+    if patch.label is "L2" | "L3" { expect quilt.fabric(number).name == "White" }
+  }
+}
