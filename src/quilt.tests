@@ -506,3 +506,32 @@ test "a gray that's near the darks stays out of the lights, though one light has
     if patch.label is "L2" | "L3" { expect quilt.fabric(number).name == "White" }
   }
 }
+
+// Each bit of `chosen` says whether to pin one of the quilt's patches, and there's just enough Best
+// for the rest of their side. The grays are 100, 43, 19 and 27 from the other side's end of the
+// scale.
+test "whichever patches are pinned against the pattern, the rest of their side is dealt as ever" (
+  shape: Shape,
+  chosen: u64,
+  seed: u8,
+) {
+  (role, [best, middling, opposite, odd]) = each(
+    (Role.light, ["white", "#666666", "#2e2e2e", "#404040"]),
+    (Role.dark, ["black", "#898989", "#c9c9c9", "#b3b3b3"]),
+  )
+  var pins = "", free = 0
+  for number, patch in layout.lay_out(shape.plan("fabric Snow, white, 100")).patches {
+    if patch.role != role { continue }
+    if (chosen >> number) % 2 == 1 { pins.add("pin {patch.name()} Odd\n") } else { free += 1 }
+  }
+
+  plan = shape.plan("""
+    fabric Best, {best}, {free}
+    fabric Middling, {middling}, 99
+    fabric Opposite, {opposite}, 99
+    fabric Odd, {odd}, {pins.count("\n")}
+    {pins}
+    """)
+  quilt = design(plan, Settings { seed, rounds: each(1, 30) })
+  expect quilt.dealt_to(role).all(name => name == "Best")
+}
