@@ -63,8 +63,9 @@ None.
   position, and longer seams count for more. If it has no such seam, or they balance, its recipe
   just says "medium".
 - Fabric that's pinned to accents, or against the pattern, has no say in which of the rest count as
-  light or dark, unless the block has no light patches or no dark ones. Likewise, scraps only count
-  toward the typical light or dark as far as their sizes let them be used there.
+  light or dark, unless the block has no light patches or no dark ones. Nor has a patch that only the
+  other side's scraps fit. Likewise, scraps only count toward the typical light or dark as far as
+  their sizes let them be used there.
 - With fabric to spare, the search uses what looks best, and may leave a fabric out altogether.
 - With an odd number of rows or columns, the middle of the diamonds is half a block up or to the
   left of the quilt's.

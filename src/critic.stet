@@ -125,9 +125,7 @@ fn add_seam_links(edit links: List<List<Link>>, layout: Layout) {
 }
 
 fn looks_of(plan: Plan, layout: Layout) -> List<Look> {
-  fit = plan.fit()
-  dark = typical_lightness(plan, layout, fit, :dark)
-  light = typical_lightness(plan, layout, fit, :light)
+  (dark, light) = typical_dark_and_light(plan, layout)
   gap = max(light - dark, least_lightness_gap)
 
   var prints = Map<Text, Int>(), looks = List<Look>()
@@ -140,21 +138,54 @@ fn looks_of(plan: Plan, layout: Layout) -> List<Look> {
   looks
 }
 
+fn typical_dark_and_light(plan: Plan, layout: Layout) -> (Int, Int) {
+  fit = plan.fit()
+  roles = layout.patches.map(patch => patch.role)
+  dark = first_pick(plan, fit, roles, :dark) else far_end(plan, fit, :dark)
+  light = first_pick(plan, fit, roles, :light) else far_end(plan, fit, :light)
+
+  // A patch that has to go against the pattern would drag its side's average after it, and then
+  // other patches would follow. So it counts as an accent.
+  leans = plan.fabrics.map(fabric => 2 * fabric.lightness() - light - dark)
+  kept = without_forced(plan, fit, roles, leans)
+  (first_pick(plan, fit, kept, :dark) else dark, first_pick(plan, fit, kept, :light) else light)
+}
+
+// Makes an accent of each patch whose pin or size only allows fabrics of the other side. A fabric's
+// lean is positive if it's nearer the lights, and negative if it's nearer the darks.
+fn without_forced(plan: Plan, fit: Fit, roles: [Role], leans: [Int]) -> List<Role> {
+  var left = plan.fabrics.map(fabric => fabric.count)
+  for pin in plan.pins { left[pin else continue] -= 1 }
+  unpinned = List.filled_by(left.size, number => number).filter(number => left[number] > 0)
+  List.filled_by(roles.size, patch => {
+    role = roles[patch]
+    is_forced = if plan.pins[patch] is some(number) {
+      role.sign * leans[number] < 0
+    } else {
+      unpinned.all(number => role.sign * leans[number] < 0 or not fit.allows(patch, number))
+    }
+
+    if is_forced { Role.accent } else { role }
+  })
+}
+
+// What stands for a role that has no patches: the far end of all the fabric that could be used.
+fn far_end(plan: Plan, fit: Fit, role: Role) -> Int {
+  usable = List
+    .filled_by(plan.fabrics.size, number => number)
+    .filter(number => plan.fabrics[number].count > 0 and fit.has_use_for(number))
+    .map(number => plan.fabrics[number].lightness())
+  usable.max_by(lightness => role.sign * lightness) else panic("the quilt was dealt")
+}
+
 // The average lightness of the role's patches if they had first pick of the scraps that fit them,
-// apart from what's pinned to other roles, and what those can't do without. For a role that has no
-// patches, it's the far end of all the fabric that could be used.
-fn typical_lightness(plan: Plan, layout: Layout, fit: Fit, role: Role) -> Int {
+// apart from what's pinned to other roles, and what those can't do without. It's none if the role
+// has no patches.
+fn first_pick(plan: Plan, fit: Fit, roles: [Role], role: Role) -> Int? {
+  if not roles.has(role) { return none }
   counts = plan.fabrics.map(fabric => fabric.count)
   lightnesses = plan.fabrics.map(fabric => fabric.lightness())
   ranks = lightnesses.map(lightness => u32(100 - role.sign * lightness))
-  roles = layout.patches.map(patch => patch.role)
-  if not roles.has(role) {
-    usable = List
-      .filled_by(counts.size, number => number)
-      .filter(number => counts[number] > 0 and fit.has_use_for(number))
-    return lightnesses[usable.min_by(number => ranks[number]) else panic("the quilt was dealt")]
-  }
-
   pins =
     List.filled_by(roles.size, patch => if roles[patch] == role { none } else { plan.pins[patch] })
   fabric_at = dealing.deal(counts, pins, fit, roles, (own, number) => {

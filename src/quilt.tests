@@ -532,6 +532,10 @@ test "whichever patches are pinned against the pattern, the rest of their side i
     fabric Odd, {odd}, {pins.count("\n")}
     {pins}
     """)
-  quilt = design(plan, Settings { seed, rounds: each(1, 30) })
-  expect quilt.dealt_to(role).all(name => name == "Best")
+  rounds = each(1, 30, 300)
+  quilt = design(plan, Settings { seed, rounds })
+
+  // With or without pins, a short search may not happen to fetch a scrap out of an accent.
+  holders = quilt.free(role) + if rounds < 300 { quilt.free(:accent) } else { [] }
+  expect holders.count(patch => quilt.fabric(patch).name == "Best") == free
 }
