@@ -762,3 +762,30 @@ test "one strip that white doesn't fit doesn't let a dark fabric into the square
     expect ["L2", "L3", "L4"].all(label => fabrics_in(label).keys() == ["White"])
   })
 }
+
+const two_squares = "size 2 x 1\narrangement straight\nfinished 5\nblock\n  L\n\n"
+
+test "a size after a comma is a mistake, and isn't taken for a print" with scenarios {
+  start = each(two_squares, two_squares.replace("finished 5", "# finished 5"))
+  (amount, size) = each(("16", "3 x 3"), ("2 of 6 x 6", "8 of 2 x 11"))
+  with_tool(() => {
+    expect refusal_of("{start}fabric Cream, #f6e8cf, {amount}, {size}\n")
+      == "quilt: plan.txt: line 7: '{size}' is a size, so it can't be a print. A size goes after 'of', one to a line, as in: 16 of 5 x 5\n"
+  })
+}
+
+test "a print may still have a size in it" with scenarios {
+  pile = "fabric Cream, #f6e8cf, 1 of 6 x 6, 2 x 2 check\nfabric Muslin, #f3ecdc, 1, 2 x 2 check\n"
+  with_tool(() => {
+    expect run_plan(two_squares + pile).stdout == """
+      Scrap quilt
+      2 x 1 blocks, arranged as straight (seed 1, rounds 2000)
+      Finished size: 10 x 5 inches
+      2 patches, from 2 of 2 fabrics
+      Seams between matching prints: 1 of 1
+      Weak seams between light and dark: 0 of 0
+      The recipes and those seams are listed in out/recipes.txt
+
+      """
+  })
+}
