@@ -92,3 +92,25 @@ test "a piece fits a scrap that's at least as large, upright or turned a quarter
     == ((across <= wide and down <= high) or (down <= wide and across <= high))
   expect parse("Red, red, 1").fits(Rectangle(8 * across, 8 * down))
 }
+
+// The sides are in eighths, less one.
+test "wherever a size is written, it's read as the scraps' size or refused" (one: u8, other: u8) {
+  scrap = Rectangle(Int(one) + 1, Int(other) + 1)
+  sides = [one, other].map(side => Int(side) + 1)
+  written = each(sides.map(side => inches.text(side)), sides.map(side => "{F64(side) / 8.0}"))
+  size = written.join(each(" x ", "X", " × "))
+  before =
+    each("16 of ", "16 ", "16, ", "16,", "16, 8 OF ", "16 of 99 x 99, ", "2 of 99 x 99, 8 of ")
+  fabric = parse("Cream, ivory, {before}{size}{each("", ", rosebud")}") catch _ {
+    expect before != "16 of "
+    return
+  }
+
+  expect fabric.scrap == scrap
+}
+
+test "a print that's more than a size, or less, is still a print" {
+  print = each("2 x 2 check", "check 2 x 2", "8 of hearts", "8 of 2 x 2 checks", "2 x", "10 1/2")
+  expect parse("Cream, ivory, 16, {print}").given_print == print
+  expect parse("2 x 2, ivory, 16").name == "2 x 2"
+}
