@@ -29,6 +29,7 @@ pub type FabricError =
   | bad_count(Text)
   | comma_in_count
   | bad_scrap(Text)
+  | size_as_print(Text)
 
 pub fn FabricError.message(self) -> Text {
   match self {
@@ -39,6 +40,7 @@ pub fn FabricError.message(self) -> Text {
     :bad_count(text) => "'{text}' isn't a count of patches. Write a whole number, such as 6"
     :comma_in_count => "write the count with no comma, as in 1200. If what follows the comma is a print, put a space before it"
     :bad_scrap(text) => "'{text}' isn't a scrap's size, as in: 16 of 5 x 5. {inches.advice}"
+    :size_as_print(text) => "'{text}' is a size, so it can't be a print. A size goes after 'of', one to a line, as in: 16 of 5 x 5"
   }
 }
 
@@ -60,6 +62,7 @@ pub fn parse(text: Str) -> Fabric {
   (count, scrap) = read_amount(fields[2])
   if fields.size == 4 and ends_in_thousands(text) { fail FabricError.comma_in_count }
   given_print = fields.get(3)
+  if given_print is some(print) and is_size(print) { fail FabricError.size_as_print(print) }
   Fabric { name, color, count, scrap, print: unicode.name_key(given_print else name), given_print }
 }
 
@@ -68,6 +71,12 @@ fn ends_in_thousands(text: Str) -> Bool {
   (_, some(last)) = text.cut_last(',') else return false
   (word, _) = last.cut(' ')
   word.size == 3 and word.parse_digits(10) is not none
+}
+
+// Whether it's nothing but a size, or a count and a size.
+fn is_size(text: Str) -> Bool {
+  (_, scrap) = read_amount(text) catch _ { return inches.parse_rectangle(text) is not none }
+  scrap is not none
 }
 
 fn read_amount(text: Str) -> (Size, Rectangle?) {
