@@ -789,3 +789,20 @@ test "a print may still have a size in it" with scenarios {
       """
   })
 }
+
+test "a block of one shade alternates two fabrics of that shade" with scenarios {
+  (letter, one, other) =
+    each(("L", "White, #ffffff", "Cream, #f6e8cf"), ("D", "Black, #000000", "Wine, #6b1f35"))
+  with_tool(() => {
+    pile = "fabric {one}, 16\nfabric {other}, 16\n"
+    expect run_plan("size 4 x 4\narrangement straight\nblock\n  {letter}\n\n{pile}").stdout == """
+      Scrap quilt
+      4 x 4 blocks, arranged as straight (seed 1, rounds 2000)
+      16 patches, from 2 of 2 fabrics
+      Seams between matching prints: 0 of 24
+      Weak seams between light and dark: 0 of 0
+      The recipes and those seams are listed in out/recipes.txt
+
+      """
+  })
+}
