@@ -45,6 +45,9 @@ pub type Quilt {
   // The shuffle never deals the wrong shade while the right one is spare, though a swap may.
   claim if @plan.swaps.is_empty() { has_right_shades(@plan, @layout, @fabric_at) }
 
+  // In a block of one shade, the shuffle keeps no matching seam that a leftover could part.
+  claim if @plan.swaps.is_empty() { parts_prints(@plan, @layout, @fabric_at) }
+
 // Take any light patch and any dark one, neither of them pinned. If the light one is less than 10
 // lighter, then no fabric that's spare for it is 10 lighter than it, and none that's spare for the
 // dark one is 10 darker than that.
@@ -110,6 +113,35 @@ spec fn has_right_shades(plan: Plan, layout: Layout, fabric_at: [Size]) -> Bool 
           and not (is_free(plan, layout, patch, :dark) and own >= 70 and spare.lightness() < 40)
       }
     }
+  }
+}
+
+// If there are no darks, and a light patch that isn't pinned matches a neighbor, then so would any
+// light fabric that fits it and is left over. Likewise for a dark patch, if there are no lights.
+spec fn parts_prints(plan: Plan, layout: Layout, fabric_at: [Size]) -> Bool {
+  every patch, own in fabric_at {
+    every number, fabric in plan.fabrics {
+      is_light = is_free(plan, layout, patch, :light) and fabric.lightness() >= 70
+      is_dark = is_free(plan, layout, patch, :dark) and fabric.lightness() < 40
+      if ((is_light and has_none(layout, :dark)) or (is_dark and has_none(layout, :light)))
+          and fabric_at.count(each => each == number) < fabric.count
+          and plan.can_cut(patch, number)
+          and is_sewn_to(plan, layout, fabric_at, patch, plan.fabrics[own].print) {
+        is_sewn_to(plan, layout, fabric_at, patch, fabric.print)
+      }
+    }
+  }
+}
+
+spec fn has_none(layout: Layout, role: Role) -> Bool {
+  every patch in layout.patches { patch.role != role }
+}
+
+// Whether the patch has a seam with one that has this print.
+spec fn is_sewn_to(plan: Plan, layout: Layout, fabric_at: [Size], patch: Int, print: Str) -> Bool {
+  any seam in layout.seams {
+    (seam.first == patch and plan.fabrics[fabric_at[seam.second]].print == print)
+      or (seam.second == patch and plan.fabrics[fabric_at[seam.first]].print == print)
   }
 }
 

@@ -1,6 +1,6 @@
 import random
 import ./block { Patch }
-import ./samples { Scraps, Shape, Sizes }
+import ./samples { Drawing, Scraps, Shape, Sizes }
 
 const quick = Settings { rounds: 200 }
 const pair = Shape { drawing: :half_square, arrangement: :straight, columns: 2, rows: 1 }
@@ -192,6 +192,8 @@ test "a black or white that's pinned out of reach leaves the pattern to the rest
   chosen: u8,
   is_black: Bool,
 ) {
+  // In a block of one shade, such a fabric does have a say: it stands for the side that's missing.
+  if shape.drawing is :all_light | :all_dark { return }
   (color, suited) = if is_black { ("black", Role.dark) } else { ("white", Role.light) }
   var labels = List<Text>()
   for at, patch in patches_of(shape) {
@@ -538,4 +540,32 @@ test "whichever patches are pinned against the pattern, the rest of their side i
   // With or without pins, a short search may not happen to fetch a scrap out of an accent.
   holders = quilt.free(role) + if rounds < 300 { quilt.free(:accent) } else { [] }
   expect holders.count(patch => quilt.fabric(patch).name == "Best") == free
+}
+
+// Two of the grays are given one print.
+test "a block of one shade keeps no matching seam that a leftover of that shade could part" (
+  drawn: Shape,
+  scraps: Scraps,
+  sizes: Sizes,
+  seed: u8,
+) {
+  (drawing, role) = each(
+    (Drawing.one_patch, Role.light),
+    (Drawing.all_light, Role.light),
+    (Drawing.all_dark, Role.dark),
+  )
+  text = Shape { ..drawn, drawing }.scrap_text(Scraps { ..scraps, narrowing: 0 }, each(none, sizes))
+  plan = plan.parse(text.replace("\nfabric Gray 2,", ", Gray 0\nfabric Gray 2,"))
+  quilt = design(plan, Settings { seed, rounds: each(1, 30) })
+  for patch in quilt.free(role) {
+    seams = quilt.layout.seams.filter(seam => seam.first == patch or seam.second == patch)
+    beside = seams.map(seam => quilt.fabric(seam.first + seam.second - patch).print)
+    if not beside.has(quilt.fabric(patch).print) { continue }
+    for number, fabric in plan.fabrics {
+      is_left = quilt.fabric_at.count(each => each == number) < fabric.count
+      if is_left and fabric.shade().name == role.name and samples.fits(plan, patch, number) {
+        expect beside.has(fabric.print)
+      }
+    }
+  }
 }

@@ -12,6 +12,8 @@ pub table Drawing | rows: Str {
   log_cabin       | "L1 L1 L1;L2 A D1;D2 D2 D1"
   frame           | `D1 D1 D1;D1 L\A D1;D1 D1 D1`
   pinched         | "L1 L1 D;L1 D L1;L1 L1 L1"
+  all_light       | "L1 L1 L1;L2 A L/L;L2 L3 L3"
+  all_dark        | "D1 D1;D/A D"
 }
 
 pub type Side = Int where 1 <= it <= 3

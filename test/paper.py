@@ -4,7 +4,7 @@ The sewn quilt has to keep to the plan's block, size, counts, scraps and pins, u
 have just the matching and weak seams that are listed, bear out each note on a medium and the list of
 prints, have the cutting sizes that are listed, leave no light like a dark while a spare would help,
 and be the quilt in the pictures. If there are no swaps, it can't have the wrong shade in a patch
-while the right one is spare.
+while the right one is spare, nor a matching seam in a block of one shade that a leftover could part.
 """
 import functools
 import itertools
@@ -307,6 +307,22 @@ def check_shades(fabric_in, pinned, fabrics, cuts):
         assert shade_of[own] != wrong or all(shade_of[name] != right for name in names), (label, own)
 
 
+def check_parting(seams, fabric_in, pinned, fabrics, cuts):
+    letters = {role(patch) for patch in fabric_in} - {"A"}
+    if len(letters) != 1:
+        return
+    used, beside = Counter(fabric_in.values()), {patch: set() for patch in fabric_in}
+    right = "light" if letters == {"L"} else "dark"
+    left = [fabric for name, fabric in fabrics.items() if used[name] < fabric["count"] and shade(fabric["color"]) == right]
+    for seam in seams:
+        for patch, other in (seam, seam[::-1]):
+            beside[patch].add(fabrics[fabric_in[other]]["print"])
+    for patch, prints in beside.items():
+        if role(patch) != "A" and patch not in pinned and fabrics[fabric_in[patch]]["print"] in prints:
+            fitting = [fabric for fabric in left if cuts is None or fits(cuts[patch.split()[1]], fabric["scrap"])]
+            assert all(fabric["print"] in prints for fabric in fitting), patch
+
+
 def check_pattern(fabric_in, pinned, fabrics, cuts):
     shade_of = {name: lightness(fabric["color"]) for name, fabric in fabrics.items()}
     spares_for = find_spares(fabric_in, pinned, fabrics, cuts)
@@ -383,6 +399,7 @@ def check(plan, *options):
     seams = find_seams(patch_at)
     if not re.search(r"^swap ", plan, re.MULTILINE):
         check_shades(fabric_in, pinned, fabrics, cuts)
+        check_parting(seams, fabric_in, pinned, fabrics, cuts)
 
     color_in = {patch: fabrics[name]["color"] for patch, name in fabric_in.items()}
     print_in = {patch: fabrics[name]["print"] for patch, name in fabric_in.items()}

@@ -55,6 +55,16 @@ for seed in range(40):
     lines += [f"fabric Scrap {number}, #{rng.getrandbits(24):06x}, {rng.randint(12, 40)}" for number in range(4)]
     check("\n".join(lines + [f"pin all {rng.choice('LD')}{rng.randint(1, 2)} Scrap 0"]), "--rounds", rng.choice(["1", "200"]))
 
+for seed in range(40):
+    print("random plan with a block of one shade", seed)
+    rng = random.Random(seed)
+    letter, low = rng.choice([("L", 160), ("D", 0)])
+    lines = ["size 3 x 3", "arrangement basket", "block", "X1 X1", rng.choice(["X/X X", "A X"])]
+    for number in range(4):
+        color = "".join(f"{low + rng.randrange(96):02x}" for _ in range(3))
+        lines.append(f"fabric Scrap {number}, #{color}, {rng.randint(9, 40)}, dot {rng.randrange(6)}")
+    check("\n".join(lines).replace("X", letter), "--rounds", rng.choice(["1", "200"]))
+
 assert seen_notes >= {"", "pinned", "medium", "medium as light", "medium as dark", "pinned, medium as dark"}
 
 print("a quilt of some 10,000 patches, which is more than a king size takes")
