@@ -37,6 +37,10 @@
     fabric an unpinned dark patch while a dark one is. Light and dark are as the cutting list calls
     them. This comes before parting prints, and holds at every seed and number of rounds. It applies
     before swaps, and refuses none.
+17. In a block with no darks, an unpinned light patch never keeps a matching seam while a leftover light
+    fabric fits it and matches none of the patches that it's sewn to. Likewise for dark patches and
+    fabrics in a block with no lights. This too holds at every seed and number of rounds, applies before
+    swaps, and refuses none.
 
 ## Other rules that a user would notice
 - Fit outranks the pattern and the prints.
@@ -68,6 +72,8 @@
   light or dark, unless the block has no light patches or no dark ones. Nor has a patch that only the
   other side's scraps fit. Likewise, scraps only count toward the typical light or dark as far as
   their sizes let them be used there.
+- In a block with no darks, the typical dark is the darkest fabric that could be used, or an L* of 39
+  if that's darker. In one with no lights, the typical light is the lightest, or 70.
 - With fabric to spare, the search uses what looks best, and may leave a fabric out altogether.
 - With an odd number of rows or columns, the middle of the diamonds is half a block up or to the
   left of the quilt's.

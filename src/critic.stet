@@ -4,7 +4,7 @@
 // position, so the fabrics across its seams decide where it ends up.
 import ./block { Role }
 import ./dealing
-import ./fabric { Lightness, clear_step }
+import ./fabric { Lightness, clear_step, darkest_light, lightest_dark }
 import ./fit { Fit }
 import ./geometry { Point }
 import ./layout { Layout }
@@ -169,13 +169,16 @@ fn without_forced(plan: Plan, fit: Fit, roles: [Role], leans: [Int]) -> List<Rol
   })
 }
 
-// What stands for a role that has no patches: the far end of all the fabric that could be used.
+// What stands for a role that has no patches: the far end of all the fabric that could be used. It
+// has to be of that role's shade, or Cream would count as a dark in a pile with only White.
 fn far_end(plan: Plan, fit: Fit, role: Role) -> Int {
-  usable = List
-    .filled_by(plan.fabrics.size, number => number)
-    .filter(number => plan.fabrics[number].count > 0 and fit.has_use_for(number))
-    .map(number => plan.fabrics[number].lightness())
-  usable.max_by(lightness => role.sign * lightness) else panic("the quilt was dealt")
+  var end = if role == :light { darkest_light } else { lightest_dark }
+  for number, fabric in plan.fabrics {
+    is_usable = fabric.count > 0 and fit.has_use_for(number)
+    if is_usable and role.sign * (fabric.lightness() - end) > 0 { end = fabric.lightness() }
+  }
+
+  end
 }
 
 // The average lightness of the role's patches if they had first pick of the scraps that fit them,

@@ -122,7 +122,7 @@ test "a red that's needed for the accents, as nothing else fits them, isn't a ty
 }
 
 test "with no dark patches, scraps that fit nothing don't set the pile's dark end" {
-  grays = "finished 2\nfabric Mist, #ccc, 1\nfabric Stone, #777, 1\nfabric Coal, black, 9 of 2 x 2"
+  grays = "finished 2\nfabric Mist, #ccc, 1\nfabric Soot, #444, 1\nfabric Coal, black, 9 of 2 x 2"
   plan = Shape { ..one_block, drawing: :one_patch }.plan(grays)
   expect looks_of(plan, layout.lay_out(plan))[1].tone == -typical_tone
 }

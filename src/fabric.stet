@@ -11,6 +11,10 @@ pub const clear_step = 10
 
 pub type Shade = light | medium | dark
 
+// A medium lies between these.
+pub const lightest_dark = 39
+pub const darkest_light = 70
+
 pub data Fabric {
   name: Text,
   color: Color,
@@ -123,8 +127,12 @@ pub fn Fabric.shade(self) -> Shade {
   shade_at(@lightness())
 }
 
-pub table shade_at(lightness: Lightness) -> Shade {
-  0..=39  => :dark
-  40..=69 => :medium
-  else    => :light
+pub fn shade_at(lightness: Lightness) -> Shade {
+  if lightness <= lightest_dark {
+    :dark
+  } else if lightness < darkest_light {
+    :medium
+  } else {
+    :light
+  }
 }

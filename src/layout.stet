@@ -35,6 +35,10 @@ pub type Layout {
 
 pub fn PlacedPatch.name(self) -> Text { "{@place.name()} {@label}" }
 
+pub spec fn Layout.has_no(self, role: Role) -> Bool {
+  every patch in @patches { patch.role != role }
+}
+
 // The layout has each of the plan's blocks in reading order, and each block has the drawing's
 // patches in their order, so its numbers are the ones that the plan's pins go by.
 pub spec fn Layout.follows(self, plan: Plan) -> Bool {

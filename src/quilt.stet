@@ -5,6 +5,7 @@ import ./block { Role }
 import ./critic { Critic }
 import ./fabric { Fabric }
 import ./layout { Layout }
+import ./parting { Parting }
 import ./pattern { Anchor, Pattern }
 import ./plan { Mistake, Pin, Plan }
 import ./search { Settings }
@@ -123,7 +124,7 @@ spec fn parts_prints(plan: Plan, layout: Layout, fabric_at: [Size]) -> Bool {
     every number, fabric in plan.fabrics {
       is_light = is_free(plan, layout, patch, :light) and fabric.lightness() >= 70
       is_dark = is_free(plan, layout, patch, :dark) and fabric.lightness() < 40
-      if ((is_light and has_none(layout, :dark)) or (is_dark and has_none(layout, :light)))
+      if ((is_light and layout.has_no(:dark)) or (is_dark and layout.has_no(:light)))
           and fabric_at.count(each => each == number) < fabric.count
           and plan.can_cut(patch, number)
           and is_sewn_to(plan, layout, fabric_at, patch, plan.fabrics[own].print) {
@@ -131,10 +132,6 @@ spec fn parts_prints(plan: Plan, layout: Layout, fabric_at: [Size]) -> Bool {
       }
     }
   }
-}
-
-spec fn has_none(layout: Layout, role: Role) -> Bool {
-  every patch in layout.patches { patch.role != role }
 }
 
 // Whether the patch has a seam with one that has this print.
@@ -210,12 +207,14 @@ pub fn design(plan: Plan, settings: Settings) -> Quilt uses nothing {
   layout = layout.lay_out(plan)
   pattern = pattern_of(plan, layout)
   var assignment = first_dealing(plan, pattern)
-  search.improve(edit assignment, Critic(layout, plan), pattern, settings)
+  parting = Parting(plan, layout)
+  search.improve(edit assignment, Critic(layout, plan), pattern, parting, settings)
   swapping.make_swaps(edit assignment, plan, layout, pattern)
 
   // Without these, the proofs about the pattern take a long search.
   proof sharp_shows_pattern(plan, layout, pattern, assignment)
   proof shades_agree(plan, layout, pattern, assignment)
+  proof partings_agree(plan, layout, pattern, parting, assignment)
   Quilt { plan, settings, layout, fabric_at: assignment.fabric_at }
 }
 
@@ -244,6 +243,26 @@ proof fn shades_agree(plan: Plan, layout: Layout, pattern: Pattern, assignment: 
 
   claim if pattern.has_right_shades(assignment) {
     has_right_shades(plan, layout, assignment.fabric_at)
+  }
+}
+
+// And so is its rule on a block of one shade.
+proof fn partings_agree(
+  plan: Plan,
+  layout: Layout,
+  pattern: Pattern,
+  parting: Parting,
+  assignment: Assignment,
+) {
+  require is_for_plan(pattern, assignment, plan, layout) and parting.is_for(plan, layout)
+
+  claim if parting.is_done(assignment) { parts_prints(plan, layout, assignment.fabric_at) }
+
+  prove every patch in 0..assignment.fabric_at.size {
+    every number, fabric in plan.fabrics {
+      parting.would_match(assignment.fabric_at, patch, number)
+        == is_sewn_to(plan, layout, assignment.fabric_at, patch, fabric.print)
+    }
   }
 }
 

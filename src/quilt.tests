@@ -90,6 +90,9 @@ test "the pattern isn't given up to part prints, even in a pile of pastels" (sha
   dark = each("navy", "#e0c8d0")
   quilt =
     design(shape.plan("fabric Pale, white, 100\nfabric Deep, {dark}, 100"), Settings { rounds: 60 })
+
+  // With no darks there's no pattern to give up, and both pastels are light.
+  if dark != "navy" and quilt.free(:dark).is_empty() { return }
   for number, patch in quilt.layout.patches {
     if patch.role == :light { expect quilt.fabric(number).name == "Pale" }
     if patch.role == :dark { expect quilt.fabric(number).name == "Deep" }
@@ -568,4 +571,12 @@ test "a block of one shade keeps no matching seam that a leftover of that shade 
       }
     }
   }
+}
+
+test "two fabrics of a block's one shade alternate, at any seed and number of rounds" (seed: u8) {
+  (letter, one, other) = each(("L", "white", "#f6e8cf"), ("D", "black", "#6b1f35"))
+  pile = "fabric One, {one}, 99\nfabric Other, {other}, 99"
+  plan = plan.parse("size {each("4 x 4", "9 x 7")}\narrangement straight\nblock\n{letter}\n{pile}")
+  quilt = design(plan, Settings { seed, rounds: each(1, 20) })
+  expect quilt.layout.seams.all(seam => quilt.fabric_at[seam.first] != quilt.fabric_at[seam.second])
 }

@@ -3,6 +3,7 @@
 import random { Rng }
 import ./assignment { Assignment }
 import ./critic { Critic }
+import ./parting { Parting }
 import ./pattern { Pattern }
 
 pub type Rounds = Int where it >= 1, "has to be at least 1"
@@ -17,8 +18,15 @@ const cooling_share = 0.95    // The rounds after this share keep no move that's
 const leftover_chance = 0.25  // How often a move tries a leftover fabric and not another patch.
 const trial_divisor = 16      // The search for each medium's side is this many times shorter.
 
-pub fn improve(edit assignment: Assignment, critic: Critic, pattern: Pattern, settings: Settings) {
+pub fn improve(
+  edit assignment: Assignment,
+  critic: Critic,
+  pattern: Pattern,
+  parting: Parting,
+  settings: Settings,
+) {
   claim if pattern.fits(assignment) { pattern.is_faultless(assignment) }
+  claim parting.is_done(assignment)
   claim assignment.has_terms_of(old assignment)
 
   var free = List<Size>(), rng = random.new(settings.seed)
@@ -26,15 +34,30 @@ pub fn improve(edit assignment: Assignment, critic: Critic, pattern: Pattern, se
     if pin is none { free.push(patch) }
   }
 
-  search = Search { critic, pattern, free, choices: choices_by_class(assignment) }
+  search = Search { critic, pattern, parting, free, choices: choices_by_class(assignment) }
+  var unshuffled = copy assignment
   search.choose_sides(edit assignment, settings.rounds.ceil_div(trial_divisor), edit rng)
   pattern.sharpen(edit assignment)
   search.anneal(edit assignment, settings.rounds, edit rng)
-  search.use_better_leftovers(edit assignment)
+  search.finish(edit assignment)
+
+  // Parting prints in order can make two fabrics alternate, where random moves leave some areas out
+  // of step with others.
+  search.part_prints(edit unshuffled)
+  if critic.total(unshuffled.fabric_at) < critic.total(assignment.fabric_at) {
+    assignment = unshuffled
+    search.finish(edit assignment)
+  }
 }
 
 // `free` has the patches that aren't pinned. `choices` is for each class of `Fit`.
-data Search { critic: read Critic, pattern: read Pattern, free: List<Size>, choices: List<Choices> }
+data Search {
+  critic: read Critic,
+  pattern: read Pattern,
+  parting: read Parting,
+  free: List<Size>,
+  choices: List<Choices>,
+}
 
 // The fabrics that a class takes, and its patches that aren't pinned. Moves are drawn from these,
 // or with many sizes most would be wasted on scraps that don't fit.
@@ -119,21 +142,34 @@ fn Search.anneal(
   }
 }
 
+fn Search.finish(self, edit assignment: Assignment) {
+  @use_better_leftovers(edit assignment)
+  @part_prints(edit assignment)
+}
+
+// It ends because parting adds no wrong shade, and where it applies there's no blur to clear.
+fn Search.part_prints(self, edit assignment: Assignment) {
+  claim if @pattern.fits(assignment) { @pattern.is_faultless(assignment) }
+  claim @parting.is_done(assignment)
+  claim assignment.has_terms_of(old assignment)
+
+  loop {
+    @pattern.sharpen(edit assignment)
+    if not @parting.sweep(edit assignment, @critic) { return }
+  }
+}
+
 // Random moves can miss the one leftover that suits a patch, so this tries them all. It mends a
 // weak seam even if the fabric that's freed leaves a fault, and then clears that. It ends because
 // nothing here makes a seam weak, and any change that doesn't mend one lowers the quilt's cost.
 fn Search.use_better_leftovers(self, edit assignment: Assignment) {
-  claim if @pattern.fits(assignment) { @pattern.is_faultless(assignment) }
   claim assignment.has_terms_of(old assignment)
 
   loop {
     @pattern.sharpen(edit assignment)
     var tally = @pattern.tally(assignment), has_changed = false
-    spec sharpened = assignment
     for patch in @free {
       for fabric in 0..assignment.left.size {
-        invariant has_changed or identical(assignment, sharpened)
-
         if not assignment.has_leftover_for(patch, fabric)
             or @critic.replacing(assignment.fabric_at, patch, fabric) >= 0 {
           continue
