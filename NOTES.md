@@ -15,7 +15,7 @@
 5. If I sew what the recipes say, I get the quilt in the pictures.
 6. My plan is never overwritten, and the same plan and options give me the same quilt again.
 7. A rail fence with its dark rail along an edge, set in zigzags, has its dark rails joined end to
-   end, at any size and whichever way up I drew it.
+   end, at any size and whichever way up I drew it. One with an accent at one end of a rail may not.
 8. My lights and darks are never left alike while I have spare fabric that would tell them apart.
    Take any light patch and any dark one, anywhere, with neither pinned. If the light one is less
    than 10 lighter, then no fabric that's spare for it is 10 or more lighter than it, and none that's
