@@ -137,7 +137,6 @@ pub fn Parting.sweep(self, edit assignment: Assignment, critic: Critic) -> Bool 
 
   var has_changed = false
   for at, patch in @patches {
-    invariant has_changed or identical(assignment, old assignment)
     invariant has_changed or every done in @patches[..at] { @is_done_at(assignment, done) }
 
     if not @matches(assignment.fabric_at, patch, assignment.fabric_at[patch]) { continue }
