@@ -251,7 +251,7 @@ pub fn Pattern.floors_to_try(self, assignment: Assignment) -> List<Int> {
 // in the patch `accent`, or else left over.
 pub data Remedy { patch: Size, fabric: Size, accent: Size? }
 
-// One trade that the pattern needs. There's none if there's no blur.
+// One trade that a blur calls for. There's none if there's no blur, even with a wrong shade.
 pub fn Pattern.remedy(self, assignment: Assignment) -> Remedy? {
   claim if @fits(assignment) and result is none { @is_sharp(assignment) }
 

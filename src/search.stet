@@ -37,6 +37,8 @@ pub fn improve(
   search = Search { critic, pattern, parting, free, choices: choices_by_class(assignment) }
   var unshuffled = copy assignment
   search.choose_sides(edit assignment, settings.rounds.ceil_div(trial_divisor), edit rng)
+
+  // Where there were no sides to choose, the sketch may still have a fault.
   pattern.sharpen(edit assignment)
   search.anneal(edit assignment, settings.rounds, edit rng)
   search.finish(edit assignment)
