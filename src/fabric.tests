@@ -94,14 +94,21 @@ test "a piece fits a scrap that's at least as large, upright or turned a quarter
 }
 
 // The sides are in eighths, less one.
-test "wherever a size is written, it's read as the scraps' size or refused" (one: u8, other: u8) {
+test "wherever a size is written, it's read as the scraps' size or refused" (
+  one: u8,
+  other: u8,
+  is_decimal: Bool,
+  sign: u8,
+  has_print: Bool,
+) {
   scrap = Rectangle(Int(one) + 1, Int(other) + 1)
   sides = [one, other].map(side => Int(side) + 1)
-  written = each(sides.map(side => inches.text(side)), sides.map(side => "{F64(side) / 8.0}"))
-  size = written.join(each(" x ", "X", " × "))
+  written = sides.map(side => if is_decimal { "{F64(side) / 8.0}" } else { inches.text(side) })
+  size = written.join([" x ", "X", " × "][Int(sign) % 3])
+  after = if has_print { ", rosebud" } else { "" }
   before =
     each("16 of ", "16 ", "16, ", "16,", "16, 8 OF ", "16 of 99 x 99, ", "2 of 99 x 99, 8 of ")
-  fabric = parse("Cream, ivory, {before}{size}{each("", ", rosebud")}") catch _ {
+  fabric = parse("Cream, ivory, {before}{size}{after}") catch _ {
     expect before != "16 of "
     return
   }
