@@ -1,10 +1,5 @@
 # Notes
 
-## Open questions about the spec
-- Should a print that's nearly a size be refused too? The ticket names a bare size, and a count and a
-  size, so only those are, and only if they'd be read as one after `of`. `of 3 x 3`, `3 x 3 in` and
-  `3.1 x 3` are still prints, and their fabric then fits any patch.
-
 ## Rules that must always hold
 1. I'm never told to cut more patches of a fabric than I said I have.
 2. A patch that I pinned has the fabric that I pinned there, however its block is turned.
