@@ -806,3 +806,110 @@ test "a block of one shade alternates two fabrics of that shade" with scenarios 
       """
   })
 }
+
+const two_half_squares = "size 2 x 1\narrangement straight\nblock\n  L/D\n\n"
+
+test "a pile that's too small for the quilt is refused" with scenarios {
+  with_tool(() => {
+    expect refusal_of("{two_half_squares}fabric Snow, #ffffff, 2\nfabric Coal, #000000, 1\n")
+      .contains("the quilt takes 4 patches, but the fabrics only give 3")
+  })
+}
+
+test "a fabric can't be pinned more often than its count" with scenarios {
+  pile = "fabric Snow, #ffffff, 3\nfabric Coal, #000000, 1\n"
+  with_tool(() => {
+    expect refusal_of("{two_half_squares}{pile}pin all D1 Coal\n")
+      .contains("'Coal' is pinned to 2 patches, but its count is 1")
+  })
+}
+
+test "two pins can't disagree" with scenarios {
+  pile = "fabric Snow, #ffffff, 4\nfabric Coal, #000000, 4\n"
+  with_tool(() => {
+    expect refusal_of("{two_half_squares}{pile}pin all L1 Snow\npin R1C2 L1 Coal\n")
+      .contains("line 9: R1C2 L1 is already pinned to 'Snow'")
+  })
+}
+
+test "a swap can't move a pinned fabric, even if the pin comes after it" with scenarios {
+  with_tool(() => {
+    message = refusal_of("""
+      size 2 x 1
+      arrangement straight
+      block
+        L
+
+      fabric Muslin, #f3ecdc, 1
+      fabric Cream, #f6e8cf, 1
+      swap R1C1 L1 with R1C2 L1
+      pin R1C2 L1 Cream
+      """)
+    expect message.contains(
+      "line 8: this swap leaves 'Muslin' in R1C2 L1, but it's pinned to 'Cream'"
+    )
+  })
+}
+
+test "a swap can't leave a scrap in a patch that it doesn't fit" with scenarios {
+  with_tool(() => {
+    message = refusal_of("""
+      size 2 x 1
+      arrangement straight
+      finished 4
+      block
+        L1 L1
+        L2 L3
+
+      fabric Strip, #f3ecdc, 2 of 2 1/2 x 4 1/2
+      fabric Square, #f6e8cf, 4 of 2 1/2 x 2 1/2
+      swap R1C1 L3 with R1C2 L1
+      """)
+    expect message.contains(
+      "line 10: this swap leaves 'Square' in R1C2 L1, but it's cut 2 1/2 x 4 1/2"
+    )
+  })
+}
+
+const little_sun = """
+  title Little sun
+  size 2 x 2
+  arrangement sunshine
+  block
+    L/D
+
+  fabric Snow, white, 4
+  fabric Indigo, navy, 4
+  pin all L1 Snow
+  pin all D1 Indigo
+  """
+
+test "a plan that would have been overwritten can be run into another folder" with scenarios {
+  with_tool(() => {
+    write_file("out/recipes.txt", little_sun)
+    refused = run_command("out/recipes.txt --out out")
+    expect refused.exit_code == 2 and refused.stdout == ""
+    expect refused.stderr.contains("would overwrite the plan")
+    expect run_command("out/recipes.txt -o other --seed 7 --rounds 5") == CommandResult {
+      stdout: """
+        Little sun
+        2 x 2 blocks, arranged as sunshine (seed 7, rounds 5)
+        8 patches, from 2 of 2 fabrics
+        Seams between matching prints: 4 of 8
+        Weak seams between light and dark: 0 of 4
+        The recipes and those seams are listed in other/recipes.txt
+
+        """,
+    }
+  })
+}
+
+test "a file in the folder's place exits with 3, and is left as it was" with scenarios {
+  with_tool(() => {
+    write_file("plan.txt", little_sun)
+    write_file("taken", "a file, not a folder\n")
+    expect run_command("plan.txt --out taken")
+      == CommandResult { exit_code: 3, stderr: "quilt: \"taken\": it isn't a folder\n" }
+    expect read_file("taken") == "a file, not a folder\n"
+  })
+}
