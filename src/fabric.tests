@@ -121,3 +121,9 @@ test "a print that's more than a size, or less, is still a print" {
   expect parse("Cream, ivory, 16, {print}").given_print == print
   expect parse("2 x 2, ivory, 16").name == "2 x 2"
 }
+
+test "a print that's only nearly a size stays a print, and its fabric has no size" {
+  print = each("3 x 3 in", "of 3 x 3", "3.1 x 3")
+  fabric = parse("Cream, ivory, 16, {print}")
+  expect fabric.given_print == print and fabric.scrap is none
+}
