@@ -51,12 +51,11 @@ pub fn Pattern.cost(self, role: Role, fabric: Size) -> u32 {
 }
 
 // Whether the pattern is for this assignment's patches and fabrics.
-pub spec fn Pattern.fits(self, assignment: Assignment) -> Bool {
+pub spec fn Pattern.is_for(self, assignment: Assignment) -> Bool {
   @roles.size == assignment.pins.size and @lightnesses.size == assignment.counts.size
 }
 
-// Whether there's no blur.
-pub spec fn Pattern.is_sharp(self, assignment: Assignment) -> Bool {
+pub spec fn Pattern.has_no_blur(self, assignment: Assignment) -> Bool {
   @has_sides_apart(assignment) and @stands_out_from_anchors(assignment)
 }
 
@@ -101,7 +100,7 @@ pub spec fn Pattern.has_right_shades(self, assignment: Assignment) -> Bool {
 }
 
 pub spec fn Pattern.is_faultless(self, assignment: Assignment) -> Bool {
-  @is_sharp(assignment) and @has_right_shades(assignment)
+  @has_no_blur(assignment) and @has_right_shades(assignment)
 }
 
 spec fn Pattern.is_free(self, assignment: Assignment, patch: Int, role: Role) -> Bool {
@@ -123,7 +122,7 @@ spec fn Pattern.is_spare(self, assignment: Assignment, fabric: Size, patch: Size
 data Market { class: Size, source: Size }
 
 fn Pattern.markets(self, assignment: Assignment) -> List<Market> {
-  claim if @fits(assignment) {
+  claim if @is_for(assignment) {
     every patch, class in assignment.fit.class_at {
       if @roles[patch] != :accent {
         result.has(Market { class, source: any_fabric })
@@ -136,7 +135,7 @@ fn Pattern.markets(self, assignment: Assignment) -> List<Market> {
 
   var classes = List<Size>(), sources: List<Size> = [any_fabric]
   for class, patches in assignment.fit.patches_in {
-    invariant if @fits(assignment) {
+    invariant if @is_for(assignment) {
       every patch, own in assignment.fit.class_at {
         if own < class {
           if @roles[patch] == :accent { sources.has(own) } else { classes.has(own) }
@@ -206,8 +205,8 @@ fn Standard.fault_of(self, lights: Range?, darks: Range?, spares: Range) -> Faul
 
 // Trades patches for spare fabric until there's no fault. It ends because each trade makes a light
 // patch lighter or a dark one darker.
-pub fn Pattern.sharpen(self, edit assignment: Assignment) {
-  claim if @fits(assignment) { @is_faultless(assignment) }
+pub fn Pattern.clear_faults(self, edit assignment: Assignment) {
+  claim if @is_for(assignment) { @is_faultless(assignment) }
   claim assignment.has_terms_of(old assignment)
 
   loop {
@@ -253,7 +252,7 @@ pub data Remedy { patch: Size, fabric: Size, accent: Size? }
 
 // One trade that a blur calls for. There's none if there's no blur, even with a wrong shade.
 pub fn Pattern.remedy(self, assignment: Assignment) -> Remedy? {
-  claim if @fits(assignment) and result is none { @is_sharp(assignment) }
+  claim if @is_for(assignment) and result is none { @has_no_blur(assignment) }
 
   (market, blur) = try @faults(assignment, :blurs).first()
   patch = @traders(assignment, market, blur.role)
@@ -273,8 +272,8 @@ pub fn Pattern.remedy(self, assignment: Assignment) -> Remedy? {
 
 // At most one for each market.
 fn Pattern.faults(self, assignment: Assignment, scope: Scope) -> List<(Market, Fault)> {
-  claim if @fits(assignment) and result.is_empty() { @is_sharp(assignment) }
-  claim if @fits(assignment) and result.is_empty() and scope == :all_faults {
+  claim if @is_for(assignment) and result.is_empty() { @has_no_blur(assignment) }
+  claim if @is_for(assignment) and result.is_empty() and scope == :all_faults {
     @has_right_shades(assignment)
   }
 
@@ -282,7 +281,7 @@ fn Pattern.faults(self, assignment: Assignment, scope: Scope) -> List<(Market, F
   var faults = List<(Market, Fault)>()
   markets = @markets(assignment)
   for at, market in markets {
-    invariant if @fits(assignment) and faults.is_empty() {
+    invariant if @is_for(assignment) and faults.is_empty() {
       every done in markets[..at] { @is_settled(assignment, done, standard) }
     }
 
@@ -337,7 +336,7 @@ spec fn is_left_for(assignment: Assignment, market: Market, fabric: Int) -> Bool
 }
 
 fn Pattern.fault_in(self, assignment: Assignment, market: Market, standard: Standard) -> Fault? {
-  claim if @fits(assignment) and result is none { @is_settled(assignment, market, standard) }
+  claim if @is_for(assignment) and result is none { @is_settled(assignment, market, standard) }
 
   leftovers = leftovers_in(assignment, market).map(fabric => @lightnesses[fabric])
   standard.fault_of(
@@ -348,7 +347,7 @@ fn Pattern.fault_in(self, assignment: Assignment, market: Market, standard: Stan
 }
 
 fn Pattern.dealt_to(self, assignment: Assignment, role: Role) -> List<Lightness> {
-  claim if @fits(assignment) {
+  claim if @is_for(assignment) {
     every patch, fabric in assignment.fabric_at {
       if @is_free(assignment, patch, role) { result.has(@lightnesses[fabric]) }
     }
@@ -366,7 +365,7 @@ fn Pattern.dealt_to(self, assignment: Assignment, role: Role) -> List<Lightness>
 
 // The market's patches that have this role and aren't pinned.
 fn Pattern.traders(self, assignment: Assignment, market: Market, role: Role) -> List<Size> {
-  claim if @fits(assignment) {
+  claim if @is_for(assignment) {
     every patch in 0..assignment.pins.size {
       if @trades_in(assignment, market, patch, role) { result.has(patch) }
     }
@@ -381,7 +380,7 @@ fn Pattern.traders(self, assignment: Assignment, market: Market, role: Role) -> 
 }
 
 fn Pattern.offered(self, assignment: Assignment, market: Market, role: Role) -> List<Lightness> {
-  claim if @fits(assignment) {
+  claim if @is_for(assignment) {
     every patch, fabric in assignment.fabric_at {
       if @trades_in(assignment, market, patch, role) { result.has(@lightnesses[fabric]) }
     }
@@ -450,9 +449,10 @@ type Counts = [Histogram; 3]
 data Outlet { market: Size, other: Size }
 
 // A move, as the tally sees it: two patches trade fabrics.
-pub data Trade { one: Piece, other: Piece }
+pub data Trade { one: Entry, other: Entry }
 
-data Piece { role: Role, class: Size, fabric: Size, lightness: Lightness }
+// What the tally counts: a fabric, and the kind of patch that it's in.
+data Entry { role: Role, class: Size, fabric: Size, lightness: Lightness }
 
 pub fn Pattern.tally(self, assignment: Assignment) -> Tally {
   markets = @markets(assignment)
@@ -474,29 +474,29 @@ pub fn Pattern.tally(self, assignment: Assignment) -> Tally {
   }
 
   for patch, pin in assignment.pins {
-    if pin is none { tally.add(@piece_at(assignment, patch), 1) }
+    if pin is none { tally.add(@entry_at(assignment, patch), 1) }
   }
 
   for fabric, left in assignment.left { tally.add(@leftover(fabric), left) }
   tally
 }
 
-fn Pattern.piece_at(self, assignment: Assignment, patch: Size) -> Piece {
+fn Pattern.entry_at(self, assignment: Assignment, patch: Size) -> Entry {
   class = assignment.fit.class_at[patch]
   fabric = assignment.fabric_at[patch]
-  Piece { role: @roles[patch], class, fabric, lightness: @lightnesses[fabric] }
+  Entry { role: @roles[patch], class, fabric, lightness: @lightnesses[fabric] }
 }
 
-fn Pattern.leftover(self, fabric: Size) -> Piece {
-  Piece { role: :accent, class: any_fabric, fabric, lightness: @lightnesses[fabric] }
+fn Pattern.leftover(self, fabric: Size) -> Entry {
+  Entry { role: :accent, class: any_fabric, fabric, lightness: @lightnesses[fabric] }
 }
 
 pub fn Pattern.swapping(self, assignment: Assignment, one: Size, other: Size) -> Trade {
-  Trade { one: @piece_at(assignment, one), other: @piece_at(assignment, other) }
+  Trade { one: @entry_at(assignment, one), other: @entry_at(assignment, other) }
 }
 
 pub fn Pattern.replacing(self, assignment: Assignment, patch: Size, fabric: Size) -> Trade {
-  Trade { one: @piece_at(assignment, patch), other: @leftover(fabric) }
+  Trade { one: @entry_at(assignment, patch), other: @leftover(fabric) }
 }
 
 // Whether the counts would stay as they are.
@@ -510,16 +510,16 @@ pub fn Tally.record(edit self, trade: Trade) {
 fn Tally.shift(edit self, trade: Trade, change: Int) {
   for (own, other) in [(trade.one, trade.other), (trade.other, trade.one)] {
     @add(own, -change)
-    @add(Piece { ..other, role: own.role, class: own.class }, change)
+    @add(Entry { ..other, role: own.role, class: own.class }, change)
   }
 }
 
-fn Tally.add(edit self, piece: Piece, change: Int) {
-  role = Int(piece.role)
-  @whole[role].add(piece.lightness, change)
-  for outlet in @outlets[role][piece.class] {
-    if @takes[outlet.other][piece.fabric] {
-      @markets[outlet.market][role].add(piece.lightness, change)
+fn Tally.add(edit self, entry: Entry, change: Int) {
+  role = Int(entry.role)
+  @whole[role].add(entry.lightness, change)
+  for outlet in @outlets[role][entry.class] {
+    if @takes[outlet.other][entry.fabric] {
+      @markets[outlet.market][role].add(entry.lightness, change)
     }
   }
 }

@@ -220,7 +220,7 @@ pub fn design(plan: Plan, settings: Settings) -> Quilt uses nothing {
 
 // Whether the search sees the plan as it is.
 spec fn is_for_plan(pattern: Pattern, assignment: Assignment, plan: Plan, layout: Layout) -> Bool {
-  pattern.fits(assignment)
+  pattern.is_for(assignment)
     and pattern.roles == layout.patches.map(patch => patch.role)
     and pattern.lightnesses == plan.fabrics.map(fabric => fabric.lightness())
     and assignment.counts == plan.fabrics.map(fabric => fabric.count)
@@ -230,7 +230,7 @@ spec fn is_for_plan(pattern: Pattern, assignment: Assignment, plan: Plan, layout
 
 // The search's rule on blur is the quilter's.
 proof fn sharp_shows_pattern(plan: Plan, layout: Layout, pattern: Pattern, assignment: Assignment) {
-  require is_for_plan(pattern, assignment, plan, layout) and pattern.is_sharp(assignment)
+  require is_for_plan(pattern, assignment, plan, layout) and pattern.has_no_blur(assignment)
   require has_every_anchor(pattern.anchors, plan, layout)
 
   claim shows_pattern(plan, layout, assignment.fabric_at)

@@ -356,7 +356,7 @@ test "the search is refused just the moves that would leave a blur or a wrong sh
   quilt = design(plan, Settings { rounds: 1 })
   pattern = pattern_of(plan, quilt.layout)
   var assignment = first_dealing(plan, pattern)
-  pattern.sharpen(edit assignment)
+  pattern.clear_faults(edit assignment)
   var tally = pattern.tally(assignment), rng = random.new(seed)
   for _ in 0..40 {
     var moved = copy assignment

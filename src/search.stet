@@ -25,7 +25,7 @@ pub fn improve(
   parting: Parting,
   settings: Settings,
 ) {
-  claim if pattern.fits(assignment) { pattern.is_faultless(assignment) }
+  claim if pattern.is_for(assignment) { pattern.is_faultless(assignment) }
   claim parting.is_done(assignment)
   claim assignment.has_terms_of(old assignment)
 
@@ -39,7 +39,7 @@ pub fn improve(
   search.choose_sides(edit assignment, settings.rounds.ceil_div(trial_divisor), edit rng)
 
   // Where there were no sides to choose, the sketch may still have a fault.
-  pattern.sharpen(edit assignment)
+  pattern.clear_faults(edit assignment)
   search.anneal(edit assignment, settings.rounds, edit rng)
   search.finish(edit assignment)
 
@@ -74,12 +74,12 @@ fn choices_by_class(assignment: Assignment) -> List<Choices> {
 }
 
 // Once the lights have a medium, the darks can't take it, and single moves would hardly ever get it
-// across. So this makes a sketch that's allowed to blur, to see where each fabric is wanted. Then
+// across. So this makes a sketch that may have faults, to see where each fabric is wanted. Then
 // it shares out the same number of rounds among ways of clearing the blur, and keeps the best.
 fn Search.choose_sides(self, edit assignment: Assignment, rounds: Int, edit rng: Rng) {
   claim assignment.has_terms_of(old assignment)
 
-  @anneal(edit assignment, rounds, edit rng, may_blur: true)
+  @anneal(edit assignment, rounds, edit rng, may_leave_faults: true)
   floors = @pattern.floors_to_try(assignment)
   trials = min(floors.size, rounds)
   sketch = copy assignment
@@ -87,7 +87,7 @@ fn Search.choose_sides(self, edit assignment: Assignment, rounds: Int, edit rng:
   for number in 0..trials {
     var trial = copy sketch
     @pattern.split(edit trial, floors[(2 * number + 1) * floors.size / (2 * trials)])
-    @pattern.sharpen(edit trial)
+    @pattern.clear_faults(edit trial)
     @anneal(edit trial, rounds / trials, edit rng)
     cost = @critic.total(trial.fabric_at)
     if cost < lowest_cost {
@@ -102,14 +102,14 @@ fn Search.anneal(
   edit assignment: Assignment,
   rounds: Int,
   edit rng: Rng,
-  may_blur: Bool = false,
+  may_leave_faults: Bool = false,
 ) {
   claim assignment.has_terms_of(old assignment)
 
   // Both the tally and the critic can refuse a move, so the quicker of them is asked first.
   var tally = @pattern.tally(assignment)
-  asks_first = not may_blur and tally.is_quick()
-  asks_last = not may_blur and not tally.is_quick()
+  asks_first = not may_leave_faults and tally.is_quick()
+  asks_last = not may_leave_faults and not tally.is_quick()
   for round in 0..rounds {
     heat = temperature(F64(round + 1) / F64(rounds))
     for patch in @free {
@@ -151,12 +151,12 @@ fn Search.finish(self, edit assignment: Assignment) {
 
 // It ends because parting adds no wrong shade, and where it applies there's no blur to clear.
 fn Search.part_prints(self, edit assignment: Assignment) {
-  claim if @pattern.fits(assignment) { @pattern.is_faultless(assignment) }
+  claim if @pattern.is_for(assignment) { @pattern.is_faultless(assignment) }
   claim @parting.is_done(assignment)
   claim assignment.has_terms_of(old assignment)
 
   loop {
-    @pattern.sharpen(edit assignment)
+    @pattern.clear_faults(edit assignment)
     if not @parting.sweep(edit assignment, @critic) { return }
   }
 }
@@ -168,7 +168,7 @@ fn Search.use_better_leftovers(self, edit assignment: Assignment) {
   claim assignment.has_terms_of(old assignment)
 
   loop {
-    @pattern.sharpen(edit assignment)
+    @pattern.clear_faults(edit assignment)
     var tally = @pattern.tally(assignment), has_changed = false
     for patch in @free {
       for fabric in 0..assignment.left.size {

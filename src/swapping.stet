@@ -42,8 +42,8 @@ pub fn make_swaps(edit assignment: Assignment, plan: Plan, layout: Layout, patte
     }
   }
 
-  claim if succeeds and pattern.fits(assignment) and pattern.is_sharp(old assignment) {
-    pattern.is_sharp(assignment)
+  claim if succeeds and pattern.is_for(assignment) and pattern.has_no_blur(old assignment) {
+    pattern.has_no_blur(assignment)
   }
 
   if plan.swaps.is_empty() { return }
