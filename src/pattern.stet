@@ -119,9 +119,9 @@ spec fn Pattern.is_spare(self, assignment: Assignment, fabric: Size, patch: Size
 // The lights and darks of one class of `Fit` trade here with the accents of the class `source`.
 // Only fabrics that fit both classes take part, so any two of them can be traded. Leftovers count
 // as accents that take any fabric. A plan with no sizes has just one market.
-data Market { class: Size, source: Size }
+pub data Market { class: Size, source: Size }
 
-fn Pattern.markets(self, assignment: Assignment) -> List<Market> {
+pub fn Pattern.markets(self, assignment: Assignment) -> List<Market> {
   claim if @is_for(assignment) {
     every patch, class in assignment.fit.class_at {
       if @roles[patch] != :accent {
@@ -151,23 +151,23 @@ fn Pattern.markets(self, assignment: Assignment) -> List<Market> {
 }
 
 // The class of the market's patches that have this role, and the class that they trade with.
-fn Market.classes(self, role: Role) -> (Size, Size) {
+pub fn Market.classes(self, role: Role) -> (Size, Size) {
   if role == :accent { (@source, @class) } else { (@class, @source) }
 }
 
 // The darkest and the lightest of some fabrics.
-data Range { darkest: Lightness, lightest: Lightness }
+pub data Range { darkest: Lightness, lightest: Lightness }
 
 fn range_of(lightnesses: [Lightness]) -> Range? {
   Range { darkest: try lightnesses.min(), lightest: try lightnesses.max() }
 }
 
 // The faults to look for. The shuffle may have neither kind, but a swap may leave a wrong shade.
-type Scope = blurs | all_faults
+pub type Scope = blurs | all_faults
 
 // What each light and dark is judged by. Of the patches that aren't pinned, `light` is the darkest
 // light, and `dark` is the lightest dark.
-data Standard { scope: Scope, light: Lightness?, dark: Lightness?, anchors: [Anchor] }
+pub data Standard { scope: Scope, light: Lightness?, dark: Lightness?, anchors: [Anchor] }
 
 fn Pattern.standard(self, assignment: Assignment, scope: Scope) -> Standard {
   Standard {
@@ -190,10 +190,10 @@ fn Standard.calls_for(self, role: Role, own: Lightness, spare: Lightness) -> Boo
 
 // A patch with this role and lightness has to trade for a spare in its market, which is clearly
 // better.
-data Fault { role: Role, lightness: Lightness }
+pub data Fault { role: Role, lightness: Lightness }
 
 // The ranges are one market's.
-fn Standard.fault_of(self, lights: Range?, darks: Range?, spares: Range) -> Fault? {
+pub fn Standard.fault_of(self, lights: Range?, darks: Range?, spares: Range) -> Fault? {
   if lights?.darkest is some(light) and @calls_for(:light, light, spares.lightest) {
     Fault { role: :light, lightness: light }
   } else if darks?.lightest is some(dark) and @calls_for(:dark, dark, spares.darkest) {
@@ -429,145 +429,5 @@ fn Pattern.trade_away(
     if is_wanted[assignment.fabric_at[accent]] {
       _ = assignment.swap(waiting.pop() else return, accent)
     }
-  }
-}
-
-// Follows an assignment, to tell quickly whether a move would leave a fault. It counts the patches
-// of each lightness that aren't pinned, both in the whole quilt and in each market.
-pub type Tally {
-  whole: Counts,
-  markets: List<Counts>,
-  outlets: [List<List<Outlet>>; 3],  // For each role, and then for each class.
-  takes: List<List<Bool>>,           // As in `Fit`.
-  anchors: List<Anchor>,
-}
-
-// For each role.
-type Counts = [Histogram; 3]
-
-// A patch counts in this market if its fabric also fits the class `other`.
-data Outlet { market: Size, other: Size }
-
-// A move, as the tally sees it: two patches trade fabrics.
-pub data Trade { one: Entry, other: Entry }
-
-// What the tally counts: a fabric, and the kind of patch that it's in.
-data Entry { role: Role, class: Size, fabric: Size, lightness: Lightness }
-
-pub fn Pattern.tally(self, assignment: Assignment) -> Tally {
-  markets = @markets(assignment)
-  empty: Counts = [Histogram {}; 3]
-  by_class = List.filled(assignment.fit.takes.size, List<Outlet>())
-  var tally = Tally {
-    whole: empty,
-    markets: List.filled(markets.size, empty),
-    outlets: [by_class, by_class, by_class],
-    takes: assignment.fit.takes,
-    anchors: @anchors,
-  }
-
-  for at, market in markets {
-    for role in Role.all {
-      (own, other) = market.classes(role)
-      tally.outlets[Int(role)][own].push(Outlet { market: at, other })
-    }
-  }
-
-  for patch, pin in assignment.pins {
-    if pin is none { tally.add(@entry_at(assignment, patch), 1) }
-  }
-
-  for fabric, left in assignment.left { tally.add(@leftover(fabric), left) }
-  tally
-}
-
-fn Pattern.entry_at(self, assignment: Assignment, patch: Size) -> Entry {
-  class = assignment.fit.class_at[patch]
-  fabric = assignment.fabric_at[patch]
-  Entry { role: @roles[patch], class, fabric, lightness: @lightnesses[fabric] }
-}
-
-fn Pattern.leftover(self, fabric: Size) -> Entry {
-  Entry { role: :accent, class: any_fabric, fabric, lightness: @lightnesses[fabric] }
-}
-
-pub fn Pattern.swapping(self, assignment: Assignment, one: Size, other: Size) -> Trade {
-  Trade { one: @entry_at(assignment, one), other: @entry_at(assignment, other) }
-}
-
-pub fn Pattern.replacing(self, assignment: Assignment, patch: Size, fabric: Size) -> Trade {
-  Trade { one: @entry_at(assignment, patch), other: @leftover(fabric) }
-}
-
-// Whether the counts would stay as they are.
-fn Trade.is_even(self) -> Bool { @one.role == @other.role and @one.class == @other.class }
-
-pub fn Tally.record(edit self, trade: Trade) {
-  if not trade.is_even() { @shift(trade, 1) }
-}
-
-// Makes the trade for a `change` of 1, and takes it back for -1.
-fn Tally.shift(edit self, trade: Trade, change: Int) {
-  for (own, other) in [(trade.one, trade.other), (trade.other, trade.one)] {
-    @add(own, -change)
-    @add(Entry { ..other, role: own.role, class: own.class }, change)
-  }
-}
-
-fn Tally.add(edit self, entry: Entry, change: Int) {
-  role = Int(entry.role)
-  @whole[role].add(entry.lightness, change)
-  for outlet in @outlets[role][entry.class] {
-    if @takes[outlet.other][entry.fabric] {
-      @markets[outlet.market][role].add(entry.lightness, change)
-    }
-  }
-}
-
-// Whether `allows` takes less time than scoring a move, as measured. It only takes more if both the
-// accents and the other patches come in many sizes.
-pub fn Tally.is_quick(self) -> Bool { @markets.size <= 64 }
-
-// Whether a quilt that has no fault would still have none. The tally ends up as it was.
-pub fn Tally.allows(edit self, trade: Trade) -> Bool {
-  if trade.is_even() { return true }
-  @shift(trade, 1)
-  has_fault = @has_fault()
-  @shift(trade, -1)
-  not has_fault
-}
-
-fn Tally.has_fault(self) -> Bool {
-  standard = Standard {
-    scope: :all_faults,
-    light: @whole[Int(Role.light)].range()?.darkest,
-    dark: @whole[Int(Role.dark)].range()?.lightest,
-    anchors: @anchors,
-  }
-
-  // The whole quilt's counts take in every market's, so they often settle it at once.
-  standard.finds_fault(@whole) and @markets.any(counts => standard.finds_fault(counts))
-}
-
-fn Standard.finds_fault(self, counts: Counts) -> Bool {
-  spares = counts[Int(Role.accent)].range() else return false
-  @fault_of(counts[Int(Role.light)].range(), counts[Int(Role.dark)].range(), spares) is not none
-}
-
-// How many there are of each lightness. `used` has a bit for each count that isn't 0.
-type Histogram { counts: [i128; 101] = [0; 101], used: [u64; 2] = [0; 2] }
-
-fn Histogram.add(edit self, lightness: Lightness, change: Int) {
-  was_used = @counts[lightness] != 0
-  @counts[lightness] += change
-  if was_used != (@counts[lightness] != 0) { @used[lightness / 64] ^= u64(1) << (lightness % 64) }
-}
-
-fn Histogram.range(self) -> Range? {
-  [low, high] = @used
-  if low == 0 and high == 0 { return none }
-  Range {
-    darkest: if low != 0 { low.trailing_zeros() } else { 64 + high.trailing_zeros() },
-    lightest: if high != 0 { 127 - high.leading_zeros() } else { 63 - low.leading_zeros() },
   }
 }

@@ -1,6 +1,7 @@
 import random
 import ./block { Patch }
 import ./samples { Drawing, Scraps, Shape, Sizes }
+import ./tally { Tally, Trade }
 
 const quick = Settings { rounds: 200 }
 const pair = Shape { drawing: :half_square, arrangement: :straight, columns: 2, rows: 1 }
@@ -357,18 +358,18 @@ test "the search is refused just the moves that would leave a blur or a wrong sh
   pattern = pattern_of(plan, quilt.layout)
   var assignment = first_dealing(plan, pattern)
   pattern.clear_faults(edit assignment)
-  var tally = pattern.tally(assignment), rng = random.new(seed)
+  var tally = Tally(pattern, assignment), rng = random.new(seed)
   for _ in 0..40 {
     var moved = copy assignment
     patch = rng.below(plan.pins.size)
     trade = if rng.chance(0.5) {
       other = rng.below(plan.pins.size)
       if not moved.swap(patch, other) { continue }
-      pattern.swapping(assignment, patch, other)
+      Trade.swapping(pattern, assignment, patch, other)
     } else {
       fabric = rng.below(plan.fabrics.size)
       if not moved.replace(patch, fabric) { continue }
-      pattern.replacing(assignment, patch, fabric)
+      Trade.replacing(pattern, assignment, patch, fabric)
     }
 
     is_allowed = tally.allows(trade)

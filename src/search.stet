@@ -5,6 +5,7 @@ import ./assignment { Assignment }
 import ./critic { Critic }
 import ./parting { Parting }
 import ./pattern { Pattern }
+import ./tally { Tally, Trade }
 
 pub type Rounds = Int where it >= 1, "has to be at least 1"
 
@@ -107,7 +108,7 @@ fn Search.anneal(
   claim assignment.has_terms_of(old assignment)
 
   // Both the tally and the critic can refuse a move, so the quicker of them is asked first.
-  var tally = @pattern.tally(assignment)
+  var tally = Tally(@pattern, assignment)
   asks_first = not may_leave_faults and tally.is_quick()
   asks_last = not may_leave_faults and not tally.is_quick()
   for round in 0..rounds {
@@ -117,7 +118,7 @@ fn Search.anneal(
       if rng.chance(leftover_chance) {
         fabric = choices.fabrics[rng.below(choices.fabrics.size)]
         if assignment.left[fabric] == 0 { continue }
-        trade = @pattern.replacing(assignment, patch, fabric)
+        trade = Trade.replacing(@pattern, assignment, patch, fabric)
         if asks_first and not tally.allows(trade) { continue }
         change = @critic.replacing(assignment.fabric_at, patch, fabric)
         if not is_kept(change, heat, edit rng) or (asks_last and not tally.allows(trade)) {
@@ -131,7 +132,7 @@ fn Search.anneal(
           other = choices.peers[rng.below(choices.peers.size)]
         }
 
-        trade = @pattern.swapping(assignment, patch, other)
+        trade = Trade.swapping(@pattern, assignment, patch, other)
         if asks_first and not tally.allows(trade) { continue }
         change = @critic.swapping(assignment.fabric_at, patch, other)
         if not is_kept(change, heat, edit rng) or (asks_last and not tally.allows(trade)) {
@@ -169,7 +170,7 @@ fn Search.use_better_leftovers(self, edit assignment: Assignment) {
 
   loop {
     @pattern.clear_faults(edit assignment)
-    var tally = @pattern.tally(assignment), has_changed = false
+    var tally = Tally(@pattern, assignment), has_changed = false
     for patch in @free {
       for fabric in 0..assignment.left.size {
         if not assignment.has_leftover_for(patch, fabric)
@@ -177,7 +178,7 @@ fn Search.use_better_leftovers(self, edit assignment: Assignment) {
           continue
         }
 
-        trade = @pattern.replacing(assignment, patch, fabric)
+        trade = Trade.replacing(@pattern, assignment, patch, fabric)
         is_wanted =
           tally.allows(trade) or @critic.mends_weak_seam(assignment.fabric_at, patch, fabric)
         if is_wanted and assignment.replace(patch, fabric) {
