@@ -2,6 +2,7 @@ import random
 import ./block { Patch }
 import ./samples { Drawing, Scraps, Shape, Sizes }
 import ./tally { Tally, Trade }
+import ./trading
 
 const quick = Settings { rounds: 200 }
 const pair = Shape { drawing: :half_square, arrangement: :straight, columns: 2, rows: 1 }
@@ -357,7 +358,7 @@ test "the search is refused just the moves that would leave a blur or a wrong sh
   quilt = design(plan, Settings { rounds: 1 })
   pattern = pattern_of(plan, quilt.layout)
   var assignment = first_dealing(plan, pattern)
-  pattern.clear_faults(edit assignment)
+  trading.clear_faults(edit assignment, pattern)
   var tally = Tally(pattern, assignment), rng = random.new(seed)
   for _ in 0..40 {
     var moved = copy assignment

@@ -6,6 +6,7 @@ import ./critic { Critic }
 import ./parting { Parting }
 import ./pattern { Pattern }
 import ./tally { Tally, Trade }
+import ./trading
 
 pub type Rounds = Int where it >= 1, "has to be at least 1"
 
@@ -40,7 +41,7 @@ pub fn improve(
   search.choose_sides(edit assignment, settings.rounds.ceil_div(trial_divisor), edit rng)
 
   // Where there were no sides to choose, the sketch may still have a fault.
-  pattern.clear_faults(edit assignment)
+  trading.clear_faults(edit assignment, pattern)
   search.anneal(edit assignment, settings.rounds, edit rng)
   search.finish(edit assignment)
 
@@ -81,14 +82,14 @@ fn Search.choose_sides(self, edit assignment: Assignment, rounds: Int, edit rng:
   claim assignment.has_terms_of(old assignment)
 
   @anneal(edit assignment, rounds, edit rng, may_leave_faults: true)
-  floors = @pattern.floors_to_try(assignment)
+  floors = trading.floors_to_try(assignment, @pattern)
   trials = min(floors.size, rounds)
   sketch = copy assignment
   var lowest_cost = Int.max_value()
   for number in 0..trials {
     var trial = copy sketch
-    @pattern.split(edit trial, floors[(2 * number + 1) * floors.size / (2 * trials)])
-    @pattern.clear_faults(edit trial)
+    trading.split(edit trial, @pattern, floors[(2 * number + 1) * floors.size / (2 * trials)])
+    trading.clear_faults(edit trial, @pattern)
     @anneal(edit trial, rounds / trials, edit rng)
     cost = @critic.total(trial.fabric_at)
     if cost < lowest_cost {
@@ -157,7 +158,7 @@ fn Search.part_prints(self, edit assignment: Assignment) {
   claim assignment.has_terms_of(old assignment)
 
   loop {
-    @pattern.clear_faults(edit assignment)
+    trading.clear_faults(edit assignment, @pattern)
     if not @parting.sweep(edit assignment, @critic) { return }
   }
 }
@@ -169,7 +170,7 @@ fn Search.use_better_leftovers(self, edit assignment: Assignment) {
   claim assignment.has_terms_of(old assignment)
 
   loop {
-    @pattern.clear_faults(edit assignment)
+    trading.clear_faults(edit assignment, @pattern)
     var tally = Tally(@pattern, assignment), has_changed = false
     for patch in @free {
       for fabric in 0..assignment.left.size {

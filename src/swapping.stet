@@ -2,8 +2,9 @@
 // one is sewn, so only that has to keep the rules.
 import ./assignment { Assignment }
 import ./layout { Layout }
-import ./pattern { Pattern, Remedy }
+import ./pattern { Pattern }
 import ./plan { Mistake, Plan, Swap }
+import ./trading { Remedy }
 
 // For each patch that a swap changed, the line of the last one to do so.
 type ChangedOn = Map<Size, Int>
@@ -75,7 +76,7 @@ pub fn make_swaps(edit assignment: Assignment, plan: Plan, layout: Layout, patte
   }
 
   assignment.rearrange(fabric_at)
-  if pattern.remedy(assignment) is some(remedy) {
+  if trading.remedy(assignment, pattern) is some(remedy) {
     // The shuffle had no blur, so a swap changed the patch, or the accent that holds the spare.
     suspects = [remedy.patch, remedy.accent else remedy.patch]
     fail Mistake {

@@ -74,7 +74,7 @@ fn complaint(text: Str, fabric_at: [Size]) -> Text {
   })
 
   dealt.rearrange(fabric_at)
-  expect shades.remedy(dealt) is none
+  expect trading.remedy(dealt, shades) is none
   make_swaps(edit dealt, parsed, laid_out, shades) catch e { return e.text() }
   "no complaint"
 }

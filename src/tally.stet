@@ -4,6 +4,7 @@ import ./block { Role }
 import ./fabric { Lightness }
 import ./fit { any_fabric }
 import ./pattern { Anchor, Pattern, Range, Standard }
+import ./trading
 
 // Counts the patches of each lightness that aren't pinned, both in the whole quilt and in each
 // market.
@@ -28,7 +29,7 @@ pub data Trade { one: Entry, other: Entry }
 data Entry { role: Role, class: Size, fabric: Size, lightness: Lightness }
 
 pub fn Tally.new(pattern: Pattern, assignment: Assignment) -> Tally {
-  markets = pattern.markets(assignment)
+  markets = trading.markets_of(assignment, pattern)
   empty: Counts = [Histogram {}; 3]
   by_class = List.filled(assignment.fit.takes.size, List<Outlet>())
   var tally = Tally {
