@@ -108,42 +108,35 @@ fn Search.anneal(
 ) {
   claim assignment.has_terms_of(old assignment)
 
-  // Both the tally and the critic can refuse a move, so the quicker of them is asked first.
+  // Both the tally and the critic can refuse a move, so the quicker of them is asked first. The
+  // critic's turn may draw a random number, so another order would give another shuffle.
   var tally = Tally(@pattern, assignment)
   asks_first = not may_leave_faults and tally.is_quick()
   asks_last = not may_leave_faults and not tally.is_quick()
   for round in 0..rounds {
     heat = temperature(F64(round + 1) / F64(rounds))
     for patch in @free {
-      choices = @choices[assignment.fit.class_at[patch]]
-      if rng.chance(leftover_chance) {
-        fabric = choices.fabrics[rng.below(choices.fabrics.size)]
-        if assignment.left[fabric] == 0 { continue }
-        trade = Trade.replacing(@pattern, assignment, patch, fabric)
-        if asks_first and not tally.allows(trade) { continue }
-        change = @critic.replacing(assignment.fabric_at, patch, fabric)
-        if not is_kept(change, heat, edit rng) or (asks_last and not tally.allows(trade)) {
-          continue
-        }
-
-        if assignment.replace(patch, fabric) { tally.record(trade) }
-      } else {
-        var other = @free[rng.below(@free.size)]
-        if not assignment.would_fit_swapped(patch, other) {
-          other = choices.peers[rng.below(choices.peers.size)]
-        }
-
-        trade = Trade.swapping(@pattern, assignment, patch, other)
-        if asks_first and not tally.allows(trade) { continue }
-        change = @critic.swapping(assignment.fabric_at, patch, other)
-        if not is_kept(change, heat, edit rng) or (asks_last and not tally.allows(trade)) {
-          continue
-        }
-
-        if assignment.swap(patch, other) { tally.record(trade) }
-      }
+      move = @draw_move(assignment, patch, edit rng) else continue
+      trade = move.as_trade(assignment, @pattern)
+      if asks_first and not tally.allows(trade) { continue }
+      if not is_kept(move.change_in_cost(assignment, @critic), heat, edit rng) { continue }
+      if asks_last and not tally.allows(trade) { continue }
+      if move.make(edit assignment) { tally.record(trade) }
     }
   }
+}
+
+// There's no move if the fabric that's drawn is used up.
+fn Search.draw_move(self, assignment: Assignment, patch: Size, edit rng: Rng) -> Move? {
+  choices = @choices[assignment.fit.class_at[patch]]
+  if rng.chance(leftover_chance) {
+    fabric = choices.fabrics[rng.below(choices.fabrics.size)]
+    return if assignment.left[fabric] == 0 { none } else { :replace(patch, fabric) }
+  }
+
+  other = @free[rng.below(@free.size)]
+  if assignment.would_fit_swapped(patch, other) { return :swap(patch, other) }
+  :swap(patch, choices.peers[rng.below(choices.peers.size)])
 }
 
 fn Search.finish(self, edit assignment: Assignment) {
@@ -190,6 +183,33 @@ fn Search.use_better_leftovers(self, edit assignment: Assignment) {
     }
 
     if not has_changed { return }
+  }
+}
+
+// A patch takes a leftover fabric, or trades with another patch.
+type Move = replace(patch: Size, fabric: Size) | swap(one: Size, other: Size)
+
+fn Move.as_trade(self, assignment: Assignment, pattern: Pattern) -> Trade {
+  match self {
+    :replace(patch, fabric) => Trade.replacing(pattern, assignment, patch, fabric)
+    :swap(one, other) => Trade.swapping(pattern, assignment, one, other)
+  }
+}
+
+fn Move.change_in_cost(self, assignment: Assignment, critic: Critic) -> Int {
+  match self {
+    :replace(patch, fabric) => critic.replacing(assignment.fabric_at, patch, fabric)
+    :swap(one, other) => critic.swapping(assignment.fabric_at, one, other)
+  }
+}
+
+// Returns false if the assignment refuses the move.
+fn Move.make(self, edit assignment: Assignment) -> Bool {
+  claim assignment.has_terms_of(old assignment)
+
+  match self {
+    :replace(patch, fabric) => assignment.replace(patch, fabric)
+    :swap(one, other) => assignment.swap(one, other)
   }
 }
 
