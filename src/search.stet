@@ -1,5 +1,12 @@
-// Improves an assignment by simulated annealing. It tries swaps at random, and keeps those that
+// Improves the first dealing. It makes two candidates from it, and keeps the one that looks better.
+//
+// The shuffled one comes from simulated annealing, which tries moves at random and keeps those that
 // look better. Early on it keeps some worse ones too, so that it doesn't settle too soon.
+//
+// The unshuffled one is the first dealing with just the changes that the rules call for. It's meant
+// for a block of one shade, where parting prints in order can make two fabrics alternate, while
+// random moves leave some areas out of step with others. But it's made for every block, and in any
+// block it may beat a short search.
 import random { Rng }
 import ./assignment { Assignment }
 import ./critic { Critic }
@@ -31,26 +38,22 @@ pub fn improve(
   claim parting.is_done(assignment)
   claim assignment.has_terms_of(old assignment)
 
-  var free = List<Size>(), rng = random.new(settings.seed)
-  for patch, pin in assignment.pins {
-    if pin is none { free.push(patch) }
+  search = Search {
+    critic,
+    pattern,
+    parting,
+    free: free_patches(assignment),
+    choices: choices_by_class(assignment),
   }
 
-  search = Search { critic, pattern, parting, free, choices: choices_by_class(assignment) }
-  var unshuffled = copy assignment
-  search.choose_sides(edit assignment, settings.rounds.ceil_div(trial_divisor), edit rng)
-
-  // Where there were no sides to choose, the sketch may still have a fault.
-  trading.clear_faults(edit assignment, pattern)
-  search.anneal(edit assignment, settings.rounds, edit rng)
-  search.finish(edit assignment)
-
-  // Parting prints in order can make two fabrics alternate, where random moves leave some areas out
-  // of step with others.
-  search.part_prints(edit unshuffled)
-  if critic.total(unshuffled.fabric_at) < critic.total(assignment.fabric_at) {
+  var shuffled = copy assignment, unshuffled = copy assignment
+  search.shuffle(edit shuffled, settings)
+  search.enforce_rules(edit unshuffled)
+  if critic.total(unshuffled.fabric_at) < critic.total(shuffled.fabric_at) {
+    search.polish(edit unshuffled)
     assignment = unshuffled
-    search.finish(edit assignment)
+  } else {
+    assignment = shuffled
   }
 }
 
@@ -67,12 +70,35 @@ data Search {
 // or with many sizes most would be wasted on scraps that don't fit.
 data Choices { fabrics: List<Size>, peers: List<Size> }
 
+fn free_patches(assignment: Assignment) -> List<Size> {
+  var free = List<Size>()
+  for patch, pin in assignment.pins {
+    if pin is none { free.push(patch) }
+  }
+
+  free
+}
+
 fn choices_by_class(assignment: Assignment) -> List<Choices> {
   fabrics = List.filled_by(assignment.counts.size, fabric => Size(fabric))
   List.filled_by(assignment.fit.takes.size, class => Choices {
     fabrics: fabrics.filter(fabric => assignment.fit.takes[class][fabric]),
     peers: assignment.fit.patches_in[class].filter(patch => assignment.pins[patch] is none),
   })
+}
+
+fn Search.shuffle(self, edit assignment: Assignment, settings: Settings) {
+  claim if @pattern.is_for(assignment) { @pattern.is_faultless(assignment) }
+  claim @parting.is_done(assignment)
+  claim assignment.has_terms_of(old assignment)
+
+  var rng = random.new(settings.seed)
+  @choose_sides(edit assignment, settings.rounds.ceil_div(trial_divisor), edit rng)
+
+  // Where there were no sides to choose, the sketch may still have a fault.
+  trading.clear_faults(edit assignment, @pattern)
+  @anneal(edit assignment, settings.rounds, edit rng)
+  @polish(edit assignment)
 }
 
 // Once the lights have a medium, the darks can't take it, and single moves would hardly ever get it
@@ -139,13 +165,15 @@ fn Search.draw_move(self, assignment: Assignment, patch: Size, edit rng: Rng) ->
   :swap(patch, choices.peers[rng.below(choices.peers.size)])
 }
 
-fn Search.finish(self, edit assignment: Assignment) {
+fn Search.polish(self, edit assignment: Assignment) {
   @use_better_leftovers(edit assignment)
-  @part_prints(edit assignment)
+  @enforce_rules(edit assignment)
 }
 
-// It ends because parting adds no wrong shade, and where it applies there's no blur to clear.
-fn Search.part_prints(self, edit assignment: Assignment) {
+// Clears the pattern's faults. In a block of one shade, and only there, it also parts the matching
+// seams that a leftover can. It ends because parting adds no wrong shade, and in such a block
+// there's no blur to clear.
+fn Search.enforce_rules(self, edit assignment: Assignment) {
   claim if @pattern.is_for(assignment) { @pattern.is_faultless(assignment) }
   claim @parting.is_done(assignment)
   claim assignment.has_terms_of(old assignment)
