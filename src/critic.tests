@@ -1,6 +1,6 @@
 import random
 import ./plan
-import ./samples { Shape }
+import ./samples { Sample }
 
 const pile = """
   fabric Snow, white, 100
@@ -15,13 +15,13 @@ const stone = 2
 const wine = 3
 const coal = 4
 
-fn critic_for(shape: Shape) -> Critic {
-  plan = shape.plan(pile)
+fn critic_for(sample: Sample) -> Critic {
+  plan = sample.plan(pile)
   Critic(layout.lay_out(plan), plan)
 }
 
-test "a move's score is the change in the whole quilt's" (shape: Shape, seed: u8) {
-  critic = critic_for(shape)
+test "a move's score is the change in the whole quilt's" (sample: Sample, seed: u8) {
+  critic = critic_for(sample)
   var rng = random.new(seed), fabric_at = List<Size>()
   for _ in critic.positions { fabric_at.push(rng.below(5)) }
   for _ in 0..10 {
@@ -38,7 +38,7 @@ test "a move's score is the change in the whole quilt's" (shape: Shape, seed: u8
   }
 }
 
-const one_block = Shape { drawing: :half_square, arrangement: :straight, columns: 1, rows: 1 }
+const one_block = Sample { drawing: :half_square, arrangement: :straight, columns: 1, rows: 1 }
 
 test "more contrast is better, and two colors of one print are worse" {
   critic = critic_for(one_block)
@@ -47,7 +47,7 @@ test "more contrast is better, and two colors of one print are worse" {
 }
 
 test "matching prints are better farther apart, even if they don't touch" {
-  critic = critic_for(Shape { ..one_block, drawing: :one_patch, columns: 3, rows: 3 })
+  critic = critic_for(Sample { ..one_block, drawing: :one_patch, columns: 3, rows: 3 })
   var fabric_at: List<Size> = List.filled(9, stone)
   fabric_at[0] = snow
   beside = critic.replacing(fabric_at, 2, snow)
@@ -59,7 +59,7 @@ test "matching prints are better farther apart, even if they don't touch" {
 fn look_at(tone: Int, print: Int) -> Look { Look { lightness: 50 + tone, tone, print } }
 
 test "a medium costs more beside another medium than among true lights" {
-  critic = critic_for(Shape { ..one_block, drawing: :one_patch, columns: 2 })
+  critic = critic_for(Sample { ..one_block, drawing: :one_patch, columns: 2 })
   seam = critic.positions[0].links.first_where(link => link.shared_sign == 1) else panic("no seam")
   medium = look_at(0, print: 0)
   expect seam.cost(medium, look_at(typical_tone, print: 1), critic.flaw_cost) == 0
@@ -85,7 +85,7 @@ test "an accent may be of any shade" {
 }
 
 fn tones(fabrics: Str) -> List<Int> {
-  plan = Shape { ..one_block, columns: 2, rows: 2 }.plan(fabrics)
+  plan = Sample { ..one_block, columns: 2, rows: 2 }.plan(fabrics)
   looks_of(plan, layout.lay_out(plan)).map(look => look.tone)
 }
 
@@ -123,6 +123,6 @@ test "a red that's needed for the accents, as nothing else fits them, isn't a ty
 
 test "with no dark patches, scraps that fit nothing don't set the pile's dark end" {
   grays = "finished 2\nfabric Mist, #ccc, 1\nfabric Soot, #444, 1\nfabric Coal, black, 9 of 2 x 2"
-  plan = Shape { ..one_block, drawing: :one_patch }.plan(grays)
+  plan = Sample { ..one_block, drawing: :one_patch }.plan(grays)
   expect looks_of(plan, layout.lay_out(plan))[1].tone == -typical_tone
 }

@@ -1,11 +1,11 @@
 import ./arrangement { Arrangement }
-import ./samples { Shape }
+import ./samples { Sample }
 
 const plenty = "fabric Muslin, linen, 1000"
 
 test "seams run inside blocks and between them, but not through corners" {
   layout = lay_out(
-    Shape { drawing: :half_square, arrangement: :zigzags, columns: 2, rows: 1 }.plan(plenty)
+    Sample { drawing: :half_square, arrangement: :zigzags, columns: 2, rows: 1 }.plan(plenty)
   )
   names = layout.patches.map(patch => patch.name())
   expect layout.seams.map(seam => "{names[seam.first]}, {names[seam.second]}: {seam.length}")
@@ -67,8 +67,8 @@ fn expect_probed_seams(plan: Plan) {
   }
 }
 
-test "the seams are those found by probing each grid square" (shape: Shape) {
-  expect_probed_seams(shape.plan(plenty))
+test "the seams are those found by probing each grid square" (sample: Sample) {
+  expect_probed_seams(sample.plan(plenty))
 }
 
 // The proof about seams starts from the outlines, so these try every way to trace a small patch.

@@ -1,11 +1,11 @@
 import random
 import ./block { Patch }
-import ./samples { Drawing, Scraps, Shape, Sizes }
+import ./samples { Drawing, Sample, Scraps, Sizes }
 import ./tally { Tally, Trade }
 import ./trading
 
 const quick = Settings { rounds: 200 }
-const pair = Shape { drawing: :half_square, arrangement: :straight, columns: 2, rows: 1 }
+const pair = Sample { drawing: :half_square, arrangement: :straight, columns: 2, rows: 1 }
 
 test "a pin is followed even against the pattern" {
   quilt = design(pair.plan("fabric Snow, white, 3\nfabric Coal, black, 1\npin R1C2 L1 Coal"), quick)
@@ -21,18 +21,18 @@ type TypedPins = List<TypedPin> where it.size <= 5
 
 // The model knows a patch only by its name, as the quilter does.
 test "pins land on the patches that they name, unless two disagree" (
-  shape: Shape,
+  sample: Sample,
   pins: TypedPins,
 ) {
   var lines = Cloth.all.map(cloth => "fabric {cloth.name}, gray, 100")
-  labels = shape.plan(lines.join("\n")).block.patches.map(patch => patch.label)
+  labels = sample.plan(lines.join("\n")).block.patches.map(patch => patch.label)
   var wanted = Map<Text, Cloth>(), has_clash = false
   for pin in pins {
     label = labels[Int(pin.patch) % labels.size]
-    named = "R{Int(pin.row) % shape.rows + 1}C{Int(pin.column) % shape.columns + 1}"
+    named = "R{Int(pin.row) % sample.rows + 1}C{Int(pin.column) % sample.columns + 1}"
     lines.push("pin {if pin.is_all { "all" } else { named }} {label} {pin.cloth.name}")
-    for row in 1..=shape.rows {
-      for column in 1..=shape.columns {
+    for row in 1..=sample.rows {
+      for column in 1..=sample.columns {
         place = "R{row}C{column}"
         if not pin.is_all and place != named { continue }
         if wanted.get_or_insert("{place} {label}", pin.cloth) != pin.cloth { has_clash = true }
@@ -40,7 +40,7 @@ test "pins land on the patches that they name, unless two disagree" (
     }
   }
 
-  plan = shape.plan(lines.join("\n")) catch e {
+  plan = sample.plan(lines.join("\n")) catch e {
     expect has_clash and e.message.contains("is already pinned")
     return
   }
@@ -58,12 +58,12 @@ test "says which fabric is pinned too often" {
   ) fails Mistake { line: none, message: "'Coal' is pinned to 2 patches, but its count is 1" }
 }
 
-test "a pile that's just large enough is used up, and one patch less is refused" (shape: Shape) {
-  needed = layout.lay_out(shape.plan("fabric Snow, white, 1000")).patches.size
+test "a pile that's just large enough is used up, and one patch less is refused" (sample: Sample) {
+  needed = layout.lay_out(sample.plan("fabric Snow, white, 1000")).patches.size
   short = "fabric Used up, red, 0\nfabric Snow, white, {needed - 1}"
-  expect shape.plan(short) fails Mistake { line: none, .. }
+  expect sample.plan(short) fails Mistake { line: none, .. }
 
-  quilt = design(shape.plan("{short}\nfabric Coal, black, 1"), Settings { rounds: 1 })
+  quilt = design(sample.plan("{short}\nfabric Coal, black, 1"), Settings { rounds: 1 })
   expect quilt.fabric_at.sorted() == List.filled(needed - 1, Size(1)) + [2]
 }
 
@@ -74,7 +74,7 @@ fn Quilt.name_at(self, name: Str) -> Text {
 }
 
 test "one medium fabric is the dark beside white, and the light beside black" {
-  plan = Shape { ..pair, columns: 3 }.plan("""
+  plan = Sample { ..pair, columns: 3 }.plan("""
     fabric Snow, white, 2
     fabric Stone, #777, 2
     fabric Coal, black, 2
@@ -88,10 +88,11 @@ test "one medium fabric is the dark beside white, and the light beside black" {
   expect blocks.sorted() == ["Snow/Stone", "Stone/Coal"]
 }
 
-test "the pattern isn't given up to part prints, even in a pile of pastels" (shape: Shape) {
+test "the pattern isn't given up to part prints, even in a pile of pastels" (sample: Sample) {
   dark = each("navy", "#e0c8d0")
-  quilt =
-    design(shape.plan("fabric Pale, white, 100\nfabric Deep, {dark}, 100"), Settings { rounds: 60 })
+  quilt = design(sample.plan("fabric Pale, white, 100\nfabric Deep, {dark}, 100"), Settings {
+    rounds: 60,
+  })
 
   // With no darks there's no pattern to give up, and both pastels are light.
   if dark != "navy" and quilt.free(:dark).is_empty() { return }
@@ -102,8 +103,8 @@ test "the pattern isn't given up to part prints, even in a pile of pastels" (sha
 }
 
 test "two fabrics of one shade end up as a checkerboard" {
-  shape = Shape { drawing: :one_patch, arrangement: :straight, columns: 3, rows: 3 }
-  quilt = design(shape.plan("fabric Linen, linen, 4\nfabric Ivory, ivory, 5"), quick)
+  sample = Sample { drawing: :one_patch, arrangement: :straight, columns: 3, rows: 3 }
+  quilt = design(sample.plan("fabric Linen, linen, 4\nfabric Ivory, ivory, 5"), quick)
   expect quilt.fabric_at == [1, 0, 1, 0, 1, 0, 1, 0, 1]
 }
 
@@ -113,17 +114,17 @@ test "a quilt that's all pinned is left as it is" {
 }
 
 test "a dark fabric stays out of the light areas while there's a light one to spare" {
-  shape = Shape { drawing: each(:geese, :log_cabin), arrangement: :diamonds, columns: 2, rows: 2 }
+  sample = Sample { drawing: each(:geese, :log_cabin), arrangement: :diamonds, columns: 2, rows: 2 }
   pile = ["white", "black", "#333", "#444", "#555"].map(color => "fabric {color}, {color}, 99")
-  quilt = design(shape.plan(pile.join("\n")), quick)
+  quilt = design(sample.plan(pile.join("\n")), quick)
   for number, patch in quilt.layout.patches {
     if patch.role == :light { expect quilt.fabric(number).name == "white" }
   }
 }
 
 test "no patch is left on the wrong side for want of trying a leftover" {
-  shape = Shape { drawing: :geese, arrangement: :basket, columns: 2, rows: 1 }
-  plan = shape.plan("fabric Pale, white, 100\nfabric Deep, navy, 100")
+  sample = Sample { drawing: :geese, arrangement: :basket, columns: 2, rows: 1 }
+  plan = sample.plan("fabric Pale, white, 100\nfabric Deep, navy, 100")
   quilt = design(plan, Settings { rounds: each(1, 60) })
   expect quilt.fabric_at == [0, 0, 0, 0, 1, 1, 0, 0, 0, 0, 1, 1]
 }
@@ -139,11 +140,11 @@ test "the search escapes a dead end to find a larger checkerboard" {
 }
 
 test "however short the search, no leftover would look better without blurring the pattern" (
-  shape: Shape,
+  sample: Sample,
   seed: u8,
 ) {
   pile = ["white", "linen", "gold", "gray", "teal", "navy", "black"]
-  plan = shape.plan(pile.map(color => "fabric {color}, {color}, 12").join("\n"))
+  plan = sample.plan(pile.map(color => "fabric {color}, {color}, 12").join("\n"))
   quilt = design(plan, Settings { seed, rounds: 1 })
   critic = Critic(quilt.layout, plan)
   for number, fabric in plan.fabrics {
@@ -184,40 +185,42 @@ test "a red that's all pinned to accents doesn't spoil a pattern in pink and whi
 }
 
 // The lines for a fabric that's all used up by pins, in each block's patches with these labels.
-fn pinned_away(shape: Shape, color: Str, labels: [Text]) -> Text {
-  count = labels.size * shape.columns * shape.rows
+fn pinned_away(sample: Sample, color: Str, labels: [Text]) -> Text {
+  count = labels.size * sample.columns * sample.rows
   "fabric Odd, {color}, {count}\n{labels.map(label => "pin all {label} Odd\n").join("")}"
 }
 
-fn patches_of(shape: Shape) -> List<Patch> { shape.plan("fabric Snow, white, 100").block.patches }
+fn patches_of(sample: Sample) -> List<Patch> {
+  sample.plan("fabric Snow, white, 100").block.patches
+}
 
 // Each bit of `chosen` says whether to pin one of the block's patches.
 test "a black or white that's pinned out of reach leaves the pattern to the rest" (
-  shape: Shape,
+  sample: Sample,
   chosen: u8,
   is_black: Bool,
 ) {
   // In a block of one shade, such a fabric does have a say: it stands for the side that's missing.
-  if shape.drawing is :all_light | :all_dark { return }
+  if sample.drawing is :all_light | :all_dark { return }
   (color, suited) = if is_black { ("black", Role.dark) } else { ("white", Role.light) }
   var labels = List<Text>()
-  for at, patch in patches_of(shape) {
+  for at, patch in patches_of(sample) {
     if patch.role != suited and (Int(chosen) >> at) % 2 == 1 { labels.push(patch.label) }
   }
 
-  pile = "fabric Pale, #999, 100\nfabric Deep, #666, 100\n{pinned_away(shape, color, labels)}"
-  quilt = design(shape.plan(pile), Settings { rounds: 5 })
+  pile = "fabric Pale, #999, 100\nfabric Deep, #666, 100\n{pinned_away(sample, color, labels)}"
+  quilt = design(sample.plan(pile), Settings { rounds: 5 })
   expect not quilt.dealt_to(:light).has("Deep") and not quilt.dealt_to(:dark).has("Pale")
 }
 
 test "the color of a fabric that's all pinned to accents changes no other patch" (
-  drawn: Shape,
+  drawn: Sample,
   grays: [u8; 5],
 ) {
-  shape = Shape { ..drawn, drawing: each(:log_cabin, :frame) }
+  sample = Sample { ..drawn, drawing: each(:log_cabin, :frame) }
   pile = samples.gray_pile(grays, 99)
   dealt = ["black", "white"].map(color => {
-    plan = shape.plan("{pile}{pinned_away(shape, color, ["A1"])}")
+    plan = sample.plan("{pile}{pinned_away(sample, color, ["A1"])}")
     design(plan, Settings { rounds: 5 }).fabric_at
   })
 
@@ -317,12 +320,12 @@ fn Quilt.blurs(self, fabric_at: [Size]) -> Bool {
 }
 
 test "lights and darks are only left alike if no spare fabric would tell them apart" (
-  shape: Shape,
+  sample: Sample,
   scraps: Scraps,
   sizes: Sizes,
   seed: u8,
 ) {
-  plan = shape.scrap_plan(scraps, each(none, sizes))
+  plan = sample.scrap_plan(scraps, each(none, sizes))
   quilt = design(plan, Settings { seed, rounds: each(1, 30) })
   expect not quilt.blurs(quilt.fabric_at)
 }
@@ -338,23 +341,23 @@ fn Quilt.has_wrong_shade(self, fabric_at: [Size]) -> Bool {
 }
 
 test "the wrong shade is only dealt if none of the right one is spare" (
-  shape: Shape,
+  sample: Sample,
   scraps: Scraps,
   sizes: Sizes,
   seed: u8,
 ) {
-  plan = shape.scrap_plan(Scraps { ..scraps, narrowing: 0 }, each(none, sizes))
+  plan = sample.scrap_plan(Scraps { ..scraps, narrowing: 0 }, each(none, sizes))
   quilt = design(plan, Settings { seed, rounds: each(1, 30) })
   expect not quilt.has_wrong_shade(quilt.fabric_at)
 }
 
 test "the search is refused just the moves that would leave a blur or a wrong shade" (
-  shape: Shape,
+  sample: Sample,
   scraps: Scraps,
   sizes: Sizes,
   seed: u8,
 ) {
-  plan = shape.scrap_plan(scraps, each(none, sizes))
+  plan = sample.scrap_plan(scraps, each(none, sizes))
   quilt = design(plan, Settings { rounds: 1 })
   pattern = pattern_of(plan, quilt.layout)
   var assignment = first_dealing(plan, pattern)
@@ -385,14 +388,14 @@ test "the search is refused just the moves that would leave a blur or a wrong sh
 
 // A label is short if a best dealing can leave it out, as one does when it's served last.
 test "the quilt is made if any dealing fits, and otherwise she's told just what's short" (
-  shape: Shape,
+  sample: Sample,
   sizes: Sizes,
   counts: [u8; 5],
   pinned: u8,
   seed: u8,
 ) {
-  patches = layout.lay_out(shape.plan("fabric Snow, white, 100")).patches
-  var lines = "{shape.finished()}fabric Crumbs, red, 100 of 1 x 1\nfabric Pinned, tan, 1\n"
+  patches = layout.lay_out(sample.plan("fabric Snow, white, 100")).patches
+  var lines = "{sample.finished()}fabric Crumbs, red, 100 of 1 x 1\nfabric Pinned, tan, 1\n"
   for number, sides in sizes.sides {
     count = Int(counts[number]) % (patches.size + 1)
     lines.add(
@@ -404,13 +407,13 @@ test "the quilt is made if any dealing fits, and otherwise she's told just what'
     lines.add("pin {patches[Int(pinned) % patches.size].name()} Pinned")
   }
 
-  plan = shape.plan(lines)
+  plan = sample.plan(lines)
   unfilled = samples.unfilled(plan).size
   quilt = design(plan, Settings { seed, rounds: each(1, 5) }) catch e {
     expect e.message.starts_with("the scraps are too small: at least {unfilled} patch")
     for at, drawn in plan.block.patches {
       last = List
-        .filled_by(shape.rows * shape.columns, block => block * plan.cuts.size + at)
+        .filled_by(sample.rows * sample.columns, block => block * plan.cuts.size + at)
         .first_where(patch => plan.pins[patch] is none)
       is_short = last is some(patch) and samples.unfilled(plan, patch).has(patch)
       expect e.message.contains(" {drawn.label} (") == is_short
@@ -425,15 +428,15 @@ test "the quilt is made if any dealing fits, and otherwise she's told just what'
 }
 
 test "a finished side leaves the shuffle as it was, and so do scraps that fit every patch" (
-  shape: Shape,
+  sample: Sample,
   grays: [u8; 4],
   seed: u8,
 ) {
   pile = samples.gray_pile(grays, 15)
-  sized = shape.finished() + pile.replace("15\n", each("15\n", "15 of 4 1/4 x 4 1/4\n"))
+  sized = sample.finished() + pile.replace("15\n", each("15\n", "15 of 4 1/4 x 4 1/4\n"))
   settings = Settings { seed, rounds: 5 }
-  expect design(shape.plan(sized), settings).fabric_at
-    == design(shape.plan(pile), settings).fabric_at
+  expect design(sample.plan(sized), settings).fabric_at
+    == design(sample.plan(pile), settings).fabric_at
 }
 
 // Whether sewing this would break a pin, need a scrap that doesn't fit or blur the pattern.
@@ -452,13 +455,13 @@ type Picks = List<(u8, u8)> where it.size <= 6
 
 // The model makes the swaps by hand, in the quilt that the plan gives without them.
 test "swaps change just what they name, and are only refused if the result breaks a rule" (
-  shape: Shape,
+  sample: Sample,
   scraps: Scraps,
   sizes: Sizes,
   picks: Picks,
   seed: u8,
 ) {
-  var text = shape.scrap_text(scraps, each(none, sizes))
+  var text = sample.scrap_text(scraps, each(none, sizes))
   settings = Settings { seed, rounds: each(1, 10) }
   shuffled = design(plan.parse(text), settings)
   patches = shuffled.layout.patches
@@ -518,7 +521,7 @@ test "a gray that's near the darks stays out of the lights, though one light has
 // for the rest of their side. The grays are 100, 43, 19 and 27 from the other side's end of the
 // scale.
 test "whichever patches are pinned against the pattern, the rest of their side is dealt as ever" (
-  shape: Shape,
+  sample: Sample,
   chosen: u64,
   seed: u8,
 ) {
@@ -527,12 +530,12 @@ test "whichever patches are pinned against the pattern, the rest of their side i
     (Role.dark, ["black", "#898989", "#c9c9c9", "#b3b3b3"]),
   )
   var pins = "", free = 0
-  for number, patch in layout.lay_out(shape.plan("fabric Snow, white, 100")).patches {
+  for number, patch in layout.lay_out(sample.plan("fabric Snow, white, 100")).patches {
     if patch.role != role { continue }
     if (chosen >> number) % 2 == 1 { pins.add("pin {patch.name()} Odd\n") } else { free += 1 }
   }
 
-  plan = shape.plan("""
+  plan = sample.plan("""
     fabric Best, {best}, {free}
     fabric Middling, {middling}, 99
     fabric Opposite, {opposite}, 99
@@ -549,7 +552,7 @@ test "whichever patches are pinned against the pattern, the rest of their side i
 
 // Two of the grays are given one print.
 test "a block of one shade keeps no matching seam that a leftover of that shade could part" (
-  drawn: Shape,
+  drawn: Sample,
   scraps: Scraps,
   sizes: Sizes,
   seed: u8,
@@ -559,7 +562,8 @@ test "a block of one shade keeps no matching seam that a leftover of that shade 
     (Drawing.all_light, Role.light),
     (Drawing.all_dark, Role.dark),
   )
-  text = Shape { ..drawn, drawing }.scrap_text(Scraps { ..scraps, narrowing: 0 }, each(none, sizes))
+  text =
+    Sample { ..drawn, drawing }.scrap_text(Scraps { ..scraps, narrowing: 0 }, each(none, sizes))
   plan = plan.parse(text.replace("\nfabric Gray 2,", ", Gray 0\nfabric Gray 2,"))
   quilt = design(plan, Settings { seed, rounds: each(1, 30) })
   for patch in quilt.free(role) {

@@ -1,10 +1,10 @@
 import ./arrangement { Arrangement }
 import ./plan
-import ./samples { Shape }
+import ./samples { Sample }
 import ./search { Settings }
 
 test "a whole recipe" {
-  plan = Shape { drawing: :half_square, arrangement: :zigzags, columns: 2, rows: 1 }.plan("""
+  plan = Sample { drawing: :half_square, arrangement: :zigzags, columns: 2, rows: 1 }.plan("""
     fabric Snow, white, 1
     fabric Stone, #777, 2, tweed
     fabric Coal, black, 1, Tweed
@@ -79,7 +79,7 @@ test "the summary warns just when a block with a dark side is set to show dark c
 }
 
 fn prints_in(pile: Str) -> Text {
-  print_list(Shape { drawing: :one_patch, arrangement: :straight, columns: 1, rows: 1 }.plan(pile))
+  print_list(Sample { drawing: :one_patch, arrangement: :straight, columns: 1, rows: 1 }.plan(pile))
 }
 
 test "lists each print as it was first given, with every fabric that has it" {

@@ -1,10 +1,10 @@
 import ./plan
-import ./samples { Scraps, Shape, Sizes }
+import ./samples { Sample, Scraps, Sizes }
 import ./search { Settings }
 
 // Two blocks side by side, with L1 and D1 of the first and then of the second pinned as given.
 fn pinned(names: [Str]) -> Quilt {
-  shape = Shape { drawing: :half_square, arrangement: :zigzags, columns: 2, rows: 1 }
+  sample = Sample { drawing: :half_square, arrangement: :zigzags, columns: 2, rows: 1 }
   pile = """
     fabric Snow, white, 4
     fabric Stone, #777, 4
@@ -15,7 +15,7 @@ fn pinned(names: [Str]) -> Quilt {
     pin R1C2 L1 {names[2]}
     pin R1C2 D1 {names[3]}
     """
-  quilt.design(shape.plan(pile), Settings { rounds: 1 })
+  quilt.design(sample.plan(pile), Settings { rounds: 1 })
 }
 
 fn pairs(seams: [Seam]) -> List<(Size, Size)> { seams.map(seam => (seam.first, seam.second)) }
@@ -68,25 +68,25 @@ test "a medium isn't sewn to itself across the pattern while there's a light to 
 // The lightest leftover in the light patch, or the darkest in the dark one, would harm no other
 // part of the pattern. So only parting prints could be a reason to keep the seam weak.
 test "however short the search, no leftover would mend a weak seam" (
-  shape: Shape,
+  sample: Sample,
   grays: [u8; 4],
   rounds: u8,
 ) {
-  plan = shape.plan(samples.gray_pile(grays, 25))
+  plan = sample.plan(samples.gray_pile(grays, 25))
   expect_no_seam_to_mend(quilt.design(plan, Settings { rounds: Int(rounds) % 20 + 1 }))
 }
 
 test "no leftover would mend a weak seam in a poor pile, or beside a pin" (
-  shape: Shape,
+  sample: Sample,
   scraps: Scraps,
   sizes: Sizes,
 ) {
-  plan = shape.scrap_plan(scraps, each(none, sizes))
+  plan = sample.scrap_plan(scraps, each(none, sizes))
   expect_no_seam_to_mend(quilt.design(plan, Settings { rounds: each(1, 10) }))
 }
 
 test "a weak seam is mended even if the fabric that's freed then has to go somewhere else" {
-  plan = Shape { drawing: :half_square, arrangement: :furrows, columns: 2, rows: 2 }.plan("""
+  plan = Sample { drawing: :half_square, arrangement: :furrows, columns: 2, rows: 2 }.plan("""
     fabric Soot, #565656, 4
     fabric Flint, #717171, 1
     fabric Slate, #565656, 1

@@ -18,14 +18,15 @@ pub table Drawing | rows: Str {
 
 pub type Side = Int where 1 <= it <= 3
 
-pub data Shape { drawing: Drawing, arrangement: Arrangement, columns: Side, rows: Side }
+// A plan without its pile.
+pub data Sample { drawing: Drawing, arrangement: Arrangement, columns: Side, rows: Side }
 
 // `rest` has the lines for the fabrics and the pins.
-pub fn Shape.text(self, rest: Str) -> Text {
+pub fn Sample.text(self, rest: Str) -> Text {
   "size {@columns} x {@rows}\narrangement {@arrangement.name}\nblock\n{@drawing.rows.replace(";", "\n")}\n{rest}"
 }
 
-pub fn Shape.plan(self, rest: Str) -> Plan { plan.parse(@text(rest)) }
+pub fn Sample.plan(self, rest: Str) -> Plan { plan.parse(@text(rest)) }
 
 // The lines for a gray fabric at each of these levels.
 pub fn gray_pile(levels: [u8], count: Size) -> Text {
@@ -60,7 +61,7 @@ pub fn scrap_size(sides: (u8, u8)) -> Text {
 }
 
 // The line that makes the block's squares 1 inch.
-pub fn Shape.finished(self) -> Text { "finished {@drawing.rows.count(";") + 1}\n" }
+pub fn Sample.finished(self) -> Text { "finished {@drawing.rows.count(";") + 1}\n" }
 
 // Whether this patch of the quilt can be cut from this fabric, upright or turned.
 pub fn fits(plan: Plan, patch: Size, fabric: Size) -> Bool {
@@ -72,11 +73,11 @@ pub fn fits(plan: Plan, patch: Size, fabric: Size) -> Bool {
 }
 
 // The quilt can always be made. With sizes, a gray with none makes up what the rest can't fill.
-pub fn Shape.scrap_plan(self, scraps: Scraps, sizes: Sizes? = none) -> Plan {
+pub fn Sample.scrap_plan(self, scraps: Scraps, sizes: Sizes? = none) -> Plan {
   plan.parse(@scrap_text(scraps, sizes))
 }
 
-pub fn Shape.scrap_text(self, scraps: Scraps, sizes: Sizes?) -> Text {
+pub fn Sample.scrap_text(self, scraps: Scraps, sizes: Sizes?) -> Text {
   patches = layout.lay_out(@plan("fabric Snow, white, 100")).patches
   needed = patches.size + Int(scraps.extra) % (2 * patches.size)
   shares = scraps.grays.sum(scrap => Int(scrap.share) + 1)
