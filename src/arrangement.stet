@@ -75,10 +75,10 @@ fn dark_side(block: Block) -> Side? {
 fn dark_rail(block: Block) -> Side? {
   Side.all.first_where(side => {
     var rails = Map<Int, Role>()  // By how many squares they are from the side.
-    for patch in block.patches {
-      for piece in patch.pieces {
+    for shape in block.shapes {
+      for piece in shape.pieces {
         depth = piece.middle().turned(4 - Int(side), block.side()).y / cell
-        if rails.get_or_insert(depth, patch.role) != patch.role { return false }
+        if rails.get_or_insert(depth, shape.role) != shape.role { return false }
       }
     }
 
@@ -99,11 +99,11 @@ fn dark_corner(block: Block) -> Corner {
 // ones are stretched along its diagonal.
 fn lightness_toward(block: Block, corner: Corner) -> (i128, i128) {
   var lean: i128 = 0, stretch: i128 = 0
-  for patch in block.patches {
-    for piece in patch.pieces {
+  for shape in block.shapes {
+    for piece in shape.pieces {
       x = (piece.middle().x - block.side() / 2) * corner.x
       y = (piece.middle().y - block.side() / 2) * corner.y
-      weight = patch.role.sign * piece.area()
+      weight = shape.role.sign * piece.area()
       lean += weight * (x + y)
       stretch -= weight * x * y
     }

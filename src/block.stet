@@ -11,19 +11,19 @@ pub table Role | letter: Str | sign: Int {
 // Whether one is light and the other dark.
 pub fn Role.is_opposite(self, other: Role) -> Bool { @sign * other.sign < 0 }
 
-// One piece of cloth.
-pub data Patch {
+// One of the block's patches, as it's drawn. The quilt has a patch of this shape in each block.
+pub data Shape {
   label: Text,
   role: Role,
   pieces: List<Piece>,
   outline: List<List<Point>>,
-  middle: Point,  // Always inside the patch, even if it's bent or has a hole.
+  middle: Point,  // Always inside the shape, even if it's bent or has a hole.
 }
 
 // A grid square, or half of one. Its corners run clockwise.
 pub data Piece { corners: List<Point> }
 
-pub data Block { cells_across: Size, patches: List<Patch> }
+pub data Block { cells_across: Size, shapes: List<Shape> }
 
 pub type BlockError =
   | empty
@@ -48,7 +48,7 @@ pub fn BlockError.row(self) -> Size? {
   }
 }
 
-// What the drawing says about a piece. Pieces with the same role and number are one patch.
+// What the drawing says about a piece. Pieces with the same role and number are one shape.
 data Mark { role: Role, number: u64?, piece: Piece }
 
 pub fn parse(rows: [Str]) -> Block {
@@ -65,7 +65,7 @@ pub fn parse(rows: [Str]) -> Block {
     if squares.size != rows.size { fail BlockError.not_square(row, squares.size, rows.size) }
   }
 
-  Block { cells_across: rows.size, patches: join_into_patches(marks) }
+  Block { cells_across: rows.size, shapes: join_into_shapes(marks) }
 }
 
 // In "L/D" and "L\D", the first letter is the triangle on the left.
@@ -100,10 +100,10 @@ fn parse_mark(text: Str, corners: [Point]) -> Mark? {
   Mark { role, number, piece: Piece { corners } }
 }
 
-// A piece without a number is a patch by itself, and gets the lowest number that's free. The
-// patches come back in the order L1, L2, …, D1, D2, …, A1, A2, ….
-fn join_into_patches(marks: [Mark]) -> List<Patch> {
-  var patches = List<Patch>()
+// A piece without a number is a shape by itself, and gets the lowest number that's free. The
+// shapes come back in the order L1, L2, …, D1, D2, …, A1, A2, ….
+fn join_into_shapes(marks: [Mark]) -> List<Shape> {
+  var shapes = List<Shape>()
   for role in Role.all {
     var by_number = Map<u64, List<Piece>>(), free: u64 = 1
     own = marks.filter(mark => mark.role == role)
@@ -118,21 +118,21 @@ fn join_into_patches(marks: [Mark]) -> List<Patch> {
 
     for number in by_number.keys().sorted() {
       pieces = by_number.get(number) else panic("the number is one of the map's keys")
-      patches.push(make_patch("{role.letter}{number}", role, pieces))
+      shapes.push(make_shape("{role.letter}{number}", role, pieces))
     }
   }
 
-  patches
+  shapes
 }
 
-fn make_patch(label: Str, role: Role, pieces: [Piece]) -> Patch {
+fn make_shape(label: Str, role: Role, pieces: [Piece]) -> Shape {
   if not are_joined(pieces) { fail BlockError.in_two_places(label) }
 
   middles = pieces.map(piece => piece.middle())
   center = geometry.average(middles)
-  middle = middles.min_by(point => point.squared_distance(center)) else panic("a patch has a piece")
+  middle = middles.min_by(point => point.squared_distance(center)) else panic("a shape has a piece")
   outline = geometry.outline(pieces.flat_map(piece => piece.edges()))
-  Patch { label, role, pieces, outline, middle }
+  Shape { label, role, pieces, outline, middle }
 }
 
 // Whether every piece can be reached from the first by crossing edges. Corners don't count.
@@ -161,27 +161,27 @@ pub fn Piece.area(self) -> Int {
   if @corners.size == 4 { cell * cell } else { cell * cell / 2 }
 }
 
-pub fn Patch.area(self) -> Int { @pieces.sum(piece => piece.area()) }
+pub fn Shape.area(self) -> Int { @pieces.sum(piece => piece.area()) }
 
 // In units.
 pub fn Block.side(self) -> Int { @cells_across * cell }
 
 pub fn Block.find(self, label: Str) -> Size? {
-  @patches.find_where(patch => patch.label.equals_no_case_ascii(label))
+  @shapes.find_where(shape => shape.label.equals_no_case_ascii(label))
 }
 
-// The drawing again, square by square, with every patch's full label.
+// The drawing again, square by square, with every shape's full label.
 pub fn Block.labeled_rows(self) -> List<List<Text>> {
   var rows = List.filled(@cells_across, List.filled(@cells_across, Text()))
-  for patch in @patches {
-    for piece in patch.pieces {
+  for shape in @shapes {
+    for piece in shape.pieces {
       middle = piece.middle()
       edit square = rows[middle.y / cell][middle.x / cell]
       if middle.x % cell < cell / 2 {
         slash = if middle.y % cell < cell / 2 { "/" } else { "\\" }
-        square.insert(0, "{patch.label}{slash}")
+        square.insert(0, "{shape.label}{slash}")
       } else {
-        square.add(patch.label)
+        square.add(shape.label)
       }
     }
   }

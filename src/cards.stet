@@ -63,7 +63,7 @@ fn measure(quilt: Quilt, lines: [Text]) -> Card {
   longest = lines.map(line => unicode.display_width(line)).max() else panic("a quilt has a patch")
   Card {
     width: max(least_card_width, 3 * margin + block_side + swatch_width + longest * letter_width),
-    height: heading_height + max(block_side, block.patches.size * line_height) + margin,
+    height: heading_height + max(block_side, block.shapes.size * line_height) + margin,
     block_side,
     zoom: F64(block_side) / F64(block.side()),
   }
@@ -71,23 +71,23 @@ fn measure(quilt: Quilt, lines: [Text]) -> Card {
 
 // The block before it's turned, with a label on each patch.
 fn diagram(quilt: Quilt, placed: PlacedBlock, card: Card) -> Html {
-  var shapes = List<Html>(), labels = List<Html>()
-  for offset, patch in quilt.plan.block.patches {
-    number = placed.first_patch + offset
-    shapes.push("""
-      <path d="{picture.path_data(patch.outline)}" fill="{cloth.paint(quilt.fabric_at[number])}"/>
+  var paths = List<Html>(), labels = List<Html>()
+  for shape, drawn in quilt.plan.block.shapes {
+    patch = placed.first_patch + shape
+    paths.push("""
+      <path d="{picture.path_data(drawn.outline)}" fill="{cloth.paint(quilt.fabric_at[patch])}"/>
       """)
-    ink = if quilt.fabric(number).lightness() < 55 { "#fff" } else { "#000" }
-    x = (F64(patch.middle.x) * card.zoom).round()
-    y = (F64(patch.middle.y) * card.zoom).round()
+    ink = if quilt.fabric(patch).lightness() < 55 { "#fff" } else { "#000" }
+    x = (F64(drawn.middle.x) * card.zoom).round()
+    y = (F64(drawn.middle.y) * card.zoom).round()
     labels.push("""
-      <text x="{x}" y="{y}" dy="0.35em" fill="{ink}">{patch.label}</text>
+      <text x="{x}" y="{y}" dy="0.35em" fill="{ink}">{drawn.label}</text>
       """)
   }
 
   """
     <g transform="translate({margin} {heading_height})" text-anchor="middle" font-size="11" font-weight="bold">
-    <g transform="scale({card.zoom})" stroke="#2b2622" stroke-width="{0.75 / card.zoom}" stroke-linejoin="round">{shapes}</g>
+    <g transform="scale({card.zoom})" stroke="#2b2622" stroke-width="{0.75 / card.zoom}" stroke-linejoin="round">{paths}</g>
     {labels}</g>
 
     """

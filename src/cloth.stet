@@ -44,7 +44,7 @@ fn Motif.drawing(self) -> Html {
 pub fn paint(number: Size) -> Text { "url(#fabric{number})" }
 
 // Fits a few repeats of a motif across an average patch. It's in the block's units.
-pub fn tile_for(block: Block) -> F64 { F64(block.side()) / F64(block.patches.size).sqrt() / 2.5 }
+pub fn tile_for(block: Block) -> F64 { F64(block.side()) / F64(block.shapes.size).sqrt() / 2.5 }
 
 // `tile` is how often a motif repeats, in the picture's own units.
 pub fn definitions(fabrics: [Fabric], tile: F64) -> Html {

@@ -1,5 +1,5 @@
-// How large each patch has to be cut, with seams of 1/4 inch.
-import ./block { Patch }
+// How large each of the block's shapes has to be cut, with seams of 1/4 inch.
+import ./block { Shape }
 import ./geometry { Point, cell }
 import ./inches { Eighths, Rectangle }
 
@@ -12,9 +12,9 @@ pub table Kind | allowance: Int {
 
 pub data Cut { kind: Kind, size: Rectangle }
 
-// Whether the size is the smallest upright rectangle around the patch, with 1/2, 7/8 or 1 1/4 inch
+// Whether the size is the smallest upright rectangle around the shape, with 1/2, 7/8 or 1 1/4 inch
 // added both ways for its kind.
-pub spec fn Cut.is_for(self, patch: Patch, square: Int) -> Bool {
+pub spec fn Cut.is_for(self, shape: Shape, square: Int) -> Bool {
   added = match @kind {
     :rectangle => 4
     :triangle => 7
@@ -24,7 +24,7 @@ pub spec fn Cut.is_for(self, patch: Patch, square: Int) -> Bool {
   any bounds: Bounds {
     across = (bounds.right - bounds.left) / cell * square + added
     down = (bounds.bottom - bounds.top) / cell * square + added
-    bounds.is_just_around(patch.pieces.flat_map(piece => piece.corners))
+    bounds.is_just_around(shape.pieces.flat_map(piece => piece.corners))
       and @size.short == min(across, down)
       and @size.long == max(across, down)
   }
@@ -39,12 +39,12 @@ spec fn Bounds.is_just_around(self, points: [Point]) -> Bool {
 }
 
 // `square` is the finished side of one of the block's squares.
-pub fn cut_for(patch: Patch, square: Eighths) -> Cut {
-  claim result.is_for(patch, square)
+pub fn cut_for(shape: Shape, square: Eighths) -> Cut {
+  claim result.is_for(shape, square)
 
-  corners = patch.pieces.flat_map(piece => piece.corners)
+  corners = shape.pieces.flat_map(piece => piece.corners)
   bounds = bounds_of(corners)
-  kind = kind_of(corners, patch.area(), bounds)
+  kind = kind_of(corners, shape.area(), bounds)
   size = Rectangle(
     bounds.width() / cell * square + kind.allowance,
     bounds.height() / cell * square + kind.allowance,
@@ -69,7 +69,7 @@ fn bounds_of(points: [Point]) -> Bounds {
 }
 
 fn span_of(numbers: [Int]) -> (Int, Int) {
-  (numbers.min() else panic("a patch has corners"), numbers.max() else panic("a patch has corners"))
+  (numbers.min() else panic("a shape has corners"), numbers.max() else panic("a shape has corners"))
 }
 
 fn kind_of(corners: [Point], area: Int, bounds: Bounds) -> Kind {

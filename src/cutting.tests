@@ -2,7 +2,7 @@ import ./block
 
 // How L1 is cut, if the drawing's squares are 2 inches.
 fn cut_of(drawing: Str) -> Text {
-  cut = cut_for(block.parse(drawing.split(';').list()).patches[0], 16)
+  cut = cut_for(block.parse(drawing.split(';').list()).shapes[0], 16)
   "{cut.size.text()} {cut.kind.name}"
 }
 

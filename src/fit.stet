@@ -18,7 +18,7 @@ pub spec fn Fit.is_for(self, patches: Int, fabrics: Int) -> Bool {
   @class_at.size == patches and @takes[any_fabric].size == fabrics
 }
 
-// `shapes` says which fabrics each of a block's patches takes. The quilt's patches repeat those.
+// `shapes` says which fabrics each of the block's shapes takes. The quilt's patches repeat those.
 pub fn Fit.new(shapes: [List<Bool>], patches: Size, fabrics: Size) -> Fit {
   proved require every shape in shapes { shape.size == fabrics }
 

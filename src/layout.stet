@@ -1,6 +1,6 @@
 // The quilt top before it has any fabric: where each patch lies, and which are sewn together.
 import ./arrangement { Place, Shading, Turns }
-import ./block { Block, Patch, Role }
+import ./block { Block, Role, Shape }
 import ./geometry { Edge, Point, cell, has_edge }
 import ./plan { Plan }
 
@@ -39,11 +39,11 @@ pub spec fn Layout.has_no(self, role: Role) -> Bool {
   every patch in @patches { patch.role != role }
 }
 
-// The layout has each of the plan's blocks in reading order, and each block has the drawing's
-// patches in their order, so its numbers are the ones that the plan's pins go by.
+// The layout has each of the plan's blocks in reading order, and each block has a patch of each
+// shape, in their order, so its numbers are the ones that the plan's pins go by.
 pub spec fn Layout.follows(self, plan: Plan) -> Bool {
   @blocks.size == plan.grid.rows * plan.grid.columns
-    and @patches.size == @blocks.size * plan.block.patches.size
+    and @patches.size == @blocks.size * plan.block.shapes.size
     and every number, placed in @blocks { is_block(placed, number, plan) }
     and has_patches(@patches, @blocks, plan.block)
 }
@@ -55,21 +55,21 @@ spec fn is_block(placed: PlacedBlock, number: Int, plan: Plan) -> Bool {
     and placed.turns == plan.arrangement.turns(Shading(plan.block), placed.place, plan.grid)
     and placed.origin.x == placed.place.column * side
     and placed.origin.y == placed.place.row * side
-    and placed.first_patch == number * plan.block.patches.size
-    and placed.end_patch == placed.first_patch + plan.block.patches.size
+    and placed.first_patch == number * plan.block.shapes.size
+    and placed.end_patch == placed.first_patch + plan.block.shapes.size
 }
 
 spec fn has_patches(patches: [PlacedPatch], blocks: [PlacedBlock], block: Block) -> Bool {
   every placed in blocks {
-    every offset, drawn in block.patches {
-      patches.get(placed.first_patch + offset) is some(patch)
+    every shape, drawn in block.shapes {
+      patches.get(placed.first_patch + shape) is some(patch)
         and is_copy(patch, drawn, placed, block.cells_across * cell)
     }
   }
 }
 
-// Whether the patch is the drawn one, turned with its block and moved to where that lies.
-spec fn is_copy(patch: PlacedPatch, drawn: Patch, placed: PlacedBlock, side: Int) -> Bool {
+// Whether the patch is the drawn shape, turned with its block and moved to where that lies.
+spec fn is_copy(patch: PlacedPatch, drawn: Shape, placed: PlacedBlock, side: Int) -> Bool {
   patch.place == placed.place
     and patch.label == drawn.label
     and patch.role == drawn.role
@@ -91,7 +91,7 @@ pub fn lay_out(plan: Plan) -> Layout {
   var blocks = List<PlacedBlock>(), patches = List<PlacedPatch>()
   for number, place in plan.grid.places() {
     // So far, the layout is the plan's first blocks.
-    invariant blocks.size == number and patches.size == number * plan.block.patches.size
+    invariant blocks.size == number and patches.size == number * plan.block.shapes.size
     invariant has_patches(patches, blocks, plan.block)
 
     placed = PlacedBlock {
@@ -99,17 +99,17 @@ pub fn lay_out(plan: Plan) -> Layout {
       turns: plan.arrangement.turns(dark, place, plan.grid),
       origin: Point { x: place.column * side, y: place.row * side },
       first_patch: patches.size,
-      end_patch: patches.size + plan.block.patches.size,
+      end_patch: patches.size + plan.block.shapes.size,
     }
 
-    patches.append(plan.block.patches.map(drawn => place_patch(drawn, placed, side)))
+    patches.append(plan.block.shapes.map(drawn => place_patch(drawn, placed, side)))
     blocks.push(placed)
   }
 
   Layout { blocks, seams: find_seams(patches), patches }
 }
 
-fn place_patch(drawn: Patch, placed: PlacedBlock, side: Int) -> PlacedPatch {
+fn place_patch(drawn: Shape, placed: PlacedBlock, side: Int) -> PlacedPatch {
   claim is_copy(result, drawn, placed, side)
 
   PlacedPatch {

@@ -19,10 +19,10 @@ fn patch_under(plan: Plan, layout: Layout, x: Int, y: Int) -> Int? {
   block_number = y / side * plan.grid.columns + x / side
   var at = (x % side, y % side)
   for _ in 0..layout.blocks[block_number].turns { at = (at.1, side - at.0) }
-  found = plan.block.patches.find_where(
-    patch => patch.pieces.any(piece => holds(piece.corners, at.0, at.1))
+  found = plan.block.shapes.find_where(
+    shape => shape.pieces.any(piece => holds(piece.corners, at.0, at.1))
   )
-  block_number * plan.block.patches.size + (found else panic("the block has a gap"))
+  block_number * plan.block.shapes.size + (found else panic("the block has a gap"))
 }
 
 fn holds(corners: [Point], x: Int, y: Int) -> Bool {

@@ -8,14 +8,14 @@ import ./fit { Fit }
 import ./inches { Eighths }
 
 // The quilt's patches are numbered block by block in reading order, and within each block in the
-// order of `block.patches`.
+// order of `block.shapes`.
 pub type Plan {
   pub readonly title: Text,
   pub readonly grid: Grid,
   pub readonly arrangement: Arrangement,
   pub readonly block: Block,
   pub readonly finished: Eighths?,  // A sewn block's side.
-  pub readonly cuts: List<Cut>,     // For each of the block's patches, if there's a `finished`.
+  pub readonly cuts: List<Cut>,     // For each of the block's shapes, if there's a `finished`.
   pub readonly fabrics: List<Fabric>,
   pub readonly written_pins: List<Pin>,
 
@@ -43,7 +43,7 @@ pub type Plan {
 // Whether the fabric has no size, or its scraps are at least the patch's cut size one way round.
 pub spec fn Plan.can_cut(self, patch: Int, number: Int) -> Bool {
   scrap = @fabrics[number].scrap else return true
-  cut = @cuts.get(patch % @block.patches.size) else return false
+  cut = @cuts.get(patch % @block.shapes.size) else return false
   piece = cut.size
   (piece.short <= scrap.short and piece.long <= scrap.long)
     or (piece.short <= scrap.long and piece.long <= scrap.short)
@@ -59,23 +59,22 @@ pub fn Plan.fit(self) -> Fit {
   claim @agrees_with(result)
   claim if every fabric in @fabrics { fabric.scrap is none } { result.is_total() }
 
-  shapes =
-    List.filled_by(@block.patches.size, shape => @fabrics.map(fabric => @fits(shape, fabric)))
+  shapes = List.filled_by(@block.shapes.size, shape => @fabrics.map(fabric => @fits(shape, fabric)))
   Fit(shapes, @pins.size, @fabrics.size)
 }
 
-// Whether the block's patch at this position can be cut from the fabric.
+// Whether a patch of this shape can be cut from the fabric.
 fn Plan.fits(self, shape: Size, fabric: Fabric) -> Bool {
   fabric.fits((@cuts.get(shape) else return true).size)
 }
 
-// The positions in `block.patches` of these patches of the quilt, in order and once each.
+// The positions in `block.shapes` of these patches of the quilt, in order and once each.
 pub fn Plan.shapes_of(self, patches: [Size]) -> List<Size> {
-  Set.of(patches.map(patch => Size(patch % @block.patches.size))).keys().sorted()
+  Set.of(patches.map(patch => Size(patch % @block.shapes.size))).keys().sorted()
 }
 
 spec fn patches_needed(grid: Grid, block: Block) -> Int {
-  grid.rows * grid.columns * block.patches.size
+  grid.rows * grid.columns * block.shapes.size
 }
 
 spec fn patches_given(fabrics: [Fabric]) -> Int { fabrics.sum(fabric => fabric.count) }
@@ -89,23 +88,23 @@ spec fn only_match_by_given_prints(fabrics: [Fabric]) -> Bool {
   }
 }
 
-// One pin line. `place` is none for "all". `patch` is a position in `block.patches`, and `fabric`
+// One pin line. `place` is none for "all". `shape` is a position in `block.shapes`, and `fabric`
 // is one in `fabrics`.
-pub data Pin { place: Place?, patch: Size, fabric: Size }
+pub data Pin { place: Place?, shape: Size, fabric: Size }
 
 // Whether the pin is for the block at this place.
 pub spec fn Pin.covers(self, place: Place, grid: Grid) -> Bool {
   grid.has(place) and (@place is none or @place == place)
 }
 
-spec fn patch_number(place: Place, patch: Size, grid: Grid, block: Block) -> Int {
-  grid.number_of(place) * block.patches.size + patch
+spec fn patch_number(place: Place, shape: Size, grid: Grid, block: Block) -> Int {
+  grid.number_of(place) * block.shapes.size + shape
 }
 
 // Whether the pin is for the patch of the quilt that has this number.
 spec fn Pin.names(self, number: Int, grid: Grid, block: Block) -> Bool {
   any place: Place {
-    @covers(place, grid) and patch_number(place, @patch, grid, block) == number
+    @covers(place, grid) and patch_number(place, @shape, grid, block) == number
   }
 }
 
@@ -113,7 +112,7 @@ spec fn Pin.names(self, number: Int, grid: Grid, block: Block) -> Bool {
 spec fn Pin.is_in(self, pins: [Size?], grid: Grid, block: Block) -> Bool {
   every place: Place {
     if @covers(place, grid) {
-      pins.get(patch_number(place, @patch, grid, block)) is some(pinned) and pinned == @fabric
+      pins.get(patch_number(place, @shape, grid, block)) is some(pinned) and pinned == @fabric
     }
   }
 }
@@ -121,7 +120,7 @@ spec fn Pin.is_in(self, pins: [Size?], grid: Grid, block: Block) -> Bool {
 // Every pin that was written is in `pins`, and nothing else is.
 spec fn pins_agree(pins: [Size?], written: [Pin], grid: Grid, block: Block) -> Bool {
   every pin in written {
-    pin.patch < block.patches.size and pin.is_in(pins, grid, block)
+    pin.shape < block.shapes.size and pin.is_in(pins, grid, block)
   }
     and every number, pinned in pins {
       if pinned is some(fabric) {
@@ -162,15 +161,15 @@ pub fn parse(text: Str) -> Plan uses nothing {
   pins.grow_to(count_patches(grid, block, fabrics), none)
   for line in lines_of(statements, :pin) {
     pin = read_pin(line, grid, block, fabrics)
-    if cuts.get(pin.patch) is some(cut) and not fabrics[pin.fabric].fits(cut.size) {
+    if cuts.get(pin.shape) is some(cut) and not fabrics[pin.fabric].fits(cut.size) {
       fail line.mistake(
-        "{block.patches[pin.patch].label} is cut {cut.size.text()}, which doesn't fit a scrap of '{fabrics[pin.fabric].name}'"
+        "{block.shapes[pin.shape].label} is cut {cut.size.text()}, which doesn't fit a scrap of '{fabrics[pin.fabric].name}'"
       )
     }
 
     add_pin(edit pins, pin, grid, block) catch clash {
       fail line.mistake(
-        "{clash.place.name()} {block.patches[pin.patch].label} is already pinned to '{fabrics[clash.fabric].name}'"
+        "{clash.place.name()} {block.shapes[pin.shape].label} is already pinned to '{fabrics[clash.fabric].name}'"
       )
     }
 
@@ -315,15 +314,15 @@ fn read_finished(statements: [Statement], block: Block) -> Eighths? {
 spec fn are_cuts_for(cuts: [Cut], block: Block, finished: Eighths?) -> Bool {
   side = finished else return cuts.is_empty()
   block.cells_across > 0
-    and cuts.size == block.patches.size
-    and every shape, cut in cuts { cut.is_for(block.patches[shape], side / block.cells_across) }
+    and cuts.size == block.shapes.size
+    and every shape, cut in cuts { cut.is_for(block.shapes[shape], side / block.cells_across) }
 }
 
 fn cuts_for(block: Block, finished: Eighths?) -> List<Cut> {
   claim are_cuts_for(result, block, finished)
 
   square = (finished else return []) / block.cells_across
-  block.patches.map(patch => cutting.cut_for(patch, square))
+  block.shapes.map(shape => cutting.cut_for(shape, square))
 }
 
 fn read_fabrics(lines: [Line], has_sizes: Bool) -> List<Fabric> {
@@ -375,13 +374,13 @@ fn count_patches(grid: Grid, block: Block, fabrics: [Fabric]) -> Size {
 
 fn checked_patch_count(grid: Grid, block: Block) -> Size? {
   blocks = try grid.columns.checked_mul(grid.rows)
-  Size.of(try blocks.checked_mul(block.patches.size))
+  Size.of(try blocks.checked_mul(block.shapes.size))
 }
 
 // Reads "R2C3 D1 Red dot", or "all D1 Red dot" for that patch of every block.
 fn read_pin(line: Line, grid: Grid, block: Block, fabrics: [Fabric]) -> Pin {
   claim if succeeds {
-    result.patch < block.patches.size
+    result.shape < block.shapes.size
       and result.fabric < fabrics.size
       and if result.place is some(place) { grid.has(place) }
   }
@@ -395,13 +394,13 @@ fn read_pin(line: Line, grid: Grid, block: Block, fabrics: [Fabric]) -> Pin {
     find_place(target, grid) else fail line.mistake("{not_a_block(target, grid)}, or 'all'")
   }
 
-  patch = read_label(line, label, block)
+  shape = read_label(line, label, block)
   name = words[2..].join(" ")
   key = unicode.name_key(name)
   pinned = fabrics.find_where(each => unicode.name_key(each.name) == key)
     else fail line.mistake("there's no fabric called '{name}'")
 
-  Pin { place, patch, fabric: pinned }
+  Pin { place, shape, fabric: pinned }
 }
 
 // In the block at this place, the patch is already pinned to this other fabric.
@@ -422,10 +421,10 @@ fn add_pin(edit pins: List<Size?>, pin: Pin, grid: Grid, block: Block) {
   places = if pin.place is some(place) { [place] } else { grid.places() }
   for at, place in places {
     invariant every done in places[..at] {
-      pins.get(patch_number(done, pin.patch, grid, block)) is some(pinned) and pinned == pin.fabric
+      pins.get(patch_number(done, pin.shape, grid, block)) is some(pinned) and pinned == pin.fabric
     }
 
-    edit pinned = pins[(place.row * grid.columns + place.column) * block.patches.size + pin.patch]
+    edit pinned = pins[(place.row * grid.columns + place.column) * block.shapes.size + pin.shape]
     if pinned is some(earlier) and earlier != pin.fabric { fail Clash { place, fabric: earlier } }
     pinned = pin.fabric
   }
@@ -444,8 +443,8 @@ fn read_swap(line: Line, grid: Grid, block: Block) -> Swap {
   other = read_patch(line, words[3], words[4], grid, block)
   if one == other { fail line.mistake("a patch can't be swapped with itself") }
 
-  first = block.patches[one % block.patches.size]
-  second = block.patches[other % block.patches.size]
+  first = block.shapes[one % block.shapes.size]
+  second = block.shapes[other % block.shapes.size]
   if first.role != second.role {
     fail line.mistake(
       "{first.label} can't be swapped with {second.label}. Both patches need the same letter"
@@ -458,13 +457,13 @@ fn read_swap(line: Line, grid: Grid, block: Block) -> Swap {
 // Returns the number of the quilt's patch that has this block and label.
 fn read_patch(line: Line, target: Str, label: Str, grid: Grid, block: Block) -> Size {
   place = find_place(target, grid) else fail line.mistake(not_a_block(target, grid))
-  (place.row * grid.columns + place.column) * block.patches.size + read_label(line, label, block)
+  (place.row * grid.columns + place.column) * block.shapes.size + read_label(line, label, block)
 }
 
-// Returns a position in `block.patches`.
+// Returns a position in `block.shapes`.
 fn read_label(line: Line, label: Str, block: Block) -> Size {
   block.find(label) else {
-    labels = block.patches.map(each => each.label).join(", ")
+    labels = block.shapes.map(each => each.label).join(", ")
     fail line.mistake("the block has no patch '{label}'. It has: {labels}")
   }
 }

@@ -21,7 +21,7 @@ test "reads a plan" {
   expect plan.title == "Doll quilt"
   expect plan.grid == Grid { columns: 2, rows: 1 }
   expect plan.arrangement == :zigzags
-  expect plan.block.patches.size == 2
+  expect plan.block.shapes.size == 2
   expect plan.fabrics.map(each => each.name) == ["Muslin", "Navy dot"]
 }
 

@@ -165,7 +165,7 @@ pub proof fn pins_land(quilt: Quilt, pin: Pin, place: Place) {
 
   claim any number, patch in quilt.layout.patches {
     patch.place == place
-      and patch.label == quilt.plan.block.patches[pin.patch].label
+      and patch.label == quilt.plan.block.shapes[pin.shape].label
       and quilt.fabric_at[number] == pin.fabric
   }
 
@@ -358,7 +358,7 @@ fn overpinned(plan: Plan, number: Size) -> Mistake {
 
 fn too_small(plan: Plan, shortage: Shortage) -> Mistake {
   shapes = plan.shapes_of(shortage.patches)
-  labels = shapes.map(shape => "{plan.block.patches[shape].label} ({plan.cuts[shape].size.text()})")
+  labels = shapes.map(shape => "{plan.block.shapes[shape].label} ({plan.cuts[shape].size.text()})")
   unfilled = shortage.unfilled.with_noun("patch", "patches")
   Mistake {
     line: none,

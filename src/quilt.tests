@@ -1,5 +1,5 @@
 import random
-import ./block { Patch }
+import ./block { Shape }
 import ./samples { Drawing, Sample, Scraps, Sizes }
 import ./tally { Tally, Trade }
 import ./trading
@@ -14,8 +14,8 @@ test "a pin is followed even against the pattern" {
 
 type Cloth = snow | stone | coal
 
-// `row`, `column` and `patch` wrap around to fit the quilt.
-data TypedPin { is_all: Bool, row: u8, column: u8, patch: u8, cloth: Cloth }
+// `row`, `column` and `shape` wrap around to fit the quilt.
+data TypedPin { is_all: Bool, row: u8, column: u8, shape: u8, cloth: Cloth }
 
 type TypedPins = List<TypedPin> where it.size <= 5
 
@@ -25,10 +25,10 @@ test "pins land on the patches that they name, unless two disagree" (
   pins: TypedPins,
 ) {
   var lines = Cloth.all.map(cloth => "fabric {cloth.name}, gray, 100")
-  labels = sample.plan(lines.join("\n")).block.patches.map(patch => patch.label)
+  labels = sample.plan(lines.join("\n")).block.shapes.map(shape => shape.label)
   var wanted = Map<Text, Cloth>(), has_clash = false
   for pin in pins {
-    label = labels[Int(pin.patch) % labels.size]
+    label = labels[Int(pin.shape) % labels.size]
     named = "R{Int(pin.row) % sample.rows + 1}C{Int(pin.column) % sample.columns + 1}"
     lines.push("pin {if pin.is_all { "all" } else { named }} {label} {pin.cloth.name}")
     for row in 1..=sample.rows {
@@ -190,11 +190,9 @@ fn pinned_away(sample: Sample, color: Str, labels: [Text]) -> Text {
   "fabric Odd, {color}, {count}\n{labels.map(label => "pin all {label} Odd\n").join("")}"
 }
 
-fn patches_of(sample: Sample) -> List<Patch> {
-  sample.plan("fabric Snow, white, 100").block.patches
-}
+fn shapes_of(sample: Sample) -> List<Shape> { sample.plan("fabric Snow, white, 100").block.shapes }
 
-// Each bit of `chosen` says whether to pin one of the block's patches.
+// Each bit of `chosen` says whether to pin one of the block's shapes.
 test "a black or white that's pinned out of reach leaves the pattern to the rest" (
   sample: Sample,
   chosen: u8,
@@ -204,8 +202,8 @@ test "a black or white that's pinned out of reach leaves the pattern to the rest
   if sample.drawing is :all_light | :all_dark { return }
   (color, suited) = if is_black { ("black", Role.dark) } else { ("white", Role.light) }
   var labels = List<Text>()
-  for at, patch in patches_of(sample) {
-    if patch.role != suited and (Int(chosen) >> at) % 2 == 1 { labels.push(patch.label) }
+  for at, shape in shapes_of(sample) {
+    if shape.role != suited and (Int(chosen) >> at) % 2 == 1 { labels.push(shape.label) }
   }
 
   pile = "fabric Pale, #999, 100\nfabric Deep, #666, 100\n{pinned_away(sample, color, labels)}"
@@ -283,7 +281,7 @@ fn Quilt.spares(self, fabric_at: [Size]) -> List<List<Size>> {
 // The fabric of each of the role's labels that's pinned to just one, in every block.
 fn Quilt.pinned_throughout(self, role: Role) -> List<Size> {
   var fabrics = List<Size>()
-  for at, drawn in @plan.block.patches {
+  for at, drawn in @plan.block.shapes {
     pins = @layout.blocks.map(placed => @plan.pins[placed.first_patch + at])
     if drawn.role == role and pins[0] is some(fabric) and pins.all(pin => pin == fabric) {
       fabrics.push(fabric)
@@ -411,7 +409,7 @@ test "the quilt is made if any dealing fits, and otherwise she's told just what'
   unfilled = samples.unfilled(plan).size
   quilt = design(plan, Settings { seed, rounds: each(1, 5) }) catch e {
     expect e.message.starts_with("the scraps are too small: at least {unfilled} patch")
-    for at, drawn in plan.block.patches {
+    for at, drawn in plan.block.shapes {
       last = List
         .filled_by(sample.rows * sample.columns, block => block * plan.cuts.size + at)
         .first_where(patch => plan.pins[patch] is none)

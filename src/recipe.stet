@@ -58,7 +58,7 @@ fn the_block(quilt: Quilt) -> Text {
     """
 }
 
-// For each fabric, how many to cut of each of the block's patches.
+// For each fabric, how many to cut of each of the block's shapes.
 fn count_cuts(quilt: Quilt) -> List<Map<Size, Int>> {
   claim result.size == quilt.plan.fabrics.size
 
@@ -74,7 +74,7 @@ fn count_cuts(quilt: Quilt) -> List<Map<Size, Int>> {
     }
 
     spec before = cuts[number].values().sum()
-    cuts[number].get_or_insert(patch % quilt.plan.block.patches.size, 0) += 1
+    cuts[number].get_or_insert(patch % quilt.plan.block.shapes.size, 0) += 1
     prove cuts[number].values().sum() == before + 1
   }
 
@@ -82,7 +82,7 @@ fn count_cuts(quilt: Quilt) -> List<Map<Size, Int>> {
 }
 
 fn cutting_list(quilt: Quilt) -> Text {
-  shapes = quilt.plan.block.patches
+  shapes = quilt.plan.block.shapes
   cuts = count_cuts(quilt)
   var rows: List<List<Text>> = [["Fabric", "Color", "Shade", "Have", "Cut", "Left", "Patches"]]
   for number, fabric in quilt.plan.fabrics {
@@ -152,13 +152,13 @@ fn print_list(plan: Plan) -> Text {
   section("PRINTS", if rows.is_empty() { [["None."]] } else { rows })
 }
 
-// Patches share a line if they agree in all of this. `template` is a position in `block.patches`.
+// Patches share a line if they agree in all of this. `template` is a position in `block.shapes`.
 data SizeKey { fabric: Size, cut: Cut, template: Size? }
 
 data SizeLine { key: SizeKey, patches: List<Size> }
 
 fn size_key(quilt: Quilt, patch: Size) -> SizeKey {
-  shape = patch % quilt.plan.block.patches.size
+  shape = patch % quilt.plan.block.shapes.size
   cut = quilt.plan.cuts[shape]
   template: Size? = if cut.kind == :template { shape } else { none }
   SizeKey { fabric: quilt.fabric_at[patch], cut, template }
@@ -203,7 +203,7 @@ fn size_lines(quilt: Quilt) -> List<SizeLine> {
 
 spec fn is_right_for(key: SizeKey, quilt: Quilt, patch: Size) -> Bool {
   quilt.fabric_at.get(patch) == key.fabric
-    and quilt.plan.cuts.get(patch % quilt.plan.block.patches.size) == key.cut
+    and quilt.plan.cuts.get(patch % quilt.plan.block.shapes.size) == key.cut
 }
 
 fn cutting_sizes(quilt: Quilt) -> Text {
@@ -213,7 +213,7 @@ fn cutting_sizes(quilt: Quilt) -> Text {
     "{line.patches.size}",
     line.key.cut.size.text(),
     line.key.cut.kind.name,
-    plan.shapes_of(line.patches).map(shape => plan.block.patches[shape].label).join(", "),
+    plan.shapes_of(line.patches).map(shape => plan.block.shapes[shape].label).join(", "),
   ])
 
   section("CUTTING SIZES", rows) + """
