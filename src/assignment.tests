@@ -2,7 +2,8 @@ import ./samples
 import ./shortage { Shortage }
 
 fn unsized(counts: [Size], pins: [Size?]) -> Assignment {
-  Assignment(counts, pins, Fit([List.filled(counts.size, true)], pins.size, counts.size))
+  fit = Fit([List.filled(counts.size, true)], List.filled(pins.size, Size(0)), counts.size)
+  Assignment(counts, pins, fit)
 }
 
 fn sized(counts: [Size], pins: [Size?], patches: [Str]) -> Assignment {

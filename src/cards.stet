@@ -3,6 +3,7 @@ import markup
 import unicode
 import ./cloth
 import ./layout { PlacedBlock }
+import ./numbering
 import ./picture
 import ./quilt { Quilt }
 import ./recipe
@@ -73,7 +74,7 @@ fn measure(quilt: Quilt, lines: [Text]) -> Card {
 fn diagram(quilt: Quilt, placed: PlacedBlock, card: Card) -> Html {
   var paths = List<Html>(), labels = List<Html>()
   for shape, drawn in quilt.plan.block.shapes {
-    patch = placed.first_patch + shape
+    patch = numbering.patch_at(placed.place, shape, quilt.plan.grid, quilt.plan.block)
     paths.push("""
       <path d="{picture.path_data(drawn.outline)}" fill="{cloth.paint(quilt.fabric_at[patch])}"/>
       """)
@@ -97,7 +98,7 @@ fn fabric_list(quilt: Quilt, placed: PlacedBlock, card: Card, lines: [Text]) -> 
   var items = List<Html>()
   x = 2 * margin + card.block_side
   for patch in placed.first_patch..placed.end_patch {
-    y = heading_height + (patch - placed.first_patch) * line_height
+    y = heading_height + quilt.plan.shape_of(patch) * line_height
     items.push("""
       <rect x="{x}" y="{y}" width="15" height="15" fill="{quilt.fabric(patch).color}" stroke="#8c8378"/><text x="{x + swatch_width}" y="{y + 12}">{lines[patch]}</text>
 

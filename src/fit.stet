@@ -18,12 +18,12 @@ pub spec fn Fit.is_for(self, patches: Int, fabrics: Int) -> Bool {
   @class_at.size == patches and @takes[any_fabric].size == fabrics
 }
 
-// `shapes` says which fabrics each of the block's shapes takes. The quilt's patches repeat those.
-pub fn Fit.new(shapes: [List<Bool>], patches: Size, fabrics: Size) -> Fit {
+// `shapes` says which fabrics each of the block's shapes takes, and `shape_at` is for each patch.
+pub fn Fit.new(shapes: [List<Bool>], shape_at: [Size], fabrics: Size) -> Fit {
   proved require every shape in shapes { shape.size == fabrics }
 
-  claim result.is_for(patches, fabrics)
-  claim every patch, class in result.class_at { result.takes[class] == shapes[patch % shapes.size] }
+  claim result.is_for(shape_at.size, fabrics)
+  claim every patch, class in result.class_at { result.takes[class] == shapes[shape_at[patch]] }
   claim if every shape in shapes { shape.all(is_taken => is_taken) } { result.is_total() }
 
   var takes: List<List<Bool>> = [List.filled(fabrics, true)], classes = List<Size>()
@@ -36,8 +36,8 @@ pub fn Fit.new(shapes: [List<Bool>], patches: Size, fabrics: Size) -> Fit {
   }
 
   var class_at = List<Size>(), patches_in = List.filled(takes.size, List<Size>())
-  for patch in 0..patches {
-    class = classes[patch % shapes.size]
+  for patch, shape in shape_at {
+    class = classes[shape]
     class_at.push(class)
     patches_in[class].push(patch)
   }

@@ -6,9 +6,8 @@ import ./cutting { Cut }
 import ./fabric { Fabric }
 import ./fit { Fit }
 import ./inches { Eighths }
+import ./numbering
 
-// The quilt's patches are numbered block by block in reading order, and within each block in the
-// order of `block.shapes`.
 pub type Plan {
   pub readonly title: Text,
   pub readonly grid: Grid,
@@ -59,8 +58,8 @@ pub fn Plan.fit(self) -> Fit {
   claim @agrees_with(result)
   claim if every fabric in @fabrics { fabric.scrap is none } { result.is_total() }
 
-  shapes = List.filled_by(@block.shapes.size, shape => @fabrics.map(fabric => @fits(shape, fabric)))
-  Fit(shapes, @pins.size, @fabrics.size)
+  takes = List.filled_by(@block.shapes.size, shape => @fabrics.map(fabric => @fits(shape, fabric)))
+  Fit(takes, List.filled_by(@pins.size, patch => @shape_of(patch)), @fabrics.size)
 }
 
 // Whether a patch of this shape can be cut from the fabric.
@@ -68,9 +67,11 @@ fn Plan.fits(self, shape: Size, fabric: Fabric) -> Bool {
   fabric.fits((@cuts.get(shape) else return true).size)
 }
 
-// The positions in `block.shapes` of these patches of the quilt, in order and once each.
+pub fn Plan.shape_of(self, patch: Size) -> Size { numbering.shape_of(patch, @block) }
+
+// In order, and once each.
 pub fn Plan.shapes_of(self, patches: [Size]) -> List<Size> {
-  Set.of(patches.map(patch => Size(patch % @block.shapes.size))).keys().sorted()
+  Set.of(patches.map(patch => @shape_of(patch))).keys().sorted()
 }
 
 spec fn patches_needed(grid: Grid, block: Block) -> Int {
@@ -424,7 +425,7 @@ fn add_pin(edit pins: List<Size?>, pin: Pin, grid: Grid, block: Block) {
       pins.get(patch_number(done, pin.shape, grid, block)) is some(pinned) and pinned == pin.fabric
     }
 
-    edit pinned = pins[(place.row * grid.columns + place.column) * block.shapes.size + pin.shape]
+    edit pinned = pins[numbering.patch_at(place, pin.shape, grid, block)]
     if pinned is some(earlier) and earlier != pin.fabric { fail Clash { place, fabric: earlier } }
     pinned = pin.fabric
   }
@@ -443,8 +444,8 @@ fn read_swap(line: Line, grid: Grid, block: Block) -> Swap {
   other = read_patch(line, words[3], words[4], grid, block)
   if one == other { fail line.mistake("a patch can't be swapped with itself") }
 
-  first = block.shapes[one % block.shapes.size]
-  second = block.shapes[other % block.shapes.size]
+  first = block.shapes[numbering.shape_of(one, block)]
+  second = block.shapes[numbering.shape_of(other, block)]
   if first.role != second.role {
     fail line.mistake(
       "{first.label} can't be swapped with {second.label}. Both patches need the same letter"
@@ -457,10 +458,10 @@ fn read_swap(line: Line, grid: Grid, block: Block) -> Swap {
 // Returns the number of the quilt's patch that has this block and label.
 fn read_patch(line: Line, target: Str, label: Str, grid: Grid, block: Block) -> Size {
   place = find_place(target, grid) else fail line.mistake(not_a_block(target, grid))
-  (place.row * grid.columns + place.column) * block.shapes.size + read_label(line, label, block)
+  numbering.patch_at(place, read_label(line, label, block), grid, block)
 }
 
-// Returns a position in `block.shapes`.
+// Returns the shape that has this label.
 fn read_label(line: Line, label: Str, block: Block) -> Size {
   block.find(label) else {
     labels = block.shapes.map(each => each.label).join(", ")

@@ -74,7 +74,7 @@ fn count_cuts(quilt: Quilt) -> List<Map<Size, Int>> {
     }
 
     spec before = cuts[number].values().sum()
-    cuts[number].get_or_insert(patch % quilt.plan.block.shapes.size, 0) += 1
+    cuts[number].get_or_insert(quilt.plan.shape_of(patch), 0) += 1
     prove cuts[number].values().sum() == before + 1
   }
 
@@ -158,7 +158,7 @@ data SizeKey { fabric: Size, cut: Cut, template: Size? }
 data SizeLine { key: SizeKey, patches: List<Size> }
 
 fn size_key(quilt: Quilt, patch: Size) -> SizeKey {
-  shape = patch % quilt.plan.block.shapes.size
+  shape = quilt.plan.shape_of(patch)
   cut = quilt.plan.cuts[shape]
   template: Size? = if cut.kind == :template { shape } else { none }
   SizeKey { fabric: quilt.fabric_at[patch], cut, template }

@@ -149,5 +149,5 @@ fn seat(plan: Plan, patch: Size, edit holders: List<List<Size>>, edit tried: Set
 // Each text is a patch, with a + for each fabric that it takes.
 pub fn fit_for(patches: [Str]) -> Fit {
   shapes = patches.map(patch => patch.bytes.map(mark => mark == '+'))
-  Fit(shapes, patches.size, patches[0].size)
+  Fit(shapes, List.filled_by(patches.size, patch => Size(patch)), patches[0].size)
 }

@@ -90,7 +90,7 @@ fn why_misplaced(plan: Plan, layout: Layout, patch: Size, fabric: Size) -> Text 
   reason = if plan.pins[patch] is some(pinned) {
     "it's pinned to '{plan.fabrics[pinned].name}'"
   } else {
-    "it's cut {plan.cuts[patch % plan.cuts.size].size.text()}, which doesn't fit those scraps"
+    "it's cut {plan.cuts[plan.shape_of(patch)].size.text()}, which doesn't fit those scraps"
   }
 
   "this swap leaves '{plan.fabrics[fabric].name}' in {layout.patches[patch].name()}, but {reason}"
