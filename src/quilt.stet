@@ -5,9 +5,10 @@ import ./block { Role }
 import ./critic { Critic }
 import ./fabric { Fabric }
 import ./layout { Layout }
+import ./mistake { Mistake }
 import ./parting { Parting }
 import ./pattern { Anchor, Pattern }
-import ./plan { Mistake, Pin, Plan }
+import ./plan { Pin, Plan }
 import ./search { Settings }
 import ./shortage { Shortage }
 import ./swapping

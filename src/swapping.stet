@@ -2,8 +2,9 @@
 // one is sewn, so only that has to keep the rules.
 import ./assignment { Assignment }
 import ./layout { Layout }
+import ./mistake { Mistake }
 import ./pattern { Pattern }
-import ./plan { Mistake, Plan, Swap }
+import ./plan { Plan, Swap }
 import ./trading { Remedy }
 
 // For each patch that a swap changed, the line of the last one to do so.
