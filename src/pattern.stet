@@ -2,9 +2,12 @@
 // lighter than some dark one. Of the pinned patches, only anchors have a part in that. A wrong
 // shade is a dark fabric in a light patch, or the reverse. Neither counts as a fault unless a spare
 // fabric would help.
+import ./anchor { Anchor, anchors_of }
 import ./assignment { Assignment }
 import ./block { Role }
 import ./fabric { Lightness, clear_step, shade_at }
+import ./layout { Layout }
+import ./plan { Plan }
 
 pub data Pattern {
   roles: List<Role>,             // For each patch.
@@ -12,8 +15,13 @@ pub data Pattern {
   anchors: List<Anchor>,
 }
 
-// A label that's pinned to one fabric in every block.
-pub data Anchor { role: Role, lightness: Lightness }
+pub fn Pattern.new(plan: Plan, layout: Layout) -> Pattern {
+  Pattern {
+    roles: layout.patches.map(patch => patch.role),
+    lightnesses: plan.fabrics.map(fabric => fabric.lightness()),
+    anchors: anchors_of(plan, layout),
+  }
+}
 
 // Whether `one` is clearly the lighter, if the role is light, or the darker, if it's dark.
 fn is_beyond(role: Role, one: Lightness, other: Lightness) -> Bool {
@@ -25,16 +33,16 @@ fn is_beyond(role: Role, one: Lightness, other: Lightness) -> Bool {
 }
 
 // Whether a patch of this role is too like the anchor, and the spare is clearly better than both.
-pub fn Anchor.calls_for(self, role: Role, own: Lightness, spare: Lightness) -> Bool {
-  role != @role
-    and @role != :accent
-    and not is_beyond(role, own, @lightness)
+fn blurs_with(anchor: Anchor, role: Role, own: Lightness, spare: Lightness) -> Bool {
+  role != anchor.role
+    and anchor.role != :accent
+    and not is_beyond(role, own, anchor.lightness)
     and is_beyond(role, spare, own)
-    and is_beyond(role, spare, @lightness)
+    and is_beyond(role, spare, anchor.lightness)
 }
 
 // Whether a patch of this role has the opposite shade, and the spare has its own.
-pub fn is_wrong_shade(role: Role, own: Lightness, spare: Lightness) -> Bool {
+fn is_wrong_shade(role: Role, own: Lightness, spare: Lightness) -> Bool {
   (role, shade_at(own), shade_at(spare)) is (:light, :dark, :light) | (:dark, :light, :dark)
 }
 
@@ -82,7 +90,7 @@ spec fn Pattern.stands_out_from_anchors(self, assignment: Assignment) -> Bool {
     every patch, own in assignment.fabric_at {
       every fabric, spare in @lightnesses {
         if assignment.pins[patch] is none and @is_spare(assignment, fabric, patch) {
-          not anchor.calls_for(@roles[patch], @lightnesses[own], spare)
+          not blurs_with(anchor, @roles[patch], @lightnesses[own], spare)
         }
       }
     }
@@ -141,7 +149,7 @@ pub fn Standard.calls_for(self, role: Role, own: Lightness, spare: Lightness) ->
   nearest = if role == :light { @dark } else { @light }
   is_alike = nearest is some(other) and not is_beyond(role, own, other)
   (is_alike and is_beyond(role, spare, own))
-    or @anchors.any(anchor => anchor.calls_for(role, own, spare))
+    or @anchors.any(anchor => blurs_with(anchor, role, own, spare))
     or (@scope == :all_faults and is_wrong_shade(role, own, spare))
 }
 

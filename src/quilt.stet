@@ -1,4 +1,5 @@
 // A finished design. The pictures and the recipes are all made from one of these.
+import ./anchor { has_every_anchor, is_pinned_throughout }
 import ./arrangement { Place }
 import ./assignment { Assignment, Overpinned }
 import ./block { Role }
@@ -7,7 +8,7 @@ import ./fabric { Fabric }
 import ./layout { Layout }
 import ./mistake { Mistake }
 import ./parting { Parting }
-import ./pattern { Anchor, Pattern }
+import ./pattern { Pattern }
 import ./plan { Pin, Plan }
 import ./search { Settings }
 import ./shortage { Shortage }
@@ -94,13 +95,6 @@ spec fn stands_out_from_pins(plan: Plan, layout: Layout, fabric_at: [Size]) -> B
         }
       }
     }
-  }
-}
-
-// Whether the patch's label is pinned to one fabric in every block.
-spec fn is_pinned_throughout(plan: Plan, layout: Layout, patch: Int) -> Bool {
-  plan.pins[patch] is not none and every other, pin in plan.pins {
-    if layout.patches[other].label == layout.patches[patch].label { pin == plan.pins[patch] }
   }
 }
 
@@ -206,7 +200,7 @@ pub fn design(plan: Plan, settings: Settings) -> Quilt uses nothing {
   }
 
   layout = layout.lay_out(plan)
-  pattern = pattern_of(plan, layout)
+  pattern = Pattern(plan, layout)
   var assignment = first_dealing(plan, pattern)
   parting = Parting(plan, layout)
   search.improve(edit assignment, Critic(layout, plan), pattern, parting, settings)
@@ -294,58 +288,6 @@ fn first_dealing(plan: Plan, pattern: Pattern) -> Assignment {
       Shortage(shortage) => too_small(plan, shortage)
     }
   }
-}
-
-pub fn pattern_of(plan: Plan, layout: Layout) -> Pattern {
-  Pattern {
-    roles: layout.patches.map(patch => patch.role),
-    lightnesses: plan.fabrics.map(fabric => fabric.lightness()),
-    anchors: anchors_of(plan, layout),
-  }
-}
-
-spec fn has_every_anchor(anchors: [Anchor], plan: Plan, layout: Layout) -> Bool {
-  every patch, pin in plan.pins {
-    if pin is some(number) and is_pinned_throughout(plan, layout, patch) {
-      anchors.has(Anchor {
-        role: layout.patches[patch].role,
-        lightness: plan.fabrics[number].lightness(),
-      })
-    }
-  }
-}
-
-// It makes no difference whether a label was pinned by `all`, or a block at a time.
-fn anchors_of(plan: Plan, layout: Layout) -> List<Anchor> {
-  claim if layout.patches.size == plan.pins.size { has_every_anchor(result, plan, layout) }
-
-  var shared_pins = Map<Text, Size?>()
-  for patch, pin in plan.pins {
-    invariant every anchored, its_pin in plan.pins {
-      if layout.patches.size == plan.pins.size and is_pinned_throughout(plan, layout, anchored) {
-        (shared_pins.get(layout.patches[anchored].label) else its_pin) == its_pin
-      }
-    }
-
-    edit shared = shared_pins.get_or_insert(layout.patches[patch].label, pin)
-    if shared != pin { shared = none }
-  }
-
-  var anchors = List<Anchor>()
-  for at, patch in layout.patches {
-    invariant every done in layout.patches[..at] {
-      shared_pins.has(done.label)
-        and if shared_pins[done.label] is some(number) {
-          anchors.has(Anchor { role: done.role, lightness: plan.fabrics[number].lightness() })
-        }
-    }
-
-    if shared_pins[patch.label] is some(number) {
-      anchors.push_unique(Anchor { role: patch.role, lightness: plan.fabrics[number].lightness() })
-    }
-  }
-
-  anchors
 }
 
 fn overpinned(plan: Plan, number: Size) -> Mistake {

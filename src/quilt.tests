@@ -357,7 +357,7 @@ test "the search is refused just the moves that would leave a blur or a wrong sh
 ) {
   plan = sample.scrap_plan(scraps, each(none, sizes))
   quilt = design(plan, Settings { rounds: 1 })
-  pattern = pattern_of(plan, quilt.layout)
+  pattern = Pattern(plan, quilt.layout)
   var assignment = first_dealing(plan, pattern)
   trading.clear_faults(edit assignment, pattern)
   var tally = Tally(pattern, assignment), rng = random.new(seed)

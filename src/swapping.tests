@@ -67,7 +67,7 @@ test "a scrap may pass through a patch that it doesn't fit, but can't stay there
 fn complaint(text: Str, fabric_at: [Size]) -> Text {
   parsed = plan.parse(text)
   laid_out = layout.lay_out(parsed)
-  shades = quilt.pattern_of(parsed, laid_out)
+  shades = Pattern(parsed, laid_out)
   counts = parsed.fabrics.map(fabric => fabric.count)
   var dealt = Assignment.by_size(counts, parsed.pins, parsed.fit(), shades.roles, (_, fabric) => {
     if fabric_at.has(fabric) { 0 } else { 1 }

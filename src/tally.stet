@@ -1,9 +1,10 @@
 // Follows an assignment during the search, to tell quickly whether a move would leave a fault.
+import ./anchor { Anchor }
 import ./assignment { Assignment }
 import ./block { Role }
 import ./fabric { Lightness }
 import ./fit { any_fabric }
-import ./pattern { Anchor, Pattern, Range, Standard }
+import ./pattern { Pattern, Range, Standard }
 import ./trading
 
 // Counts the patches of each lightness that aren't pinned, both in the whole quilt and in each
