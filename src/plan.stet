@@ -53,6 +53,21 @@ pub spec fn Plan.can_cut(self, patch: Int, number: Int) -> Bool {
     or (piece.short <= scrap.long and piece.long <= scrap.short)
 }
 
+pub spec fn Plan.is_overpinned(self) -> Bool {
+  any number, fabric in @fabrics { @pins.count(pin => pin == number) > fabric.count }
+}
+
+// Whether giving each patch this fabric would keep to the counts, the pins and the sizes.
+pub spec fn Plan.could_be_made_with(self, fabric_at: [Size]) -> Bool {
+  fabric_at.size == @pins.size
+    and every patch, number in fabric_at {
+      number < @fabrics.size
+        and (@pins[patch] is none or @pins[patch] == number)
+        and @can_cut(patch, number)
+    }
+    and every number, fabric in @fabrics { fabric_at.count(each => each == number) <= fabric.count }
+}
+
 pub spec fn Plan.agrees_with(self, fit: Fit) -> Bool {
   fit.is_for(@pins.size, @fabrics.size) and every patch in 0..@pins.size {
     every number in 0..@fabrics.size { fit.allows(patch, number) == @can_cut(patch, number) }

@@ -1,17 +1,16 @@
 // A finished design. The pictures and the recipes are all made from one of these.
 import ./anchor { has_every_anchor, is_pinned_throughout }
 import ./arrangement { Place }
-import ./assignment { Assignment, Overpinned }
+import ./assignment { Assignment }
 import ./block { Role }
 import ./critic { Critic }
 import ./fabric { Fabric }
+import ./first_dealing
 import ./layout { Layout }
-import ./mistake { Mistake }
 import ./parting { Parting }
 import ./pattern { Pattern }
 import ./plan { Pin, Plan }
 import ./search { Settings }
-import ./shortage { Shortage }
 import ./swapping
 
 pub type Quilt {
@@ -169,39 +168,22 @@ pub proof fn pins_land(quilt: Quilt, pin: Pin, place: Place) {
   prove placed.place == place
 }
 
-spec fn is_overpinned(plan: Plan) -> Bool {
-  any number, fabric in plan.fabrics { plan.pins.count(pin => pin == number) > fabric.count }
-}
-
-// Whether giving each patch this fabric would keep to the counts, the pins and the sizes.
-spec fn could_make(plan: Plan, fabric_at: [Size]) -> Bool {
-  fabric_at.size == plan.pins.size
-    and every patch, number in fabric_at {
-      number < plan.fabrics.size
-        and (plan.pins[patch] is none or plan.pins[patch] == number)
-        and plan.can_cut(patch, number)
-    }
-    and every number, fabric in plan.fabrics {
-      fabric_at.count(each => each == number) <= fabric.count
-    }
-}
-
 // With no ports, it has no clock and no chance but the seed, so a design can be made again.
 pub fn design(plan: Plan, settings: Settings) -> Quilt uses nothing {
   claim if succeeds { identical(result.plan, plan) }
-  claim if is_overpinned(plan) { fails }
+  claim if plan.is_overpinned() { fails }
   claim if plan.swaps.is_empty() and every fabric in plan.fabrics { fabric.scrap is none } {
-    fails == is_overpinned(plan)
+    fails == plan.is_overpinned()
   }
 
   // If any dealing could make the quilt, it's made, unless a swap is refused.
   claim every fabric_at: List<Size> {
-    if could_make(plan, fabric_at) and plan.swaps.is_empty() { succeeds }
+    if plan.could_be_made_with(fabric_at) and plan.swaps.is_empty() { succeeds }
   }
 
   layout = layout.lay_out(plan)
   pattern = Pattern(plan, layout)
-  var assignment = first_dealing(plan, pattern)
+  var assignment = first_dealing.deal(plan, pattern)
   parting = Parting(plan, layout)
   search.improve(edit assignment, Critic(layout, plan), pattern, parting, settings)
   swapping.make_swaps(edit assignment, plan, layout, pattern)
@@ -258,54 +240,6 @@ proof fn partings_agree(
       parting.would_match(assignment.fabric_at, patch, number)
         == is_sewn_to(plan, layout, assignment.fabric_at, patch, fabric.print)
     }
-  }
-}
-
-fn first_dealing(plan: Plan, pattern: Pattern) -> Assignment {
-  claim if succeeds {
-    result.counts == plan.fabrics.map(fabric => fabric.count)
-      and result.pins == plan.pins
-      and plan.agrees_with(result.fit)
-  }
-
-  claim if is_overpinned(plan) { fails }
-  claim if every fabric in plan.fabrics { fabric.scrap is none } { fails == is_overpinned(plan) }
-  claim every fabric_at: List<Size> {
-    if could_make(plan, fabric_at) { succeeds }
-  }
-
-  counts = plan.fabrics.map(fabric => fabric.count)
-  fit = plan.fit()
-  (if fit.is_total() {
-    Assignment(counts, plan.pins, fit)
-  } else {
-    Assignment.by_size(counts, plan.pins, fit, pattern.roles, (role, fabric) => {
-      pattern.cost(role, fabric)
-    })
-  }) catch e {
-    fail match e {
-      Overpinned(pinned) => overpinned(plan, pinned.fabric)
-      Shortage(shortage) => too_small(plan, shortage)
-    }
-  }
-}
-
-fn overpinned(plan: Plan, number: Size) -> Mistake {
-  fabric = plan.fabrics[number]
-  pinned = plan.pins.count(pin => pin == number).with_noun("patch", "patches")
-  Mistake {
-    line: none,
-    message: "'{fabric.name}' is pinned to {pinned}, but its count is {fabric.count}",
-  }
-}
-
-fn too_small(plan: Plan, shortage: Shortage) -> Mistake {
-  shapes = plan.shapes_of(shortage.patches)
-  labels = shapes.map(shape => "{plan.block.shapes[shape].label} ({plan.cuts[shape].size.text()})")
-  unfilled = shortage.unfilled.with_noun("patch", "patches")
-  Mistake {
-    line: none,
-    message: "the scraps are too small: at least {unfilled} must go unfilled. There aren't enough that fit {labels.join(", ")}",
   }
 }
 
