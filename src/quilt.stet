@@ -1,4 +1,7 @@
-// A finished design. The pictures and the recipes are all made from one of these.
+// A finished design: what's guaranteed about it, and how it's made. The pictures and the recipes
+// are all made from one of these.
+part quilt/agreement
+
 import ./anchor { has_every_anchor, is_pinned_throughout }
 import ./arrangement { Place }
 import ./assignment { Assignment }
@@ -41,7 +44,7 @@ pub type Quilt {
   // Lights and darks are never left alike while a spare fabric would tell them apart.
   claim shows_pattern(@plan, @layout, @fabric_at)
 
-  // Nor are they if one side is a label that's pinned in every block.
+  // No patch is left like an opposite label that's pinned in every block, while a spare would help.
   claim stands_out_from_pins(@plan, @layout, @fabric_at)
 
   // The shuffle never deals the wrong shade while the right one is spare, though a swap may.
@@ -49,6 +52,52 @@ pub type Quilt {
 
   // In a block of one shade, the shuffle keeps no matching seam that a leftover could part.
   claim if @plan.swaps.is_empty() { parts_prints(@plan, @layout, @fabric_at) }
+
+pub fn Quilt.fabric(self, patch: Size) -> read Fabric { @plan.fabrics[@fabric_at[patch]] }
+
+// With no ports, it has no clock and no chance but the seed, so a design can be made again.
+pub fn design(plan: Plan, settings: Settings) -> Quilt uses nothing {
+  claim if succeeds { identical(result.plan, plan) }
+  claim if plan.is_overpinned() { fails }
+  claim if plan.swaps.is_empty() and every fabric in plan.fabrics { fabric.scrap is none } {
+    fails == plan.is_overpinned()
+  }
+
+  // If any dealing could make the quilt, it's made, unless a swap is refused.
+  claim every fabric_at: List<Size> {
+    if plan.could_be_made_with(fabric_at) and plan.swaps.is_empty() { succeeds }
+  }
+
+  layout = layout.lay_out(plan)
+  pattern = Pattern(plan, layout)
+  var assignment = first_dealing.deal(plan, pattern)
+  parting = Parting(plan, layout)
+  search.improve(edit assignment, Critic(layout, plan), pattern, parting, settings)
+  swapping.make_swaps(edit assignment, plan, layout, pattern)
+
+  // These show that the search's rules are `Quilt`'s. Without them, that takes a long search.
+  proof blurs_agree(plan, layout, pattern, assignment)
+  proof shades_agree(plan, layout, pattern, assignment)
+  proof partings_agree(plan, layout, pattern, parting, assignment)
+  Quilt { plan, settings, layout, fabric_at: assignment.fabric_at }
+}
+
+// A pin lands on the patch that it names, in each block that it names, however that's turned.
+pub proof fn pins_land(quilt: Quilt, pin: Pin, place: Place) {
+  require quilt.plan.written_pins.has(pin) and pin.covers(place, quilt.plan.grid)
+
+  claim any number, patch in quilt.layout.patches {
+    patch.place == place
+      and patch.label == quilt.plan.block.shapes[pin.shape].label
+      and quilt.fabric_at[number] == pin.fabric
+  }
+
+  // The plan and the layout number the blocks alike.
+  spec placed = quilt.layout.blocks[quilt.plan.grid.number_of(place)]
+  prove placed.place == place
+}
+
+// The rest defines the terms in `Quilt`'s claims, from the plan alone and apart from the search.
 
 // Take any light patch and any dark one, neither of them pinned. If the light one is less than 10
 // lighter, then no fabric that's spare for it is 10 lighter than it, and none that's spare for the
@@ -152,95 +201,3 @@ spec fn is_spare(plan: Plan, layout: Layout, fabric_at: [Size], number: Int, pat
           and plan.can_cut(accent, fabric_at[patch])
       })
 }
-
-// A pin lands on the patch that it names, in each block that it names, however that's turned.
-pub proof fn pins_land(quilt: Quilt, pin: Pin, place: Place) {
-  require quilt.plan.written_pins.has(pin) and pin.covers(place, quilt.plan.grid)
-
-  claim any number, patch in quilt.layout.patches {
-    patch.place == place
-      and patch.label == quilt.plan.block.shapes[pin.shape].label
-      and quilt.fabric_at[number] == pin.fabric
-  }
-
-  // The plan and the layout number the blocks alike.
-  spec placed = quilt.layout.blocks[quilt.plan.grid.number_of(place)]
-  prove placed.place == place
-}
-
-// With no ports, it has no clock and no chance but the seed, so a design can be made again.
-pub fn design(plan: Plan, settings: Settings) -> Quilt uses nothing {
-  claim if succeeds { identical(result.plan, plan) }
-  claim if plan.is_overpinned() { fails }
-  claim if plan.swaps.is_empty() and every fabric in plan.fabrics { fabric.scrap is none } {
-    fails == plan.is_overpinned()
-  }
-
-  // If any dealing could make the quilt, it's made, unless a swap is refused.
-  claim every fabric_at: List<Size> {
-    if plan.could_be_made_with(fabric_at) and plan.swaps.is_empty() { succeeds }
-  }
-
-  layout = layout.lay_out(plan)
-  pattern = Pattern(plan, layout)
-  var assignment = first_dealing.deal(plan, pattern)
-  parting = Parting(plan, layout)
-  search.improve(edit assignment, Critic(layout, plan), pattern, parting, settings)
-  swapping.make_swaps(edit assignment, plan, layout, pattern)
-
-  // Without these, the proofs about the pattern take a long search.
-  proof sharp_shows_pattern(plan, layout, pattern, assignment)
-  proof shades_agree(plan, layout, pattern, assignment)
-  proof partings_agree(plan, layout, pattern, parting, assignment)
-  Quilt { plan, settings, layout, fabric_at: assignment.fabric_at }
-}
-
-// Whether the search sees the plan as it is.
-spec fn is_for_plan(pattern: Pattern, assignment: Assignment, plan: Plan, layout: Layout) -> Bool {
-  pattern.is_for(assignment)
-    and pattern.roles == layout.patches.map(patch => patch.role)
-    and pattern.lightnesses == plan.fabrics.map(fabric => fabric.lightness())
-    and assignment.counts == plan.fabrics.map(fabric => fabric.count)
-    and assignment.pins == plan.pins
-    and plan.agrees_with(assignment.fit)
-}
-
-// The search's rule on blur is the quilter's.
-proof fn sharp_shows_pattern(plan: Plan, layout: Layout, pattern: Pattern, assignment: Assignment) {
-  require is_for_plan(pattern, assignment, plan, layout) and pattern.has_no_blur(assignment)
-  require has_every_anchor(pattern.anchors, plan, layout)
-
-  claim shows_pattern(plan, layout, assignment.fabric_at)
-  claim stands_out_from_pins(plan, layout, assignment.fabric_at)
-}
-
-// So is its rule on shade.
-proof fn shades_agree(plan: Plan, layout: Layout, pattern: Pattern, assignment: Assignment) {
-  require is_for_plan(pattern, assignment, plan, layout)
-
-  claim if pattern.has_right_shades(assignment) {
-    has_right_shades(plan, layout, assignment.fabric_at)
-  }
-}
-
-// And so is its rule on a block of one shade.
-proof fn partings_agree(
-  plan: Plan,
-  layout: Layout,
-  pattern: Pattern,
-  parting: Parting,
-  assignment: Assignment,
-) {
-  require is_for_plan(pattern, assignment, plan, layout) and parting.is_for(plan, layout)
-
-  claim if parting.is_done(assignment) { parts_prints(plan, layout, assignment.fabric_at) }
-
-  prove every patch in 0..assignment.fabric_at.size {
-    every number, fabric in plan.fabrics {
-      parting.would_match(assignment.fabric_at, patch, number)
-        == is_sewn_to(plan, layout, assignment.fabric_at, patch, fabric.print)
-    }
-  }
-}
-
-pub fn Quilt.fabric(self, patch: Size) -> read Fabric { @plan.fabrics[@fabric_at[patch]] }

@@ -3,7 +3,7 @@ import ./block { Shape }
 import ./samples { Drawing, Sample, Scraps, Sizes }
 import ./tally { Tally, Trade }
 import ./trading
-import ./mistake
+import ./mistake { Mistake }
 
 const quick = Settings { rounds: 200 }
 const pair = Sample { drawing: :half_square, arrangement: :straight, columns: 2, rows: 1 }
@@ -56,16 +56,13 @@ test "says which fabric is pinned too often" {
   expect design(
     pair.plan("fabric Snow, white, 3\nfabric Coal, black, 1\npin all D1 Coal"),
     quick,
-  ) fails mistake.Mistake {
-    line: none,
-    message: "'Coal' is pinned to 2 patches, but its count is 1",
-  }
+  ) fails Mistake { line: none, message: "'Coal' is pinned to 2 patches, but its count is 1" }
 }
 
 test "a pile that's just large enough is used up, and one patch less is refused" (sample: Sample) {
   needed = layout.lay_out(sample.plan("fabric Snow, white, 1000")).patches.size
   short = "fabric Used up, red, 0\nfabric Snow, white, {needed - 1}"
-  expect sample.plan(short) fails mistake.Mistake { line: none, .. }
+  expect sample.plan(short) fails Mistake { line: none, .. }
 
   quilt = design(sample.plan("{short}\nfabric Coal, black, 1"), Settings { rounds: 1 })
   expect quilt.fabric_at.sorted() == List.filled(needed - 1, Size(1)) + [2]
