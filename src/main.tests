@@ -24,7 +24,7 @@ fn saved(name: Str) -> Text { read_file("out/{name}") else panic("{name} wasn't 
 
 test "saves the quilt in color and in gray" with scenarios {
   with_tool(() => {
-    expect run_command("doll.txt --out out").exit_code == 0
+    expect run_plan(doll).exit_code == 0
     expect saved("quilt.svg").contains("<title>Doll &lt;quilt&gt; &amp; ")
     expect saved("quilt.svg").contains("<title>R1C2 D1: Navy &amp; dot</title>")
     expect saved("gray.svg").contains(`<path d="M6 0L6 6L0 6Z" fill="#212121">`)
@@ -33,13 +33,8 @@ test "saves the quilt in color and in gray" with scenarios {
 
 test "a mistake in the plan exits with 1, and saves nothing" with scenarios {
   with_tool(() => {
-    write_file("bad.txt", doll.replace("all D1 Navy & dot", "all D1 Silk"))
-    expect run_command("bad.txt -o out") == CommandResult {
-      exit_code: 1,
-      stderr: "quilt: bad.txt: line 8: there's no fabric called 'Silk'\n",
-    }
-
-    expect read_file("out/quilt.svg") is none
+    expect refusal_of(doll.replace("all D1 Navy & dot", "all D1 Silk"))
+      == "quilt: plan.txt: line 8: there's no fabric called 'Silk'\n"
   })
 }
 
@@ -79,20 +74,20 @@ test "two runs into one folder don't mix their files" with scenarios {
 
 test "the seed decides the shuffle" with scenarios {
   with_tool(() => {
-    write_file("big.txt", diamonds)
+    text = diamonds.utf8_lossy()
     pictures = [7, 7, 8].map(seed => {
-      expect run_command("big.txt -o out --rounds 5 --seed {seed}").exit_code == 0
+      expect run_plan(text, "--rounds 5 --seed {seed}").exit_code == 0
       saved("quilt.svg")
     })
 
     expect pictures[0] == pictures[1] and pictures[0] != pictures[2]
-    expect run_command("big.txt -o out --rounds 0").exit_code == 2
+    expect run_plan(text, "--rounds 0").exit_code == 2
   })
 }
 
 test "prints a summary, and lists the matching seams with the recipes" with scenarios {
   with_tool(() => {
-    expect run_command("doll.txt -o out").stdout == """
+    expect run_plan(doll).stdout == """
       Doll <quilt> & "pillow"
       2 x 1 blocks, arranged as zigzags (seed 1, rounds 2000)
       4 patches, from 2 of 2 fabrics
@@ -107,7 +102,7 @@ test "prints a summary, and lists the matching seams with the recipes" with scen
 
 test "a card shows its block before it's turned" with scenarios {
   with_tool(() => {
-    expect run_command("doll.txt -o out").exit_code == 0
+    expect run_plan(doll).exit_code == 0
     card = saved("recipes.svg").cut_text("R1C2: quarter turn clockwise").1 else panic("no card")
     expect card.contains(`<path d="M6 0L6 6L0 6Z" fill="url(#fabric1)"/>`)
     expect card.contains(">D1: Navy &amp; dot (pinned)<")
@@ -127,54 +122,34 @@ test "warns of mixed files only if saving had begun" with scenarios {
 const rail_fence = "L1 L1 L1;L2 L2 L2;D1 D1 D1"
 const every_rail_pinned = "pin all L1 Snow\npin all L2 Cream\npin all D1 Coal"
 
-// Runs a plan that has plenty of light and dark fabric, and returns what's printed.
-fn printed_for(size: Str, arrangement: Str, drawing: Str, pins: Str = every_rail_pinned) -> Text {
-  write_file(
-    "plan.txt",
-    """
-      size {size}
-      arrangement {arrangement}
-      block
-      {drawing.replace(";", "\n")}
+// A plan that has plenty of light and dark fabric.
+fn fence_plan(size: Str, arrangement: Str, drawing: Str, pins: Str = every_rail_pinned) -> Text {
+  """
+    size {size}
+    arrangement {arrangement}
+    block
+    {drawing.replace(";", "\n")}
 
-      fabric Snow, #ffffff, 16
-      fabric Cream, #f6e8cf, 16
-      fabric Coal, #000000, 16
-      {pins}
-      """,
-  )
-  result = run_command("plan.txt --out out")
-  expect result.exit_code == 0
-  result.stdout
+    fabric Snow, #ffffff, 16
+    fabric Cream, #f6e8cf, 16
+    fabric Coal, #000000, 16
+    {pins}
+    """
 }
 
 test "a rail fence set in zigzags has zigzags" with scenarios {
   with_tool(() => {
-    printed = printed_for("4 x 4", "zigzags", rail_fence)
+    totals = Totals { patches: 48, seams: 104, pattern_seams: 52 }
+    expect_summary(fence_plan("4 x 4", "zigzags", rail_fence), totals, matching: 24)
     expect saved("recipes.txt").contains("BLOCK R2C1: quarter turn clockwise\n")
-    expect printed == """
-      Scrap quilt
-      4 x 4 blocks, arranged as zigzags (seed 1, rounds 2000)
-      48 patches, from 3 of 3 fabrics
-      Seams between matching prints: 24 of 104
-      Weak seams between light and dark: 0 of 52
-      The recipes and those seams are listed in out/recipes.txt
-
-      """
   })
 }
 
 test "a rail fence that's drawn on its side has zigzags too" with scenarios {
   with_tool(() => {
-    expect printed_for("3 x 2", "zigzags", "L1 L2 D1;L1 L2 D1;L1 L2 D1") == """
-      Scrap quilt
-      3 x 2 blocks, arranged as zigzags (seed 1, rounds 2000)
-      18 patches, from 3 of 3 fabrics
-      Seams between matching prints: 7 of 33
-      Weak seams between light and dark: 0 of 17
-      The recipes and those seams are listed in out/recipes.txt
-
-      """
+    text = fence_plan("3 x 2", "zigzags", "L1 L2 D1;L1 L2 D1;L1 L2 D1")
+    totals = Totals { patches: 18, seams: 33, pattern_seams: 17 }
+    expect_summary(text, totals, matching: 7)
   })
 }
 
@@ -182,61 +157,34 @@ test "two blocks of two rails join at the ends of their dark rails" with scenari
   (size, drawing, second) = each(("2 x 1", "D1 D1;L1 L1", "R1C2"), ("1 x 2", "D1 L1;D1 L1", "R2C1"))
   with_tool(() => {
     pins = "pin R1C1 L1 Snow\npin {second} L1 Cream\npin all D1 Coal"
-    expect printed_for(size, "zigzags", drawing, pins) == """
-      Scrap quilt
-      {size} blocks, arranged as zigzags (seed 1, rounds 2000)
-      4 patches, from 3 of 3 fabrics
-      Seams between matching prints: 1 of 4
-      Weak seams between light and dark: 0 of 3
-      The recipes and those seams are listed in out/recipes.txt
-
-      """
+    totals = Totals { patches: 4, seams: 4, pattern_seams: 3 }
+    expect_summary(fence_plan(size, "zigzags", drawing, pins), totals, matching: 1)
   })
 }
 
 test "half-square triangles in zigzags are turned by their dark corner" with scenarios {
   with_tool(() => {
-    write_file(
-      "plan.txt",
+    text = """
+      size 4 x 3
+      arrangement zigzags
+      block
+      L/D
+
+      fabric Snow, #ffffff, 16
+      fabric Coal, #000000, 16
+      pin all L1 Snow
+      pin all D1 Coal
       """
-        size 4 x 3
-        arrangement zigzags
-        block
-        L/D
-
-        fabric Snow, #ffffff, 16
-        fabric Coal, #000000, 16
-        pin all L1 Snow
-        pin all D1 Coal
-        """,
-    )
-    expect run_command("plan.txt --out out") == CommandResult {
-      exit_code: 0,
-      stdout: """
-        Scrap quilt
-        4 x 3 blocks, arranged as zigzags (seed 1, rounds 2000)
-        24 patches, from 2 of 2 fabrics
-        Seams between matching prints: 17 of 29
-        Weak seams between light and dark: 0 of 12
-        The recipes and those seams are listed in out/recipes.txt
-
-        """,
-    }
+    totals = Totals { patches: 24, seams: 29, pattern_seams: 12 }
+    expect_summary(text, totals, matching: 17)
   })
 }
 
 test "warns that a rail fence may not show diamonds" with scenarios {
   with_tool(() => {
-    expect printed_for("4 x 4", "diamonds", rail_fence) == """
-      Scrap quilt
-      4 x 4 blocks, arranged as diamonds (seed 1, rounds 2000)
-      This block has no dark corner, so diamonds may not show.
-      48 patches, from 3 of 3 fabrics
-      Seams between matching prints: 24 of 88
-      Weak seams between light and dark: 0 of 44
-      The recipes and those seams are listed in out/recipes.txt
-
-      """
+    text = fence_plan("4 x 4", "diamonds", rail_fence)
+    totals = Totals { patches: 48, seams: 88, pattern_seams: 44 }
+    expect_summary(text, totals, matching: 24, has_warning: true)
     expect saved("recipes.txt").lines()[2]
       == "This block has no dark corner, so diamonds may not show."
   })
@@ -244,70 +192,85 @@ test "warns that a rail fence may not show diamonds" with scenarios {
 
 test "warns that a rail fence may not show furrows" with scenarios {
   with_tool(() => {
-    expect printed_for("3 x 2", "furrows", rail_fence) == """
-      Scrap quilt
-      3 x 2 blocks, arranged as furrows (seed 1, rounds 2000)
-      This block has no dark corner, so furrows may not show.
-      18 patches, from 3 of 3 fabrics
-      Seams between matching prints: 7 of 27
-      Weak seams between light and dark: 0 of 14
-      The recipes and those seams are listed in out/recipes.txt
-
-      """
+    text = fence_plan("3 x 2", "furrows", rail_fence)
+    totals = Totals { patches: 18, seams: 27, pattern_seams: 14 }
+    expect_summary(text, totals, matching: 7, has_warning: true)
   })
 }
 
 test "a rail fence in pinwheels gets no warning" with scenarios {
   with_tool(() => {
-    expect printed_for("2 x 2", "pinwheels", rail_fence) == """
-      Scrap quilt
-      2 x 2 blocks, arranged as pinwheels (seed 1, rounds 2000)
-      12 patches, from 3 of 3 fabrics
-      Seams between matching prints: 4 of 20
-      Weak seams between light and dark: 0 of 12
-      The recipes and those seams are listed in out/recipes.txt
-
-      """
+    text = fence_plan("2 x 2", "pinwheels", rail_fence)
+    totals = Totals { patches: 12, seams: 20, pattern_seams: 12 }
+    expect_summary(text, totals, matching: 4, has_warning: false)
   })
 }
 
-// Runs the plan with the usual options.
-fn run_plan(text: Str) -> CommandResult {
+// Only the tests of paths and of the disk write out a command for themselves.
+fn run_plan(text: Str, options: Str = "") -> CommandResult {
   write_file("plan.txt", text)
-  run_command("plan.txt --out out")
+  run_command("plan.txt --out out {options}".trim())
+}
+
+// The numbers in a summary that don't depend on how the fabrics are dealt.
+data Totals { patches: Int, seams: Int, pattern_seams: Int }
+
+// Runs the plan, and compares all that's printed. `matching` and `weak` count seams, and `unused`
+// counts fabrics. The size, the arrangement and the number of fabrics come from the plan's words.
+fn expect_summary(
+  text: Str,
+  totals: Totals,
+  matching: Int = 0,
+  weak: Int = 0,
+  unused: Int = 0,
+  title: Str = "Scrap quilt",
+  has_warning: Bool = false,
+  finished: Str? = none,
+) {
+  size = given_after(text, "size")[0]
+  arrangement = given_after(text, "arrangement")[0]
+  fabrics = given_after(text, "fabric").size
+  var lines: List<Text> = [title, "{size} blocks, arranged as {arrangement} (seed 1, rounds 2000)"]
+  if has_warning {
+    lines.push("This block has no dark corner, so {arrangement} may not show.")
+  }
+
+  if finished is some(inches) { lines.push("Finished size: {inches} inches") }
+  lines += [
+    "{totals.patches} patches, from {fabrics - unused} of {fabrics} fabrics",
+    "Seams between matching prints: {matching} of {totals.seams}",
+    "Weak seams between light and dark: {weak} of {totals.pattern_seams}",
+    "The recipes and those seams are listed in out/recipes.txt\n",
+  ]
+  expect run_plan(text) == CommandResult { stdout: lines.join("\n") }
+}
+
+// What follows the keyword, up to any #, on each of the plan's lines that begins with it.
+fn given_after(text: Str, keyword: Str) -> List<Text> {
+  text.lines().filter_map(line => "{(try line.strip_prefix("{keyword} ")).cut('#').0.trim()}")
 }
 
 test "lights are kept apart from darks, though more prints then match" with scenarios {
   red_pins = "fabric Red, #b5302a, 32\npin all D1 Red\npin all A1 Red"
-  (pile, fabrics, matching) = each(
-    ("fabric White, #ffffff, 50\nfabric Pink, #e0a8b8, 50\n{red_pins}", 3, 36),
+  (pile, matching) = each(
+    ("fabric White, #ffffff, 50\nfabric Pink, #e0a8b8, 50\n{red_pins}", 36),
     (
       "fabric White, #ffffff, 32\nfabric Gray, #777777, 50\nfabric Navy, #1f2f4a, 50\npin all L2 White\npin all A1 White",
-      3,
       36,
     ),
     (
       "fabric White, #ffffff, 32\nfabric Pink, #e0a8b8, 60\nfabric Red, #b5302a, 16\npin all D1 Red",
-      3,
       56,
     ),
     (
       "fabric White, #ffffff, 50\nfabric Pink, #e0a8b8, 14, blush\nfabric Rose, #dca0b0, 14, blush\n{red_pins}\npin R1C1 L1 Pink",
-      4,
       35,
     ),
   )
   with_tool(() => {
-    result = run_plan("size 4 x 4\narrangement diamonds\nblock\nL1 L2/D1\nA1 D2\n\n{pile}")
-    expect result.stdout == """
-      Scrap quilt
-      4 x 4 blocks, arranged as diamonds (seed 1, rounds 2000)
-      80 patches, from {fabrics} of {fabrics} fabrics
-      Seams between matching prints: {matching} of 128
-      Weak seams between light and dark: 0 of 16
-      The recipes and those seams are listed in out/recipes.txt
-
-      """
+    text = "size 4 x 4\narrangement diamonds\nblock\nL1 L2/D1\nA1 D2\n\n{pile}"
+    totals = Totals { patches: 80, seams: 128, pattern_seams: 16 }
+    expect_summary(text, totals, matching: matching)
   })
 }
 
@@ -315,15 +278,9 @@ test "with nothing spare, a medium is the light in one block and the dark in ano
     with scenarios {
   pile = "fabric White, #ffffff, 1\nfabric Gray, #777777, 2\nfabric Coal, #000000, 1"
   with_tool(() => {
-    expect run_plan("size 2 x 1\narrangement straight\nblock\nL/D\n\n{pile}").stdout == """
-      Scrap quilt
-      2 x 1 blocks, arranged as straight (seed 1, rounds 2000)
-      4 patches, from 3 of 3 fabrics
-      Seams between matching prints: 0 of 3
-      Weak seams between light and dark: 0 of 3
-      The recipes and those seams are listed in out/recipes.txt
-
-      """
+    text = "size 2 x 1\narrangement straight\nblock\nL/D\n\n{pile}"
+    totals = Totals { patches: 4, seams: 3, pattern_seams: 3 }
+    expect_summary(text, totals, weak: 0)
     expect ["light", "dark"].all(side => saved("recipes.txt").contains("medium as {side}"))
   })
 }
@@ -331,21 +288,15 @@ test "with nothing spare, a medium is the light in one block and the dark in ano
 test "a note on a fabric doesn't hide its matching seam" with scenarios {
   pile = "fabric Cream bud, #f6e8cf, 1, rosebud\nfabric Wine bud, #6b1f35, 1, rosebud # from Mom"
   with_tool(() => {
-    expect run_plan("size 2 x 1\narrangement straight\nblock\nA\n\n{pile}").stdout == """
-      Scrap quilt
-      2 x 1 blocks, arranged as straight (seed 1, rounds 2000)
-      2 patches, from 2 of 2 fabrics
-      Seams between matching prints: 1 of 1
-      Weak seams between light and dark: 0 of 0
-      The recipes and those seams are listed in out/recipes.txt
-
-      """
+    text = "size 2 x 1\narrangement straight\nblock\nA\n\n{pile}"
+    totals = Totals { patches: 2, seams: 1, pattern_seams: 0 }
+    expect_summary(text, totals, matching: 1)
   })
 }
 
 test "any line but the title can have a note, and not every # begins one" with scenarios {
   with_tool(() => {
-    result = run_plan("""
+    text = """
       title Quilt # 3
       size 2 x 1 # a mat
       arrangement straight #
@@ -355,16 +306,9 @@ test "any line but the title can have a note, and not every # begins one" with s
       fabric Moda #12, #f6e8cf, 1 # from Mom, 1,200 cm
       fabric Wine, #6b1f35, 1, Moda #13 # not the same
       pin R1C1 A1 Moda #12 # her favorite
-      """)
-    expect result.stdout == """
-      Quilt # 3
-      2 x 1 blocks, arranged as straight (seed 1, rounds 2000)
-      2 patches, from 2 of 2 fabrics
-      Seams between matching prints: 0 of 1
-      Weak seams between light and dark: 0 of 0
-      The recipes and those seams are listed in out/recipes.txt
-
       """
+    totals = Totals { patches: 2, seams: 1, pattern_seams: 0 }
+    expect_summary(text, totals, matching: 0, title: "Quilt # 3")
 
     cut_short =
       run_plan("size 1 x 1\narrangement straight\nblock\nA\n\nfabric Moda # 12, #f6e8cf, 1")
@@ -423,7 +367,7 @@ const three_rails = "block\nL1 L1 L1\nA1 A1 A1\nD1 D1 D1"
 
 test "the summary gives the finished size, across and then down" with scenarios {
   with_tool(() => {
-    result = run_plan("""
+    text = """
       size 3 x 2
       arrangement diamonds
       finished 10 1/2  # for the crib
@@ -435,18 +379,9 @@ test "the summary gives the finished size, across and then down" with scenarios 
       pin all L1 White
       pin all A1 Gray
       pin all D1 Navy
-      """)
-    expect result.stdout == """
-      Scrap quilt
-      3 x 2 blocks, arranged as diamonds (seed 1, rounds 2000)
-      This block has no dark corner, so diamonds may not show.
-      Finished size: 31 1/2 x 21 inches
-      18 patches, from 3 of 3 fabrics
-      Seams between matching prints: 7 of 31
-      Weak seams between light and dark: 0 of 7
-      The recipes and those seams are listed in out/recipes.txt
-
       """
+    totals = Totals { patches: 18, seams: 31, pattern_seams: 7 }
+    expect_summary(text, totals, matching: 7, has_warning: true, finished: "31 1/2 x 21")
     expect saved("recipes.txt").lines()[3] == "Finished size: 31 1/2 x 21 inches"
   })
 }
@@ -498,22 +433,14 @@ const sashed = "size 2 x 2\narrangement straight\nfinished 6\nblock\nL1 L1 D1\nL
 
 test "fit outranks the pattern" with scenarios {
   with_tool(() => {
-    result = run_plan("""
+    text = """
       {sashed}
       fabric White, #ffffff, 4 of 6 1/2 x 4 1/2
       fabric Navy, #1f2f4a, 4 of 4.5 x 4.5
       fabric Red, #b5302a, 4 of 2 1/2 x 4 1/2
-      """)
-    expect result.stdout == """
-      Scrap quilt
-      2 x 2 blocks, arranged as straight (seed 1, rounds 2000)
-      Finished size: 12 x 12 inches
-      12 patches, from 3 of 3 fabrics
-      Seams between matching prints: 2 of 20
-      Weak seams between light and dark: 6 of 6
-      The recipes and those seams are listed in out/recipes.txt
-
       """
+    totals = Totals { patches: 12, seams: 20, pattern_seams: 6 }
+    expect_summary(text, totals, matching: 2, weak: 6, finished: "12 x 12")
   })
 }
 
@@ -533,7 +460,7 @@ test "scraps that are too small exit with 1, and save nothing" with scenarios {
 
 test "scraps of just the cut size are enough" with scenarios {
   with_tool(() => {
-    result = run_plan("""
+    text = """
       size 3 x 1
       arrangement straight
       block
@@ -544,34 +471,18 @@ test "scraps of just the cut size are enough" with scenarios {
       fabric Navy, #1f2f4a, 3 of 5.25 x 3.25
       fabric Wine, #6b1f35, 3 of 4 1/2 x 2 1/2, rosebud
       finished 4
-      """)
-    expect result.stdout == """
-      Scrap quilt
-      3 x 1 blocks, arranged as straight (seed 1, rounds 2000)
-      Finished size: 12 x 4 inches
-      12 patches, from 3 of 3 fabrics
-      Seams between matching prints: 4 of 13
-      Weak seams between light and dark: 0 of 6
-      The recipes and those seams are listed in out/recipes.txt
-
       """
+    totals = Totals { patches: 12, seams: 13, pattern_seams: 6 }
+    expect_summary(text, totals, matching: 4, finished: "12 x 4")
   })
 }
 
 test "a fabric isn't spare for a patch that it doesn't fit" with scenarios {
   pile = "fabric White, #ffffff, 20 of 2 1/2 x 2 1/2\nfabric Pink, #e0a8b8, 20"
   with_tool(() => {
-    result = run_plan("size 2 x 2\narrangement straight\nfinished 4\nblock\nL1 L1\nL2 D1\n\n{pile}")
-    expect result.stdout == """
-      Scrap quilt
-      2 x 2 blocks, arranged as straight (seed 1, rounds 2000)
-      Finished size: 8 x 8 inches
-      12 patches, from 2 of 2 fabrics
-      Seams between matching prints: 8 of 20
-      Weak seams between light and dark: 6 of 12
-      The recipes and those seams are listed in out/recipes.txt
-
-      """
+    text = "size 2 x 2\narrangement straight\nfinished 4\nblock\nL1 L1\nL2 D1\n\n{pile}"
+    totals = Totals { patches: 12, seams: 20, pattern_seams: 12 }
+    expect_summary(text, totals, matching: 8, weak: 6, finished: "8 x 8")
   })
 }
 
@@ -581,27 +492,20 @@ fn row_of(muslin: Int, cream: Int) -> Text {
 }
 
 test "the summary counts the matching seams after the swaps" with scenarios {
-  (muslin, cream, swaps, matching) = each(
-    (2, 1, "swap R1C1 L1 with R1C2 L1", "1 of 2"),
-    (2, 1, "swap R1C3 L1 with R1C1 L1", "0 of 2"),
-    (3, 2, "swap R1C2 L1 with R1C3 L1\nswap R1C1 L1 with R1C2 L1", "2 of 4"),
+  (muslin, cream, swaps, matching, seams) = each(
+    (2, 1, "swap R1C1 L1 with R1C2 L1", 1, 2),
+    (2, 1, "swap R1C3 L1 with R1C1 L1", 0, 2),
+    (3, 2, "swap R1C2 L1 with R1C3 L1\nswap R1C1 L1 with R1C2 L1", 2, 4),
   )
   with_tool(() => {
-    expect run_plan(row_of(muslin, cream) + swaps).stdout == """
-      Scrap quilt
-      {muslin + cream} x 1 blocks, arranged as straight (seed 1, rounds 2000)
-      {muslin + cream} patches, from 2 of 2 fabrics
-      Seams between matching prints: {matching}
-      Weak seams between light and dark: 0 of 0
-      The recipes and those seams are listed in out/recipes.txt
-
-      """
+    totals = Totals { patches: muslin + cream, seams, pattern_seams: 0 }
+    expect_summary(row_of(muslin, cream) + swaps, totals, matching: matching)
   })
 }
 
 test "a swap names a patch by its label, however its block is turned" with scenarios {
   with_tool(() => {
-    result = run_plan("""
+    text = """
       size 2 x 1
       arrangement basket
       block
@@ -611,16 +515,9 @@ test "a swap names a patch by its label, however its block is turned" with scena
       fabric Muslin, #f3ecdc, 4
       fabric Cream bud, #f6e8cf, 4
       swap R1C1 L1 with R1C2 L1
-      """)
-    expect result.stdout == """
-      Scrap quilt
-      2 x 1 blocks, arranged as basket (seed 1, rounds 2000)
-      8 patches, from 2 of 2 fabrics
-      Seams between matching prints: 4 of 10
-      Weak seams between light and dark: 0 of 0
-      The recipes and those seams are listed in out/recipes.txt
-
       """
+    totals = Totals { patches: 8, seams: 10, pattern_seams: 0 }
+    expect_summary(text, totals, matching: 4)
   })
 }
 
@@ -639,15 +536,8 @@ const swapped_grays = """
 
 test "a swap may leave a weak seam" with scenarios {
   with_tool(() => {
-    expect run_plan(swapped_grays).stdout == """
-      Scrap quilt
-      2 x 1 blocks, arranged as straight (seed 1, rounds 2000)
-      4 patches, from 4 of 4 fabrics
-      Seams between matching prints: 0 of 3
-      Weak seams between light and dark: 1 of 3
-      The recipes and those seams are listed in out/recipes.txt
-
-      """
+    totals = Totals { patches: 4, seams: 3, pattern_seams: 3 }
+    expect_summary(swapped_grays, totals, weak: 1)
   })
 }
 
@@ -692,22 +582,16 @@ const navy_around_tan = """
 test "pinning one side to a middling fabric doesn't wipe out the diamonds" with scenarios {
   (pile, letter, name) = each((white_around_pink, "L", "White"), (navy_around_tan, "D", "Navy"))
   with_tool(() => {
-    expect run_plan("size 6 x 6\narrangement diamonds\nblock\nL L/D\nL/D D\n\n{pile}").stdout == """
-      Scrap quilt
-      6 x 6 blocks, arranged as diamonds (seed 1, rounds 2000)
-      216 patches, from 2 of 3 fabrics
-      Seams between matching prints: 264 of 336
-      Weak seams between light and dark: 0 of 72
-      The recipes and those seams are listed in out/recipes.txt
-
-      """
+    text = "size 6 x 6\narrangement diamonds\nblock\nL L/D\nL/D D\n\n{pile}"
+    totals = Totals { patches: 216, seams: 336, pattern_seams: 72 }
+    expect_summary(text, totals, matching: 264, unused: 1)
     expect fabrics_in(letter).keys() == [name]
   })
 }
 
 test "one pin against the pattern doesn't let a dark fabric into the other lights" with scenarios {
   with_tool(() => {
-    result = run_plan("""
+    text = """
       size 6 x 6
       arrangement diamonds
       block
@@ -719,23 +603,16 @@ test "one pin against the pattern doesn't let a dark fabric into the other light
       fabric Black, #000000, 36
       fabric Red, #7b1f1f, 36
       pin all L1 Red
-      """)
-    expect result.stdout == """
-      Scrap quilt
-      6 x 6 blocks, arranged as diamonds (seed 1, rounds 2000)
-      144 patches, from 3 of 4 fabrics
-      Seams between matching prints: 72 of 264
-      Weak seams between light and dark: 0 of 120
-      The recipes and those seams are listed in out/recipes.txt
-
       """
+    totals = Totals { patches: 144, seams: 264, pattern_seams: 120 }
+    expect_summary(text, totals, matching: 72, unused: 1)
     expect ["L2", "L3"].all(label => fabrics_in(label).keys() == ["White"])
   })
 }
 
 test "one strip that white doesn't fit doesn't let a dark fabric into the squares" with scenarios {
   with_tool(() => {
-    result = run_plan("""
+    text = """
       size 6 x 6
       arrangement diamonds
       finished 9
@@ -747,18 +624,9 @@ test "one strip that white doesn't fit doesn't let a dark fabric into the square
       fabric White, #ffffff, 108 of 5 x 5
       fabric Charcoal, #4a4a4a, 200 of 4 x 10
       fabric Black, #000000, 36 of 4 x 10
-      """)
-    expect result.stdout == """
-      Scrap quilt
-      6 x 6 blocks, arranged as diamonds (seed 1, rounds 2000)
-      This block has no dark corner, so diamonds may not show.
-      Finished size: 54 x 54 inches
-      180 patches, from 3 of 3 fabrics
-      Seams between matching prints: 132 of 420
-      Weak seams between light and dark: 0 of 176
-      The recipes and those seams are listed in out/recipes.txt
-
       """
+    totals = Totals { patches: 180, seams: 420, pattern_seams: 176 }
+    expect_summary(text, totals, matching: 132, has_warning: true, finished: "54 x 54")
     expect ["L2", "L3", "L4"].all(label => fabrics_in(label).keys() == ["White"])
   })
 }
@@ -777,16 +645,8 @@ test "a size after a comma is a mistake, and isn't taken for a print" with scena
 test "a print may still have a size in it" with scenarios {
   pile = "fabric Cream, #f6e8cf, 1 of 6 x 6, 2 x 2 check\nfabric Muslin, #f3ecdc, 1, 2 x 2 check\n"
   with_tool(() => {
-    expect run_plan(two_squares + pile).stdout == """
-      Scrap quilt
-      2 x 1 blocks, arranged as straight (seed 1, rounds 2000)
-      Finished size: 10 x 5 inches
-      2 patches, from 2 of 2 fabrics
-      Seams between matching prints: 1 of 1
-      Weak seams between light and dark: 0 of 0
-      The recipes and those seams are listed in out/recipes.txt
-
-      """
+    totals = Totals { patches: 2, seams: 1, pattern_seams: 0 }
+    expect_summary(two_squares + pile, totals, matching: 1, finished: "10 x 5")
   })
 }
 
@@ -795,15 +655,9 @@ test "a block of one shade alternates two fabrics of that shade" with scenarios 
     each(("L", "White, #ffffff", "Cream, #f6e8cf"), ("D", "Black, #000000", "Wine, #6b1f35"))
   with_tool(() => {
     pile = "fabric {one}, 16\nfabric {other}, 16\n"
-    expect run_plan("size 4 x 4\narrangement straight\nblock\n  {letter}\n\n{pile}").stdout == """
-      Scrap quilt
-      4 x 4 blocks, arranged as straight (seed 1, rounds 2000)
-      16 patches, from 2 of 2 fabrics
-      Seams between matching prints: 0 of 24
-      Weak seams between light and dark: 0 of 0
-      The recipes and those seams are listed in out/recipes.txt
-
-      """
+    text = "size 4 x 4\narrangement straight\nblock\n  {letter}\n\n{pile}"
+    totals = Totals { patches: 16, seams: 24, pattern_seams: 0 }
+    expect_summary(text, totals, matching: 0)
   })
 }
 
