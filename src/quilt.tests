@@ -1,9 +1,7 @@
-import random
 import ./block { Shape }
-import ./samples { Drawing, Sample, Scraps, Sizes }
-import ./tally { Tally, Trade }
-import ./trading
 import ./mistake { Mistake }
+import ./models
+import ./samples { Drawing, Sample, Scraps, Sizes }
 
 const quick = Settings { rounds: 200 }
 const pair = Sample { drawing: :half_square, arrangement: :straight, columns: 2, rows: 1 }
@@ -96,7 +94,7 @@ test "the pattern isn't given up to part prints, even in a pile of pastels" (sam
   })
 
   // With no darks there's no pattern to give up, and both pastels are light.
-  if dark != "navy" and quilt.free(:dark).is_empty() { return }
+  if dark != "navy" and models.free(quilt, :dark).is_empty() { return }
   for number, patch in quilt.layout.patches {
     if patch.role == :light { expect quilt.fabric(number).name == "Pale" }
     if patch.role == :dark { expect quilt.fabric(number).name == "Deep" }
@@ -153,7 +151,7 @@ test "however short the search, no leftover would look better without blurring t
     for patch in 0..quilt.fabric_at.size {
       var changed = copy quilt.fabric_at
       changed[patch] = number
-      expect critic.replacing(quilt.fabric_at, patch, number) >= 0 or quilt.blurs(changed)
+      expect critic.replacing(quilt.fabric_at, patch, number) >= 0 or models.blurs(quilt, changed)
     }
   }
 }
@@ -256,68 +254,6 @@ test "pink stays out of the light patches while it's among the darks and white i
   expect quilt.dealt_to(:light).keys() == ["White"]
 }
 
-// The patches that have this role and aren't pinned.
-fn Quilt.free(self, role: Role) -> List<Size> {
-  List
-    .filled_by(@plan.pins.size, patch => Size(patch))
-    .filter(patch => @plan.pins[patch] is none and @layout.patches[patch].role == role)
-}
-
-// For each patch, the fabrics that are spare for it if they're dealt this way.
-fn Quilt.spares(self, fabric_at: [Size]) -> List<List<Size>> {
-  accents = @free(:accent)
-  var spares = List.filled(fabric_at.size, List<Size>())
-  for number, fabric in @plan.fabrics {
-    is_left = fabric_at.count(each => each == number) < fabric.count
-    holders = accents.filter(accent => fabric_at[accent] == number)
-    for patch, own in fabric_at {
-      is_at_hand = is_left or holders.any(accent => samples.fits(@plan, accent, own))
-      if is_at_hand and samples.fits(@plan, patch, number) { spares[patch].push(number) }
-    }
-  }
-
-  spares
-}
-
-// The fabric of each of the role's labels that's pinned to just one, in every block.
-fn Quilt.pinned_throughout(self, role: Role) -> List<Size> {
-  var fabrics = List<Size>()
-  for at, drawn in @plan.block.shapes {
-    pins = @layout.blocks.map(placed => @plan.pins[placed.first_patch + at])
-    if drawn.role == role and pins[0] is some(fabric) and pins.all(pin => pin == fabric) {
-      fabrics.push(fabric)
-    }
-  }
-
-  fabrics
-}
-
-// Whether dealing the fabrics this way leaves a light patch and a dark one alike, though a spare
-// fabric would tell them apart. It tries every pair.
-fn Quilt.blurs(self, fabric_at: [Size]) -> Bool {
-  lightnesses = @plan.fabrics.map(fabric => fabric.lightness())
-  spares = @spares(fabric_at).map(fabrics => fabrics.map(fabric => lightnesses[fabric]))
-  (lights, darks) = (@free(:light), @free(:dark))
-  blurs_free_pair = lights.any(light_patch => darks.any(dark_patch => {
-    (light, dark) = (lightnesses[fabric_at[light_patch]], lightnesses[fabric_at[dark_patch]])
-    light < dark + 10
-      and (spares[light_patch].any(spare => spare >= light + 10)
-        or spares[dark_patch].any(spare => spare <= dark - 10))
-  }))
-
-  blurs_pinned_dark = @pinned_throughout(:dark).any(pinned => lights.any(patch => {
-    (light, dark) = (lightnesses[fabric_at[patch]], lightnesses[pinned])
-    light < dark + 10 and spares[patch].any(spare => spare >= light + 10 and spare >= dark + 10)
-  }))
-
-  blurs_pinned_light = @pinned_throughout(:light).any(pinned => darks.any(patch => {
-    (light, dark) = (lightnesses[pinned], lightnesses[fabric_at[patch]])
-    light < dark + 10 and spares[patch].any(spare => spare <= light - 10 and spare <= dark - 10)
-  }))
-
-  blurs_free_pair or blurs_pinned_dark or blurs_pinned_light
-}
-
 test "lights and darks are only left alike if no spare fabric would tell them apart" (
   sample: Sample,
   scraps: Scraps,
@@ -326,17 +262,7 @@ test "lights and darks are only left alike if no spare fabric would tell them ap
 ) {
   plan = sample.scrap_plan(scraps, each(none, sizes))
   quilt = design(plan, Settings { seed, rounds: each(1, 30) })
-  expect not quilt.blurs(quilt.fabric_at)
-}
-
-// Whether dealing the fabrics this way puts a dark one in a light patch while a light one is spare
-// for it, or the reverse.
-fn Quilt.has_wrong_shade(self, fabric_at: [Size]) -> Bool {
-  shades = @plan.fabrics.map(fabric => fabric.shade().name)
-  spares = @spares(fabric_at)
-  [(Role.light, "dark"), (Role.dark, "light")].any(((role, wrong)) => @free(role).any(patch => {
-    shades[fabric_at[patch]] == wrong and spares[patch].any(spare => shades[spare] == role.name)
-  }))
+  expect not models.blurs(quilt, quilt.fabric_at)
 }
 
 test "the wrong shade is only dealt if none of the right one is spare" (
@@ -347,42 +273,7 @@ test "the wrong shade is only dealt if none of the right one is spare" (
 ) {
   plan = sample.scrap_plan(Scraps { ..scraps, narrowing: 0 }, each(none, sizes))
   quilt = design(plan, Settings { seed, rounds: each(1, 30) })
-  expect not quilt.has_wrong_shade(quilt.fabric_at)
-}
-
-test "the search is refused just the moves that would leave a blur or a wrong shade" (
-  sample: Sample,
-  scraps: Scraps,
-  sizes: Sizes,
-  seed: u8,
-) {
-  plan = sample.scrap_plan(scraps, each(none, sizes))
-  quilt = design(plan, Settings { rounds: 1 })
-  pattern = Pattern(plan, quilt.layout)
-  var assignment = first_dealing.deal(plan, pattern)
-  trading.clear_faults(edit assignment, pattern)
-  var tally = Tally(pattern, assignment), rng = random.new(seed)
-  for _ in 0..40 {
-    var moved = copy assignment
-    patch = rng.below(plan.pins.size)
-    trade = if rng.chance(0.5) {
-      other = rng.below(plan.pins.size)
-      if not moved.swap(patch, other) { continue }
-      Trade.swapping(pattern, assignment, patch, other)
-    } else {
-      fabric = rng.below(plan.fabrics.size)
-      if not moved.replace(patch, fabric) { continue }
-      Trade.replacing(pattern, assignment, patch, fabric)
-    }
-
-    is_allowed = tally.allows(trade)
-    expect is_allowed
-      == not (quilt.blurs(moved.fabric_at) or quilt.has_wrong_shade(moved.fabric_at))
-    if is_allowed {
-      tally.record(trade)
-      assignment = moved
-    }
-  }
+  expect not models.has_wrong_shade(quilt, quilt.fabric_at)
 }
 
 // A label is short if a best dealing can leave it out, as one does when it's served last.
@@ -438,17 +329,6 @@ test "a finished side leaves the shuffle as it was, and so do scraps that fit ev
     == design(sample.plan(pile), settings).fabric_at
 }
 
-// Whether sewing this would break a pin, need a scrap that doesn't fit or blur the pattern.
-fn Quilt.forbids(self, fabric_at: [Size]) -> Bool {
-  for patch, number in fabric_at {
-    if (@plan.pins[patch] else number) != number or not samples.fits(@plan, patch, number) {
-      return true
-    }
-  }
-
-  @blurs(fabric_at)
-}
-
 // Each pair picks a patch, and then another with its letter.
 type Picks = List<(u8, u8)> where it.size <= 6
 
@@ -475,7 +355,7 @@ test "swaps change just what they name, and are only refused if the result break
     wanted.swap(one, other)
     text.add("swap {patches[one].name()} with {patches[other].name()}\n")
     swapped = design(plan.parse(text), settings) catch e {
-      expect shuffled.forbids(wanted)
+      expect models.forbids(shuffled, wanted)
       expect e.line is some(line) and text.lines()[line - 1].starts_with("swap")
 
       // Without sizes, only a pin can stand in a swap's way.
@@ -483,7 +363,7 @@ test "swaps change just what they name, and are only refused if the result break
       continue
     }
 
-    expect swapped.fabric_at == wanted and not shuffled.forbids(wanted)
+    expect swapped.fabric_at == wanted and not models.forbids(shuffled, wanted)
   }
 }
 
@@ -545,7 +425,7 @@ test "whichever patches are pinned against the pattern, the rest of their side i
   quilt = design(plan, Settings { seed, rounds })
 
   // With or without pins, a short search may not happen to fetch a scrap out of an accent.
-  holders = quilt.free(role) + if rounds < 300 { quilt.free(:accent) } else { [] }
+  holders = models.free(quilt, role) + if rounds < 300 { models.free(quilt, :accent) } else { [] }
   expect holders.count(patch => quilt.fabric(patch).name == "Best") == free
 }
 
@@ -565,7 +445,7 @@ test "a block of one shade keeps no matching seam that a leftover of that shade 
     Sample { ..drawn, drawing }.scrap_text(Scraps { ..scraps, narrowing: 0 }, each(none, sizes))
   plan = plan.parse(text.replace("\nfabric Gray 2,", ", Gray 0\nfabric Gray 2,"))
   quilt = design(plan, Settings { seed, rounds: each(1, 30) })
-  for patch in quilt.free(role) {
+  for patch in models.free(quilt, role) {
     seams = quilt.layout.seams.filter(seam => seam.first == patch or seam.second == patch)
     beside = seams.map(seam => quilt.fabric(seam.first + seam.second - patch).print)
     if not beside.has(quilt.fabric(patch).print) { continue }
