@@ -1,14 +1,49 @@
+// These tests design whole quilts. They're grouped by rule, and the slow models are in
+// models.tests.
 import ./block { Shape }
 import ./mistake { Mistake }
 import ./models
 import ./samples { Drawing, Sample, Scraps, Sizes }
 
 const quick = Settings { rounds: 200 }
+
 const pair = Sample { drawing: :half_square, arrangement: :straight, columns: 2, rows: 1 }
+
+fn Quilt.name_at(self, name: Str) -> Text {
+  @fabric(
+    @layout.patches.find_where(patch => patch.name() == name) else panic("no such patch")
+  ).name
+}
+
+// The names of the fabrics in the unpinned patches that have this role.
+fn Quilt.dealt_to(self, role: Role) -> Set<Text> {
+  var names = Set<Text>()
+  for number, patch in @layout.patches {
+    if patch.role == role and @plan.pins[number] is none { names.add(@fabric(number).name) }
+  }
+
+  names
+}
+
+// ---- The pile and the pins ----
+
+test "a pile that's just large enough is used up, and one patch less is refused" (sample: Sample) {
+  needed = layout.lay_out(sample.plan("fabric Snow, white, 1000")).patches.size
+  short = "fabric Used up, red, 0\nfabric Snow, white, {needed - 1}"
+  expect sample.plan(short) fails Mistake { line: none, .. }
+
+  quilt = design(sample.plan("{short}\nfabric Coal, black, 1"), Settings { rounds: 1 })
+  expect quilt.fabric_at.sorted() == List.filled(needed - 1, Size(1)) + [2]
+}
 
 test "a pin is followed even against the pattern" {
   quilt = design(pair.plan("fabric Snow, white, 3\nfabric Coal, black, 1\npin R1C2 L1 Coal"), quick)
   expect quilt.fabric_at == [0, 0, 1, 0]
+}
+
+test "a quilt that's all pinned is left as it is" {
+  plan = pair.plan("fabric Snow, white, 2\nfabric Coal, black, 2\npin all L1 Coal\npin all D1 Snow")
+  expect design(plan, quick).fabric_at == [1, 0, 1, 0]
 }
 
 type Cloth = snow | stone | coal
@@ -57,20 +92,7 @@ test "says which fabric is pinned too often" {
   ) fails Mistake { line: none, message: "'Coal' is pinned to 2 patches, but its count is 1" }
 }
 
-test "a pile that's just large enough is used up, and one patch less is refused" (sample: Sample) {
-  needed = layout.lay_out(sample.plan("fabric Snow, white, 1000")).patches.size
-  short = "fabric Used up, red, 0\nfabric Snow, white, {needed - 1}"
-  expect sample.plan(short) fails Mistake { line: none, .. }
-
-  quilt = design(sample.plan("{short}\nfabric Coal, black, 1"), Settings { rounds: 1 })
-  expect quilt.fabric_at.sorted() == List.filled(needed - 1, Size(1)) + [2]
-}
-
-fn Quilt.name_at(self, name: Str) -> Text {
-  @fabric(
-    @layout.patches.find_where(patch => patch.name() == name) else panic("no such patch")
-  ).name
-}
+// ---- Light and dark: no blur ----
 
 test "one medium fabric is the dark beside white, and the light beside black" {
   plan = Sample { ..pair, columns: 3 }.plan("""
@@ -101,16 +123,33 @@ test "the pattern isn't given up to part prints, even in a pile of pastels" (sam
   }
 }
 
-test "two fabrics of one shade end up as a checkerboard" {
-  sample = Sample { drawing: :one_patch, arrangement: :straight, columns: 3, rows: 3 }
-  quilt = design(sample.plan("fabric Linen, linen, 4\nfabric Ivory, ivory, 5"), quick)
-  expect quilt.fabric_at == [1, 0, 1, 0, 1, 0, 1, 0, 1]
+test "pink stays out of the light patches while it's among the darks and white is spare" {
+  plan = plan.parse("""
+    size 6 x 6
+    arrangement diamonds
+    block
+      L L/D
+      A D
+    fabric White, #ffffff, 100
+    fabric Pink, #e0a8b8, 100
+    fabric Red, #b5302a, 36
+    """)
+  quilt = design(plan, Settings { seed: each(1..=3), rounds: each(1, 10, 200) })
+  expect quilt.dealt_to(:light).keys() == ["White"]
 }
 
-test "a quilt that's all pinned is left as it is" {
-  plan = pair.plan("fabric Snow, white, 2\nfabric Coal, black, 2\npin all L1 Coal\npin all D1 Snow")
-  expect design(plan, quick).fabric_at == [1, 0, 1, 0]
+test "lights and darks are only left alike if no spare fabric would tell them apart" (
+  sample: Sample,
+  scraps: Scraps,
+  sizes: Sizes,
+  seed: u8,
+) {
+  plan = sample.scrap_plan(scraps, each(none, sizes))
+  quilt = design(plan, Settings { seed, rounds: each(1, 30) })
+  expect not models.blurs(quilt, quilt.fabric_at)
 }
+
+// ---- Light and dark: the right shade ----
 
 test "a dark fabric stays out of the light areas while there's a light one to spare" {
   sample = Sample { drawing: each(:geese, :log_cabin), arrangement: :diamonds, columns: 2, rows: 2 }
@@ -128,43 +167,18 @@ test "no patch is left on the wrong side for want of trying a leftover" {
   expect quilt.fabric_at == [0, 0, 0, 0, 1, 1, 0, 0, 0, 0, 1, 1]
 }
 
-// Keeping only the better swaps gets stuck for five of these seeds, with two halves out of step. On
-// a larger quilt the real search sometimes does too.
-test "the search escapes a dead end to find a larger checkerboard" {
-  plan = plan.parse(
-    "size 4 x 4\narrangement straight\nblock\nL\nfabric Linen, linen, 8\nfabric Ivory, ivory, 8"
-  )
-  quilt = design(plan, Settings { seed: each(1..=24) })
-  expect quilt.layout.seams.all(seam => quilt.fabric_at[seam.first] != quilt.fabric_at[seam.second])
-}
-
-test "however short the search, no leftover would look better without blurring the pattern" (
+test "the wrong shade is only dealt if none of the right one is spare" (
   sample: Sample,
+  scraps: Scraps,
+  sizes: Sizes,
   seed: u8,
 ) {
-  pile = ["white", "linen", "gold", "gray", "teal", "navy", "black"]
-  plan = sample.plan(pile.map(color => "fabric {color}, {color}, 12").join("\n"))
-  quilt = design(plan, Settings { seed, rounds: 1 })
-  critic = Critic(quilt.layout, plan)
-  for number, fabric in plan.fabrics {
-    if quilt.fabric_at.count(each => each == number) == fabric.count { continue }
-    for patch in 0..quilt.fabric_at.size {
-      var changed = copy quilt.fabric_at
-      changed[patch] = number
-      expect critic.replacing(quilt.fabric_at, patch, number) >= 0 or models.blurs(quilt, changed)
-    }
-  }
+  plan = sample.scrap_plan(Scraps { ..scraps, narrowing: 0 }, each(none, sizes))
+  quilt = design(plan, Settings { seed, rounds: each(1, 30) })
+  expect not models.has_wrong_shade(quilt, quilt.fabric_at)
 }
 
-// The names of the fabrics in the unpinned patches that have this role.
-fn Quilt.dealt_to(self, role: Role) -> Set<Text> {
-  var names = Set<Text>()
-  for number, patch in @layout.patches {
-    if patch.role == role and @plan.pins[number] is none { names.add(@fabric(number).name) }
-  }
-
-  names
-}
+// ---- Light and dark: accents, and patches that are forced against the pattern ----
 
 test "a red that's all pinned to accents doesn't spoil a pattern in pink and white" {
   plan = plan.parse("""
@@ -222,149 +236,6 @@ test "the color of a fabric that's all pinned to accents changes no other patch"
   })
 
   expect dealt[0] == dealt[1]
-}
-
-test "with no dark patches, any fabric that's far lighter than the accent is a light" {
-  plan = plan.parse("""
-    size 2 x 2
-    arrangement straight
-    block
-      L L
-      L A
-    fabric Coal, black, 4
-    fabric Snow, white, 99
-    fabric Sand, tan, 99
-    pin all A1 Coal
-    """)
-  expect design(plan, quick).dealt_to(:light) == Set.of(["Snow", "Sand"])
-}
-
-test "pink stays out of the light patches while it's among the darks and white is spare" {
-  plan = plan.parse("""
-    size 6 x 6
-    arrangement diamonds
-    block
-      L L/D
-      A D
-    fabric White, #ffffff, 100
-    fabric Pink, #e0a8b8, 100
-    fabric Red, #b5302a, 36
-    """)
-  quilt = design(plan, Settings { seed: each(1..=3), rounds: each(1, 10, 200) })
-  expect quilt.dealt_to(:light).keys() == ["White"]
-}
-
-test "lights and darks are only left alike if no spare fabric would tell them apart" (
-  sample: Sample,
-  scraps: Scraps,
-  sizes: Sizes,
-  seed: u8,
-) {
-  plan = sample.scrap_plan(scraps, each(none, sizes))
-  quilt = design(plan, Settings { seed, rounds: each(1, 30) })
-  expect not models.blurs(quilt, quilt.fabric_at)
-}
-
-test "the wrong shade is only dealt if none of the right one is spare" (
-  sample: Sample,
-  scraps: Scraps,
-  sizes: Sizes,
-  seed: u8,
-) {
-  plan = sample.scrap_plan(Scraps { ..scraps, narrowing: 0 }, each(none, sizes))
-  quilt = design(plan, Settings { seed, rounds: each(1, 30) })
-  expect not models.has_wrong_shade(quilt, quilt.fabric_at)
-}
-
-// A label is short if a best dealing can leave it out, as one does when it's served last.
-test "the quilt is made if any dealing fits, and otherwise she's told just what's short" (
-  sample: Sample,
-  sizes: Sizes,
-  counts: [u8; 5],
-  pinned: u8,
-  seed: u8,
-) {
-  patches = layout.lay_out(sample.plan("fabric Snow, white, 100")).patches
-  var lines = "{sample.finished()}fabric Crumbs, red, 100 of 1 x 1\nfabric Pinned, tan, 1\n"
-  for number, sides in sizes.sides {
-    count = Int(counts[number]) % (patches.size + 1)
-    lines.add(
-      "fabric Gray {number}, #{"{2 * number}".repeat(3)}, {count}{samples.scrap_size(sides)}\n"
-    )
-  }
-
-  if pinned < 128 {
-    lines.add("pin {patches[Int(pinned) % patches.size].name()} Pinned")
-  }
-
-  plan = sample.plan(lines)
-  unfilled = samples.unfilled(plan).size
-  quilt = design(plan, Settings { seed, rounds: each(1, 5) }) catch e {
-    expect e.message.starts_with("the scraps are too small: at least {unfilled} patch")
-    for at, drawn in plan.block.shapes {
-      last = List
-        .filled_by(sample.rows * sample.columns, block => block * plan.cuts.size + at)
-        .first_where(patch => plan.pins[patch] is none)
-      is_short = last is some(patch) and samples.unfilled(plan, patch).has(patch)
-      expect e.message.contains(" {drawn.label} (") == is_short
-    }
-
-    expect unfilled > 0
-    return
-  }
-
-  expect unfilled == 0
-  for patch, number in quilt.fabric_at { expect samples.fits(plan, patch, number) }
-}
-
-test "a finished side leaves the shuffle as it was, and so do scraps that fit every patch" (
-  sample: Sample,
-  grays: [u8; 4],
-  seed: u8,
-) {
-  pile = samples.gray_pile(grays, 15)
-  sized = sample.finished() + pile.replace("15\n", each("15\n", "15 of 4 1/4 x 4 1/4\n"))
-  settings = Settings { seed, rounds: 5 }
-  expect design(sample.plan(sized), settings).fabric_at
-    == design(sample.plan(pile), settings).fabric_at
-}
-
-// Each pair picks a patch, and then another with its letter.
-type Picks = List<(u8, u8)> where it.size <= 6
-
-// The model makes the swaps by hand, in the quilt that the plan gives without them.
-test "swaps change just what they name, and are only refused if the result breaks a rule" (
-  sample: Sample,
-  scraps: Scraps,
-  sizes: Sizes,
-  picks: Picks,
-  seed: u8,
-) {
-  var text = sample.scrap_text(scraps, each(none, sizes))
-  settings = Settings { seed, rounds: each(1, 10) }
-  shuffled = design(plan.parse(text), settings)
-  patches = shuffled.layout.patches
-  var wanted = copy shuffled.fabric_at
-  for pick in picks {
-    one = Int(pick.0) % patches.size
-    peers = List
-      .filled_by(patches.size, patch => patch)
-      .filter(patch => patch != one and patches[patch].role == patches[one].role)
-    if peers.is_empty() { continue }
-    other = peers[Int(pick.1) % peers.size]
-    wanted.swap(one, other)
-    text.add("swap {patches[one].name()} with {patches[other].name()}\n")
-    swapped = design(plan.parse(text), settings) catch e {
-      expect models.forbids(shuffled, wanted)
-      expect e.line is some(line) and text.lines()[line - 1].starts_with("swap")
-
-      // Without sizes, only a pin can stand in a swap's way.
-      expect shuffled.plan.finished is not none or e.message.contains("it's pinned to")
-      continue
-    }
-
-    expect swapped.fabric_at == wanted and not models.forbids(shuffled, wanted)
-  }
 }
 
 // The gray is a medium, so the rule on shade doesn't keep it out.
@@ -429,6 +300,37 @@ test "whichever patches are pinned against the pattern, the rest of their side i
   expect holders.count(patch => quilt.fabric(patch).name == "Best") == free
 }
 
+// ---- A block of one shade ----
+
+test "with no dark patches, any fabric that's far lighter than the accent is a light" {
+  plan = plan.parse("""
+    size 2 x 2
+    arrangement straight
+    block
+      L L
+      L A
+    fabric Coal, black, 4
+    fabric Snow, white, 99
+    fabric Sand, tan, 99
+    pin all A1 Coal
+    """)
+  expect design(plan, quick).dealt_to(:light) == Set.of(["Snow", "Sand"])
+}
+
+test "two fabrics of one shade end up as a checkerboard" {
+  sample = Sample { drawing: :one_patch, arrangement: :straight, columns: 3, rows: 3 }
+  quilt = design(sample.plan("fabric Linen, linen, 4\nfabric Ivory, ivory, 5"), quick)
+  expect quilt.fabric_at == [1, 0, 1, 0, 1, 0, 1, 0, 1]
+}
+
+test "two fabrics of a block's one shade alternate, at any seed and number of rounds" (seed: u8) {
+  (letter, one, other) = each(("L", "white", "#f6e8cf"), ("D", "black", "#6b1f35"))
+  pile = "fabric One, {one}, 99\nfabric Other, {other}, 99"
+  plan = plan.parse("size {each("4 x 4", "9 x 7")}\narrangement straight\nblock\n{letter}\n{pile}")
+  quilt = design(plan, Settings { seed, rounds: each(1, 20) })
+  expect quilt.layout.seams.all(seam => quilt.fabric_at[seam.first] != quilt.fabric_at[seam.second])
+}
+
 // Two of the grays are given one print.
 test "a block of one shade keeps no matching seam that a leftover of that shade could part" (
   drawn: Sample,
@@ -458,10 +360,127 @@ test "a block of one shade keeps no matching seam that a leftover of that shade 
   }
 }
 
-test "two fabrics of a block's one shade alternate, at any seed and number of rounds" (seed: u8) {
-  (letter, one, other) = each(("L", "white", "#f6e8cf"), ("D", "black", "#6b1f35"))
-  pile = "fabric One, {one}, 99\nfabric Other, {other}, 99"
-  plan = plan.parse("size {each("4 x 4", "9 x 7")}\narrangement straight\nblock\n{letter}\n{pile}")
-  quilt = design(plan, Settings { seed, rounds: each(1, 20) })
+// ---- The search ----
+
+// Keeping only the better swaps gets stuck for five of these seeds, with two halves out of step. On
+// a larger quilt the real search sometimes does too.
+test "the search escapes a dead end to find a larger checkerboard" {
+  plan = plan.parse(
+    "size 4 x 4\narrangement straight\nblock\nL\nfabric Linen, linen, 8\nfabric Ivory, ivory, 8"
+  )
+  quilt = design(plan, Settings { seed: each(1..=24) })
   expect quilt.layout.seams.all(seam => quilt.fabric_at[seam.first] != quilt.fabric_at[seam.second])
+}
+
+test "however short the search, no leftover would look better without blurring the pattern" (
+  sample: Sample,
+  seed: u8,
+) {
+  pile = ["white", "linen", "gold", "gray", "teal", "navy", "black"]
+  plan = sample.plan(pile.map(color => "fabric {color}, {color}, 12").join("\n"))
+  quilt = design(plan, Settings { seed, rounds: 1 })
+  critic = Critic(quilt.layout, plan)
+  for number, fabric in plan.fabrics {
+    if quilt.fabric_at.count(each => each == number) == fabric.count { continue }
+    for patch in 0..quilt.fabric_at.size {
+      var changed = copy quilt.fabric_at
+      changed[patch] = number
+      expect critic.replacing(quilt.fabric_at, patch, number) >= 0 or models.blurs(quilt, changed)
+    }
+  }
+}
+
+// ---- Sizes ----
+
+// A label is short if a best dealing can leave it out, as one does when it's served last.
+test "the quilt is made if any dealing fits, and otherwise she's told just what's short" (
+  sample: Sample,
+  sizes: Sizes,
+  counts: [u8; 5],
+  pinned: u8,
+  seed: u8,
+) {
+  patches = layout.lay_out(sample.plan("fabric Snow, white, 100")).patches
+  var lines = "{sample.finished()}fabric Crumbs, red, 100 of 1 x 1\nfabric Pinned, tan, 1\n"
+  for number, sides in sizes.sides {
+    count = Int(counts[number]) % (patches.size + 1)
+    lines.add(
+      "fabric Gray {number}, #{"{2 * number}".repeat(3)}, {count}{samples.scrap_size(sides)}\n"
+    )
+  }
+
+  if pinned < 128 {
+    lines.add("pin {patches[Int(pinned) % patches.size].name()} Pinned")
+  }
+
+  plan = sample.plan(lines)
+  unfilled = samples.unfilled(plan).size
+  quilt = design(plan, Settings { seed, rounds: each(1, 5) }) catch e {
+    expect e.message.starts_with("the scraps are too small: at least {unfilled} patch")
+    for at, drawn in plan.block.shapes {
+      last = List
+        .filled_by(sample.rows * sample.columns, block => block * plan.cuts.size + at)
+        .first_where(patch => plan.pins[patch] is none)
+      is_short = last is some(patch) and samples.unfilled(plan, patch).has(patch)
+      expect e.message.contains(" {drawn.label} (") == is_short
+    }
+
+    expect unfilled > 0
+    return
+  }
+
+  expect unfilled == 0
+  for patch, number in quilt.fabric_at { expect samples.fits(plan, patch, number) }
+}
+
+test "a finished side leaves the shuffle as it was, and so do scraps that fit every patch" (
+  sample: Sample,
+  grays: [u8; 4],
+  seed: u8,
+) {
+  pile = samples.gray_pile(grays, 15)
+  sized = sample.finished() + pile.replace("15\n", each("15\n", "15 of 4 1/4 x 4 1/4\n"))
+  settings = Settings { seed, rounds: 5 }
+  expect design(sample.plan(sized), settings).fabric_at
+    == design(sample.plan(pile), settings).fabric_at
+}
+
+// ---- Swaps ----
+
+// Each pair picks a patch, and then another with its letter.
+type Picks = List<(u8, u8)> where it.size <= 6
+
+// The model makes the swaps by hand, in the quilt that the plan gives without them.
+test "swaps change just what they name, and are only refused if the result breaks a rule" (
+  sample: Sample,
+  scraps: Scraps,
+  sizes: Sizes,
+  picks: Picks,
+  seed: u8,
+) {
+  var text = sample.scrap_text(scraps, each(none, sizes))
+  settings = Settings { seed, rounds: each(1, 10) }
+  shuffled = design(plan.parse(text), settings)
+  patches = shuffled.layout.patches
+  var wanted = copy shuffled.fabric_at
+  for pick in picks {
+    one = Int(pick.0) % patches.size
+    peers = List
+      .filled_by(patches.size, patch => patch)
+      .filter(patch => patch != one and patches[patch].role == patches[one].role)
+    if peers.is_empty() { continue }
+    other = peers[Int(pick.1) % peers.size]
+    wanted.swap(one, other)
+    text.add("swap {patches[one].name()} with {patches[other].name()}\n")
+    swapped = design(plan.parse(text), settings) catch e {
+      expect models.forbids(shuffled, wanted)
+      expect e.line is some(line) and text.lines()[line - 1].starts_with("swap")
+
+      // Without sizes, only a pin can stand in a swap's way.
+      expect shuffled.plan.finished is not none or e.message.contains("it's pinned to")
+      continue
+    }
+
+    expect swapped.fabric_at == wanted and not models.forbids(shuffled, wanted)
+  }
 }
