@@ -1,9 +1,12 @@
 #!/usr/bin/env python3
-"""Sews the examples on paper, and plans that have no sizes. paper.py says what's checked."""
+"""Sews the examples on paper, and plans that have no sizes. paper/checks.py says what's checked."""
 import random
 from pathlib import Path
 
-from paper import TURNS, check, joined_drawing, lightness, random_plan, read_sections, seen_notes, sew
+from paper.checks import check, seen_notes
+from paper.colors import lightness
+from paper.random_plans import joined_drawing, random_plan
+from paper.sewing import TURNS, read_sections, sew
 
 examples = sorted((Path(__file__).parent.parent / "examples").glob("*.txt"))
 assert examples

@@ -1,5 +1,5 @@
 #!/usr/bin/env python3
-"""Sews plans that have sizes on paper. paper.py says what's checked."""
+"""Sews plans that have sizes on paper. paper/checks.py says what's checked."""
 import os
 import random
 import re
@@ -7,9 +7,9 @@ import subprocess
 from fractions import Fraction
 from pathlib import Path
 
-from paper import (
-    ALLOWANCES, check, joined_drawing, loose_drawing, random_plan, read_drawing, seen_kinds, sized_plan, write_inches,
-)
+from paper.checks import check, seen_kinds
+from paper.plans import ALLOWANCES, read_drawing, write_inches
+from paper.random_plans import joined_drawing, loose_drawing, random_plan, sized_plan
 
 for seed in range(40):
     print("random plan with a finished side, which mustn't change the shuffle", seed)

@@ -7,10 +7,11 @@ import re
 import subprocess
 from pathlib import Path
 
-from paper import (
-    check, check_pattern, cuts_of, fits, joined_drawing, random_plan, read_drawing, read_inches, read_plan,
-    read_sections, role, sew, sized_plan,
-)
+from paper.checks import check
+from paper.plans import cuts_of, fits, read_drawing, read_inches, read_plan
+from paper.random_plans import joined_drawing, random_plan, sized_plan
+from paper.rules import check_pattern
+from paper.sewing import read_sections, role, sew
 
 
 def sewn(plan, options):
