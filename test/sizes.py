@@ -1,14 +1,13 @@
 #!/usr/bin/env python3
 """Sews plans that have sizes on paper. paper/checks.py says what's checked."""
-import os
 import random
 import re
-import subprocess
 from fractions import Fraction
 from pathlib import Path
 
 from paper.checks import check, seen_kinds
 from paper.plans import ALLOWANCES, read_drawing, write_inches
+from paper.program import refusal_of
 from paper.random_plans import joined_drawing, loose_drawing, random_plan, sized_plan
 
 for seed in range(40):
@@ -37,10 +36,8 @@ assert "16, rosebud" in cabin
 check(cabin.replace("16, rosebud", "16 of 5 x 5, rosebud", 1))
 
 print("the log cabin with nothing longer than 9 1/2, which is the second longest log")
-Path("short.txt").write_text(re.sub(r"(#\w{6}, \d+)", r"\1 of 9 1/2 x 2", cabin))
-run = subprocess.run([os.environ["PROGRAM"], "short.txt", "--out", "short"], capture_output=True, text=True)
-assert run.returncode == 1 and not Path("short").exists()
-assert run.stderr.endswith("too small: at least 36 patches must go unfilled. There aren't enough that fit D6 (2 x 11)\n")
+message = refusal_of(re.sub(r"(#\w{6}, \d+)", r"\1 of 9 1/2 x 2", cabin))
+assert message.endswith("too small: at least 36 patches must go unfilled. There aren't enough that fit D6 (2 x 11)\n")
 
 print("some 10,000 patches, from some 500 fabrics")
 check(sized_plan(random.Random(1), 28, read_drawing(cabin), 40), "--rounds", "200")

@@ -1,14 +1,13 @@
 #!/usr/bin/env python3
 """Makes swaps by hand in a paper quilt, and compares that with what the swap lines give."""
 import itertools
-import os
 import random
 import re
-import subprocess
 from pathlib import Path
 
 from paper.checks import check
 from paper.plans import cuts_of, fits, read_drawing, read_inches, read_plan
+from paper.program import refusal_of
 from paper.random_plans import joined_drawing, random_plan, sized_plan
 from paper.rules import check_pattern
 from paper.sewing import read_sections, role, sew
@@ -55,13 +54,10 @@ def check_swaps(plan, options, shuffled, swaps):
         assert sewn(swapped, options) == wanted
         return None
 
-    Path("plan.txt").write_text(swapped)
-    command = [os.environ["PROGRAM"], "plan.txt", "--out", "refused", *options]
-    run = subprocess.run(command, capture_output=True, text=True)
-    assert run.returncode == 1 and not Path("refused").exists()
-    line = int(re.search(r"line (\d+): this swap", run.stderr)[1])
-    assert any(patch in run.stderr and wanted[patch] != shuffled[patch] for patch in swaps[line - 1])
-    [reason] = [words for words in broken if words in run.stderr]
+    message = refusal_of(swapped, *options)
+    line = int(re.search(r"line (\d+): this swap", message)[1])
+    assert any(patch in message and wanted[patch] != shuffled[patch] for patch in swaps[line - 1])
+    [reason] = [words for words in broken if words in message]
     return reason
 
 

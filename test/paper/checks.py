@@ -7,15 +7,14 @@ and be the quilt in the pictures. If there are no swaps, it can't have the wrong
 while the right one is spare, nor a matching seam in a block of one shade that a leftover could part.
 """
 import itertools
-import os
 import re
-import subprocess
 from collections import Counter
 from pathlib import Path
 
 from .colors import gray_level, lightness, shade
 from .pictures import SVG, covered_points, painted, read_picture
 from .plans import cuts_of, fits, quarters, read_drawing, read_inches, read_plan, write_inches
+from .program import make
 from .rules import check_parting, check_pattern, check_shades
 from .sewing import find_seams, read_sections, role, sew
 
@@ -128,8 +127,7 @@ def check_cards(sections, fabric_in, note_on, fabrics):
 
 def check(plan, *options):
     """Returns the seams that are listed as matching or weak."""
-    Path("plan.txt").write_text(plan)
-    printed = subprocess.check_output([os.environ["PROGRAM"], "plan.txt", "--out", "made", *options], text=True)
+    printed = make(plan, *options)
     fabrics, pins = read_plan(plan)
     sections = read_sections(Path("made/recipes.txt").read_text())
     patch_at, fabric_in, note_on = sew(sections)
