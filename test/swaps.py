@@ -6,11 +6,11 @@ import re
 from pathlib import Path
 
 from paper.checks import check
-from paper.plans import cuts_of, fits, read_drawing, read_inches, read_plan
+from paper.plans import read_plan, role
 from paper.program import refusal_of
 from paper.random_plans import joined_drawing, random_plan, sized_plan
-from paper.rules import check_pattern
-from paper.sewing import read_sections, role, sew
+from paper.rules import find_blurs, find_broken_pins, find_misfits
+from paper.sewing import read_sections, sew
 
 
 def sewn(plan, options):
@@ -21,24 +21,10 @@ def sewn(plan, options):
 
 def broken_rules(plan, fabric_in):
     """Returns the words that a refusal could have. There are none if the quilt may be sewn."""
-    fabrics, pins = read_plan(plan)
-    finished = re.search(r"^finished (.*)", plan, re.MULTILINE)
-    cuts = finished and cuts_of(read_drawing(plan), read_inches(finished[1]))
-    pinned, broken = set(), set()
-    for patch, name in fabric_in.items():
-        place, label = patch.split()
-        for pin in pins:
-            if pin[0] in ("all", place) and pin[1] == label:
-                pinned.add(patch)
-                if pin[2] != name:
-                    broken.add("it's pinned to")
-        if cuts and not fits(cuts[label], fabrics[name]["scrap"]):
-            broken.add("doesn't fit")
-    try:
-        check_pattern(fabric_in, pinned, fabrics, cuts)
-    except AssertionError:
-        return broken or {"would blur"}
-    return broken
+    misplaced = {"it's pinned to": find_broken_pins(plan, fabric_in), "doesn't fit": find_misfits(plan, fabric_in)}
+    if broken := {words for words, patches in misplaced.items() if patches}:
+        return broken
+    return {"would blur"} if find_blurs(plan, fabric_in) else set()
 
 
 def check_swaps(plan, options, shuffled, swaps):
@@ -49,7 +35,7 @@ def check_swaps(plan, options, shuffled, swaps):
 
     # The swaps go first, so that the first is on line 1.
     swapped = "".join(f"swap {one} with {other}\n" for one, other in swaps) + plan
-    broken = broken_rules(plan, wanted)
+    broken = broken_rules(read_plan(plan), wanted)
     if not broken:
         assert sewn(swapped, options) == wanted
         return None

@@ -13,10 +13,10 @@ from pathlib import Path
 
 from .colors import gray_level, lightness, shade
 from .pictures import SVG, covered_points, painted, read_picture
-from .plans import cuts_of, fits, quarters, read_drawing, read_inches, read_plan, write_inches
+from .plans import label_of, quarters, read_plan, role, write_inches
 from .program import make
-from .rules import check_parting, check_pattern, check_shades
-from .sewing import find_seams, read_sections, role, sew
+from .rules import find_blurs, find_broken_pins, find_misfits, find_needless_matches, find_wrong_shades
+from .sewing import find_seams, read_sections, sew
 
 # Every note that a patch has had, and every way that one was cut, to show that each kind was checked.
 seen_notes, seen_kinds = set(), set()
@@ -50,18 +50,27 @@ def check_seam_list(rows, seams, fabric_in):
     assert all(row == [row[0], fabric_in[row[0]], "meets", row[3], fabric_in[row[3]]] for row in listed)
 
 
-def check_shape(plan, sections, patch_at, fabric_in):
-    assert sections["THE BLOCK"] == read_drawing(plan)
-    columns, rows = map(int, re.search(r"^size (\d+) x (\d+)", plan, re.MULTILINE).groups())
-    labels = {label for _, _, label in quarters(sections["THE BLOCK"])}
-    places = [f"R{row + 1}C{column + 1}" for row in range(rows) for column in range(columns)]
-    assert set(fabric_in) == set(patch_at.values()) == {f"{place} {label}" for place in places for label in labels}
+def check_layout(plan, sections, patch_at, fabric_in):
+    assert sections["THE BLOCK"] == plan.drawing
+    assert set(fabric_in) == set(patch_at.values()) == plan.patches
+
+
+def check_rules(plan, fabric_in, seams):
+    faults = dict(
+        broken_pins=find_broken_pins(plan, fabric_in),
+        misfits=find_misfits(plan, fabric_in),
+        blurs=find_blurs(plan, fabric_in),
+    )
+    if not plan.has_swaps:
+        faults["wrong_shades"] = find_wrong_shades(plan, fabric_in)
+        faults["needless_matches"] = find_needless_matches(plan, fabric_in, seams)
+    assert not any(faults.values()), faults
 
 
 def check_cutting_list(rows, fabric_in, fabrics):
     needed = {name: Counter() for name in fabrics}
     for patch, name in fabric_in.items():
-        needed[name][patch.split()[1]] += 1
+        needed[name][label_of(patch)] += 1
 
     assert [row[0] for row in rows] == list(fabrics)
     for name, color, shade_name, have, cut, left, *patches in rows:
@@ -94,7 +103,7 @@ def check_prints(sections, fabrics):
 def check_cutting_sizes(sections, cuts, fabric_in, fabrics):
     headings = list(sections)
     assert headings[headings.index("PRINTS") + 1] == "CUTTING SIZES"
-    used = Counter((name, patch.split()[1]) for patch, name in fabric_in.items())
+    used = Counter((name, label_of(patch)) for patch, name in fabric_in.items())
     lines = {}
     for name in fabrics:
         for label in sorted(cuts, key=lambda label: ("LDA".index(label[0]), int(label[1:]))):
@@ -125,36 +134,24 @@ def check_cards(sections, fabric_in, note_on, fabrics):
     assert shown == {patch: (name, note_on[patch]) for patch, name in fabric_in.items()}
 
 
-def check(plan, *options):
+def check(text, *options):
     """Returns the seams that are listed as matching or weak."""
-    printed = make(plan, *options)
-    fabrics, pins = read_plan(plan)
+    printed = make(text, *options)
+    plan = read_plan(text)
+    fabrics = plan.fabrics
     sections = read_sections(Path("made/recipes.txt").read_text())
     patch_at, fabric_in, note_on = sew(sections)
 
-    check_shape(plan, sections, patch_at, fabric_in)
+    check_layout(plan, sections, patch_at, fabric_in)
     check_cutting_list(sections["WHAT TO CUT"][1:], fabric_in, fabrics)
     check_prints(sections, fabrics)
 
-    finished = re.search(r"^finished (.*)", plan, re.MULTILINE)
-    assert bool(finished) == ("CUTTING SIZES" in sections) == ("Finished size" in printed)
-    cuts = None
-    if finished:
-        cuts = cuts_of(sections["THE BLOCK"], read_inches(finished[1]))
-        check_cutting_sizes(sections, cuts, fabric_in, fabrics)
-        assert all(fits(cuts[patch.split()[1]], fabrics[name]["scrap"]) for patch, name in fabric_in.items())
-
-    pinned = set()
-    for place, label, name in pins:
-        named = [each for each in fabric_in if each.split()[1] == label and place in ("all", each.split()[0])]
-        assert named and all(fabric_in[each] == name for each in named)
-        pinned.update(named)
-    check_pattern(fabric_in, pinned, fabrics, cuts)
+    assert bool(plan.cuts) == ("CUTTING SIZES" in sections) == ("Finished size" in printed)
+    if plan.cuts:
+        check_cutting_sizes(sections, plan.cuts, fabric_in, fabrics)
 
     seams = find_seams(patch_at)
-    if not re.search(r"^swap ", plan, re.MULTILINE):
-        check_shades(fabric_in, pinned, fabrics, cuts)
-        check_parting(seams, fabric_in, pinned, fabrics, cuts)
+    check_rules(plan, fabric_in, seams)
 
     color_in = {patch: fabrics[name]["color"] for patch, name in fabric_in.items()}
     print_in = {patch: fabrics[name]["print"] for patch, name in fabric_in.items()}
@@ -163,7 +160,7 @@ def check(plan, *options):
     weak = [seam for seam, contrast in pattern.items() if contrast < 10]
     check_seam_list(sections["SEAMS BETWEEN MATCHING PRINTS"], matching, fabric_in)
     check_seam_list(sections["SEAMS WHERE LIGHT AND DARK ARE WEAK OR REVERSED"], weak, fabric_in)
-    assert note_on == expected_notes(seams, color_in, pinned)
+    assert note_on == expected_notes(seams, color_in, plan.pinned)
     assert f"\nSeams between matching prints: {len(matching)} of {len(seams)}\n" in printed
     assert f"\nWeak seams between light and dark: {len(weak)} of {len(pattern)}\n" in printed
     seen_notes.update(note_on.values())

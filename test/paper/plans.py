@@ -1,6 +1,7 @@
 """Reads a plan, and works out its block's points and cut sizes."""
 import itertools
 import re
+from dataclasses import dataclass
 from fractions import Fraction
 
 # Both diagonals cut a grid square into four quarters. These are points inside them, in the
@@ -18,8 +19,43 @@ def write_inches(length):
     return " ".join(str(part) for part in divmod(length, 1) if part)
 
 
+@dataclass
+class Plan:
+    drawing: list
+    patches: set  # Each one's name, such as "R1C2 L1".
+    fabrics: dict
+    pins: set  # Pairs of a patch and a fabric's name.
+    cuts: dict  # For each label. It's empty if there's no `finished`.
+    has_swaps: bool
+
+    @property
+    def pinned(self):
+        return {patch for patch, _ in self.pins}
+
+    def fits(self, label, name):
+        """Whether a patch with this label can be cut from the fabric, upright or turned."""
+        scrap = self.fabrics[name]["scrap"]
+        if scrap is None:
+            return True
+        (wide, high), _ = self.cuts[label]
+        return any(wide <= across and high <= down for across, down in (scrap, scrap[::-1]))
+
+
+def label_of(patch):
+    return patch.split()[1]
+
+
+def role(patch):
+    return label_of(patch)[0]
+
+
 def read_plan(text):
-    fabrics, pins = {}, []
+    drawing = read_drawing(text)
+    columns, rows = map(int, re.search(r"^size (\d+) x (\d+)", text, re.MULTILINE).groups())
+    places = [f"R{row + 1}C{column + 1}" for row in range(rows) for column in range(columns)]
+    labels = {label for _, _, label in quarters(drawing)}
+    patches = {f"{place} {label}" for place in places for label in labels}
+    fabrics, pins, cuts, has_swaps = {}, set(), {}, False
     for line in text.splitlines():
         keyword, _, rest = line.partition(" ")
         if keyword == "fabric":
@@ -28,8 +64,13 @@ def read_plan(text):
             scrap = [read_inches(side) for side in scrap.split(" x ")] if scrap else None
             fabrics[name] = dict(color=color, count=int(count), scrap=scrap, print=(print_name or [name])[0].lower(), given=print_name)
         elif keyword == "pin":
-            pins.append(rest.split(" ", 2))
-    return fabrics, pins
+            target, label, name = rest.split(" ", 2)
+            pins.update((f"{place} {label}", name) for place in (places if target == "all" else [target]))
+        elif keyword == "finished":
+            cuts = cuts_of(drawing, read_inches(rest))
+        elif keyword == "swap":
+            has_swaps = True
+    return Plan(drawing, patches, fabrics, pins, cuts, has_swaps)
 
 
 def read_drawing(text):
@@ -70,8 +111,3 @@ def cuts_of(drawing, finished):
         kind = "rectangle" if own == whole else "triangle" if is_half else "template"
         cuts[label] = sorted(side * finished / len(drawing) + ALLOWANCES[kind] for side in (across, down)), kind
     return cuts
-
-
-def fits(cut, scrap):
-    (wide, high), _ = cut
-    return scrap is None or any(wide <= across and high <= down for across, down in (scrap, scrap[::-1]))

@@ -48,7 +48,3 @@ def find_seams(patch_at):
             if other != patch and not is_corner:
                 seams[tuple(sorted((patch, other)))] += length
     return seams
-
-
-def role(patch):
-    return patch.split()[1][0]
