@@ -6,12 +6,13 @@ from pathlib import Path
 from paper.checks import check, seen_notes
 from paper.colors import lightness
 from paper.random_plans import joined_drawing, random_plan
-from paper.sewing import TURNS, read_sections, sew
+from paper.sewing import TURNS
 
 examples = sorted((Path(__file__).parent.parent / "examples").glob("*.txt"))
 assert examples
 for example in examples:
-    assert check(example.read_text()) == [], example.name
+    quilt = check(example.read_text())
+    assert quilt.matching_seams == quilt.weak_seams == [], example.name
 
 # Two pins go against the pattern, so the search wouldn't have put those fabrics there.
 fence = [[label] * 3 for label in ("L1", "L2", "D1")]
@@ -19,12 +20,11 @@ for turns in range(4):
     print("rail fence, drawn with", TURNS[turns])
     lines = ["size 5 x 4", "arrangement zigzags", "block", *map(" ".join, fence)]
     lines += ["fabric Snow, #ffffff, 30", "fabric Cream, #f6e8cf, 30", "fabric Coal, #000000, 30"]
-    check("\n".join(lines + ["pin R2C1 L1 Coal", "pin R2C2 D1 Snow", "pin all L2 Cream"]))
-    patch_at, _, _ = sew(read_sections(Path("made/recipes.txt").read_text()))
+    quilt = check("\n".join(lines + ["pin R2C1 L1 Coal", "pin R2C2 D1 Snow", "pin all L2 Cream"]))
     for row in range(4):
         for column in range(5):
             x, y = (3, 7) if (row + column) % 2 else (9, 17)
-            assert patch_at[18 * column + x, 18 * row + y] == f"R{row + 1}C{column + 1} D1"
+            assert quilt.patch_at[18 * column + x, 18 * row + y] == f"R{row + 1}C{column + 1} D1"
     fence = list(zip(*reversed(fence)))
 
 # The first two pairs of grays are 9 and 10 apart. The rest lie on each side of a medium's limits.
@@ -34,12 +34,14 @@ assert [lightness(gray) for gray in grays] == [59, 50, 60, 50, 40, 39, 70, 69]
 lines = ["size 4 x 1", "arrangement zigzags", "block", "L1/D1"]
 for number, gray in enumerate(grays):
     lines += [f"fabric Gray {number}, {gray}, 1", f"pin R1C{number // 2 + 1} {'LD'[number % 2]}1 Gray {number}"]
-weak = check("\n".join(lines))
-assert ("R1C1 D1", "R1C1 L1") in weak and ("R1C2 D1", "R1C2 L1") not in weak
+quilt = check("\n".join(lines))
+assert ("R1C1 D1", "R1C1 L1") in quilt.weak_seams
+assert ("R1C2 D1", "R1C2 L1") not in quilt.weak_seams + quilt.matching_seams
 
 print("prints that are spelled two ways, or are another fabric's name")
 lines = ["size 3 x 1", "arrangement straight", "block", "A", "fabric Daisy, #ffffff, 1", "fabric Bud, #000000, 0, Dot"]
-assert len(check("\n".join(lines + ["fabric Sky, #d3e2ec, 1, DAISY", "fabric Dot, #777777, 1, daisy"]))) == 2
+quilt = check("\n".join(lines + ["fabric Sky, #d3e2ec, 1, DAISY", "fabric Dot, #777777, 1, daisy"]))
+assert len(quilt.matching_seams) == 2 and quilt.weak_seams == []
 
 for seed in range(60):
     print("random plan", seed)

@@ -10,13 +10,6 @@ from paper.plans import read_plan, role
 from paper.program import refusal_of
 from paper.random_plans import joined_drawing, random_plan, sized_plan
 from paper.rules import find_blurs, find_broken_pins, find_misfits
-from paper.sewing import read_sections, sew
-
-
-def sewn(plan, options):
-    """Checks the four files, and returns each patch's fabric."""
-    check(plan, *options)
-    return sew(read_sections(Path("made/recipes.txt").read_text()))[1]
 
 
 def broken_rules(plan, fabric_in):
@@ -37,7 +30,7 @@ def check_swaps(plan, options, shuffled, swaps):
     swapped = "".join(f"swap {one} with {other}\n" for one, other in swaps) + plan
     broken = broken_rules(read_plan(plan), wanted)
     if not broken:
-        assert sewn(swapped, options) == wanted
+        assert check(swapped, *options).fabric_in == wanted
         return None
 
     message = refusal_of(swapped, *options)
@@ -53,7 +46,7 @@ def pairs_in(fabric_in):
 
 print("the log cabin, with the swap from README.md")
 cabin = (Path(__file__).parent.parent / "examples/log-cabin.txt").read_text()
-assert check_swaps(cabin, [], sewn(cabin, []), [("R1C1 L2", "R3C2 L1")]) is None
+assert check_swaps(cabin, [], check(cabin).fabric_in, [("R1C1 L2", "R3C2 L1")]) is None
 
 outcomes = set()
 for seed in range(60):
@@ -64,7 +57,7 @@ for seed in range(60):
     else:
         plan = random_plan(rng, 2, rng.randint(1, 3), rng.randint(1, 3), rng.choice([2, 5, 30]))
     options = ["--seed", str(seed), "--rounds", rng.choice(["1", "50"])]
-    shuffled = sewn(plan, options)
+    shuffled = check(plan, *options).fabric_in
     pairs = pairs_in(shuffled)
     for count in (1, 2, 5):
         outcomes.add(check_swaps(plan, options, shuffled, rng.choices(pairs, k=count)))
@@ -76,12 +69,12 @@ print("every swap in a quilt that has Slate in a long light patch, and small Sil
 lines = ["size 2 x 1", "arrangement straight", "finished 4", "block", "L1 L1", "L2 D1"]
 lines += ["fabric Coal, #161616, 1 of 3 x 3", "fabric Ash, #b8b8b8, 2"]
 plan = "\n".join(lines + ["fabric Silver, #adadad, 3 of 3 x 3, dot", "fabric Slate, #717171, 4, dot"])
-shuffled = sewn(plan, [])
+shuffled = check(plan).fabric_in
 assert "would blur" in [check_swaps(plan, [], shuffled, [pair]) for pair in pairs_in(shuffled)]
 
 print("some 10,000 patches, with as many swaps")
 rng = random.Random(1)
 plan, options = random_plan(rng, 24, 24, 4, 500).rpartition("\npin")[0], ["--rounds", "5"]
-shuffled = sewn(plan, options)
+shuffled = check(plan, *options).fabric_in
 lights = [patch for patch in shuffled if role(patch) == "L"]
 assert check_swaps(plan, options, shuffled, [rng.sample(lights, 2) for _ in shuffled]) is None

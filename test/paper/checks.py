@@ -16,46 +16,37 @@ from .pictures import SVG, covered_points, painted, read_picture
 from .plans import label_of, quarters, read_plan, role, write_inches
 from .program import make
 from .rules import find_blurs, find_broken_pins, find_misfits, find_needless_matches, find_wrong_shades
-from .sewing import find_seams, read_sections, sew
+from .sewing import sew
 
 # Every note that a patch has had, and every way that one was cut, to show that each kind was checked.
 seen_notes, seen_kinds = set(), set()
 
 
-def contrasts(seams, color_in):
-    """Returns how much lighter the light position is, for each seam between light and dark."""
-    # Sorted by role, the dark position is first.
-    pairs = {seam: sorted(seam, key=role) for seam in seams if {role(seam[0]), role(seam[1])} == {"L", "D"}}
-    return {seam: lightness(color_in[light]) - lightness(color_in[dark]) for seam, (dark, light) in pairs.items()}
+def check(text, *options):
+    """Runs the plan, checks all that comes of it, and returns the sewn quilt."""
+    printed = make(text, *options)
+    plan, quilt = read_plan(text), sew(Path("made/recipes.txt").read_text())
+    check_layout(plan, quilt)
+    check_rules(plan, quilt)
+    check_cutting_list(plan, quilt)
+    check_prints(plan, quilt)
+    assert bool(plan.cuts) == ("CUTTING SIZES" in quilt.sections) == ("Finished size" in printed)
+    if plan.cuts:
+        check_cutting_sizes(plan, quilt)
+    check_seams(plan, quilt, printed)
+    check_notes(plan, quilt)
+    check_pictures(plan, quilt)
+    check_cards(plan, quilt)
+    return quilt
 
 
-def expected_notes(seams, color_in, pinned):
-    balance = Counter()
-    for seam, contrast in contrasts(seams, color_in).items():
-        for patch in seam:
-            balance[patch] += seams[seam] * (contrast if role(patch) == "L" else -contrast)
-
-    notes = {}
-    for patch, color in color_in.items():
-        parts = ["pinned"] if patch in pinned else []
-        if shade(color) == "medium":
-            parts.append("medium as light" if balance[patch] > 0 else "medium as dark" if balance[patch] < 0 else "medium")
-        notes[patch] = ", ".join(parts)
-    return notes
+def check_layout(plan, quilt):
+    assert quilt.sections["THE BLOCK"] == plan.drawing
+    assert set(quilt.fabric_in) == set(quilt.patch_at.values()) == plan.patches
 
 
-def check_seam_list(rows, seams, fabric_in):
-    listed = [] if rows == [["None."]] else rows
-    assert sorted(tuple(sorted((row[0], row[3]))) for row in listed) == sorted(seams)
-    assert all(row == [row[0], fabric_in[row[0]], "meets", row[3], fabric_in[row[3]]] for row in listed)
-
-
-def check_layout(plan, sections, patch_at, fabric_in):
-    assert sections["THE BLOCK"] == plan.drawing
-    assert set(fabric_in) == set(patch_at.values()) == plan.patches
-
-
-def check_rules(plan, fabric_in, seams):
+def check_rules(plan, quilt):
+    fabric_in = quilt.fabric_in
     faults = dict(
         broken_pins=find_broken_pins(plan, fabric_in),
         misfits=find_misfits(plan, fabric_in),
@@ -63,13 +54,14 @@ def check_rules(plan, fabric_in, seams):
     )
     if not plan.has_swaps:
         faults["wrong_shades"] = find_wrong_shades(plan, fabric_in)
-        faults["needless_matches"] = find_needless_matches(plan, fabric_in, seams)
+        faults["needless_matches"] = find_needless_matches(plan, fabric_in, quilt.seams)
     assert not any(faults.values()), faults
 
 
-def check_cutting_list(rows, fabric_in, fabrics):
+def check_cutting_list(plan, quilt):
+    fabrics, rows = plan.fabrics, quilt.sections["WHAT TO CUT"][1:]
     needed = {name: Counter() for name in fabrics}
-    for patch, name in fabric_in.items():
+    for patch, name in quilt.fabric_in.items():
         needed[name][label_of(patch)] += 1
 
     assert [row[0] for row in rows] == list(fabrics)
@@ -82,7 +74,8 @@ def check_cutting_list(rows, fabric_in, fabrics):
         assert sorted(listed) == sorted(f"{number} x {label}" for label, number in needed[name].items()), name
 
 
-def check_prints(sections, fabrics):
+def check_prints(plan, quilt):
+    fabrics, sections = plan.fabrics, quilt.sections
     headings = list(sections)
     assert headings[headings.index("WHAT TO CUT") + 1] == "PRINTS"
     rows = [] if sections["PRINTS"] == [["None."]] else sections["PRINTS"]
@@ -100,10 +93,11 @@ def check_prints(sections, fabrics):
     assert sharing == {(one, other) for one, other in pairs if fabrics[one]["print"] == fabrics[other]["print"]}
 
 
-def check_cutting_sizes(sections, cuts, fabric_in, fabrics):
+def check_cutting_sizes(plan, quilt):
+    fabrics, cuts, sections = plan.fabrics, plan.cuts, quilt.sections
     headings = list(sections)
     assert headings[headings.index("PRINTS") + 1] == "CUTTING SIZES"
-    used = Counter((name, label_of(patch)) for patch, name in fabric_in.items())
+    used = Counter((name, label_of(patch)) for patch, name in quilt.fabric_in.items())
     lines = {}
     for name in fabrics:
         for label in sorted(cuts, key=lambda label: ("LDA".index(label[0]), int(label[1:]))):
@@ -118,7 +112,54 @@ def check_cutting_sizes(sections, cuts, fabric_in, fabrics):
     ]
 
 
-def check_cards(sections, fabric_in, note_on, fabrics):
+def colors_in(plan, quilt):
+    return {patch: plan.fabrics[name]["color"] for patch, name in quilt.fabric_in.items()}
+
+
+def contrasts(seams, color_in):
+    """Returns how much lighter the light position is, for each seam between light and dark."""
+    # Sorted by role, the dark position is first.
+    pairs = {seam: sorted(seam, key=role) for seam in seams if {role(seam[0]), role(seam[1])} == {"L", "D"}}
+    return {seam: lightness(color_in[light]) - lightness(color_in[dark]) for seam, (dark, light) in pairs.items()}
+
+
+def check_seams(plan, quilt, printed):
+    print_in = {patch: plan.fabrics[name]["print"] for patch, name in quilt.fabric_in.items()}
+    matching = [(one, other) for one, other in quilt.seams if print_in[one] == print_in[other]]
+    pattern = contrasts(quilt.seams, colors_in(plan, quilt))
+    weak = [seam for seam, contrast in pattern.items() if contrast < 10]
+    assert quilt.matching_seams == sorted(matching)
+    assert quilt.weak_seams == sorted(weak)
+    assert f"\nSeams between matching prints: {len(matching)} of {len(quilt.seams)}\n" in printed
+    assert f"\nWeak seams between light and dark: {len(weak)} of {len(pattern)}\n" in printed
+
+
+def check_notes(plan, quilt):
+    color_in, pinned, balance = colors_in(plan, quilt), plan.pinned, Counter()
+    for seam, contrast in contrasts(quilt.seams, color_in).items():
+        for patch in seam:
+            balance[patch] += quilt.seams[seam] * (contrast if role(patch) == "L" else -contrast)
+
+    notes = {}
+    for patch, color in color_in.items():
+        parts = ["pinned"] if patch in pinned else []
+        if shade(color) == "medium":
+            parts.append("medium as light" if balance[patch] > 0 else "medium as dark" if balance[patch] < 0 else "medium")
+        notes[patch] = ", ".join(parts)
+    assert quilt.note_on == notes
+    seen_notes.update(notes.values())
+
+
+def check_pictures(plan, quilt):
+    color_in = colors_in(plan, quilt)
+    shown = {point: (color_in[patch], f"{patch}: {quilt.fabric_in[patch]}") for point, patch in quilt.patch_at.items()}
+    grays = {color: "#" + f"{gray_level(color):02x}" * 3 for color in set(color_in.values())}
+    assert painted("quilt", quilt.patch_at) == shown
+    assert painted("gray", quilt.patch_at) == {point: (grays[color], hint) for point, (color, hint) in shown.items()}
+
+
+def check_cards(plan, quilt):
+    fabrics, sections = plan.fabrics, quilt.sections
     root, colors = read_picture("recipes")
     label_at = {(x, y): label for x, y, label in quarters(sections["THE BLOCK"])}
     shown = {}
@@ -131,43 +172,4 @@ def check_cards(sections, fabric_in, note_on, fabrics):
             assert colors[path.get("fill")] == fabrics[name]["color"], line
             covered = set(covered_points(path.get("d"), label_at))
             assert covered == {point for point, each in label_at.items() if each == label}, line
-    assert shown == {patch: (name, note_on[patch]) for patch, name in fabric_in.items()}
-
-
-def check(text, *options):
-    """Returns the seams that are listed as matching or weak."""
-    printed = make(text, *options)
-    plan = read_plan(text)
-    fabrics = plan.fabrics
-    sections = read_sections(Path("made/recipes.txt").read_text())
-    patch_at, fabric_in, note_on = sew(sections)
-
-    check_layout(plan, sections, patch_at, fabric_in)
-    check_cutting_list(sections["WHAT TO CUT"][1:], fabric_in, fabrics)
-    check_prints(sections, fabrics)
-
-    assert bool(plan.cuts) == ("CUTTING SIZES" in sections) == ("Finished size" in printed)
-    if plan.cuts:
-        check_cutting_sizes(sections, plan.cuts, fabric_in, fabrics)
-
-    seams = find_seams(patch_at)
-    check_rules(plan, fabric_in, seams)
-
-    color_in = {patch: fabrics[name]["color"] for patch, name in fabric_in.items()}
-    print_in = {patch: fabrics[name]["print"] for patch, name in fabric_in.items()}
-    matching = [(one, other) for one, other in seams if print_in[one] == print_in[other]]
-    pattern = contrasts(seams, color_in)
-    weak = [seam for seam, contrast in pattern.items() if contrast < 10]
-    check_seam_list(sections["SEAMS BETWEEN MATCHING PRINTS"], matching, fabric_in)
-    check_seam_list(sections["SEAMS WHERE LIGHT AND DARK ARE WEAK OR REVERSED"], weak, fabric_in)
-    assert note_on == expected_notes(seams, color_in, plan.pinned)
-    assert f"\nSeams between matching prints: {len(matching)} of {len(seams)}\n" in printed
-    assert f"\nWeak seams between light and dark: {len(weak)} of {len(pattern)}\n" in printed
-    seen_notes.update(note_on.values())
-
-    shown = {point: (color_in[patch], f"{patch}: {fabric_in[patch]}") for point, patch in patch_at.items()}
-    grays = {color: "#" + f"{gray_level(color):02x}" * 3 for color in set(color_in.values())}
-    assert painted("quilt", patch_at) == shown
-    assert painted("gray", patch_at) == {point: (grays[color], hint) for point, (color, hint) in shown.items()}
-    check_cards(sections, fabric_in, note_on, fabrics)
-    return matching + weak
+    assert shown == {patch: (name, quilt.note_on[patch]) for patch, name in quilt.fabric_in.items()}

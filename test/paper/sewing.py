@@ -1,6 +1,7 @@
 """Sews a quilt on paper from recipes.txt alone."""
 import re
 from collections import Counter
+from dataclasses import dataclass
 
 from .plans import quarters
 
@@ -9,6 +10,29 @@ TURNS = ["no turn", "quarter turn clockwise", "half turn", "quarter turn counter
 # The steps from a quarter to those that it touches, and the length of the line between them, in
 # two-hundredths of a square's side.
 TOUCHING = {(2, 2): 141, (-2, 2): 141, (2, 0): 200, (0, 2): 200}
+
+
+@dataclass
+class Quilt:
+    sections: dict  # The rows under each heading of recipes.txt.
+    patch_at: dict  # For a point in each quarter of each square.
+    fabric_in: dict  # For each patch.
+    note_on: dict  # For each patch.
+    seams: dict  # Each one's length, by its two patches.
+
+    @property
+    def matching_seams(self):
+        return self.listed_under("SEAMS BETWEEN MATCHING PRINTS")
+
+    @property
+    def weak_seams(self):
+        return self.listed_under("SEAMS WHERE LIGHT AND DARK ARE WEAK OR REVERSED")
+
+    def listed_under(self, heading):
+        """Returns the seams that recipes.txt lists there, which have to name the right fabrics."""
+        rows = [] if self.sections[heading] == [["None."]] else self.sections[heading]
+        assert all(row == [row[0], self.fabric_in[row[0]], "meets", row[3], self.fabric_in[row[3]]] for row in rows)
+        return sorted(tuple(sorted((row[0], row[3]))) for row in rows)
 
 
 def read_sections(text):
@@ -20,8 +44,8 @@ def read_sections(text):
     return sections
 
 
-def sew(sections):
-    """Returns the patch at each quarter's point, and each patch's fabric and note."""
+def sew(recipes):
+    sections = read_sections(recipes)
     drawing = sections["THE BLOCK"]
     side = 6 * len(drawing)
     patch_at, fabric_in, note_on = {}, {}, {}
@@ -35,7 +59,7 @@ def sew(sections):
                 for _ in range(TURNS.index(turn)):
                     x, y = side - y, x
                 patch_at[(int(column) - 1) * side + x, (int(row) - 1) * side + y] = f"{place} {label}"
-    return patch_at, fabric_in, note_on
+    return Quilt(sections, patch_at, fabric_in, note_on, find_seams(patch_at))
 
 
 def find_seams(patch_at):
