@@ -92,6 +92,8 @@ pub fn lay_out(plan: Plan) -> Layout {
   for number, place in plan.grid.places() {
     // So far, the layout is the plan's first blocks.
     invariant blocks.size == number and patches.size == number * plan.block.shapes.size
+
+    // Each of those blocks has its patches.
     invariant has_patches(patches, blocks, plan.block)
 
     placed = PlacedBlock {
